@@ -1,0 +1,14 @@
+# Notes
+
+## Open questions
+- SPEC.md doesn't say what the input looks like. We read a text log of our own, with a line for each new test and a line of letters for each build. A CI system's reports have to be turned into that first.
+- SPEC.md doesn't mention a test that's removed, or left out of one build. We give it a fifth outcome, absent, so that it isn't taken for a skipped one either.
+- SPEC.md doesn't say when a test is steady. We call it steady if its outcome changes at most four times.
+
+## Rules that must always hold
+1. Every outcome that I pack comes back, under the same test and the same build.
+2. A test that didn't exist yet never comes back as skipped, or a skipped one as not existing.
+3. Following companions from a test never leads back to that test.
+4. A test is linked to a companion only if that saves more bytes than the link takes.
+5. A damaged history file is refused, and isn't restored as other outcomes.
+6. A pack that fails or is killed leaves my old history file as it was.
