@@ -1,0 +1,63 @@
+// Logs and histories for the other tests to use.
+import ./history { History, Outcome, Run }
+import ./log
+
+pub fn parse(text: Str) -> History {
+  var parser = log.Parser.new()
+  for line in text.lines() { parser.add_line(line) }
+  parser.finish()
+}
+
+pub fn to_text(history: History) -> Text {
+  var bytes = List<u8>()
+  log.write(history, piece => bytes.extend(piece))
+  bytes.into_text() else panic("a log is UTF-8")
+}
+
+// Has every outcome, a build before any test, a late test and one that hasn't run yet.
+pub const small_log = """
+  build 7
+  test net/dns
+  test net/tcp
+  build 8 PS
+  build 9 FS
+  test ui/café menu
+  build 10 TSS
+  build 10 P-P
+  test ui/new
+
+  """
+
+pub type Step = add_test | repeat_build | change(which: u8, outcome: Outcome)
+
+// Makes a valid log from any steps, without the help of the code under test.
+pub fn log_of(steps: [Step]) -> Text {
+  var text = "", letters = List<u8>()
+  for number, step in steps {
+    match step {
+      :add_test => {
+        text.add("test t{number}\n")
+        letters.push("PFST-"[number % 5])
+        continue
+      }
+      :repeat_build => {}
+      :change(which, outcome) => if not letters.is_empty() {
+        letters[Int(which) % letters.size] = outcome.letter
+      }
+    }
+
+    text.add("build {number} {letters.utf8_lossy()}".trim_end() + "\n")
+  }
+
+  text
+}
+
+// The runs of a test that's added at build `start`, and then has these outcomes.
+pub fn runs_of(outcomes: [Outcome], start: Int = 0) -> List<Run> {
+  var runs = List<Run>()
+  for i, outcome in outcomes {
+    if i == 0 or outcome != outcomes[i - 1] { runs.push(Run { start: u32(start + i), outcome }) }
+  }
+
+  runs
+}
