@@ -1,0 +1,35 @@
+import ./samples { Step, log_of, parse, small_log }
+
+fn with_first_runs_only(take history: History) -> History {
+  for edit each_test in history.tests { each_test.runs.truncate(1) }
+  history
+}
+
+// Compresses a catalog that's been written by hand.
+fn forge(plain: [u8]) -> List<u8> { [u8(plain.size)] + byte_model.compress(plain) }
+
+test "the format, worked by hand" {
+  builds: [u8] = [2, 0, '1', '8', '\n', 1, '9', '\n']
+  tests: [u8] = [2, 0, 'a', '\n', 1, 'b', '\n']
+  first_runs: [u8] = [0 * 5 + 1, 1 * 5 + 2]
+  expect encode(parse("test a\nbuild 18 F\ntest ab\nbuild 19 PS\n"))
+    == forge(concat([builds, tests, first_runs]))
+}
+
+test "names and first runs are restored" (steps: List<Step>) {
+  history = parse(each(log_of(steps), small_log))
+  expect decode(encode(history)) == with_first_runs_only(history)
+}
+
+test "names may share half of a character" {
+  history = parse("test é\ntest è\n")
+  expect decode(encode(history)) == history
+}
+
+test "an impossible catalog is refused" {
+  expect decode(forge([0, 1, 0, 'a', '\n', 4])).tests.size == 1
+  expect decode(forge([0, 1, 0, 'a', '\n', 9])) fails Impossible {}  // It starts after the end.
+  expect decode(forge([0, 1, 1, 'a', '\n', 4])) fails Impossible {}  // There's nothing to share.
+  expect decode(forge([0, 1, 0, 0xff, '\n', 4])) fails Impossible {}
+  expect decode(forge([0, 0, 0])) fails Impossible {}
+}
