@@ -1,0 +1,63 @@
+// The history file:
+//
+//   "TPK"       3 bytes
+//   version     1 byte
+//   catalog     a varint size, and that many bytes (see catalog)
+//   records     one for each test, in the catalog's order (see record)
+//   checksum    the CRC-32 of all that's before it, lowest byte first
+import crc
+import cursor
+import ./catalog { Impossible }
+import ./history { History }
+import ./record
+
+const magic = "TPK"
+const version: u8 = 1
+const header_size = 4
+const checksum_size = 4
+
+pub table Refusal | message: Str {
+  not_a_history   | "it isn't a history file"
+  unknown_version | "it's in a version of the format that this program doesn't know"
+  bad_checksum    | "it's damaged or cut short: its checksum is wrong"
+  malformed       | "it's damaged: its checksum is right, but its contents are impossible"
+}
+
+pub fn encode(history: History) -> List<u8> {
+  var contents = List<u8>()
+  cursor.put_length_prefixed(edit contents, catalog.encode(history))
+  for each_test in history.tests { contents.extend(record.as_runs(each_test.runs)) }
+  seal(contents)
+}
+
+pub fn decode(file: [u8]) -> History {
+  contents = unseal(file)
+  decode_contents(contents) catch _ { fail Refusal.malformed }
+}
+
+fn decode_contents(contents: [u8]) -> History {
+  var input = cursor.new(contents)
+  var history = catalog.decode(input.length_prefixed())
+  build_count = u32(history.builds.size)
+  for edit each_test in history.tests {
+    each_test.runs = record.read(edit input).decode(each_test.runs[0], build_count)
+  }
+
+  if not input.is_at_end() { fail Impossible {} }
+  history
+}
+
+fn seal(contents: [u8]) -> List<u8> {
+  var file = concat([magic, [version], contents])
+  file.put_le32(crc.crc32(0, file))
+  file
+}
+
+fn unseal(file: [u8]) -> [u8] {
+  if not file.starts_with(magic) { fail Refusal.not_a_history }
+  if file.size < header_size + checksum_size { fail Refusal.bad_checksum }
+  if file[magic.size] != version { fail Refusal.unknown_version }
+  end = file.size - checksum_size
+  if crc.crc32(0, file[..end]) != file.load_le32(end) { fail Refusal.bad_checksum }
+  file[header_size..end]
+}
