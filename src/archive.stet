@@ -23,7 +23,15 @@ pub table Refusal | message: Str {
   malformed       | "it's damaged: its checksum is right, but its contents are impossible"
 }
 
-pub fn encode(history: History) -> List<u8> {
+// The log may be deleted once it's packed, so a file is decoded again before anyone can save it.
+pub fn encode_checked(history: History) -> List<u8> {
+  file = encode(history)
+  restored = decode(file) catch refusal { panic("the new file was refused: {refusal.message}") }
+  if restored != history { panic("the new file doesn't restore the history") }
+  file
+}
+
+fn encode(history: History) -> List<u8> {
   var contents = List<u8>()
   cursor.put_length_prefixed(edit contents, catalog.encode(history))
   for each_test in history.tests { contents.extend(record.as_runs(each_test.runs)) }
