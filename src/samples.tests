@@ -1,4 +1,5 @@
 // Logs and histories for the other tests to use.
+import random
 import ./history { History, Outcome, Run }
 import ./log
 
@@ -60,4 +61,9 @@ pub fn runs_of(outcomes: [Outcome], start: Int = 0) -> List<Run> {
   }
 
   runs
+}
+
+// The outcomes of a test that fails at random, with this chance in each build.
+pub fn flaky(edit rng: random.Rng, build_count: Int, chance: F64) -> List<Outcome> {
+  List.filled_by(build_count, _ => if rng.chance(chance) { Outcome.failed } else { :passed })
 }
