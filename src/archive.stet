@@ -7,6 +7,7 @@
 //   checksum    the CRC-32 of all that's before it, lowest byte first
 import crc
 import cursor
+import parallel
 import ./catalog { Impossible }
 import ./history { History }
 import ./record
@@ -34,7 +35,9 @@ pub fn encode_checked(history: History) -> List<u8> {
 fn encode(history: History) -> List<u8> {
   var contents = List<u8>()
   cursor.put_length_prefixed(edit contents, catalog.encode(history))
-  for each_test in history.tests { contents.extend(record.as_runs(each_test.runs)) }
+  build_count = u32(history.builds.size)
+  records = parallel.map(history.tests, subject => record.alone(subject, build_count))
+  for bytes in records { contents.extend(bytes) }
   seal(contents)
 }
 
@@ -47,8 +50,8 @@ fn decode_contents(contents: [u8]) -> History {
   var input = cursor.new(contents)
   var history = catalog.decode(input.length_prefixed())
   build_count = u32(history.builds.size)
-  for edit each_test in history.tests {
-    each_test.runs = record.read(edit input).decode(each_test.runs[0], build_count)
+  for edit subject in history.tests {
+    subject.runs = record.read(edit input).decode(subject.runs[0], build_count)
   }
 
   if not input.is_at_end() { fail Impossible {} }

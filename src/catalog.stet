@@ -18,11 +18,11 @@ pub data Impossible {}
 pub fn encode(history: History) -> List<u8> {
   var plain = List<u8>()
   put_names(edit plain, history.builds)
-  put_names(edit plain, history.tests.map(each_test => each_test.name))
+  put_names(edit plain, history.tests.map(subject => subject.name))
   var previous_start = u32(0)
-  for each_test in history.tests {
-    put_step(edit plain, previous_start, each_test.runs[0])
-    previous_start = each_test.runs[0].start
+  for subject in history.tests {
+    put_step(edit plain, previous_start, subject.runs[0])
+    previous_start = subject.runs[0].start
   }
 
   var output = List<u8>()

@@ -1,7 +1,7 @@
 import ./samples { Step, log_of, parse, small_log }
 
 fn with_first_runs_only(take history: History) -> History {
-  for edit each_test in history.tests { each_test.runs.truncate(1) }
+  for edit subject in history.tests { subject.runs.truncate(1) }
   history
 }
 

@@ -38,3 +38,10 @@ pub data Test { name: Text, runs: List<Run> }
 
 // The tests are in the order that they were added, and `builds` has each build's ID.
 pub data History { builds: List<Text>, tests: List<Test> }
+
+const max_steady_changes = 4
+
+pub fn Test.change_count(self) -> Int { @runs.size - 1 }
+
+// A steady test is stored as runs. The others are unstable, and are arithmetic-coded.
+pub fn Test.is_steady(self) -> Bool { @change_count() <= max_steady_changes }

@@ -131,8 +131,8 @@ data Change { test_index: u32, letter: u8 }
 
 fn changes_by_build(history: History) -> List<List<Change>> {
   var changes = List.filled(history.builds.size, List<Change>())
-  for index, each_test in history.tests {
-    for run in each_test.runs[1..] {
+  for index, subject in history.tests {
+    for run in subject.runs[1..] {
       changes[run.start].push(Change { test_index: u32(index), letter: run.outcome.letter })
     }
   }

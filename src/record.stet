@@ -1,23 +1,64 @@
-// One test's part of a history file, which has its runs after the first. It's a varint that has the
-// size of the body, and then the body, which has a step for each run (see catalog).
+// One test's part of a history file, which has its runs after the first. It begins with a varint,
+// which is the size of its body times 3, plus one of these:
+//
+//   0   the body has a step for each run (see catalog)
+//   1   the body is coded by outcome_model, with no companion
 import cursor { Cursor }
+import leb128
 import ./catalog { Impossible }
-import ./history { Run }
+import ./history { Run, Test }
+import ./outcome_model
 
-pub fn as_runs(runs: [Run]) -> List<u8> {
-  var body = List<u8>(), output = List<u8>()
-  for i in 1..runs.size { catalog.put_step(edit body, runs[i - 1].start, runs[i]) }
-  cursor.put_length_prefixed(edit output, body)
+pub type Method = runs | coded
+
+const method_count = 3
+
+// Returns the record of a test that has no companion.
+pub fn alone(subject: Test, build_count: u32) -> List<u8> {
+  if subject.is_steady() { return frame(:runs, steps_of(subject.runs)) }
+  frame(:coded, outcome_model.encode(subject.runs, [], build_count))
+}
+
+fn frame(method: Method, body: [u8]) -> List<u8> {
+  var output = List<u8>()
+  match method {
+    :runs => leb128.put(edit output, u64(body.size * method_count))
+    :coded => leb128.put(edit output, u64(body.size * method_count + 1))
+  }
+
+  output.extend(body)
   output
 }
 
 // A record that's been found in a file, and not yet decoded.
-pub data Record { body: [u8] }
+pub data Record { method: Method, body: [u8] }
 
-pub fn read(edit input: Cursor) -> Record { Record { body: input.length_prefixed() } }
+pub fn read(edit input: Cursor) -> Record {
+  head = input.varint_size()
+  method: Method = match head % method_count {
+    0 => :runs
+    1 => :coded
+    else => fail Impossible {}
+  }
+
+  Record { method, body: input.bytes(head / method_count) }
+}
 
 pub fn Record.decode(self, first: Run, build_count: u32) -> List<Run> {
-  var runs: List<Run> = [first], input = cursor.new(@body), previous = first
+  match @method {
+    :runs => read_steps(@body, first, build_count)
+    :coded => outcome_model.decode(@body, first, [], build_count)
+  }
+}
+
+fn steps_of(runs: [Run]) -> List<u8> {
+  var body = List<u8>()
+  for i in 1..runs.size { catalog.put_step(edit body, runs[i - 1].start, runs[i]) }
+  body
+}
+
+fn read_steps(body: [u8], first: Run, build_count: u32) -> List<Run> {
+  var runs: List<Run> = [first], input = cursor.new(body), previous = first
   while not input.is_at_end() {
     run = catalog.read_step(edit input, previous.start)
     if not (previous.start < run.start < build_count) or run.outcome == previous.outcome {
