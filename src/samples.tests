@@ -1,6 +1,6 @@
 // Logs and histories for the other tests to use.
 import random
-import ./history { History, Outcome, Run }
+import ./history { History, Outcome, Run, Test }
 import ./log
 
 pub fn parse(text: Str) -> History {
@@ -66,4 +66,12 @@ pub fn runs_of(outcomes: [Outcome], start: Int = 0) -> List<Run> {
 // The outcomes of a test that fails at random, with this chance in each build.
 pub fn flaky(edit rng: random.Rng, build_count: Int, chance: F64) -> List<Outcome> {
   List.filled_by(build_count, _ => if rng.chance(chance) { Outcome.failed } else { :passed })
+}
+
+// A history whose tests all begin at the first build.
+pub fn history_of(outcomes: [List<Outcome>]) -> History {
+  History {
+    builds: List.filled_by(outcomes[0].size, build => "{build}"),
+    tests: List.filled_by(outcomes.size, i => Test { name: "t{i}", runs: runs_of(outcomes[i]) }),
+  }
 }
