@@ -9,8 +9,10 @@ import crc
 import cursor
 import parallel
 import ./catalog { Impossible }
+import ./forest { Forest }
 import ./history { History }
-import ./record
+import ./linking
+import ./record { Record }
 
 const magic = "TPK"
 const version: u8 = 1
@@ -35,9 +37,7 @@ pub fn encode_checked(history: History) -> List<u8> {
 fn encode(history: History) -> List<u8> {
   var contents = List<u8>()
   cursor.put_length_prefixed(edit contents, catalog.encode(history))
-  build_count = u32(history.builds.size)
-  records = parallel.map(history.tests, subject => record.alone(subject, build_count))
-  for bytes in records { contents.extend(bytes) }
+  for bytes in linking.choose_records(history) { contents.extend(bytes) }
   seal(contents)
 }
 
@@ -49,13 +49,38 @@ pub fn decode(file: [u8]) -> History {
 fn decode_contents(contents: [u8]) -> History {
   var input = cursor.new(contents)
   var history = catalog.decode(input.length_prefixed())
-  build_count = u32(history.builds.size)
-  for edit subject in history.tests {
-    subject.runs = record.read(edit input).decode(subject.runs[0], build_count)
+  var records = List<Record>()
+  for _ in 0..history.tests.size { records.push(record.read(edit input)) }
+  if not input.is_at_end() { fail Impossible {} }
+
+  for wave in links_of(records).waves() {
+    decoded = parallel.map(wave, index => records[index].decode(history, index))
+    for i, runs in take decoded { history.tests[wave[i]].runs = runs }
   }
 
-  if not input.is_at_end() { fail Impossible {} }
   history
+}
+
+// Fails if a companion doesn't exist, or if the links have a cycle.
+fn links_of(records: [Record]) -> Forest {
+  // The links that are known to have no cycle are the very ones in the file.
+  claim if succeeds {
+    result.companions.size == records.size
+      and every index in 0..records.size { result.companions[index] == records[index].companion() }
+  }
+
+  var forest = Forest.new(records.size)
+  for index, found in records {
+    invariant forest.companions.size == records.size
+    invariant every other in 0..records.size {
+      forest.companions[other] == if other < index { records[other].companion() } else { none }
+    }
+
+    companion = found.companion() else continue
+    if companion >= records.size or not forest.link(index, companion) { fail Impossible {} }
+  }
+
+  forest
 }
 
 fn seal(contents: [u8]) -> List<u8> {

@@ -1,4 +1,4 @@
-import ./samples { Step, log_of, parse, small_log }
+import ./samples { Step, log_of, parse, small_log, tangled_history }
 
 test "every outcome is restored" (steps: List<Step>) {
   history = parse(log_of(steps))
@@ -33,4 +33,27 @@ test "a missing record or an extra one is refused, even under a good checksum" {
   contents = unseal(file)
   expect decode(seal(contents[..contents.size - 1])) fails :malformed
   expect decode(seal(concat([contents, [0]]))) fails :malformed
+}
+
+test "every outcome is restored through chains of companions" (seed: u32) {
+  history = tangled_history(seed, 20, 150)
+  expect decode(encode(history)) == history
+}
+
+test "links that make a cycle, or lead to no test, are refused" {
+  linked_to = (each((0, 0), (1, 0), (1, 2)))
+  records =
+    [linked_to.0, linked_to.1].map(companion => Record { method: :linked(companion), body: [] })
+  expect links_of(records) fails Impossible {}
+}
+
+test "a forged file is refused or read as a whole history, and never panics" (
+  position: u16,
+  byte: u8,
+) {
+  file = encode(tangled_history(1, 8, 80))
+  var contents = copy unseal(file)
+  contents[Int(position) % contents.size] = byte
+  history = decode(seal(contents)) catch :malformed { return }
+  expect decode(encode(history)) == history
 }

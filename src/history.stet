@@ -39,6 +39,8 @@ pub data Test { name: Text, runs: List<Run> }
 // The tests are in the order that they were added, and `builds` has each build's ID.
 pub data History { builds: List<Text>, tests: List<Test> }
 
+pub fn History.build_count(self) -> u32 { u32(@builds.size) }
+
 const max_steady_changes = 4
 
 pub fn Test.change_count(self) -> Int { @runs.size - 1 }

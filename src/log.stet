@@ -62,7 +62,7 @@ fn parse_name(bytes: [u8]) -> Str {
 fn Parser.add_test(edit self, name: Str) {
   if @names.has(name) { fail Problem.repeated_test }
   @names.add(name)
-  first = Run { start: u32(@history.builds.size), outcome: :absent }
+  first = Run { start: @history.build_count(), outcome: :absent }
   @history.tests.push(Test { name, runs: [first] })
   @latest.push(first.outcome.letter)
 }
@@ -70,7 +70,7 @@ fn Parser.add_test(edit self, name: Str) {
 fn Parser.add_build(edit self, id: Str, letters: [u8]) {
   if letters.size != @latest.size { fail Problem.wrong_count(letters.size, @latest.size) }
   if @history.builds.size == max_builds { fail Problem.too_many_builds }
-  build = u32(@history.builds.size)
+  build = @history.build_count()
 
   // A letter that hasn't changed is known to be valid, so only the others are looked at.
   for index in differences(@latest, letters) {

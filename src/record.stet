@@ -3,13 +3,14 @@
 //
 //   0   the body has a step for each run (see catalog)
 //   1   the body is coded by outcome_model, with no companion
+//   2   the same with a companion, whose position among the tests is a varint before the body
 import cursor { Cursor }
 import leb128
 import ./catalog { Impossible }
-import ./history { Run, Test }
+import ./history { History, Run, Test }
 import ./outcome_model
 
-pub type Method = runs | coded
+pub type Method = runs | coded | linked(companion: Size)
 
 const method_count = 3
 
@@ -19,11 +20,20 @@ pub fn alone(subject: Test, build_count: u32) -> List<u8> {
   frame(:coded, outcome_model.encode(subject.runs, [], build_count))
 }
 
+pub fn linked(history: History, index: Size, companion: Size) -> List<u8> {
+  (own, theirs) = (history.tests[index].runs, history.tests[companion].runs)
+  frame(:linked(companion), outcome_model.encode(own, theirs, history.build_count()))
+}
+
 fn frame(method: Method, body: [u8]) -> List<u8> {
   var output = List<u8>()
   match method {
     :runs => leb128.put(edit output, u64(body.size * method_count))
     :coded => leb128.put(edit output, u64(body.size * method_count + 1))
+    :linked(companion) => {
+      leb128.put(edit output, u64(body.size * method_count + 2))
+      leb128.put(edit output, u64(companion))
+    }
   }
 
   output.extend(body)
@@ -38,16 +48,25 @@ pub fn read(edit input: Cursor) -> Record {
   method: Method = match head % method_count {
     0 => :runs
     1 => :coded
-    else => fail Impossible {}
+    else => :linked(input.varint_size())
   }
 
   Record { method, body: input.bytes(head / method_count) }
 }
 
-pub fn Record.decode(self, first: Run, build_count: u32) -> List<Run> {
+pub fn Record.companion(self) -> Size? {
+  if @method is :linked(companion) { companion } else { none }
+}
+
+// Returns the runs of the test at `index`. The history needs only its first run, and all of its
+// companion's.
+pub fn Record.decode(self, history: History, index: Size) -> List<Run> {
+  (first, build_count) = (history.tests[index].runs[0], history.build_count())
   match @method {
     :runs => read_steps(@body, first, build_count)
     :coded => outcome_model.decode(@body, first, [], build_count)
+    :linked(companion) =>
+      outcome_model.decode(@body, first, history.tests[companion].runs, build_count)
   }
 }
 

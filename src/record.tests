@@ -3,7 +3,12 @@ import ./samples { runs_of }
 
 fn decode(bytes: [u8], first: Run, build_count: Int) -> List<Run> {
   var input = cursor.new(bytes)
-  read(edit input).decode(first, u32(build_count))
+  history = History {
+    builds: List.filled(build_count, "b"),
+    tests: [Test { name: "t", runs: [first] }],
+  }
+
+  read(edit input).decode(history, 0)
 }
 
 fn encode(outcomes: [Outcome], start: Int) -> List<u8> {

@@ -75,3 +75,30 @@ pub fn history_of(outcomes: [List<Outcome>]) -> History {
     tests: List.filled_by(outcomes.size, i => Test { name: "t{i}", runs: runs_of(outcomes[i]) }),
   }
 }
+
+// A history with steady tests, flaky ones, and ones that mostly follow an earlier test. They begin
+// at different builds.
+pub fn tangled_history(seed: Int, test_count: Int, build_count: Int) -> History {
+  var rng = random.new(seed), outcomes = List<List<Outcome>>()
+  for index in 0..test_count {
+    base = if index > 0 and rng.chance(0.6) {
+      outcomes[rng.below(index)]
+    } else {
+      flaky(edit rng, build_count, if rng.chance(0.7) { 0.3 } else { 0.0 })
+    }
+
+    outcomes.push(base.map(outcome => if rng.chance(0.03) {
+      Outcome.all[rng.below(5)]
+    } else {
+      outcome
+    }))
+  }
+
+  var history = history_of(outcomes)
+  for index, edit subject in history.tests {
+    start = index * build_count / (3 * test_count)
+    subject.runs = runs_of(outcomes[index][start..], start)
+  }
+
+  history
+}
