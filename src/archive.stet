@@ -12,7 +12,7 @@ import ./catalog { Impossible }
 import ./forest { Forest }
 import ./history { History }
 import ./linking
-import ./record { Record }
+import ./record { Method, Record }
 
 const magic = "TPK"
 const version: u8 = 1
@@ -26,12 +26,19 @@ pub table Refusal | message: Str {
   malformed       | "it's damaged: its checksum is right, but its contents are impossible"
 }
 
-// The log may be deleted once it's packed, so a file is decoded again before anyone can save it.
-pub fn encode_checked(history: History) -> List<u8> {
+// How a test is stored, and the size of its whole record.
+pub data Cost { method: Method, size: Size }
+
+// What a file holds. There's a cost for each test, and `size` is the whole file's.
+pub data Archive { history: History, costs: List<Cost>, size: Size }
+
+// Returns the file, and what it decodes to. The log may be deleted once it's packed, so the two
+// histories are compared before anyone can save the file.
+pub fn encode_checked(history: History) -> (List<u8>, Archive) {
   file = encode(history)
   restored = decode(file) catch refusal { panic("the new file was refused: {refusal.message}") }
-  if restored != history { panic("the new file doesn't restore the history") }
-  file
+  if restored.history != history { panic("the new file doesn't restore the history") }
+  (file, restored)
 }
 
 fn encode(history: History) -> List<u8> {
@@ -41,16 +48,23 @@ fn encode(history: History) -> List<u8> {
   seal(contents)
 }
 
-pub fn decode(file: [u8]) -> History {
+pub fn decode(file: [u8]) -> Archive {
   contents = unseal(file)
-  decode_contents(contents) catch _ { fail Refusal.malformed }
+  (history, costs) = decode_contents(contents) catch _ { fail Refusal.malformed }
+  Archive { history, costs, size: file.size }
 }
 
-fn decode_contents(contents: [u8]) -> History {
+fn decode_contents(contents: [u8]) -> (History, List<Cost>) {
   var input = cursor.new(contents)
   var history = catalog.decode(input.length_prefixed())
-  var records = List<Record>()
-  for _ in 0..history.tests.size { records.push(record.read(edit input)) }
+  var records = List<Record>(), costs = List<Cost>()
+  for _ in 0..history.tests.size {
+    start = input.position()
+    found = record.read(edit input)
+    costs.push(Cost { method: found.method, size: input.position() - start })
+    records.push(found)
+  }
+
   if not input.is_at_end() { fail Impossible {} }
 
   for wave in links_of(records).waves() {
@@ -58,7 +72,7 @@ fn decode_contents(contents: [u8]) -> History {
     for i, runs in take decoded { history.tests[wave[i]].runs = runs }
   }
 
-  history
+  (history, costs)
 }
 
 // Fails if a companion doesn't exist, or if the links have a cycle.

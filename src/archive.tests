@@ -2,7 +2,7 @@ import ./samples { Step, log_of, parse, small_log, tangled_history }
 
 test "every outcome is restored" (steps: List<Step>) {
   history = parse(log_of(steps))
-  expect decode(encode(history)) == history
+  expect decode(encode(history)).history == history
 }
 
 test "a file with any bit flipped, or cut short anywhere, is refused" {
@@ -37,7 +37,7 @@ test "a missing record or an extra one is refused, even under a good checksum" {
 
 test "every outcome is restored through chains of companions" (seed: u32) {
   history = tangled_history(seed, 20, 150)
-  expect decode(encode(history)) == history
+  expect decode(encode(history)).history == history
 }
 
 test "links that make a cycle, or lead to no test, are refused" {
@@ -54,6 +54,7 @@ test "a forged file is refused or read as a whole history, and never panics" (
   file = encode(tangled_history(1, 8, 80))
   var contents = copy unseal(file)
   contents[Int(position) % contents.size] = byte
-  history = decode(seal(contents)) catch :malformed { return }
-  expect decode(encode(history)) == history
+  forged = decode(seal(contents)) catch :malformed { return }
+  history = forged.history
+  expect decode(encode(history)).history == history
 }

@@ -2,26 +2,36 @@
 import cli
 import io
 import system
-import ./archive
+import ./archive { Archive }
 import ./history { History }
 import ./log
+import ./report
+
+const default_top = 10
 
 // Keeps years of test outcomes in a small file.
 type Command =
   | pack(log: cli.FileOrDash, Pack)          // compress a log into a history file
   | unpack(history: cli.FileOrDash, Unpack)  // restore the log from a history file
+  | costs(history: cli.FileOrDash, Costs)    // list the costliest tests in a history file
 
 data Pack {
-  out: cli.File,  // the history file to write
+  out: cli.File,            // the history file to write
+  top: Size = default_top,  // how many of the costliest tests to list
 }
 
 data Unpack {
   out: cli.File?,  // the log to write, in place of standard output
 }
 
+data Costs {
+  top: Size = default_top,  // how many tests to list
+}
+
 Command is cli.Cli
-Pack is cli.Cli { out as "-o --out HISTORY" }
+Pack is cli.Cli { out as "-o --out HISTORY", top as "-n --top N" }
 Unpack is cli.Cli { out as "-o --out LOG" }
+Costs is cli.Cli { top as "-n --top N" }
 
 table FailureKind | exit_code: u8 {
   bad_input       | 1
@@ -33,17 +43,23 @@ data Failure { kind: FailureKind, message: Text }
 
 fn pack(source: cli.FileOrDash, options: Pack) {
   refuse_to_overwrite(source, options.out)
-  history = read_log(source)
-  file = archive.encode_checked(history)
-  io.save_or_print(options.out.path(), add => add(file)) catch e { fail write_failure(e) }
+  (file, packed) = archive.encode_checked(read_log(source))
+
+  // The report goes to standard output, so the file can't, and `save` takes only a real file.
+  io.save(options.out.path(), file) catch e { fail write_failure(e) }
+  print_report(packed, options.top)
 }
 
 fn unpack(source: cli.FileOrDash, options: Unpack) {
   if options.out is some(out) { refuse_to_overwrite(source, out) }
-  history = read_history(source)
+  history = read_archive(source).history
   io.save_or_print(options.out?.path(), add => log.write(history, add)) catch e {
     fail write_failure(e)
   }
+}
+
+fn print_report(file: Archive, top: Size) {
+  io.with_stdout(add => add(report.describe(file, top))) catch e { fail write_failure(e) }
 }
 
 fn refuse_to_overwrite(source: cli.FileOrDash, out: cli.File) {
@@ -66,7 +82,7 @@ fn read_log(source: cli.FileOrDash) -> History {
   parser.finish()
 }
 
-fn read_history(source: cli.FileOrDash) -> History {
+fn read_archive(source: cli.FileOrDash) -> Archive {
   file = io.reader_or_stdin(source.path()).read_all() catch e { fail read_failure(e) }
   archive.decode(file) catch refusal { fail input_failure(source, refusal.message) }
 }
@@ -86,6 +102,7 @@ fn main() -> u8 {
     match command {
       :pack(source, options) => pack(source, options)
       :unpack(source, options) => unpack(source, options)
+      :costs(source, options) => print_report(read_archive(source), options.top)
     }
   } catch failure {
     return io.report(failure.kind.exit_code, "testpack: {system.unquoted_line(failure.message)}")

@@ -1,6 +1,6 @@
 // These tests run the real main on a simulated machine.
 import server/scenarios {
-  CommandResult, check_all_or_nothing, check_concurrent, read_file, run_command,
+  CommandResult, check_all_or_nothing, check_concurrent, read_file, read_file_bytes, run_command,
 }
 import ./samples { Step, log_of, small_log }
 
@@ -64,5 +64,16 @@ test "two commands at once act as if one ran after the other" with scenarios {
   with_tool(() => {
     expect run_command("pack - -o history", input: "test first\n").exit_code == 0
     check_concurrent("pack log -o history", second)
+  })
+}
+
+test "pack lists the costliest tests, and costs lists them again from the file" with scenarios {
+  with_tool(() => {
+    packed = run_command("pack log -o history -n 1")
+    size = (read_file_bytes("history") else []).size
+    expect packed.stdout.starts_with("10 outcomes of 4 tests in 5 builds take {size} bytes.\n")
+    expect packed.stdout.ends_with("companion\n    4        3  net/dns  -\n")
+    expect run_command("costs history --top 1") == packed
+    expect run_command("costs log") == refused(1, "log: it isn't a history file")
   })
 }
