@@ -45,8 +45,8 @@ fn pack(source: cli.FileOrDash, options: Pack) {
   refuse_to_overwrite(source, options.out)
   (file, packed) = archive.encode_checked(read_log(source))
 
-  // The report goes to standard output, so the file can't, and `save` takes only a real file.
-  io.save(options.out.path(), file) catch e { fail write_failure(e) }
+  // Unlike `save`, this refuses /dev/stdout, where the report would be mixed into the file.
+  io.save_with(options.out.path(), add => add(file)) catch e { fail write_failure(e) }
   print_report(packed, options.top)
 }
 

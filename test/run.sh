@@ -23,6 +23,11 @@ cmp history piped
 cat history | "$PROGRAM" unpack - -o restored
 cmp log restored
 
+# The report goes to standard output, so the history mustn't.
+"$PROGRAM" pack log -o /dev/stdout 2> err | cat > out
+test ! -s out
+test -s err
+
 head -c 12 history > short
 expect_exit 1 "$PROGRAM" unpack short
 grep -q 'damaged or cut short' err
