@@ -1,4 +1,4 @@
-import ./samples { Step, log_of, parse, small_log, tangled_history }
+import ./samples { Step, log_of, parse, small_log, tangled_history, to_text }
 
 test "every outcome is restored" (steps: List<Step>) {
   history = parse(log_of(steps))
@@ -57,4 +57,18 @@ test "a forged file is refused or read as a whole history, and never panics" (
   forged = decode(seal(contents)) catch :malformed { return }
   history = forged.history
   expect decode(encode(history)).history == history
+}
+
+const version_1: [u8] = embed "golden/version_1.tpk"
+
+// Any change to a model's numbers changes the format, and a round trip wouldn't notice.
+test "a file that was saved in version 1 is still restored" {
+  saved = decode(version_1)
+  text = to_text(saved.history)
+
+  // Those of the log that was packed.
+  expect (text.size, crc.crc32(0, text)) == (305264, 0x60585cb7)
+  expect saved.costs.any(cost => cost.method is :runs and cost.size > 1)
+  expect saved.costs.any(cost => cost.method is :coded)
+  expect saved.costs.any(cost => cost.method is :linked(_))
 }

@@ -33,3 +33,11 @@ test "an impossible catalog is refused" {
   expect decode(forge([0, 1, 0, 0xff, '\n', 4])) fails Impossible {}
   expect decode(forge([0, 0, 0])) fails Impossible {}
 }
+
+test "a forged catalog is refused or makes sense, and never panics" (position: u8, byte: u8) {
+  var plain: List<u8> = [2, 0, '1', '\n', 1, '9', '\n', 2, 0, 'a', '\n', 1, 'b', '\n', 1, 7]
+  plain[Int(position) % plain.size] = byte
+  history = decode(forge(plain)) catch _ { return }
+  starts = history.tests.map(subject => subject.runs[0].start)
+  expect starts.is_sorted() and starts.all(start => start <= history.builds.size)
+}
