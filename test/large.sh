@@ -1,0 +1,13 @@
+#!/bin/sh
+# Packs 50,000 tests over 20,000 builds, a log of 750 MB that's kept off the disk.
+set -eu
+
+make_log() { python3 "$(dirname "$0")/make_log.py" 50000 20000; }
+
+make_log | "$PROGRAM" pack - -o history > report
+grep -q '^750,250,000 outcomes of 50,000 tests in 20,000 builds' report
+test "$("$PROGRAM" unpack history | cksum)" = "$(make_log | cksum)"
+"$PROGRAM" costs history | cmp - report
+
+# Without companions, this would be over 4 MB.
+test "$(wc -c < history)" -lt 1200000
