@@ -35,6 +35,8 @@ pub data Archive { history: History, costs: List<Cost>, size: Size }
 // Returns the file, and what it decodes to. The log may be deleted once it's packed, so the two
 // histories are compared before anyone can save the file.
 pub fn encode_checked(history: History) -> (List<u8>, Archive) {
+  claim decode(result.0).history == history
+
   file = encode(history)
   restored = decode(file) catch refusal { panic("the new file was refused: {refusal.message}") }
   if restored.history != history { panic("the new file doesn't restore the history") }
