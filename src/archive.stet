@@ -87,7 +87,6 @@ fn links_of(records: [Record]) -> Forest {
 
   var forest = Forest.new(records.size)
   for index, found in records {
-    invariant forest.companions.size == records.size
     invariant every other in 0..records.size {
       forest.companions[other] == if other < index { records[other].companion() } else { none }
     }

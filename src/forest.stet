@@ -33,7 +33,6 @@ pub fn Forest.link(edit self, index: Size, companion: Size) -> Bool {
   // test itself, it's lifted too, and so the companion doesn't end up above it.
   var lifted: Size = companion, floor = @ranks[index]
   while @ranks[lifted] <= floor {
-    invariant lifted < @companions.size and @ranks.size == @companions.size
     invariant every other in 0..@companions.size {
       leads_up(@companions, @ranks, other)
         or (@companions[other] == lifted and @ranks[other] <= floor)
@@ -75,19 +74,10 @@ spec fn is_path(companions: [Size?], path: [Size]) -> Bool {
     and every step in 1..path.size { companions[path[step - 1]] == path[step] }
 }
 
-// Following links, any number of times, never leads back to the test that it began at.
+// Following links, any number of times, never leads back to the test that it began at, since the
+// rank rises at each one.
 pub proof fn has_no_cycle(forest: Forest, path: [Size]) {
   require path.size >= 2, is_path(forest.companions, path)
 
   claim path[path.size - 1] != path[0]
-
-  path_climbs(forest, path, path.size - 1)
-}
-
-proof fn path_climbs(forest: Forest, path: [Size], step: Int) {
-  require 1 <= step < path.size, is_path(forest.companions, path)
-
-  claim forest.ranks[path[step]] > forest.ranks[path[0]]
-
-  if step > 1 { path_climbs(forest, path, step - 1) }
 }

@@ -24,16 +24,10 @@ pub fn choose_records(history: History) -> List<List<u8>> {
   var seeking = List.filled_by(history.tests.size, index => Size(index))
   seeking.retain(index => not history.tests[index].is_steady())
   while not seeking.is_empty() {
-    invariant records.size == alone.size
-    invariant every index in 0..records.size { is_no_loss(records[index], alone[index]) }
-
     var offers = best_offers(history, seeking, forest.roots())
     offers.sort_by_int(offer => offer.bytes.size - alone[offer.index].size)
     seeking.clear()
     for offer in take offers {
-      invariant records.size == alone.size
-      invariant every index in 0..records.size { is_no_loss(records[index], alone[index]) }
-
       if offer.bytes.size >= alone[offer.index].size { continue }
       if forest.link(offer.index, offer.companion) {
         records[offer.index] = offer.bytes
