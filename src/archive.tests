@@ -35,6 +35,13 @@ test "a missing record or an extra one is refused, even under a good checksum" {
   expect decode(seal(concat([contents, [0]]))) fails :malformed
 }
 
+test "a file whose only test names a companion is refused" {
+  file = encode(parse("test a\nbuild 1 P\n"))
+  contents = unseal(file)
+  linked: [u8] = [1 * 3 + 2, each(0, 1), 0]  // The companion is itself, or doesn't exist.
+  expect decode(seal(concat([contents[..contents.size - 1], linked]))) fails :malformed
+}
+
 test "every outcome is restored through chains of companions" (seed: u32) {
   history = tangled_history(seed, 20, 150)
   expect decode(encode(history)).history == history

@@ -42,6 +42,11 @@ test "a failure has a message and an exit code, and changes no file" with scenar
       == refused(1, "standard input: line 2: the outcome of a isn't P, F, S, T or -")
     expect run_command("pack - -o other", input: "test a\ntest b\nbuild 1 P")
       == refused(1, "standard input: line 3: expected 2 outcomes, one for each test, but found 1")
+    expect run_command("pack - -o other", input: "a,1,pass\n")
+      == refused(1, "standard input: line 1: expected `test NAME` or `build ID OUTCOMES`")
+    expect run_command("pack - -o other", input: "test a\ntest a\n")
+      == refused(1, "standard input: line 2: there's already a test of this name")
+    expect run_command("unpack missing") == refused(2, `"missing": no such file or folder`)
     expect run_command("unpack log -o other") == refused(1, "log: it isn't a history file")
     expect run_command("pack missing -o other") == refused(2, `"missing": no such file or folder`)
     expect run_command("pack other -o other") == refused(2, "the output would replace the input")

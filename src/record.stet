@@ -61,6 +61,8 @@ pub fn Record.companion(self) -> Size? {
 // Returns the runs of the test at `index`. The history needs only its first run, and all of its
 // companion's.
 pub fn Record.decode(self, history: History, index: Size) -> List<Run> {
+  require if @companion() is some(companion) { companion < history.tests.size }
+
   (first, build_count) = (history.tests[index].runs[0], history.build_count())
   match @method {
     :runs => read_steps(@body, first, build_count)
