@@ -12,3 +12,14 @@
 4. A test is linked to a companion only if that saves more bytes than the link takes.
 5. A damaged history file is refused, and isn't restored as other outcomes.
 6. A pack that fails or is killed leaves my old history file as it was.
+
+## Other rules
+- A log comes back byte for byte, except that every line then ends in LF, and a byte-order mark, or a space after a build that has no tests, is dropped.
+- A log with any bad line is refused whole, with that line's number. A blank line is a bad one, and so is an empty name or ID, or one with a carriage return in it.
+- Two builds may have the same ID, as a rerun would.
+- A history holds at most 4,294,967,295 builds.
+- A steady test has no companion, and isn't anyone's.
+- Of two tests that want each other as a companion, the one that saves more gets the link, and the other looks elsewhere.
+- A test's cost is the bytes of its record, including its link but not its name or first outcome. Ten tests are listed unless `--top` says otherwise, and ties are in the order that the tests were added.
+- The report's count of outcomes includes absent ones, and leaves out the builds before a test was added.
+- `pack` writes its history to a file and never to a pipe, and neither command overwrites its own input.
