@@ -9,6 +9,9 @@ const min_range = 1 << 48
 // Rounding then wastes less than 1/256 of the range, even at the largest total.
 pub type Total = Int where 1 <= it <= 1 << 40
 
+// A bit's chance of being 0 is out of this total.
+pub const certainty = 1 << 12
+
 // The bytes aren't any that an Encoder could have written.
 pub data BadStream {}
 
@@ -23,34 +26,49 @@ pub inline fn Encoder.put(edit self, start: Int, size: Int, total: Total) {
   unit = @range / total
   @low += unit * start
   @range = unit * size
+  @widen()
+}
+
+// The same as `put`, for a 0 that has the numbers below `chance`, or a 1 that has the rest. Bits
+// are too hard to predict for a branch, so `ones` is 0 for a 0, and -1 for a 1.
+pub inline fn Encoder.put_bit(edit self, ones: Int, chance: Int) {
+  require -1 <= ones <= 0, 0 <= chance < certainty
+
+  unit = @range >> 12
+  @low += unit * (chance & ones)
+  @range = unit * ((chance ^ ones) + (ones & (certainty + 1)))
+  @widen()
+}
+
+inline fn Encoder.widen(edit self) {
   while @range < min_range {
-    @shift_byte()
+    shift_byte(edit @output, @low)
+    @low = (@low & (min_range - 1)) << 8
     @range <<= 8
   }
 }
 
 // One more byte is always enough, since the decoder reads zeros after the end.
 pub fn Encoder.finish(take self) -> List<u8> {
-  @low = @low.round_up(min_range)
-  @shift_byte()
+  shift_byte(edit @output, @low.round_up(min_range))
   @output
 }
 
-fn Encoder.shift_byte(edit self) {
-  if @low >= full_range {
+// Writes the top byte of the window.
+fn shift_byte(edit output: List<u8>, low: Int) {
+  if low >= full_range {
     // Carry into the bytes that have been written. The whole number is a fraction below 1, so they
     // can't all be 0xff.
-    var at = @output.size - 1
-    while @output[at] == 0xff {
-      @output[at] = 0
+    var at = output.size - 1
+    while output[at] == 0xff {
+      output[at] = 0
       at -= 1
     }
 
-    @output[at] += 1
+    output[at] += 1
   }
 
-  @output.push(u8.wrap(@low >> 48))
-  @low = (@low & (min_range - 1)) << 8
+  output.push(u8.wrap(low >> 48))
 }
 
 // `offset` is how far the coded number is above the bottom of the range.
@@ -75,6 +93,25 @@ pub inline fn Decoder.skip(edit self, start: Int, size: Int, total: Total) {
   unit = @range / total
   @offset -= unit * start
   @range = unit * size
+  @widen()
+}
+
+// Reads what `put_bit` wrote, and returns its `ones`.
+pub inline fn Decoder.read_bit(edit self, chance: Int) -> Int {
+  require 0 <= chance < certainty
+
+  unit = @range >> 12
+  (split, end) = (unit * chance, unit * certainty)
+  if @offset >= end { fail BadStream {} }
+  ones = -Int(@offset >= split)
+  above = end - split
+  @range = if @offset >= split { above } else { split }
+  @offset -= split & ones
+  @widen()
+  ones
+}
+
+inline fn Decoder.widen(edit self) {
   while @range < min_range {
     @shift_byte()
     @range <<= 8
@@ -89,7 +126,7 @@ pub fn Decoder.finish(self) {
 // The window ends up holding the encoder's last byte, and then zeros.
 fn Decoder.end(self) -> Int { @input.size + window_bytes - 1 }
 
-fn Decoder.shift_byte(edit self) {
+inline fn Decoder.shift_byte(edit self) {
   if @at >= @end() { fail BadStream {} }
   @offset = (@offset << 8) + (@input.get(@at) else 0)
   @at += 1
