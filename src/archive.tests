@@ -1,4 +1,7 @@
-import ./samples { Step, log_of, parse, small_log, tangled_history, to_text }
+import ./plain/archive as plain
+import ./plain/history as plain_history
+import ./plain/log as plain_log
+import ./samples { Step, log_of, parse, plain_of, project_log, small_log, tangled_history, to_text }
 
 test "every outcome is restored" (steps: List<Step>) {
   history = parse(log_of(steps))
@@ -78,4 +81,30 @@ test "a file that was saved in version 1 is still restored" {
   expect saved.costs.any(cost => cost.method is :runs and cost.size > 1)
   expect saved.costs.any(cost => cost.method is :coded)
   expect saved.costs.any(cost => cost.method is :linked(_))
+}
+
+test "a project's log is packed into the plain version's bytes" (seed: u32) {
+  (test_count, build_count) = each((12, 40), (90, 300))
+  text = project_log(seed, test_count, build_count)
+  (file, restored) = encode_checked(parse(text))
+  expect unseal(file) == plain.encode(plain_log.parse(text))
+  expect to_text(restored.history) == text
+}
+
+test "any other history is packed into the plain version's bytes" (steps: List<Step>, seed: u32) {
+  for history in [parse(log_of(steps)), tangled_history(seed, 20, 150)] {
+    expect unseal(encode(history)) == plain.encode(plain_of(history))
+  }
+}
+
+test "a real file is packed again into the bytes that the first release wrote" {
+  expect encode(parse(to_text(decode(version_1).history))) == version_1
+}
+
+test "a forged file is read or refused as the plain version does" (position: u16, byte: u8) {
+  var contents = copy unseal(encode(parse(project_log(1, 24, 100))))
+  contents[Int(position) % contents.size] = byte
+  found: plain_history.History? = plain_of(decode(seal(contents)).history) catch _ { none }
+  expected: plain_history.History? = plain.decode(contents) catch _ { none }
+  expect found == expected
 }

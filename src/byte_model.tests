@@ -1,5 +1,5 @@
 import random
-import ./plain_byte_model
+import ./plain/byte_model as plain
 
 test "any bytes are restored" (bytes: List<u8>) {
   expect decompress(compress(bytes), bytes.size) == bytes
@@ -20,14 +20,14 @@ test "a size that the input can't hold is refused" {
 test "the bytes are the plain version's" (bytes: List<u8>, seed: u32) {
   var rng = random.new(seed)
   hashes = List.filled_by(600, _ => "0123456789abcdef\n"[rng.below(17)])
-  expect compress(bytes + hashes) == plain_byte_model.compress(bytes + hashes)
+  expect compress(bytes + hashes) == plain.compress(bytes + hashes)
 }
 
 test "any input is read or refused as the plain version does" (input: List<u8>, size: u8) {
   sample = compress("a sample, a sample") + input
   for bytes in [input, sample] {
     found: List<u8>? = decompress(bytes, size) catch _ { none }
-    expected: List<u8>? = plain_byte_model.decompress(bytes, size) catch _ { none }
+    expected: List<u8>? = plain.decompress(bytes, size) catch _ { none }
     expect found == expected
   }
 }

@@ -2,6 +2,7 @@
 import random
 import ./history { History, Outcome, Run, Test }
 import ./log
+import ./plain/history as plain
 
 pub fn parse(text: Str) -> History {
   var parser = log.Parser.new()
@@ -101,4 +102,44 @@ pub fn tangled_history(seed: Int, test_count: Int, build_count: Int) -> History 
   }
 
   history
+}
+
+pub fn plain_of(history: History) -> plain.History {
+  plain.History {
+    builds: history.builds,
+    tests: history.tests.map(subject => plain.Test { name: subject.name, runs: subject.runs }),
+  }
+}
+
+// A log like a real project's. The tests of a suite nearly always agree, though some are flaky, and
+// some builds leave out most suites. New tests join the last suite, an earlier one or a new one.
+pub fn project_log(seed: Int, test_count: Int, build_count: Int) -> Text {
+  var rng = random.new(seed), text = "", suites = List<Int>(), flakiness = List<F64>()
+  var suite_count = 1
+  partial_chance = [0.01, 0.1, 0.3][rng.below(3)]
+  for build in 0..build_count {
+    while suites.size < test_count / 2 + test_count * (build + 1) / (2 * build_count) {
+      text.add("test suite/case_{suites.size}\n")
+      if rng.chance(4.0 / F64(test_count)) { suite_count += 1 }
+      suites.push(if rng.chance(0.15) { rng.below(suite_count) } else { suite_count - 1 })
+      flakiness.push(if rng.chance(0.12) { rng.float() * rng.float() / 4.0 } else { 0.0 })
+    }
+
+    is_partial = rng.chance(partial_chance)
+    usual = List.filled_by(suite_count, _ => match rng.below(100) {
+      0..=79 if is_partial => u8('-')
+      97..=99 => "FST"[rng.below(3)]
+      else => 'P'
+    })
+
+    letters = List.filled_by(suites.size, i => if rng.chance(flakiness[i]) {
+      'F'
+    } else {
+      usual[suites[i]]
+    })
+
+    text.add("build {build} {letters.utf8_lossy()}".trim_end() + "\n")
+  }
+
+  text
 }

@@ -1,4 +1,4 @@
-// The plain version of byte_model, which has to write the very same bytes.
+// The plain version of byte_model.
 import ./range_coder { Decoder, Encoder }
 
 const certainty = 1 << 12

@@ -1,0 +1,90 @@
+// The plain version of record.
+import cursor { Cursor }
+import leb128
+import ./catalog { Impossible }
+import ../history as real { Run }
+import ./history { History, Test }
+import ./outcome_model
+
+pub type Method = runs | coded | linked(companion: Size)
+
+const method_count = 3
+
+// Returns the record of a test that has no companion.
+pub fn alone(subject: Test, build_count: u32) -> List<u8> {
+  if subject.is_steady() { return frame(:runs, steps_of(subject.runs)) }
+  frame(:coded, outcome_model.encode(subject.runs, [], build_count))
+}
+
+pub fn linked(history: History, index: Size, companion: Size) -> List<u8> {
+  (own, theirs) = (history.tests[index].runs, history.tests[companion].runs)
+  frame(:linked(companion), outcome_model.encode(own, theirs, history.build_count()))
+}
+
+fn frame(method: Method, body: [u8]) -> List<u8> {
+  var output = List<u8>()
+  match method {
+    :runs => leb128.put(edit output, u64(body.size * method_count))
+    :coded => leb128.put(edit output, u64(body.size * method_count + 1))
+    :linked(companion) => {
+      leb128.put(edit output, u64(body.size * method_count + 2))
+      leb128.put(edit output, u64(companion))
+    }
+  }
+
+  output.extend(body)
+  output
+}
+
+// A record that's been found in a file, and not yet decoded.
+pub data Record { method: Method, body: [u8] }
+
+pub fn read(edit input: Cursor) -> Record {
+  head = input.varint_size()
+  method: Method = match head % method_count {
+    0 => :runs
+    1 => :coded
+    else => :linked(input.varint_size())
+  }
+
+  Record { method, body: input.bytes(head / method_count) }
+}
+
+pub fn Record.companion(self) -> Size? {
+  if @method is :linked(companion) { companion } else { none }
+}
+
+// Returns the runs of the test at `index`. The history needs only its first run, and all of its
+// companion's.
+pub fn Record.decode(self, history: History, index: Size) -> List<Run> {
+  require if @companion() is some(companion) { companion < history.tests.size }
+
+  (first, build_count) = (history.tests[index].runs[0], history.build_count())
+  match @method {
+    :runs => read_steps(@body, first, build_count)
+    :coded => outcome_model.decode(@body, first, [], build_count)
+    :linked(companion) =>
+      outcome_model.decode(@body, first, history.tests[companion].runs, build_count)
+  }
+}
+
+fn steps_of(runs: [Run]) -> List<u8> {
+  var body = List<u8>()
+  for i in 1..runs.size { catalog.put_step(edit body, runs[i - 1].start, runs[i]) }
+  body
+}
+
+fn read_steps(body: [u8], first: Run, build_count: u32) -> List<Run> {
+  var runs: List<Run> = [first], input = cursor.new(body), previous = first
+  while not input.is_at_end() {
+    run = catalog.read_step(edit input, previous.start)
+    if not (previous.start < run.start < build_count) or run.outcome == previous.outcome {
+      fail Impossible {}
+    }
+
+    runs.push(run)
+    previous = run
+  }
+
+  runs
+}
