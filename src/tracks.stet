@@ -1,0 +1,177 @@
+// Keeps runs in about a byte each, and keeps them once for all the tests that have them.
+//
+// A test that was added later than the rest of its suite usually has the same outcomes from then
+// on. So what's shared is the end of a list of runs: the list is a track, and the end is a tail.
+//
+// A run's first byte has its outcome in bits 4 to 6, and the low four bits of its length. Any more
+// bytes have the top bit set, and seven more bits of the length. So the bytes of a tail are the
+// same wherever it's kept, and they can be read from either end.
+import xxh
+import ./history { Outcome, Run }
+
+const more: u8 = 0x80
+
+// The last `count` runs of a track, which take `size` bytes. The first begins at the build `start`.
+// If there are none, that's the end of the history.
+pub data Tail { track: u32, start: u32, count: u32, size: Size }
+
+pub fn Tail.empty(end: u32) -> Tail { Tail { track: 0, start: end, count: 0, size: 0 } }
+
+// A test doesn't exist before its first run. Each later run starts at a later build, and has a
+// different outcome from the one before it. A test that was added after the last build has one
+// empty run, which is absent.
+pub data Test { first: Run, tail: Tail }
+
+type Track { start: u32, count: u32, bytes: List<u8> }
+
+// Track 0 is empty. `by_ending` finds the latest track whose last 1, 2, 4 or more bytes have a
+// hash.
+pub type Tracks {
+  list: List<Track> = [Track { start: 0, count: 0, bytes: [] }],
+  by_ending: Map<u64, u32> = Map(),
+}
+
+pub fn Tracks.new() -> Tracks { Tracks {} }
+
+pub fn Tracks.count(self) -> Size { @list.size }
+
+pub fn Tracks.bytes(self, tail: Tail) -> [u8] { @list[tail.track].bytes.last_items(tail.size) }
+
+// Returns all of a track.
+pub fn Tracks.whole(self, track: u32) -> Tail {
+  found = @list[track]
+  Tail { track, start: found.start, count: found.count, size: found.bytes.size }
+}
+
+// Keeps a test's runs, the last of which ends at `end`. They're likeliest to be shared if older
+// tests are added first.
+pub fn Tracks.add(edit self, take runs: Recorder, end: u32) -> Test {
+  (first, start, count) = (runs.first, runs.second_start, runs.count)
+  if count == 0 { return Test { first, tail: Tail.empty(end) } }
+  var bytes = take runs.bytes
+  put_run(edit bytes, runs.last.outcome, end - runs.last.start)
+  (size, longest) = (bytes.size, u64(bytes.size).bit_width() - 1)
+  if @by_ending.get(hash_ending(bytes, longest)) is some(track)
+      and @list[track].bytes.ends_with(bytes) {
+    return Test { first, tail: Tail { track, start, count, size } }
+  }
+
+  track = u32(@list.size)
+  for power in 0..=longest { @by_ending[hash_ending(bytes, power)] = track }
+  bytes.shrink_to_fit()
+  @list.push(Track { start, count, bytes })
+  Test { first, tail: Tail { track, start, count, size } }
+}
+
+fn hash_ending(bytes: [u8], power: Int) -> u64 { xxh.xxh64(bytes.last_items(1 << power)) }
+
+// Frees the memory that's only needed to add tests.
+pub fn Tracks.finish(edit self) { @by_ending = Map() }
+
+// Collects one test's runs. `bytes` has those between the first and the last.
+pub type Recorder {
+  first: Run,
+  last: Run,
+  second_start: u32 = 0,
+  count: u32 = 0,
+  bytes: List<u8> = [],
+}
+
+pub fn Recorder.new(first: Run) -> Recorder { Recorder { first, last: first } }
+
+// The outcome has to be a new one. If the first run would be left empty, this one takes its place.
+pub inline fn Recorder.add(edit self, run: Run) {
+  if @count > 0 {
+    put_run(edit @bytes, @last.outcome, run.start - @last.start)
+    @count += 1
+  } else if run.start > @first.start {
+    (@second_start, @count) = (run.start, 1)
+  } else {
+    @first = run
+  }
+
+  @last = run
+}
+
+// Adds a test's runs from a later part of the history, which has the builds from `offset` to `end`,
+// and numbers them from 0.
+pub fn Recorder.append(edit self, tracks: Tracks, part: Test, offset: u32, end: u32) {
+  if part.first.outcome != @last.outcome {
+    @add(Run { start: offset + part.first.start, outcome: part.first.outcome })
+  }
+
+  if part.tail.count == 0 { return }
+  bytes = tracks.bytes(part.tail)
+  @add(Run { start: offset + part.tail.start, outcome: outcome_of(bytes[0]) })
+  (last, rest) = split_last(bytes, end)
+  @bytes.extend(rest)
+  (@last, @count) = (last, @count + part.tail.count - 1)
+}
+
+inline fn put_run(edit bytes: List<u8>, outcome: Outcome, length: u32) {
+  bytes.push(u8((Int(outcome) << 4) + (Int(length) & 15)))
+  var rest = length >> 4
+  while rest > 0 {
+    bytes.push(more | u8(rest & 127))
+    rest >>= 7
+  }
+}
+
+inline fn outcome_of(byte: u8) -> Outcome { Outcome.all[Int(byte >> 4)] }
+
+// Returns the last run, which ends at `end`, and the bytes before it.
+fn split_last(bytes: [u8], end: u32) -> (Run, [u8]) {
+  var at = bytes.size - 1, length = 0
+  while bytes[at] >= more {
+    length = (length << 7) + Int(bytes[at] - more)
+    at -= 1
+  }
+
+  start = u32(end - (length << 4) - Int(bytes[at] & 15))
+  (Run { start, outcome: outcome_of(bytes[at]) }, bytes[..at])
+}
+
+// Goes through a test's runs. It's at the one from `start` to `end`. After the last run, both of
+// those are the end of the history.
+pub type Reader {
+  pub readonly start: u32,
+  pub readonly end: u32,
+  pub readonly outcome: Outcome,
+  bytes: [u8],
+  at: Size = 0,
+}
+
+pub fn Tracks.reader(self, subject: Test) -> Reader {
+  Reader {
+    start: subject.first.start,
+    end: subject.tail.start,
+    outcome: subject.first.outcome,
+    bytes: @bytes(subject.tail),
+  }
+}
+
+pub inline fn Reader.run(self) -> Run { Run { start: @start, outcome: @outcome } }
+
+pub inline fn Reader.advance(edit self) {
+  @start = @end
+  head = @bytes.get(@at) else return
+  @outcome = outcome_of(head)
+  @end += u32(head & 15)
+  @at += 1
+  var shift = 4
+  while @bytes.get(@at) is some(byte) and byte >= more {
+    @end += u32(byte - more) << shift
+    shift += 7
+    @at += 1
+  }
+}
+
+pub fn Tracks.runs(self, subject: Test) -> List<Run> {
+  var reader = @reader(subject), runs = List<Run>()
+  for _ in 0..=subject.tail.count {
+    runs.push(reader.run())
+    reader.advance()
+  }
+
+  runs
+}

@@ -1,0 +1,78 @@
+import ./history { max_builds }
+
+data Spell { outcome: Outcome, extra_builds: u16, scale: Scale }
+type Scale = Int where 0 <= it <= 2
+
+// Returns the runs, and the build at which the last one ends.
+fn runs_of(spells: [Spell]) -> (List<Run>, u32) {
+  var runs = List<Run>(), end: u32 = 0
+  for spell in spells {
+    if runs.last()?.outcome != spell.outcome {
+      runs.push(Run { start: end, outcome: spell.outcome })
+    }
+
+    end += (u32(spell.extra_builds) << (2 * spell.scale)) + 1
+  }
+
+  (runs, end)
+}
+
+fn record(runs: [Run]) -> Recorder {
+  var recorder = Recorder.new(runs[0])
+  for run in runs[1..] { recorder.add(run) }
+  recorder
+}
+
+test "runs are read back, and every later part of them shares their track" (
+  first: Spell,
+  later: List<Spell>,
+) {
+  (runs, end) = runs_of([first] + later)
+  var tracks = Tracks.new()
+  for from in 0..runs.size {
+    added = tracks.add(record(runs[from..]), end)
+    expect tracks.runs(added) == runs[from..]
+  }
+
+  expect tracks.count() == 1 + Int(runs.size > 1)
+}
+
+test "runs that only end alike aren't mixed up" (
+  earlier: List<(Spell, Spell)>,
+  ending: List<Spell>,
+) {
+  var tracks = Tracks.new(), added = List<(Test, List<Run>)>()
+  for (first, second) in earlier {
+    (runs, end) = runs_of([first, second] + ending)
+    added.push((tracks.add(record(runs), end), runs))
+  }
+
+  for (subject, runs) in added { expect tracks.runs(subject) == runs }
+}
+
+test "the longest run is read back" {
+  runs = [Run { start: 0, outcome: :passed }, Run { start: 1, outcome: :absent }]
+  var tracks = Tracks.new()
+  added = tracks.add(record(runs), max_builds)
+  var reader = tracks.reader(added)
+  reader.advance()
+  expect (reader.run(), reader.end) == (runs[1], max_builds)
+  reader.advance()
+  expect (reader.start, reader.end) == (max_builds, max_builds)
+}
+
+test "two parts are joined into the runs of the whole" (a: List<Spell>, b: Spell, c: List<Spell>) {
+  (early, middle) = runs_of(a)
+  (late, length) = runs_of([b] + c)
+  var parts = Tracks.new(), tracks = Tracks.new()
+  part = parts.add(record(late), length)
+  var recorder = if a.is_empty() {
+    Recorder.new(Run { start: 0, outcome: :absent })
+  } else {
+    record(early)
+  }
+
+  recorder.append(parts, part, middle, middle + length)
+  joined = tracks.add(recorder, middle + length)
+  expect tracks.runs(joined) == runs_of(a + [b] + c).0
+}
