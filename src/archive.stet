@@ -13,6 +13,7 @@ import ./forest { Forest }
 import ./history { History }
 import ./linking
 import ./record { Method, Record }
+import ./tracks { Recorder }
 
 const magic = "TPK"
 const version: u8 = 1
@@ -35,11 +36,11 @@ pub data Archive { history: History, costs: List<Cost>, size: Size }
 // Returns the file, and what it decodes to. The log may be deleted once it's packed, so the two
 // histories are compared before anyone can save the file.
 pub fn encode_checked(history: History) -> (List<u8>, Archive) {
-  claim decode(result.0).history == history
+  claim decode(result.0).history.is_same_as(history)
 
   file = encode(history)
   restored = decode(file) catch refusal { panic("the new file was refused: {refusal.message}") }
-  if restored.history != history { panic("the new file doesn't restore the history") }
+  if not restored.history.is_same_as(history) { panic("the new file doesn't restore the history") }
   (file, restored)
 }
 
@@ -70,10 +71,13 @@ fn decode_contents(contents: [u8]) -> (History, List<Cost>) {
   if not input.is_at_end() { fail Impossible {} }
 
   for wave in links_of(records).waves() {
-    decoded = parallel.map(wave, index => records[index].decode(history, index))
-    for i, runs in take decoded { history.tests[wave[i]].runs = runs }
+    decoded = parallel.map(wave, index => Recorder.of(records[index].decode(history, index)))
+    for i, runs in take decoded {
+      history.tests[wave[i]] = history.tracks.add(runs, history.build_count())
+    }
   }
 
+  history.tracks.finish()
   (history, costs)
 }
 

@@ -5,7 +5,7 @@ import ./samples { Step, log_of, parse, plain_of, project_log, small_log, tangle
 
 test "every outcome is restored" (steps: List<Step>) {
   history = parse(log_of(steps))
-  expect decode(encode(history)).history == history
+  expect plain_of(decode(encode(history)).history) == plain_of(history)
 }
 
 test "a file with any bit flipped, or cut short anywhere, is refused" {
@@ -47,7 +47,7 @@ test "a file whose only test names a companion is refused" {
 
 test "every outcome is restored through chains of companions" (seed: u32) {
   history = tangled_history(seed, 20, 150)
-  expect decode(encode(history)).history == history
+  expect plain_of(decode(encode(history)).history) == plain_of(history)
 }
 
 test "links that make a cycle, or lead to no test, are refused" {
@@ -66,7 +66,7 @@ test "a forged file is refused or read as a whole history, and never panics" (
   contents[Int(position) % contents.size] = byte
   forged = decode(seal(contents)) catch :malformed { return }
   history = forged.history
-  expect decode(encode(history)).history == history
+  expect plain_of(decode(encode(history)).history) == plain_of(history)
 }
 
 const version_1: [u8] = embed "golden/version_1.tpk"
@@ -107,4 +107,14 @@ test "a forged file is read or refused as the plain version does" (position: u16
   found: plain_history.History? = plain_of(decode(seal(contents)).history) catch _ { none }
   expected: plain_history.History? = plain.decode(contents) catch _ { none }
   expect found == expected
+}
+
+test "the check before saving sees any difference between two histories" (
+  steps: List<Step>,
+  last: Step,
+  other: Step,
+) {
+  (a, b) = (parse(log_of(steps + [last])), parse(log_of(steps + [other]), 2))
+  expect a.is_same_as(b) == (plain_of(a) == plain_of(b))
+  expect a.is_same_as(parse(log_of(steps + [last]), 2))
 }

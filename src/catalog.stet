@@ -10,7 +10,8 @@
 import cursor { Cursor }
 import leb128
 import ./byte_model
-import ./history { History, Outcome, Run, Test, max_builds, outcome_count }
+import ./history { History, Outcome, Run, max_builds, outcome_count }
+import ./tracks { Tail, Test, Tracks }
 
 // The bytes are all there, but they describe something that can't be.
 pub data Impossible {}
@@ -18,11 +19,11 @@ pub data Impossible {}
 pub fn encode(history: History) -> List<u8> {
   var plain = List<u8>()
   put_names(edit plain, history.builds)
-  put_names(edit plain, history.tests.map(subject => subject.name))
+  put_names(edit plain, history.names)
   var previous_start = u32(0)
   for subject in history.tests {
-    put_step(edit plain, previous_start, subject.runs[0])
-    previous_start = subject.runs[0].start
+    put_step(edit plain, previous_start, subject.first)
+    previous_start = subject.first.start
   }
 
   var output = List<u8>()
@@ -39,16 +40,17 @@ pub fn decode(bytes: [u8]) -> History {
   var input = cursor.new(plain)
   builds = read_names(edit input)
   if builds.size > max_builds { fail Impossible {} }
+  names = read_names(edit input)
   var tests = List<Test>(), previous_start = u32(0)
-  for name in read_names(edit input) {
+  for _ in names {
     first = read_step(edit input, previous_start)
     if first.start > builds.size { fail Impossible {} }
-    tests.push(Test { name, runs: [first] })
+    tests.push(Test { first, tail: Tail.empty(u32(builds.size)) })
     previous_start = first.start
   }
 
   if not input.is_at_end() { fail Impossible {} }
-  History { builds, tests }
+  History { builds, names, tests, tracks: Tracks.new() }
 }
 
 // A step is one varint, with a run's outcome and how many builds after `from` it starts.

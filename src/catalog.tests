@@ -1,6 +1,7 @@
-import ./samples { Step, log_of, parse, small_log }
+import ./plain/history as plain_history
+import ./samples { Step, log_of, parse, plain_of, small_log }
 
-fn with_first_runs_only(take history: History) -> History {
+fn with_first_runs_only(take history: plain_history.History) -> plain_history.History {
   for edit subject in history.tests { subject.runs.truncate(1) }
   history
 }
@@ -18,12 +19,12 @@ test "the format, worked by hand" {
 
 test "names and first runs are restored" (steps: List<Step>) {
   history = parse(each(log_of(steps), small_log))
-  expect decode(encode(history)) == with_first_runs_only(history)
+  expect plain_of(decode(encode(history))) == with_first_runs_only(plain_of(history))
 }
 
 test "names may share half of a character" {
   history = parse("test é\ntest è\n")
-  expect decode(encode(history)) == history
+  expect plain_of(decode(encode(history))) == plain_of(history)
 }
 
 test "an impossible catalog is refused" {
@@ -38,6 +39,6 @@ test "a forged catalog is refused or makes sense, and never panics" (position: u
   var plain: List<u8> = [2, 0, '1', '\n', 1, '9', '\n', 2, 0, 'a', '\n', 1, 'b', '\n', 1, 7]
   plain[Int(position) % plain.size] = byte
   history = decode(forge(plain)) catch _ { return }
-  starts = history.tests.map(subject => subject.runs[0].start)
+  starts = history.tests.map(subject => subject.first.start)
   expect starts.is_sorted() and starts.all(start => start <= history.builds.size)
 }

@@ -1,5 +1,6 @@
 // The outcomes of every test in every build, as they're held in memory. Nearly all outcomes repeat
 // the one before, so a test keeps only the builds at which its outcome changes.
+import ./tracks { Test, Tracks }
 
 pub table Outcome | letter: u8 {
   passed          | 'P'
@@ -31,19 +32,29 @@ pub const max_builds = 0xffff_ffff
 // An outcome that lasts from the build `start` until the next run starts, or the history ends.
 pub data Run { start: u32, outcome: Outcome }
 
-// A test doesn't exist before its first run. Each later run starts at a later build, and has a
-// different outcome from the one before it. A test that was added after the last build has one
-// empty run, which is absent.
-pub data Test { name: Text, runs: List<Run> }
-
-// The tests are in the order that they were added, and `builds` has each build's ID.
-pub data History { builds: List<Text>, tests: List<Test> }
+// The tests and their names are in the order that they were added, and `builds` has each build's
+// ID.
+pub data History { builds: List<Text>, names: List<Text>, tests: List<Test>, tracks: Tracks }
 
 pub fn History.build_count(self) -> u32 { u32(@builds.size) }
 
-const max_steady_changes = 4
+pub fn History.runs(self, index: Size) -> List<Run> { @tracks.runs(@tests[index]) }
 
-pub fn Test.change_count(self) -> Int { @runs.size - 1 }
+// Two histories may share their runs in different ways, so `==` would ask too much.
+pub fn History.is_same_as(self, other: History) -> Bool {
+  if @builds != other.builds or @names != other.names or @tests.size != other.tests.size {
+    return false
+  }
 
-// A steady test is stored as runs. The others are unstable, and are arithmetic-coded.
-pub fn Test.is_steady(self) -> Bool { @change_count() <= max_steady_changes }
+  for index, own in @tests {
+    theirs = other.tests[index]
+    if index > 0 and own == @tests[index - 1] and theirs == other.tests[index - 1] { continue }
+    if own.first != theirs.first
+        or own.tail.start != theirs.tail.start
+        or @tracks.bytes(own.tail) != other.tracks.bytes(theirs.tail) {
+      return false
+    }
+  }
+
+  true
+}

@@ -15,11 +15,11 @@ pub fn choose_records(history: History) -> List<List<u8>> {
   claim result.size == history.tests.size
 
   // A link is kept only if it saves more bytes than it takes.
-  claim every index in 0..result.size {
-    is_no_loss(result[index], record.alone(history.tests[index], history.build_count()))
+  tested claim every index in 0..result.size {
+    is_no_loss(result[index], record.alone(history, index))
   }
 
-  alone = parallel.map(history.tests, subject => record.alone(subject, history.build_count()))
+  alone = parallel.filled_by(history.tests.size, index => record.alone(history, index))
   var records = copy alone, forest = Forest.new(history.tests.size)
   var seeking = List.filled_by(history.tests.size, index => Size(index))
   seeking.retain(index => not history.tests[index].is_steady())

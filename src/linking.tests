@@ -47,7 +47,7 @@ test "a link that saves no more than it takes is left out" (seed: u32) {
   for index, bytes in choose_records(history) {
     var input = cursor.new(bytes)
     if record.read(edit input).companion() is not none {
-      expect bytes.size < record.alone(history.tests[index], 40).size
+      expect bytes.size < record.alone(history, index).size
     }
   }
 }

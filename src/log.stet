@@ -2,8 +2,9 @@
 //
 //   test NAME           adds a test
 //   build ID OUTCOMES   has one letter for each test that has been added so far, in that order
-import masks
-import ./history { History, Outcome, Run, Test, max_builds }
+import ./history { History, Run, max_builds }
+import ./segment { Segment }
+import ./tracks { Recorder, Test, Tracks }
 
 pub type Problem =
   | unknown_line
@@ -27,86 +28,84 @@ pub fn Problem.message(self) -> Text {
   }
 }
 
-pub type Parser {
-  history: History = History { builds: [], tests: [] },
+// Puts a log's segments together, and checks what no segment could know by itself.
+pub type Joiner {
+  builds: List<Text> = [],
   names: Set<Text> = Set(),
-  latest: List<u8> = [],  // The letters of the last build.
+  first_builds: List<u32> = [],  // For each test, the build that it was added before.
+  parts: List<Part> = [],
   line_count: Int = 0,
 }
 
-pub fn Parser.new() -> Parser { Parser {} }
+// The outcomes in the builds from `offset` to `end`.
+type Part { offset: u32, end: u32, rows: segment.Rows }
 
-// Reads the next line, which comes without its ending. After a failure, discard the parser.
-pub fn Parser.add_line(edit self, line: [u8]) {
-  @line_count += 1
+pub fn Joiner.new() -> Joiner { Joiner {} }
+
+// Takes the next segment, or fails at its first bad line. After a failure, discard the joiner.
+pub fn Joiner.add(edit self, take next: Segment) {
+  offset = u32(@builds.size)
   {
-    if line.strip_prefix("build ") is some(rest) {
-      (id, letters) = rest.cut(' ')
-      @add_build(parse_name(id), letters else [])
-    } else {
-      @add_test(parse_name(line.strip_prefix("test ") else fail Problem.unknown_line))
+    for line in take next.lines {
+      @line_count += 1
+      @add_line(line)
     }
   } catch problem {
     fail BadLine { number: @line_count, problem }
   }
-}
 
-pub fn Parser.finish(take self) -> History { @history }
-
-// A carriage return at the end of a name would be read back as part of the line's ending.
-fn parse_name(bytes: [u8]) -> Str {
-  if bytes.is_empty() or bytes.has('\r') { fail Problem.bad_name }
-  bytes.utf8() else fail Problem.bad_name
-}
-
-fn Parser.add_test(edit self, name: Str) {
-  if @names.has(name) { fail Problem.repeated_test }
-  @names.add(name)
-  first = Run { start: @history.build_count(), outcome: :absent }
-  @history.tests.push(Test { name, runs: [first] })
-  @latest.push(first.outcome.letter)
-}
-
-fn Parser.add_build(edit self, id: Str, letters: [u8]) {
-  if letters.size != @latest.size { fail Problem.wrong_count(letters.size, @latest.size) }
-  if @history.builds.size == max_builds { fail Problem.too_many_builds }
-  build = @history.build_count()
-
-  // A letter that hasn't changed is known to be valid, so only the others are looked at.
-  for index in differences(@latest, letters) {
-    edit changed = @history.tests[index]
-    outcome = Outcome.from_letter(letters[index]) else fail Problem.bad_letter(changed.name)
-    if changed.runs.size == 1 and changed.runs[0].start == build {
-      changed.runs[0].outcome = outcome
-    } else {
-      changed.runs.push(Run { start: build, outcome })
-    }
+  if @builds.size > offset {
+    @parts.push(Part { offset, end: u32(@builds.size), rows: next.rows })
   }
-
-  @latest.copy_from(letters)
-  @history.builds.push(id)
 }
 
-// Returns the positions at which two rows differ, comparing 64 letters at a time.
-simd fn differences(before: [u8], after: [u8]) -> List<Int> {
-  require before.size == after.size
+fn Joiner.add_line(edit self, take line: segment.Line) {
+  match take line {
+    :new_test(name) => {
+      if @names.has(name) { fail Problem.repeated_test }
+      @names.add(name)
+      @first_builds.push(u32(@builds.size))
+    }
+    :build(id, letter_count, bad_letter) => {
+      if letter_count != @names.size { fail Problem.wrong_count(letter_count, @names.size) }
+      if @builds.size == max_builds { fail Problem.too_many_builds }
+      if bad_letter is some(index) { fail Problem.bad_letter(@names.keys()[index]) }
+      @builds.push(id)
+    }
+    :bad(problem) => fail problem
+  }
+}
 
-  var found = List<Int>(), at: Size = 0
-  while at + 64 <= after.size {
-    var changed = masks.bitmask_x64(lane => before[at + lane] != after[at + lane])
-    while changed != 0 {
-      found.push(at + masks.first_set_bit(changed))
-      changed = masks.clear_first_set_bit(changed)
+pub fn Joiner.finish(take self) -> History {
+  var tracks = Tracks.new(), tests = List<Test>()
+
+  // For each part, how many of its spans have begun.
+  var begun = List.filled(@parts.size, 0)
+  for index, start in @first_builds {
+    var is_like_previous = index > 0 and start == @first_builds[index - 1]
+    for number, part in @parts {
+      if part.rows.spans.get(begun[number])?.first_test == index {
+        begun[number] += 1
+        is_like_previous = false
+      }
     }
 
-    at += 64
+    if is_like_previous {
+      tests.push(tests[index - 1])
+      continue
+    }
+
+    var runs = Recorder.new(Run { start, outcome: :absent })
+    for number, part in @parts {
+      if start >= part.end { continue }
+      runs.append(part.rows.tracks, part.rows.spans[begun[number] - 1].runs, part.offset, part.end)
+    }
+
+    tests.push(tracks.add(runs, u32(@builds.size)))
   }
 
-  for index in at..after.size {
-    if before[index] != after[index] { found.push(index) }
-  }
-
-  found
+  tracks.finish()
+  History { builds: @builds, names: @names.keys(), tests, tracks }
 }
 
 // Passes the log to `add`, a piece at a time.
@@ -114,9 +113,9 @@ pub fn write<E>(history: History, add: fn([u8]) fails E) {
   changes = changes_by_build(history)
   var letters = List<u8>()
   for build in 0..=history.builds.size {
-    while history.tests.get(letters.size) is some(added) and added.runs[0].start == build {
-      add("test {added.name}\n")
-      letters.push(added.runs[0].outcome.letter)
+    while history.tests.get(letters.size) is some(added) and added.first.start == build {
+      add("test {history.names[letters.size]}\n")
+      letters.push(added.first.outcome.letter)
     }
 
     id = history.builds.get(build) else break
@@ -132,7 +131,7 @@ data Change { test_index: u32, letter: u8 }
 fn changes_by_build(history: History) -> List<List<Change>> {
   var changes = List.filled(history.builds.size, List<Change>())
   for index, subject in history.tests {
-    for run in subject.runs[1..] {
+    for run in history.tracks.runs(subject)[1..] {
       changes[run.start].push(Change { test_index: u32(index), letter: run.outcome.letter })
     }
   }

@@ -1,13 +1,15 @@
-import ./samples { Step, log_of, parse, runs_of, small_log, to_text }
+import ./plain/history as plain
+import ./plain/log as plain_log
+import ./samples { Step, log_of, parse, plain_of, project_log, runs_of, small_log, to_text }
 
 test "a log is read into runs" {
-  expect parse(small_log) == History {
+  expect plain_of(parse(small_log)) == plain.History {
     builds: ["7", "8", "9", "10", "10"],
     tests: [
-      Test { name: "net/dns", runs: runs_of([:passed, :failed, :timed_out, :passed], 1) },
-      Test { name: "net/tcp", runs: runs_of([:skipped, :skipped, :skipped, :absent], 1) },
-      Test { name: "ui/café menu", runs: runs_of([:skipped, :passed], 3) },
-      Test { name: "ui/new", runs: runs_of([:absent], 5) },
+      plain.Test { name: "net/dns", runs: runs_of([:passed, :failed, :timed_out, :passed], 1) },
+      plain.Test { name: "net/tcp", runs: runs_of([:skipped, :skipped, :skipped, :absent], 1) },
+      plain.Test { name: "ui/café menu", runs: runs_of([:skipped, :passed], 3) },
+      plain.Test { name: "ui/new", runs: runs_of([:absent], 5) },
     ],
   }
 
@@ -33,20 +35,42 @@ test "a build with no tests may end in a space" {
 }
 
 test "a bad line is refused, with its number" {
-  expect parse("test a\n\n") fails BadLine { number: 2, problem: :unknown_line }
-  expect parse("test \n") fails BadLine { number: 1, problem: :bad_name }
-  expect parse("test a\r\r\n") fails BadLine { number: 1, problem: :bad_name }
-  expect parse("test a\nbuild  P") fails BadLine { number: 2, problem: :bad_name }
-  expect parse("test a\ntest a") fails BadLine { number: 2, problem: :repeated_test }
-  expect parse("test a\nbuild 1") fails BadLine { number: 2, problem: :wrong_count(0, 1) }
-  expect parse("test a\nbuild 1 PP") fails BadLine { number: 2, problem: :wrong_count(2, 1) }
-  expect parse("test a\nbuild 1 p") fails BadLine { number: 2, problem: :bad_letter("a") }
-  expect parse_name([0xff]) fails :bad_name
+  lines = each(1, 100)
+  expect parse("test a\n\n", lines) fails BadLine { number: 2, problem: :unknown_line }
+  expect parse("test \n", lines) fails BadLine { number: 1, problem: :bad_name }
+  expect parse("test a\r\r\n", lines) fails BadLine { number: 1, problem: :bad_name }
+  expect parse("test a\nbuild  P", lines) fails BadLine { number: 2, problem: :bad_name }
+  expect parse("test a\ntest a", lines) fails BadLine { number: 2, problem: :repeated_test }
+  expect parse("test a\nbuild 1", lines) fails BadLine { number: 2, problem: :wrong_count(0, 1) }
+  expect parse("test a\nbuild 1 PP", lines) fails BadLine { number: 2, problem: :wrong_count(2, 1) }
+  expect parse("test a\nbuild 1 p", lines) fails BadLine { number: 2, problem: :bad_letter("a") }
 }
 
-test "differences matches a plain version" (size: u8, flips: List<u8>) {
-  before = List.filled(size, u8('P'))
-  after = List.filled_by(size, i => if flips.has(u8(i)) { u8('F') } else { 'P' })
-  positions = List.filled_by(size, i => i)
-  expect differences(before, after) == positions.filter(i => before[i] != after[i])
+test "a log is read as the plain version reads it, wherever its segments end" (seed: u32) {
+  text = project_log(seed, each(3, 64, 200), 40)
+  history = parse(text, each(1, 7, 1000))
+  expect plain_of(history) == plain_log.parse(text)
+  expect to_text(history) == text
+}
+
+test "a damaged log is refused as the plain version refuses it" (
+  damage: List<(u16, u8)>,
+  segment_lines: u8,
+) {
+  var bytes = copy project_log(1, 70, 30).bytes
+  for (at, choice) in damage.first_items(3) {
+    bytes[Int(at) * 31 % bytes.size] = "PT-X1 \r\n"[choice % 8]
+  }
+
+  text = bytes.utf8_lossy()
+  expected = plain_log.parse(text) catch bad {
+    _ = parse(text, Int(segment_lines) + 1) catch found {
+      expect found == bad
+      return
+    }
+
+    panic("{bad} wasn't refused")
+  }
+
+  expect plain_of(parse(text, Int(segment_lines) + 1)) == expected
 }

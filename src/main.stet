@@ -6,8 +6,12 @@ import ./archive { Archive }
 import ./history { History }
 import ./log
 import ./report
+import ./segment { Scanner }
 
 const default_top = 10
+
+// A log is scanned in segments of about this many bytes.
+const segment_size = 64 << 20
 
 // Keeps years of test outcomes in a small file.
 type Command =
@@ -71,15 +75,27 @@ fn refuse_to_overwrite(source: cli.FileOrDash, out: cli.File) {
 }
 
 fn read_log(source: cli.FileOrDash) -> History {
-  var parser = log.Parser.new()
-  io.reader_or_stdin(source.path()).each_line(line => parser.add_line(line)) catch e {
+  read_in_order(source.path()) catch e {
     fail match e {
       log.BadLine(bad) => input_failure(source, "line {bad.number}: {bad.problem.message()}")
       io.Error(error) => read_failure(error)
     }
   }
+}
 
-  parser.finish()
+fn read_in_order(path: Path?) -> History {
+  var joiner = log.Joiner.new(), scanner = Scanner.new(), size = 0
+  io.reader_or_stdin(path).each_line(line => {
+    scanner.add_line(line)
+    size += line.size
+    if scanner.is_stopped or size >= segment_size {
+      joiner.add(replace(edit scanner, Scanner.new()).finish())
+      size = 0
+    }
+  })
+
+  joiner.add(scanner.finish())
+  joiner.finish()
 }
 
 fn read_archive(source: cli.FileOrDash) -> Archive {

@@ -7,7 +7,7 @@
 import cursor { Cursor }
 import leb128
 import ./catalog { Impossible }
-import ./history { History, Run, Test }
+import ./history { History, Run }
 import ./outcome_model
 
 pub type Method = runs | coded | linked(companion: Size)
@@ -15,13 +15,14 @@ pub type Method = runs | coded | linked(companion: Size)
 const method_count = 3
 
 // Returns the record of a test that has no companion.
-pub fn alone(subject: Test, build_count: u32) -> List<u8> {
-  if subject.is_steady() { return frame(:runs, steps_of(subject.runs)) }
-  frame(:coded, outcome_model.encode(subject.runs, [], build_count))
+pub fn alone(history: History, index: Size) -> List<u8> {
+  runs = history.runs(index)
+  if history.tests[index].is_steady() { return frame(:runs, steps_of(runs)) }
+  frame(:coded, outcome_model.encode(runs, [], history.build_count()))
 }
 
 pub fn linked(history: History, index: Size, companion: Size) -> List<u8> {
-  (own, theirs) = (history.tests[index].runs, history.tests[companion].runs)
+  (own, theirs) = (history.runs(index), history.runs(companion))
   frame(:linked(companion), outcome_model.encode(own, theirs, history.build_count()))
 }
 
@@ -63,12 +64,11 @@ pub fn Record.companion(self) -> Size? {
 pub fn Record.decode(self, history: History, index: Size) -> List<Run> {
   require if @companion() is some(companion) { companion < history.tests.size }
 
-  (first, build_count) = (history.tests[index].runs[0], history.build_count())
+  (first, build_count) = (history.tests[index].first, history.build_count())
   match @method {
     :runs => read_steps(@body, first, build_count)
     :coded => outcome_model.decode(@body, first, [], build_count)
-    :linked(companion) =>
-      outcome_model.decode(@body, first, history.tests[companion].runs, build_count)
+    :linked(companion) => outcome_model.decode(@body, first, history.runs(companion), build_count)
   }
 }
 

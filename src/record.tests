@@ -1,18 +1,13 @@
 import ./history { Outcome }
-import ./samples { runs_of }
+import ./samples { history_of_runs, runs_of }
 
 fn decode(bytes: [u8], first: Run, build_count: Int) -> List<Run> {
   var input = cursor.new(bytes)
-  history = History {
-    builds: List.filled(build_count, "b"),
-    tests: [Test { name: "t", runs: [first] }],
-  }
-
-  read(edit input).decode(history, 0)
+  read(edit input).decode(history_of_runs([[first]], build_count), 0)
 }
 
 fn encode(outcomes: [Outcome], start: Int) -> List<u8> {
-  alone(Test { name: "t", runs: runs_of(outcomes, start) }, u32(start + outcomes.size))
+  alone(history_of_runs([runs_of(outcomes, start)], start + outcomes.size), 0)
 }
 
 test "runs, worked by hand" {

@@ -5,7 +5,7 @@ import ./archive { Archive, Cost }
 // `top` is the most tests to list.
 pub fn describe(file: Archive, top: Size) -> Text {
   history = file.history
-  outcome_count = history.tests.sum(subject => history.builds.size - subject.runs[0].start)
+  outcome_count = history.tests.sum(subject => history.builds.size - subject.first.start)
   var text = "{counted(outcome_count, "outcome")} of {counted(history.tests.size, "test")}"
   text.add(" in {counted(history.builds.size, "build")} take {counted(file.size, "byte")}.\n\n")
   text.add(summary(file))
@@ -50,11 +50,11 @@ fn costliest(file: Archive, top: Size) -> Text {
   var rows: List<List<Text>> = [["bytes", "changes", "test", "companion"]]
   for index in ranked.first_items(top) {
     cost = file.costs[index]
-    companion = if cost.method is :linked(other) { tests[other].name } else { "-" }
+    companion = if cost.method is :linked(other) { file.history.names[other] } else { "-" }
     rows.push([
       cost.size.with_commas(),
       tests[index].change_count().with_commas(),
-      tests[index].name,
+      file.history.names[index],
       companion,
     ])
   }

@@ -1,13 +1,23 @@
 // Logs and histories for the other tests to use.
 import random
-import ./history { History, Outcome, Run, Test }
+import ./history { History, Outcome, Run }
 import ./log
 import ./plain/history as plain
+import ./segment { Scanner }
+import ./tracks { Recorder, Tracks }
 
-pub fn parse(text: Str) -> History {
-  var parser = log.Parser.new()
-  for line in text.lines() { parser.add_line(line) }
-  parser.finish()
+pub fn parse(text: Str, segment_lines: Size = 100) -> History {
+  var joiner = log.Joiner.new()
+  for lines in text.lines().chunks(segment_lines) {
+    var scanner = Scanner.new()
+    for line in lines {
+      if not scanner.is_stopped { scanner.add_line(line) }
+    }
+
+    joiner.add(scanner.finish())
+  }
+
+  joiner.finish()
 }
 
 pub fn to_text(history: History) -> Text {
@@ -71,9 +81,17 @@ pub fn flaky(edit rng: random.Rng, build_count: Int, chance: F64) -> List<Outcom
 
 // A history whose tests all begin at the first build.
 pub fn history_of(outcomes: [List<Outcome>]) -> History {
+  history_of_runs(outcomes.map(own => runs_of(own)), outcomes[0].size)
+}
+
+pub fn history_of_runs(runs: [List<Run>], build_count: Int) -> History {
+  var tracks = Tracks.new()
+  tests = runs.map(own => tracks.add(Recorder.of(own), u32(build_count)))
   History {
-    builds: List.filled_by(outcomes[0].size, build => "{build}"),
-    tests: List.filled_by(outcomes.size, i => Test { name: "t{i}", runs: runs_of(outcomes[i]) }),
+    builds: List.filled_by(build_count, build => "{build}"),
+    names: List.filled_by(runs.size, index => "t{index}"),
+    tests,
+    tracks,
   }
 }
 
@@ -95,19 +113,21 @@ pub fn tangled_history(seed: Int, test_count: Int, build_count: Int) -> History 
     }))
   }
 
-  var history = history_of(outcomes)
-  for index, edit subject in history.tests {
+  runs = List.filled_by(test_count, index => {
     start = index * build_count / (3 * test_count)
-    subject.runs = runs_of(outcomes[index][start..], start)
-  }
+    runs_of(outcomes[index][start..], start)
+  })
 
-  history
+  history_of_runs(runs, build_count)
 }
 
 pub fn plain_of(history: History) -> plain.History {
   plain.History {
     builds: history.builds,
-    tests: history.tests.map(subject => plain.Test { name: subject.name, runs: subject.runs }),
+    tests: List.filled_by(history.tests.size, i => plain.Test {
+      name: history.names[i],
+      runs: history.runs(i),
+    }),
   }
 }
 

@@ -6,7 +6,7 @@
 // shares with all 512 at once, and costs nothing for the builds in which it didn't change.
 import masks
 import parallel
-import ./history { History, Test }
+import ./history { History, Run }
 
 const shortlist_size = 4
 
@@ -52,12 +52,12 @@ pub fn shortlists(history: History, seeking: [Size], roots: [Size]) -> List<List
   candidates.sort_by_int(candidate => candidate.change_count)
 
   scorer = Scorer.new(history.builds.size)
-  var seekers = parallel.map(seeking, index => Seeker.new(history.tests[index], roots[index]))
+  var seekers = parallel.map(seeking, index => Seeker.new(history.runs(index), roots[index]))
   var rows: List<Row> = List.filled(history.builds.size, [u64(0); block_words])
   for block in candidates.chunks(block_size) {
     rows.fill([0; block_words])
     for lane, candidate in block {
-      for run in history.tests[candidate.index].runs[1..] {
+      for run in history.runs(candidate.index)[1..] {
         rows[run.start][lane / 64] |= u64(1) << (lane % 64)
       }
     }
@@ -70,11 +70,10 @@ pub fn shortlists(history: History, seeking: [Size], roots: [Size]) -> List<List
   seekers.map(seeker => seeker.best.map(found => found.index))
 }
 
-fn Seeker.new(subject: Test, root: Size) -> Seeker {
-  change_count = subject.change_count()
+fn Seeker.new(runs: [Run], root: Size) -> Seeker {
+  change_count = runs.size - 1
   sample_count = min(change_count, max_samples)
-  var samples =
-    List.filled_by(sample_count, i => subject.runs[1 + i * change_count / sample_count].start)
+  var samples = List.filled_by(sample_count, i => runs[1 + i * change_count / sample_count].start)
   samples.grow_to(sample_count.round_up(batch_size), 0)
   Seeker { root, change_count, sample_count, samples }
 }

@@ -22,6 +22,13 @@ pub fn Tail.empty(end: u32) -> Tail { Tail { track: 0, start: end, count: 0, siz
 // empty run, which is absent.
 pub data Test { first: Run, tail: Tail }
 
+const max_steady_changes = 4
+
+pub fn Test.change_count(self) -> Int { @tail.count }
+
+// A steady test is stored as runs. The others are unstable, and are arithmetic-coded.
+pub fn Test.is_steady(self) -> Bool { @change_count() <= max_steady_changes }
+
 type Track { start: u32, count: u32, bytes: List<u8> }
 
 // Track 0 is empty. `by_ending` finds the latest track whose last 1, 2, 4 or more bytes have a
@@ -78,6 +85,12 @@ pub type Recorder {
 }
 
 pub fn Recorder.new(first: Run) -> Recorder { Recorder { first, last: first } }
+
+pub fn Recorder.of(runs: [Run]) -> Recorder {
+  var recorder = Recorder.new(runs[0])
+  for run in runs[1..] { recorder.add(run) }
+  recorder
+}
 
 // The outcome has to be a new one. If the first run would be left empty, this one takes its place.
 pub inline fn Recorder.add(edit self, run: Run) {

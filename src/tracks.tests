@@ -17,12 +17,6 @@ fn runs_of(spells: [Spell]) -> (List<Run>, u32) {
   (runs, end)
 }
 
-fn record(runs: [Run]) -> Recorder {
-  var recorder = Recorder.new(runs[0])
-  for run in runs[1..] { recorder.add(run) }
-  recorder
-}
-
 test "runs are read back, and every later part of them shares their track" (
   first: Spell,
   later: List<Spell>,
@@ -30,7 +24,7 @@ test "runs are read back, and every later part of them shares their track" (
   (runs, end) = runs_of([first] + later)
   var tracks = Tracks.new()
   for from in 0..runs.size {
-    added = tracks.add(record(runs[from..]), end)
+    added = tracks.add(Recorder.of(runs[from..]), end)
     expect tracks.runs(added) == runs[from..]
   }
 
@@ -44,7 +38,7 @@ test "runs that only end alike aren't mixed up" (
   var tracks = Tracks.new(), added = List<(Test, List<Run>)>()
   for (first, second) in earlier {
     (runs, end) = runs_of([first, second] + ending)
-    added.push((tracks.add(record(runs), end), runs))
+    added.push((tracks.add(Recorder.of(runs), end), runs))
   }
 
   for (subject, runs) in added { expect tracks.runs(subject) == runs }
@@ -53,7 +47,7 @@ test "runs that only end alike aren't mixed up" (
 test "the longest run is read back" {
   runs = [Run { start: 0, outcome: :passed }, Run { start: 1, outcome: :absent }]
   var tracks = Tracks.new()
-  added = tracks.add(record(runs), max_builds)
+  added = tracks.add(Recorder.of(runs), max_builds)
   var reader = tracks.reader(added)
   reader.advance()
   expect (reader.run(), reader.end) == (runs[1], max_builds)
@@ -65,11 +59,11 @@ test "two parts are joined into the runs of the whole" (a: List<Spell>, b: Spell
   (early, middle) = runs_of(a)
   (late, length) = runs_of([b] + c)
   var parts = Tracks.new(), tracks = Tracks.new()
-  part = parts.add(record(late), length)
+  part = parts.add(Recorder.of(late), length)
   var recorder = if a.is_empty() {
     Recorder.new(Run { start: 0, outcome: :absent })
   } else {
-    record(early)
+    Recorder.of(early)
   }
 
   recorder.append(parts, part, middle, middle + length)

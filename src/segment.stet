@@ -1,0 +1,205 @@
+// Scans some of a log's lines, with no knowledge of those before them. log.Joiner does the rest.
+//
+// The tests of a suite are usually side by side, and change together. So neighbors are recorded as
+// one span for as long as their letters agree, and a build costs nothing for the rest of a span.
+import masks
+import ./history { Outcome, Run }
+import ./log { Problem }
+import ./tracks { Recorder, Test, Tracks }
+
+// A build's `bad_letter` is the position of the first letter that isn't an outcome.
+pub type Line =
+  | new_test(name: Text)
+  | build(id: Text, letter_count: Size, bad_letter: Size?)
+  | bad(Problem)
+
+// The runs of the tests from `first_test` up to the next span's. Builds are numbered from the
+// segment's first.
+pub data Span { first_test: Size, runs: Test }
+pub data Rows { spans: List<Span>, tracks: Tracks }
+
+// If the scanner saw that a line was bad, that's the last line.
+pub data Segment { lines: List<Line>, rows: Rows }
+
+pub type Scanner {
+  lines: List<Line> = [],
+  pub readonly is_stopped: Bool = false,
+  build_count: u32 = 0,
+  new_test_count: Size = 0,  // Since the last build.
+  latest: List<u8> = [],     // The letters of the last build.
+  leaders: List<u64> = [],   // A bit for each test, which is set if it's the first of a span.
+  slots: List<u32> = [],     // For each of those tests, its position in `recorders`.
+  recorders: List<Recorder> = [],
+  changes: List<Changes> = [],  // Scratch space.
+}
+
+// For the 64 tests from 64 * `word` on, which have a new letter, and which have a different one
+// from the test before.
+data Changes { word: Size, changed: u64, unlike_previous: u64 }
+
+pub fn Scanner.new() -> Scanner { Scanner {} }
+
+// Reads the next line, which comes without its ending. The scanner stops at a bad line.
+pub fn Scanner.add_line(edit self, line: [u8]) {
+  require not @is_stopped
+
+  {
+    if line.strip_prefix("build ") is some(rest) {
+      (id, letters) = rest.cut(' ')
+      @add_build(parse_name(id), letters else [])
+    } else {
+      name = parse_name(line.strip_prefix("test ") else fail Problem.unknown_line)
+      @lines.push(:new_test(name))
+      @new_test_count += 1
+    }
+  } catch problem {
+    @lines.push(:bad(problem))
+    @is_stopped = true
+  }
+}
+
+pub fn Scanner.finish(take self) -> Segment {
+  var rows = Rows { spans: [], tracks: Tracks.new() }
+  if @is_stopped { return Segment { lines: @lines, rows } }
+  for word, leaders in @leaders {
+    var rest = leaders
+    while rest != 0 {
+      first_test = 64 * word + masks.first_set_bit(rest)
+      recorder = replace(edit @recorders[@slots[first_test]], Recorder.new(unstarted(0)))
+      rows.spans.push(Span { first_test, runs: rows.tracks.add(recorder, @build_count) })
+      rest = masks.clear_first_set_bit(rest)
+    }
+  }
+
+  rows.tracks.finish()
+  rows.spans.shrink_to_fit()
+  Segment { lines: @lines, rows }
+}
+
+// A carriage return at the end of a name would be read back as part of the line's ending.
+fn parse_name(bytes: [u8]) -> Str {
+  if bytes.is_empty() or bytes.has('\r') { fail Problem.bad_name }
+  bytes.utf8() else fail Problem.bad_name
+}
+
+fn unstarted(start: u32) -> Run { Run { start, outcome: :absent } }
+
+fn Scanner.add_build(edit self, id: Str, letters: [u8]) {
+  // Only the joiner can tell whether the first build has the right count.
+  if @build_count > 0 and letters.size != @latest.size + @new_test_count {
+    fail Problem.wrong_count(letters.size, @latest.size + @new_test_count)
+  }
+
+  @grow_to(letters.size)
+  find_changes(@latest, letters, edit @changes)
+  @split_spans()
+  bad_letter = @record_changes(letters)
+  @lines.push(:build(id, letters.size, bad_letter))
+  @is_stopped = bad_letter is not none
+  (@build_count, @new_test_count) = (@build_count + 1, 0)
+}
+
+// The new tests begin as one span.
+fn Scanner.grow_to(edit self, test_count: Size) {
+  first_new = @latest.size
+  if test_count == first_new { return }
+  @latest.grow_to(test_count, Outcome.absent.letter)
+  @slots.grow_to(test_count, 0)
+  @leaders.grow_to(test_count.ceil_div(64), 0)
+  @begin_span(first_new, Recorder.new(unstarted(@build_count)))
+}
+
+fn Scanner.begin_span(edit self, index: Size, take recorder: Recorder) {
+  @leaders[index / 64] |= u64(1) << (index % 64)
+  @slots[index] = u32(@recorders.size)
+  @recorders.push(recorder)
+}
+
+// Lists the words that have a changed letter, or that come just after one.
+simd fn find_changes(before: [u8], after: [u8], edit found: List<Changes>) {
+  require before.size == after.size
+
+  found.clear()
+  var at: Size = 0, previous: u64 = 0
+  while at < after.size {
+    is_inside = at > 0 and at + 64 <= after.size
+    changed = if is_inside {
+      masks.bitmask_x64(lane => before[at + lane] != after[at + lane])
+    } else {
+      differences(before[at..], after[at..])
+    }
+
+    if (changed | (previous >> 63)) != 0 {
+      unlike_previous = if is_inside {
+        masks.bitmask_x64(lane => after[at - 1 + lane] != after[at + lane])
+      } else if at == 0 {
+        differences(after, after[1..]) <<% 1
+      } else {
+        differences(after[at - 1..], after[at..])
+      }
+
+      found.push(Changes { word: at / 64, changed, unlike_previous })
+    }
+
+    (at, previous) = (at + 64, changed)
+  }
+}
+
+// Compares up to 64 letters, at the ends of a row. `a` may be the longer.
+inline fn differences(a: [u8], b: [u8]) -> u64 {
+  require a.size >= b.size
+
+  if b.size >= 64 { return masks.bitmask_x64(lane => a[lane] != b[lane]) }
+  var mask: u64 = 0
+  for lane, letter in b { mask |= u64(a[lane] != letter) << lane }
+  mask
+}
+
+// A test that no longer agrees with the one before it begins a span, with a copy of their runs.
+fn Scanner.split_spans(edit self) {
+  for number in 0..@changes.size {
+    found = @changes[number]
+    var splits = found.unlike_previous & ~@leaders[found.word]
+    while splits != 0 {
+      index = 64 * found.word + masks.first_set_bit(splits)
+      @begin_span(index, copy @recorders[@slots[@leader_of(index)]])
+      splits = masks.clear_first_set_bit(splits)
+    }
+  }
+}
+
+fn Scanner.leader_of(self, index: Size) -> Size {
+  var word = index / 64, earlier = @leaders[word] & (u64.max_value() >> (63 - index % 64))
+  while earlier == 0 {
+    word -= 1
+    earlier = @leaders[word]
+  }
+
+  64 * word + earlier.bit_width() - 1
+}
+
+// Returns the position of the first bad letter, if there is one. A letter that hasn't changed is
+// known to be valid, and so is one that's the same as its leader's.
+simd fn Scanner.record_changes(edit self, letters: [u8]) -> Size? {
+  for found in @changes {
+    start = 64 * found.word
+    var changed = found.changed & @leaders[found.word]
+    while changed != 0 {
+      index = start + masks.first_set_bit(changed)
+      outcome = outcomes_by_letter[letters[index]] else return index
+      @recorders[@slots[index]].add(Run { start: @build_count, outcome })
+      changed = masks.clear_first_set_bit(changed)
+    }
+
+    if start + 64 <= letters.size {
+      @latest[start..start + 64].copy_from(letters[start..start + 64])
+    } else {
+      @latest[start..].copy_from(letters[start..])
+    }
+  }
+
+  none
+}
+
+const outcomes_by_letter: List<Outcome?> =
+  List.filled_by(256, byte => Outcome.from_letter(u8(byte)))
