@@ -1,5 +1,6 @@
 // testpack packs a log of test outcomes into a small history file, and restores it.
 import cli
+import cores
 import io
 import system
 import ./archive { Archive }
@@ -10,8 +11,15 @@ import ./segment { Scanner }
 
 const default_top = 10
 
-// A log is scanned in segments of about this many bytes.
-const segment_size = 64 << 20
+// A file is read on all cores if it's at least this large, in segments that are no smaller. Each
+// segment costs some time for every test, so there are only enough to share the work evenly.
+const min_segment_size = 4 << 20
+const max_segment_size = 1 << 30
+const segments_per_core = 4
+const buffer_size = 512 << 10
+
+// The size of a segment when the log comes from a pipe.
+const stream_segment_size = 128 << 20
 
 // Keeps years of test outcomes in a small file.
 type Command =
@@ -75,7 +83,16 @@ fn refuse_to_overwrite(source: cli.FileOrDash, out: cli.File) {
 }
 
 fn read_log(source: cli.FileOrDash) -> History {
-  read_in_order(source.path()) catch e {
+  {
+    if open_if_large(source.path()) is some(file) {
+      size = file.size()
+      if size < min_segment_size { return read_in_order(file.reader()) }
+      share = size.ceil_div(segments_per_core * cores.count())
+      read_on_cores(file, share.clamp(min_segment_size, max_segment_size))
+    } else {
+      read_in_order(io.reader_or_stdin(source.path()))
+    }
+  } catch e {
     fail match e {
       log.BadLine(bad) => input_failure(source, "line {bad.number}: {bad.problem.message()}")
       io.Error(error) => read_failure(error)
@@ -83,12 +100,42 @@ fn read_log(source: cli.FileOrDash) -> History {
   }
 }
 
-fn read_in_order(path: Path?) -> History {
+// Returns none for a pipe or a small file. Standard input can only be opened once, so a file that's
+// redirected to it is returned whatever its size.
+fn open_if_large(source: Path?) -> io.File? {
+  path = source else return io.open_stdin()
+  stat = try io.stat(path)
+  if stat.kind == :file and stat.size >= min_segment_size { io.open(path) } else { none }
+}
+
+fn read_on_cores(file: io.File, segment_size: Size) -> History {
+  size = file.size()
+  starts = List.filled_by(size.ceil_div(segment_size), number => number * segment_size)
+  joiner = cores.fold(
+    starts,
+    :in_order,
+    log.Joiner.new(),
+    from => segment.scan(
+      from,
+      min(from + segment_size, size),
+      size,
+      buffer_size,
+      (at, edit into) => {
+        if file.read_at(at, edit into) < into.size { fail file.error(:busy) }  // It has shrunk.
+      },
+    ),
+    (edit joiner, take next) => joiner.add(next),
+  )
+
+  joiner.finish()
+}
+
+fn read_in_order(take input: io.Reader) -> History {
   var joiner = log.Joiner.new(), scanner = Scanner.new(), size = 0
-  io.reader_or_stdin(path).each_line(line => {
+  input.each_line(line => {
     scanner.add_line(line)
     size += line.size
-    if scanner.is_stopped or size >= segment_size {
+    if scanner.is_stopped or size >= stream_segment_size {
       joiner.add(replace(edit scanner, Scanner.new()).finish())
       size = 0
     }

@@ -76,6 +76,57 @@ pub fn Scanner.finish(take self) -> Segment {
   Segment { lines: @lines, rows }
 }
 
+// Scans the lines of a file that begin at `from` or later, and before `to`. `read_at` fills a
+// buffer from an offset. `buffer_size` should fit in a core's cache, and grows if a line is longer.
+pub fn scan<E>(
+  from: Size,
+  to: Size,
+  file_size: Size,
+  buffer_size: Size,
+  read_at: fn(Size, edit [u8]) fails E,
+) -> Segment {
+  require from <= to <= file_size, buffer_size > 0
+
+  var scanner = Scanner.new(), buffer = List.filled(buffer_size, u8(0))
+
+  // The buffer has `held` bytes of an unfinished line, which begins at `start`. A segment's lines
+  // come after the end of the one that has the byte before `from`.
+  var start = max(from - 1, 0), held = 0, is_skipping = from > 0
+  while start < to {
+    if held > buffer.size / 2 { buffer.grow_by(buffer.size, 0) }
+    filled = min(buffer.size, file_size - start)
+    read_at(start + held, edit buffer[held..filled])
+    var at = 0, searched = held
+    while buffer[searched..filled].find('\n') is some(distance) {
+      end = searched + distance
+      if not is_skipping {
+        line = buffer[at..end]
+        scanner.add_line(without_mark(line.strip_suffix("\r") else line, start + at))
+      }
+
+      (at, searched, is_skipping) = (end + 1, end + 1, false)
+      if scanner.is_stopped or start + at >= to { return scanner.finish() }
+    }
+
+    if is_skipping { at = filled }
+    if start + filled == file_size {
+      last = without_mark(buffer[at..filled], start + at)
+      if not last.is_empty() { scanner.add_line(last) }
+      break
+    }
+
+    buffer.copy_items(at, 0, filled - at)
+    (start, held) = (start + at, filled - at)
+  }
+
+  scanner.finish()
+}
+
+// Drops a byte-order mark from the start of the file.
+fn without_mark(line: [u8], offset: Int) -> [u8] {
+  if offset == 0 { line.strip_prefix("\u{feff}") else line } else { line }
+}
+
 // A carriage return at the end of a name would be read back as part of the line's ending.
 fn parse_name(bytes: [u8]) -> Str {
   if bytes.is_empty() or bytes.has('\r') { fail Problem.bad_name }

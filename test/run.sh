@@ -36,3 +36,17 @@ test ! -s out
 expect_exit 2 "$PROGRAM" unpack missing
 expect_exit 0 "$PROGRAM" --help
 grep -q usage out
+
+# A large file is read by several cores at once, and has to give what a pipe does.
+python3 "$(dirname "$0")/make_ci_log.py" 3000 6000 --partial 0.02 --growth scattered > log
+cat log | "$PROGRAM" pack - -o piped > out
+expect_exit 0 "$PROGRAM" pack log -o history
+cmp history piped
+expect_exit 0 "$PROGRAM" pack - -o history < log
+cmp history piped
+"$PROGRAM" unpack history | cmp - log
+
+# Of two bad lines in different segments, it's the first that's reported.
+sed -e '5000s/.*/oops/' -e '8000s/.*/oops/' log > bad
+expect_exit 1 "$PROGRAM" pack bad -o history
+grep -q 'bad: line 5000: expected' err
