@@ -23,8 +23,10 @@ pub fn choose_records(history: History) -> List<List<u8>> {
   var records = copy alone, forest = Forest.new(history.tests.size)
   var seeking = List.filled_by(history.tests.size, index => Size(index))
   seeking.retain(index => not history.tests[index].is_steady())
+  candidates = search.Index.new(history)
   while not seeking.is_empty() {
-    var offers = best_offers(history, seeking, forest.roots())
+    var offers =
+      best_offers(history, seeking, candidates.shortlists(history, seeking, forest.roots()))
     offers.sort_by_int(offer => offer.bytes.size - alone[offer.index].size)
     seeking.clear()
     for offer in take offers {
@@ -45,8 +47,7 @@ spec fn is_no_loss(chosen: [u8], alone: [u8]) -> Bool {
 }
 
 // The search only estimates, so each test is really coded beside each name on its shortlist.
-fn best_offers(history: History, seeking: [Size], roots: [Size]) -> List<Offer> {
-  shortlists = search.shortlists(history, seeking, roots)
+fn best_offers(history: History, seeking: [Size], shortlists: [List<Size>]) -> List<Offer> {
   best = parallel.filled_by(seeking.size, i => {
     index = seeking[i]
     offers = shortlists[i].map(companion => Offer {

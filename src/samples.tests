@@ -136,7 +136,7 @@ pub fn plain_of(history: History) -> plain.History {
 pub fn project_log(seed: Int, test_count: Int, build_count: Int) -> Text {
   var rng = random.new(seed), text = "", suites = List<Int>(), flakiness = List<F64>()
   var suite_count = 1
-  partial_chance = [0.01, 0.1, 0.3][rng.below(3)]
+  partial_chance = [0.01, 0.1, 0.3][seed % 3]
   for build in 0..build_count {
     while suites.size < test_count / 2 + test_count * (build + 1) / (2 * build_count) {
       text.add("test suite/case_{suites.size}\n")

@@ -179,6 +179,25 @@ pub inline fn Reader.advance(edit self) {
   }
 }
 
+// Returns the builds at which a tail's runs start. It has no branch on how long a run is.
+pub fn Tracks.starts(self, tail: Tail) -> List<u32> {
+  var starts = List.filled(Int(tail.count) + 1, u32(0))
+  var count = 0
+  var build = Int(tail.start)
+  var weight = 1
+  for byte in @bytes(tail) {
+    starts[count] = u32(build)
+    is_first = byte < more
+    count += Int(is_first)
+    later = Int(byte & 127) * weight
+    build += if is_first { Int(byte & 15) } else { later }
+    weight = if is_first { 16 } else { weight << 7 }
+  }
+
+  starts.truncate(tail.count)
+  starts
+}
+
 pub fn Tracks.runs(self, subject: Test) -> List<Run> {
   var reader = @reader(subject), runs = List<Run>()
   for _ in 0..=subject.tail.count {
