@@ -13,7 +13,6 @@ import ./forest { Forest }
 import ./history { History }
 import ./linking
 import ./record { Method, Record }
-import ./tracks { Recorder }
 
 const magic = "TPK"
 const version: u8 = 1
@@ -71,7 +70,7 @@ fn decode_contents(contents: [u8]) -> (History, List<Cost>) {
   if not input.is_at_end() { fail Impossible {} }
 
   for wave in links_of(records).waves() {
-    decoded = parallel.map(wave, index => Recorder.of(records[index].decode(history, index)))
+    decoded = parallel.map(wave, index => records[index].decode(history, index))
     for i, runs in take decoded {
       history.tests[wave[i]] = history.tracks.add(runs, history.build_count())
     }

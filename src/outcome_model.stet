@@ -6,69 +6,107 @@
 //
 // A context usually lasts for many builds, so one symbol covers a whole stretch of them, and says
 // which has the change, if any does. The work then grows with the changes, and not with the builds.
-import ./history { Outcome, Run, outcome_count }
-import ./range_coder { Decoder, Encoder }
+import ./history { Outcome, Run, max_builds, outcome_count }
+import ./range_coder { BadStream, Decoder, Encoder }
+import ./tracks { Reader, Recorder }
 
-// Codes the runs after the first. `companion` is empty if there's none.
-pub fn encode(runs: [Run], companion: [Run], build_count: u32) -> List<u8> {
-  var model = Model.new(runs[0], companion, build_count), encoder = Encoder.new(), next = 1
-  while model.next_stretch() is some(stretch) {
-    if runs.get(next) is some(run) and run.start < stretch.start + stretch.length {
-      encoder.put((run.start - stretch.start) * stretch.share, stretch.share, stretch.total)
-      shares = model.successor_shares()
-      index = Int(run.outcome)
-      encoder.put(shares[..index].sum(), shares[index], shares.sum())
-      model.learn_change(stretch, run)
-      next += 1
-    } else {
-      encoder.put(stretch.quiet_start(), stretch.total - stretch.quiet_start(), stretch.total)
-      model.learn_quiet(stretch)
-    }
-  }
-
-  encoder.finish()
+// Codes the runs after the first, or returns none once they take more than `max_size` bytes.
+pub fn encode(take own: Reader, companion: Reader, build_count: u32, max_size: Int) -> List<u8>? {
+  first = own.run()
+  own.advance()
+  var model = Model {}, writer = Writer { own, encoder: Encoder.new(), max_size }
+  model.code(edit writer, first, companion, build_count) catch _ { panic("only reading can fail") }
+  if writer.is_full() { none } else { writer.encoder.finish() }
 }
 
-pub fn decode(bytes: [u8], first: Run, companion: [Run], build_count: u32) -> List<Run> {
-  var model = Model.new(first, companion, build_count), decoder = Decoder.new(bytes)
-  var runs: List<Run> = [first]
-  while model.next_stretch() is some(stretch) {
-    number = decoder.peek(stretch.total)
-    if number < stretch.quiet_start() {
-      offset = number / stretch.share
-      decoder.skip(offset * stretch.share, stretch.share, stretch.total)
-      outcome = read_outcome(edit decoder, model.successor_shares())
-      run = Run { start: u32(stretch.start + offset), outcome }
-      model.learn_change(stretch, run)
-      runs.push(run)
-    } else {
-      decoder.skip(stretch.quiet_start(), stretch.total - stretch.quiet_start(), stretch.total)
-      model.learn_quiet(stretch)
-    }
-  }
-
-  decoder.finish()
-  runs
-}
-
-fn read_outcome(edit decoder: Decoder, shares: Shares) -> Outcome {
-  total = shares.sum()
-  number = decoder.peek(total)
-  var index = 0, start = 0
-  while number >= start + shares[index] {
-    start += shares[index]
-    index += 1
-  }
-
-  decoder.skip(start, shares[index], total)
-  Outcome.all[index]
+pub fn decode(bytes: [u8], first: Run, companion: Reader, build_count: u32) -> Recorder {
+  var model = Model {}
+  var restorer = Restorer { decoder: Decoder.new(bytes), runs: Recorder.new(first) }
+  model.code(edit restorer, first, companion, build_count)
+  restorer.decoder.finish()
+  restorer.runs
 }
 
 // Some builds that have the same context. A change at any one of them has `share` out of `total`,
 // and the rest of the total means that there's no change.
-data Stretch { start: Int, length: Int, context: Int, share: Int, total: Int }
+data Stretch { start: Build, length: Build, share: Int, total: Int }
 
-fn Stretch.quiet_start(self) -> Int { @length * @share }
+type Build = Int where 0 <= it <= max_builds
+
+inline fn Stretch.quiet_start(self) -> Int { @length * @share }
+
+// Writes or reads the symbols.
+trait Coder {
+  // Returns how many of the builds come before a change, if there is one.
+  code_stretch(edit self, stretch: Stretch) -> Build? fails BadStream
+
+  // Returns the outcome that begins at this build.
+  code_outcome(edit self, build: Build, shares: Shares, likeliest: State) -> Own fails BadStream
+
+  // Says whether to give up.
+  is_full(self) -> Bool
+}
+
+// `own` is at the next run to write.
+type Writer { own: Reader, encoder: Encoder, max_size: Int }
+
+Writer is Coder {
+  inline fn code_stretch(edit self, stretch: Stretch) -> Build? fails BadStream {
+    offset = @own.start - stretch.start
+    if offset < stretch.length {
+      @encoder.put(offset * stretch.share, stretch.share, stretch.total)
+      return offset
+    }
+
+    @encoder.put(stretch.quiet_start(), stretch.total - stretch.quiet_start(), stretch.total)
+    none
+  }
+
+  inline fn code_outcome(edit self, _build: Build, shares: Shares, _likeliest: State) -> Own
+      fails BadStream {
+    index = Int(@own.outcome)
+    @encoder.put(shares.start(index), shares.size(index), shares.total())
+    @own.advance()
+    index
+  }
+
+  inline fn is_full(self) -> Bool { @encoder.size() > @max_size }
+}
+
+type Restorer { decoder: Decoder, runs: Recorder }
+
+Restorer is Coder {
+  inline fn code_stretch(edit self, stretch: Stretch) -> Build? fails BadStream {
+    scale = @decoder.scale(stretch.total)
+    if @decoder.is_below(scale, stretch.quiet_start()) {
+      offset = if stretch.length == 1 { 0 } else { @decoder.number(scale, stretch.share) }
+      @decoder.skip(scale, offset * stretch.share, stretch.share)
+      return offset
+    }
+
+    @decoder.skip(scale, stretch.quiet_start(), stretch.total - stretch.quiet_start())
+    none
+  }
+
+  inline fn code_outcome(edit self, build: Build, shares: Shares, likeliest: State) -> Own
+      fails BadStream {
+    scale = @decoder.scale(shares.total())
+    var index = min(likeliest, outcome_count - 1)
+    if @decoder.is_below(scale, shares.start(index))
+        or not @decoder.is_below(scale, shares.end(index)) {
+      index = 0
+      while index < outcome_count - 1 and not @decoder.is_below(scale, shares.end(index)) {
+        index += 1
+      }
+    }
+
+    @decoder.skip(scale, shares.start(index), shares.size(index))
+    @runs.add(Run { start: u32(build), outcome: Outcome.all[index] })
+    index
+  }
+
+  inline fn is_full(self) -> Bool { false }
+}
 
 // Counts begin at a fraction of one sighting, so a context that never varies is soon nearly free.
 const sighting = 8
@@ -77,26 +115,64 @@ const sighting = 8
 const max_count = 48 * sighting
 
 // How many builds in one context have changed the outcome, and how many haven't.
-data Tally { changes: Int = 1, repeats: Int = 1 }
+data Tally { changes: Changes = 1, repeats: Repeats = 1 }
 
-// How often each outcome has come next.
-type Shares = [Int; outcome_count]
+type Changes = Int where 1 <= it <= max_count
+type Repeats = Int where 1 <= it <= 1 + max_builds * sighting
+
+// How often each outcome has come next, in 12 bits each. No count or sum of them needs more.
+data Shares { counts: u64 }
+
+const share_bits = 12
+const share_mask: u64 = (1 << share_bits) - 1
+const one_of_each: u64 = 0x001_001_001_001_001
+
+fn Shares.of(counts: [Int; outcome_count]) -> Shares {
+  var shares = Shares { counts: 0 }
+  for index, count in counts { shares.counts += u64(count) << (share_bits * index) }
+  shares
+}
+
+inline fn field(counts: u64, index: Own) -> Int {
+  Int((counts >> (share_bits * index)) & share_mask)
+}
+
+inline fn Shares.size(self, index: Own) -> Int { field(@counts, index) }
+
+// The multiplication adds each count to all the later ones, and drops the sums past the last.
+inline fn Shares.end(self, index: Own) -> Int { field(@counts *% one_of_each, index) }
+inline fn Shares.start(self, index: Own) -> Int { @end(index) - @size(index) }
+inline fn Shares.total(self) -> Int { @end(outcome_count - 1) }
+
+inline fn Shares.learn(edit self, index: Own) {
+  @counts += u64(sighting) << (share_bits * index)
+  if @size(index) > max_count {
+    @counts = ((@counts + one_of_each) >> 1) & (one_of_each * (share_mask >> 1))  // Each is halved.
+  }
+}
 
 // An outcome is new in the build after it appears, then recent until this age, and then settled.
 const settled_age = 16
 const age_classes = 3
 
+inline fn age_class(age: Int) -> Int { Int(age > 1) + Int(age >= settled_age) }
+
+// The position of a test's own outcome.
+type Own = Int where 0 <= it < outcome_count
+
 // A companion has one more state than the outcomes, for when it doesn't exist.
 const no_companion = outcome_count
+type State = Int where 0 <= it <= no_companion
+
 const pair_count = outcome_count * (outcome_count + 1)
 
+inline fn pair_of(companion: State, own: Own) -> Int { companion * outcome_count + own }
+
+// What's been learned. For each pair of outcomes and each age class, there's a tally for builds in
+// which the companion is quiet, and one for those in which it has just changed.
 type Model {
-  current: Run,
-  build: Int,  // The next build to code.
-  build_count: u32,
-  upcoming: [Run],  // The companion's runs that haven't been reached.
-  companion_state: Int = no_companion,
-  tallies: [Tally; pair_count * 2 * age_classes] = [Tally {}; pair_count * 2 * age_classes],
+  quiet: [[Tally; age_classes]; pair_count] = [[Tally {}; age_classes]; pair_count],
+  prompted: [[Tally; age_classes]; pair_count] = [[Tally {}; age_classes]; pair_count],
   successors: [Shares; pair_count] = first_successors,
 }
 
@@ -105,76 +181,110 @@ const first_successors = guess_successors()
 // A test is likeliest to follow its companion, and otherwise to pass or fail. It can't change to
 // the outcome that it already has.
 fn guess_successors() -> [Shares; pair_count] {
-  var successors: [Shares; pair_count] = [[3, 3, 1, 1, 1]; pair_count]
+  var successors = [Shares { counts: 0 }; pair_count]
   for companion_state in 0..=no_companion {
     for own in 0..outcome_count {
-      edit shares = successors[companion_state * outcome_count + own]
-      if companion_state != no_companion { shares[companion_state] = 2 * sighting }
-      shares[own] = 0
+      var counts = [3, 3, 1, 1, 1]
+      if companion_state != no_companion { counts[companion_state] = 2 * sighting }
+      counts[own] = 0
+      successors[companion_state * outcome_count + own] = Shares.of(counts)
     }
   }
 
   successors
 }
 
-fn Model.new(first: Run, companion: [Run], build_count: u32) -> Model {
-  Model { current: first, build: Int(first.start) + 1, build_count, upcoming: companion }
+// Codes the builds after `first` begins, up to `end`. That's the end of the history, or just after
+// one of the companion's changes. Each kind of stretch has its own call, so that it's compiled and
+// predicted by itself.
+inline fn Model.code<C: Coder>(
+  edit self,
+  edit coder: C,
+  first: Run,
+  take companion: Reader,
+  end: u32,
+) {
+  var state: State = no_companion
+  while companion.start <= first.start and companion.start < companion.end {
+    state = Int(companion.outcome)
+    companion.advance()
+  }
+
+  if first.start >= end { return }
+  var own: Own = Int(first.outcome), since: Build = first.start, build: Build = first.start + 1
+  while build < end {
+    while build < companion.start {
+      (pair, age) = (pair_of(state, own), build - since)
+      changed = if age == 1 {
+        code_builds(edit coder, edit @quiet[pair][0], edit build, 1)
+      } else {
+        edit tally = @quiet[pair][1 + Int(age >= settled_age)]
+
+        // A stretch ends with its context, or sooner if a change is due by then.
+        class_end = if age < settled_age { since + settled_age } else { max_builds }
+        var length = min(companion.start, class_end) - build
+        if length * tally.changes > tally.repeats { length = max(tally.repeats / tally.changes, 1) }
+        code_builds(edit coder, edit tally, edit build, length)
+      }
+
+      if changed {
+        since = build - 1
+        own = code_change(edit coder, edit @successors[pair], since, state)
+        if coder.is_full() { return }
+      }
+    }
+
+    if build >= end { break }
+    state = Int(companion.outcome)
+    companion.advance()
+    pair = pair_of(state, own)
+    if code_builds(edit coder, edit @prompted[pair][age_class(build - since)], edit build, 1) {
+      since = build - 1
+      own = code_change(edit coder, edit @successors[pair], since, state)
+    }
+  }
 }
 
-fn Model.pair(self) -> Int { @companion_state * outcome_count + Int(@current.outcome) }
-
-fn Model.successor_shares(self) -> Shares { @successors[@pair()] }
-
-// Returns none after the last build.
-inline fn Model.next_stretch(edit self) -> Stretch? {
-  if @build >= @build_count { return none }
-  var companion_changed = false
-  while @upcoming.first() is some(run) and run.start <= @build {
-    @companion_state = Int(run.outcome)
-    companion_changed = run.start == @build
-    @upcoming = @upcoming[1..]
-  }
-
-  age = @build - @current.start
-  age_class = Int(age > 1) + Int(age >= settled_age)
-  context = (@pair() * 2 + Int(companion_changed)) * age_classes + age_class
-  tally = @tallies[context]
-
-  // A stretch ends with its context, or sooner if a change is due by then.
-  var length = 1
-  if age > 1 and not companion_changed {
-    length =
-      min((@upcoming.first()?.start else @build_count) - @build, tally.repeats / tally.changes)
-    if age < settled_age { length = min(length, settled_age - age) }
-    length = max(length, 1)
-  }
-
+// Codes a stretch, and moves `build` past it, or past its change. Returns whether there was one.
+inline fn code_builds<C: Coder>(
+  edit coder: C,
+  edit tally: Tally,
+  edit build: Build,
+  length: Build,
+) -> Bool {
   // If each of n builds has a chance p of a change, that of any is near 2np / (2 + (n - 1)p).
   total = 2 * (tally.changes + tally.repeats) + (length - 1) * tally.changes
-  Stretch { start: @build, length, context, share: 2 * tally.changes, total }
-}
-
-inline fn Model.learn_quiet(edit self, stretch: Stretch) {
-  @tallies[stretch.context].repeats += stretch.length * sighting
-  @build += stretch.length
-}
-
-inline fn Model.learn_change(edit self, stretch: Stretch, run: Run) {
-  edit tally = @tallies[stretch.context]
-  tally.repeats += (run.start - stretch.start) * sighting
-  tally.changes += sighting
-  if tally.changes > max_count {
-    tally = Tally { changes: halved(tally.changes), repeats: halved(tally.repeats) }
+  offset = coder.code_stretch(Stretch {
+    start: build,
+    length,
+    share: 2 * tally.changes,
+    total,
+  }) else {
+    tally.repeats += length * sighting
+    build += length
+    return false
   }
 
-  edit shares = @successors[@pair()]
-  shares[Int(run.outcome)] += sighting
-  if shares[Int(run.outcome)] > max_count {
-    for edit share in shares { share = halved(share) }
+  (changes, repeats) = (tally.changes + sighting, tally.repeats + offset * sighting)
+  tally = if changes > max_count {
+    Tally { changes: halved(changes), repeats: halved(repeats) }
+  } else {
+    Tally { changes, repeats }
   }
 
-  @current = run
-  @build = Int(run.start) + 1
+  build += offset + 1
+  true
+}
+
+inline fn code_change<C: Coder>(
+  edit coder: C,
+  edit shares: Shares,
+  build: Build,
+  companion: State,
+) -> Own {
+  outcome = coder.code_outcome(build, shares, companion)
+  shares.learn(outcome)
+  outcome
 }
 
 // Rounds up, so that what was possible stays possible.

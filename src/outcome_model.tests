@@ -1,9 +1,42 @@
 import random
-import ./history { max_builds }
+import ./plain/outcome_model as plain
 import ./samples { flaky, runs_of }
+import ./tracks { Tracks }
 
+// `companion` is empty if there's none.
+fn with_readers<T: Owned>(
+  runs: [Run],
+  companion: [Run],
+  build_count: u32,
+  f: fn(Reader, Reader) -> T,
+) -> T {
+  var tracks = Tracks.new()
+  own = tracks.add(Recorder.of(runs), build_count)
+  if companion.is_empty() { return f(tracks.reader(own), Reader.empty(build_count)) }
+  theirs = tracks.add(Recorder.of(companion), build_count)
+  f(tracks.reader(own), tracks.reader(theirs))
+}
+
+fn encode_runs(runs: [Run], companion: [Run], build_count: u32) -> List<u8> {
+  with_readers(runs, companion, build_count, (own, theirs) => {
+    encode(own, theirs, build_count, Int.max_value()) else []
+  })
+}
+
+fn decode_runs(bytes: [u8], first: Run, companion: [Run], build_count: u32) -> List<Run>? {
+  with_readers([first], companion, build_count, (_, theirs) => {
+    var tracks = Tracks.new()
+    runs = decode(bytes, first, theirs, build_count) catch _ { return none }
+    added = tracks.add(runs, build_count)
+    some(tracks.runs(added))
+  })
+}
+
+// The bytes also have to be the plain version's.
 fn is_restored(runs: [Run], companion: [Run], build_count: u32) -> Bool {
-  decode(encode(runs, companion, build_count), runs[0], companion, build_count) == runs
+  bytes = encode_runs(runs, companion, build_count)
+  bytes == plain.encode(runs, companion, build_count)
+    and decode_runs(bytes, runs[0], companion, build_count) == runs.list()
 }
 
 data Spell { outcome: Outcome, extra_builds: u8 }
@@ -61,8 +94,8 @@ test "a flaky test costs little more than its entropy, alone or beside a compani
   var rng = random.new(1)
   theirs = flaky(edit rng, 20_000, chance)
   own = theirs.map(outcome => if rng.chance(0.2) { Outcome.passed } else { outcome })
-  alone = encode(runs_of(own), [], 20_000)
-  linked = encode(runs_of(own), runs_of(theirs), 20_000)
+  alone = encode_runs(runs_of(own), [], 20_000)
+  linked = encode_runs(runs_of(own), runs_of(theirs), 20_000)
   expect F64(alone.size) < 1.03 * ideal_bytes(own, List.filled(20_000, Outcome.absent)) + 10.0
   expect F64(linked.size) < 1.03 * ideal_bytes(own, theirs) + 20.0
   expect is_restored(runs_of(own), runs_of(theirs), 20_000)
@@ -72,5 +105,35 @@ test "a test that copies its companion, or does the opposite, is nearly free" {
   var rng = random.new(2)
   theirs = flaky(edit rng, 20_000, 0.05)
   opposite = theirs.map(outcome => if outcome == :passed { Outcome.timed_out } else { :skipped })
-  expect encode(runs_of(each(theirs, opposite)), runs_of(theirs), 20_000).size <= 12
+  expect encode_runs(runs_of(each(theirs, opposite)), runs_of(theirs), 20_000).size <= 12
+}
+
+test "coding gives up exactly when the limit is passed" (seed: u32) {
+  var rng = random.new(seed)
+  runs = runs_of(flaky(edit rng, 200, rng.float() / 4.0))
+  size = encode_runs(runs, [], 200).size
+  for limit in [0, size - 1, size] {
+    found = with_readers(runs, [], 200, (own, theirs) => encode(own, theirs, 200, limit))
+    expect (found is none) == (limit < size)
+  }
+}
+
+test "any bytes are read or refused as the plain version does" (
+  bytes: List<u8>,
+  other: List<Spell>,
+) {
+  theirs = outcomes_of(other.first_items(4))
+  (first, build_count) = (Run { start: 0, outcome: :passed }, u32(theirs.size + 1))
+  for size in 0..=min(bytes.size, 12) {
+    expected: List<Run>? = plain.decode(
+      bytes[..size],
+      first,
+      runs_of(theirs, 1),
+      build_count,
+    ) catch _ {
+      none
+    }
+
+    expect decode_runs(bytes[..size], first, runs_of(theirs, 1), build_count) == expected
+  }
 }

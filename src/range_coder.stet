@@ -19,6 +19,9 @@ pub type Encoder { output: List<u8> = [], low: Int = 0, range: Int = full_range 
 
 pub fn Encoder.new() -> Encoder { Encoder {} }
 
+// The fewest bytes that `finish` could return.
+pub fn Encoder.size(self) -> Int { @output.size + 1 }
+
 // Writes the symbol that has the numbers from `start` up to `start + size`, out of `total`.
 pub inline fn Encoder.put(edit self, start: Int, size: Int, total: Total) {
   require 0 <= start, 1 <= size <= total - start
@@ -80,19 +83,27 @@ pub fn Decoder.new(input: [u8]) -> Decoder {
   decoder
 }
 
-// Returns one of the next symbol's numbers. Follow it with a `skip` of that symbol.
-pub inline fn Decoder.peek(self, total: Total) -> Int {
-  number = @offset / (@range / total)
-  if number >= total { fail BadStream {} }
-  number
+// The next symbol's total, as a part of the range for each of its numbers.
+pub type Scale { unit: Int }
+
+// Begins to read a symbol. Find it by `is_below` or `number`, and then `skip` it.
+pub inline fn Decoder.scale(self, total: Total) -> Scale { Scale { unit: @range / total } }
+
+// The same as `number(scale) < limit`, without a division.
+pub inline fn Decoder.is_below(self, scale: Scale, limit: Int) -> Bool {
+  @offset < scale.unit * limit
 }
 
-pub inline fn Decoder.skip(edit self, start: Int, size: Int, total: Total) {
-  require 0 <= start, 1 <= size <= total - start
+// Returns one of the next symbol's numbers, divided by `step`.
+pub inline fn Decoder.number(self, scale: Scale, step: Int = 1) -> Int {
+  @offset / (scale.unit * step)
+}
 
-  unit = @range / total
-  @offset -= unit * start
-  @range = unit * size
+// Fails if the number is past this symbol's, as it is if it's past the total.
+pub inline fn Decoder.skip(edit self, scale: Scale, start: Int, size: Int) {
+  @offset -= scale.unit * start
+  @range = scale.unit * size
+  if @offset >= @range { fail BadStream {} }
   @widen()
 }
 

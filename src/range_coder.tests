@@ -11,11 +11,10 @@ fn encode(symbols: [Symbol]) -> List<u8> {
 fn reads_as(bytes: [u8], symbols: [Symbol]) -> Bool {
   var decoder = Decoder.new(bytes)
   for symbol in symbols {
-    if not (symbol.start <= decoder.peek(symbol.total) < symbol.start + symbol.size) {
-      return false
-    }
-
-    decoder.skip(symbol.start, symbol.size, symbol.total)
+    (scale, end) = (decoder.scale(symbol.total), symbol.start + symbol.size)
+    if not (symbol.start <= decoder.number(scale) < end) { return false }
+    if decoder.is_below(scale, symbol.start) or not decoder.is_below(scale, end) { return false }
+    decoder.skip(scale, symbol.start, symbol.size)
   }
 
   decoder.finish()
@@ -50,8 +49,9 @@ test "a carry runs through many bytes" {
   // These symbols keep the range astride one half, and then the last one picks the upper side.
   var symbols = List<Symbol>(), decoder = Decoder.new([0x80, 0, 0, 0, 0, 0, 0, 0, 0, 0, 0, 0])
   for _ in 0..40 {
-    symbol = Symbol { start: decoder.peek(3), size: 1, total: 3 }
-    decoder.skip(symbol.start, 1, 3)
+    scale = decoder.scale(3)
+    symbol = Symbol { start: decoder.number(scale), size: 1, total: 3 }
+    decoder.skip(scale, symbol.start, 1)
     symbols.push(symbol)
   }
 
@@ -64,5 +64,6 @@ test "too few bytes, too many, and a number that no symbol has are refused" {
   expect reads_as([], []) fails BadStream {}
   expect reads_as([1, 0], byte_symbols([1, 0, 0])) fails BadStream {}
   expect reads_as([1, 2, 3], byte_symbols([1, 2])) fails BadStream {}
-  expect Decoder.new([u8(0xff); 7]).peek(3) fails BadStream {}
+  var decoder = Decoder.new([u8(0xff); 7])
+  expect decoder.skip(decoder.scale(3), 2, 1) fails BadStream {}
 }

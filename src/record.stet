@@ -9,6 +9,7 @@ import leb128
 import ./catalog { Impossible }
 import ./history { History, Run }
 import ./outcome_model
+import ./tracks { Reader, Recorder, Test }
 
 pub type Method = runs | coded | linked(companion: Size)
 
@@ -16,14 +17,20 @@ const method_count = 3
 
 // Returns the record of a test that has no companion.
 pub fn alone(history: History, index: Size) -> List<u8> {
-  runs = history.runs(index)
-  if history.tests[index].is_steady() { return frame(:runs, steps_of(runs)) }
-  frame(:coded, outcome_model.encode(runs, [], history.build_count()))
+  subject = history.tests[index]
+  if subject.is_steady() { return frame(:runs, steps_of(history.runs(index))) }
+  frame(:coded, body_of(history, subject, Reader.empty(history.build_count())))
 }
 
 pub fn linked(history: History, index: Size, companion: Size) -> List<u8> {
-  (own, theirs) = (history.runs(index), history.runs(companion))
-  frame(:linked(companion), outcome_model.encode(own, theirs, history.build_count()))
+  theirs = history.tracks.reader(history.tests[companion])
+  frame(:linked(companion), body_of(history, history.tests[index], theirs))
+}
+
+fn body_of(history: History, subject: Test, companion: Reader) -> List<u8> {
+  own = history.tracks.reader(subject)
+  outcome_model.encode(own, companion, history.build_count(), Int.max_value())
+    else panic("no limit")
 }
 
 fn frame(method: Method, body: [u8]) -> List<u8> {
@@ -61,14 +68,19 @@ pub fn Record.companion(self) -> Size? {
 
 // Returns the runs of the test at `index`. The history needs only its first run, and all of its
 // companion's.
-pub fn Record.decode(self, history: History, index: Size) -> List<Run> {
+pub fn Record.decode(self, history: History, index: Size) -> Recorder {
   require if @companion() is some(companion) { companion < history.tests.size }
 
   (first, build_count) = (history.tests[index].first, history.build_count())
   match @method {
-    :runs => read_steps(@body, first, build_count)
-    :coded => outcome_model.decode(@body, first, [], build_count)
-    :linked(companion) => outcome_model.decode(@body, first, history.runs(companion), build_count)
+    :runs => Recorder.of(read_steps(@body, first, build_count))
+    :coded => outcome_model.decode(@body, first, Reader.empty(build_count), build_count)
+    :linked(companion) => outcome_model.decode(
+      @body,
+      first,
+      history.tracks.reader(history.tests[companion]),
+      build_count,
+    )
   }
 }
 

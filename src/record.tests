@@ -3,7 +3,10 @@ import ./samples { history_of_runs, runs_of }
 
 fn decode(bytes: [u8], first: Run, build_count: Int) -> List<Run> {
   var input = cursor.new(bytes)
-  read(edit input).decode(history_of_runs([[first]], build_count), 0)
+  var history = history_of_runs([[first]], build_count)
+  runs = read(edit input).decode(history, 0)
+  history.tests[0] = history.tracks.add(runs, u32(build_count))
+  history.runs(0)
 }
 
 fn encode(outcomes: [Outcome], start: Int) -> List<u8> {

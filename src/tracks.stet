@@ -163,6 +163,9 @@ pub fn Tracks.reader(self, subject: Test) -> Reader {
   }
 }
 
+// Has no runs at all, as for a companion that isn't there.
+pub fn Reader.empty(end: u32) -> Reader { Reader { start: end, end, outcome: :absent, bytes: [] } }
+
 pub inline fn Reader.run(self) -> Run { Run { start: @start, outcome: @outcome } }
 
 pub inline fn Reader.advance(edit self) {
