@@ -88,17 +88,8 @@ fn links_of(records: [Record]) -> Forest {
       and every index in 0..records.size { result.companions[index] == records[index].companion() }
   }
 
-  var forest = Forest.new(records.size)
-  for index, found in records {
-    invariant every other in 0..records.size {
-      forest.companions[other] == if other < index { records[other].companion() } else { none }
-    }
-
-    companion = found.companion() else continue
-    if companion >= records.size or not forest.link(index, companion) { fail Impossible {} }
-  }
-
-  forest
+  Forest.of(List.filled_by(records.size, index => records[index].companion()))
+    else fail Impossible {}
 }
 
 fn seal(contents: [u8]) -> List<u8> {

@@ -15,37 +15,47 @@ spec fn leads_up(companions: [Size?], ranks: [Int], index: Int) -> Bool {
   }
 }
 
-pub fn Forest.new(test_count: Size) -> Forest {
-  claim result.companions.size == test_count
-  claim every companion in result.companions { companion is none }
+// Returns none if a companion doesn't exist, or if the links have a cycle.
+pub fn Forest.of(take companions: List<Size?>) -> Forest? {
+  claim if result is some(forest) { forest.companions == companions }
 
-  Forest { companions: List.filled(test_count, none), ranks: List.filled(test_count, 0) }
-}
+  if companions.any(link => link is some(next) and next >= companions.size) { return none }
+  heights = heights_of(companions)
+  ranks = List.filled_by(companions.size, index => heights[index] else 0)
 
-// Gives a test its companion, or returns false if that would make a cycle.
-pub fn Forest.link(edit self, index: Size, companion: Size) -> Bool {
-  require index < @companions.size, companion < @companions.size, @companions[index] is none
+  // The heights are only a proposal, and this is what shows that there's no cycle.
+  for index in 0..companions.size {
+    invariant every earlier in 0..index { leads_up(companions, ranks, earlier) }
 
-  claim @companions
-    == if result { (old @companions).with_item_at(index, companion) } else { old @companions }
-
-  // Lift the companion above the test, and then whatever the companion depends on. If that's the
-  // test itself, it's lifted too, and so the companion doesn't end up above it.
-  var lifted: Size = companion, floor = @ranks[index]
-  while @ranks[lifted] <= floor {
-    invariant every other in 0..@companions.size {
-      leads_up(@companions, @ranks, other)
-        or (@companions[other] == lifted and @ranks[other] <= floor)
-    }
-
-    floor += 1
-    @ranks[lifted] = floor
-    lifted = @companions[lifted] else break
+    next = companions[index] else continue
+    if next >= ranks.size or ranks[next] <= ranks[index] { return none }
   }
 
-  if @ranks[companion] <= @ranks[index] { return false }
-  @companions[index] = companion
-  true
+  Forest { companions, ranks }
+}
+
+// Returns for each test the most links that lead to it in a row, or none if it's on a cycle.
+pub fn heights_of(companions: [Size?]) -> List<Int?> {
+  var waiting = List.filled(companions.size, 0), heights = List<Int?>.filled(companions.size, none)
+  for link in companions {
+    if link is some(next) { waiting[next] += 1 }
+  }
+
+  // Take away the tests that nobody links to, a layer at a time. Only the cycles are left.
+  var layer = List.filled_by(companions.size, index => Size(index)), height = 0
+  layer.retain(index => waiting[index] == 0)
+  while not layer.is_empty() {
+    for index in layer.take() {
+      heights[index] = height
+      next = companions[index] else continue
+      waiting[next] -= 1
+      if waiting[next] == 0 { layer.push(next) }
+    }
+
+    height += 1
+  }
+
+  heights
 }
 
 // Returns all the tests in groups, where a test's companion is always in an earlier group.

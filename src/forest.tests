@@ -7,15 +7,20 @@ fn chain_from(companions: [Size?], start: Size) -> List<Size> {
   chain
 }
 
-test "a link is refused only if it would make a cycle" (wishes: List<(Index, Index)>) {
-  var forest = Forest.new(7), model = List<Size?>.filled(7, none)
+test "links are refused only if they make a cycle" (wishes: List<(Index, Index)>) {
+  var model = List<Size?>.filled(7, none)
   for (index, companion) in wishes {
     if model[index] is not none { continue }
     is_allowed = not chain_from(model, companion).has(index)
-    expect forest.link(index, companion) == is_allowed
+    var links = copy model
+    links[index] = companion
+    expect (Forest.of(links) is not none) == is_allowed
+    cycle = if is_allowed { List<Size>() } else { chain_from(model, companion) }
+    for other, height in heights_of(links) { expect (height is none) == cycle.has(other) }
     if is_allowed { model[index] = companion }
   }
 
+  forest = Forest.of(model) else panic("the model has no cycle")
   waves = forest.waves()
   expect waves.flat_map(wave => wave).sorted() == [0, 1, 2, 3, 4, 5, 6]
   for number, wave in waves {
@@ -27,7 +32,8 @@ test "a link is refused only if it would make a cycle" (wishes: List<(Index, Ind
 }
 
 test "a long chain can't be closed" {
-  var forest = Forest.new(300)
-  for index in 1..300 { expect forest.link(index, index - 1) }
-  expect not forest.link(0, each(0, 1, 299))
+  var links: List<Size?> = List.filled_by(300, index => Size.of(index - 1))
+  expect Forest.of(links) is not none
+  links[0] = each(0, 1, 299)
+  expect Forest.of(links) is none
 }

@@ -20,26 +20,45 @@ pub fn choose_records(history: History) -> List<List<u8>> {
   }
 
   alone = parallel.filled_by(history.tests.size, index => record.alone(history, index))
-  var records = copy alone, forest = Forest.new(history.tests.size)
+  var records = copy alone, companions = List<Size?>.filled(history.tests.size, none)
   var seeking = List.filled_by(history.tests.size, index => Size(index))
   seeking.retain(index => not history.tests[index].is_steady())
   candidates = search.Index.new(history)
   while not seeking.is_empty() {
-    var offers =
-      best_offers(history, seeking, candidates.shortlists(history, seeking, forest.roots()))
-    offers.sort_by_int(offer => offer.bytes.size - alone[offer.index].size)
-    seeking.clear()
+    roots = (Forest.of(copy companions) else panic("the links have a cycle")).roots()
+    var offers = best_offers(history, seeking, candidates.shortlists(history, seeking, roots))
+    offers.retain(offer => offer.bytes.size < alone[offer.index].size)
+    seeking = turned_down(offers, roots, alone)
     for offer in take offers {
-      if offer.bytes.size >= alone[offer.index].size { continue }
-      if forest.link(offer.index, offer.companion) {
-        records[offer.index] = offer.bytes
-      } else {
-        seeking.push(offer.index)
-      }
+      (companions[offer.index], records[offer.index]) = (offer.companion, offer.bytes)
     }
+
+    for index in seeking { (companions[index], records[index]) = (none, alone[index]) }
   }
 
   records
+}
+
+// Returns the tests whose offers can't be taken. In each cycle that the offers would make, that's
+// the one that saves the least, or the last of those. They're in order of what they'd have saved.
+fn turned_down(offers: [Offer], roots: [Size], alone: [List<u8>]) -> List<Size> {
+  var wishes = List<Size?>.filled(roots.size, none)
+  for offer in offers { wishes[offer.index] = roots[offer.companion] }
+  heights = forest.heights_of(wishes)
+  var contested = offers.filter(offer => heights[offer.index] is none)
+  contested.sort_by_int(offer => offer.bytes.size - alone[offer.index].size)
+
+  var losers = List<Size>()
+  for offer in reverse contested {
+    if wishes[offer.index] is none { continue }
+    losers.push(offer.index)
+
+    // That settles the whole cycle.
+    var index = offer.index
+    while wishes[index].take() is some(next) { index = next }
+  }
+
+  losers.reversed()
 }
 
 spec fn is_no_loss(chosen: [u8], alone: [u8]) -> Bool {

@@ -2,7 +2,7 @@
 import cursor
 import parallel
 import ./catalog { Impossible }
-import ../forest { Forest }
+import ./forest { Forest }
 import ./history { History }
 import ./linking
 import ./record { Record }

@@ -1,6 +1,6 @@
 // The plain version of linking.
 import parallel
-import ../forest { Forest }
+import ./forest { Forest }
 import ./history { History }
 import ./record
 import ./search
