@@ -2,11 +2,15 @@
 import parallel
 import ./forest { Forest }
 import ./history { History }
+import ./pairs { Numbering, Pair }
 import ./record
 import ./search
 
-// A test's record if it's linked to this companion. The record includes the link.
-data Offer { index: Size, companion: Size, bytes: List<u8> }
+// The record that a test would like, and its companion if it has one. The record includes the link.
+data Choice { companion: Size?, bytes: List<u8> }
+
+// A link that a test would like, and the size of its record with it.
+data Offer { index: Size, companion: Size, size: Size }
 
 // Works in rounds. Each test asks for its best companion, and those that save the most are linked
 // first. One whose link would make a cycle tries again, outside the tree that it's now the root of.
@@ -19,21 +23,29 @@ pub fn choose_records(history: History) -> List<List<u8>> {
     is_no_loss(result[index], record.alone(history, index))
   }
 
-  alone = parallel.filled_by(history.tests.size, index => record.alone(history, index))
-  var records = copy alone, companions = List<Size?>.filled(history.tests.size, none)
+  var records = parallel.filled_by(history.tests.size, index => {
+    if history.tests[index].is_steady() { record.alone(history, index) } else { List<u8>() }
+  })
+
+  var companions = List<Size?>.filled(history.tests.size, none)
   var seeking = List.filled_by(history.tests.size, index => Size(index))
   seeking.retain(index => not history.tests[index].is_steady())
   candidates = search.Index.new(history)
   while not seeking.is_empty() {
     roots = (Forest.of(copy companions) else panic("the links have a cycle")).roots()
-    var offers = best_offers(history, seeking, candidates.shortlists(history, seeking, roots))
-    offers.retain(offer => offer.bytes.size < alone[offer.index].size)
-    seeking = turned_down(offers, roots, alone)
-    for offer in take offers {
-      (companions[offer.index], records[offer.index]) = (offer.companion, offer.bytes)
+    choices = best_choices(history, seeking, candidates.shortlists(history, seeking, roots))
+    var offers = List<Offer>()
+    for i, choice in take choices {
+      index = seeking[i]
+      if choice.companion is some(companion) {
+        offers.push(Offer { index, companion, size: choice.bytes.size })
+      }
+
+      (companions[index], records[index]) = (choice.companion, choice.bytes)
     }
 
-    for index in seeking { (companions[index], records[index]) = (none, alone[index]) }
+    seeking = turned_down(history, offers, roots)
+    for index in seeking { companions[index] = none }
   }
 
   records
@@ -41,15 +53,18 @@ pub fn choose_records(history: History) -> List<List<u8>> {
 
 // Returns the tests whose offers can't be taken. In each cycle that the offers would make, that's
 // the one that saves the least, or the last of those. They're in order of what they'd have saved.
-fn turned_down(offers: [Offer], roots: [Size], alone: [List<u8>]) -> List<Size> {
+fn turned_down(history: History, offers: [Offer], roots: [Size]) -> List<Size> {
   var wishes = List<Size?>.filled(roots.size, none)
   for offer in offers { wishes[offer.index] = roots[offer.companion] }
   heights = forest.heights_of(wishes)
-  var contested = offers.filter(offer => heights[offer.index] is none)
-  contested.sort_by_int(offer => offer.bytes.size - alone[offer.index].size)
+  var contested = parallel.map(offers.filter(offer => heights[offer.index] is none), offer => {
+    (offer, record.alone(history, offer.index).size - offer.size)
+  })
+
+  contested.sort_by_int(((_, saving)) => -saving)
 
   var losers = List<Size>()
-  for offer in reverse contested {
+  for (offer, _) in reverse contested {
     if wishes[offer.index] is none { continue }
     losers.push(offer.index)
 
@@ -66,17 +81,31 @@ spec fn is_no_loss(chosen: [u8], alone: [u8]) -> Bool {
 }
 
 // The search only estimates, so each test is really coded beside each name on its shortlist.
-fn best_offers(history: History, seeking: [Size], shortlists: [List<Size>]) -> List<Offer> {
-  best = parallel.filled_by(seeking.size, i => {
-    index = seeking[i]
-    offers = shortlists[i].map(companion => Offer {
-      index,
-      companion,
-      bytes: record.linked(history, index, companion),
+fn best_choices(history: History, seeking: [Size], shortlists: [List<Size>]) -> List<Choice> {
+  var distinct = Numbering<Pair>.new(), trials = List<Trial>(), first_trials: List<Size> = [0]
+  for i, index in seeking {
+    for companion in shortlists[i] {
+      pair = Pair.of(history, history.tests[index], history.tests[companion])
+      trials.push(Trial { companion, body: distinct.number(pair) })
+    }
+
+    first_trials.push(trials.size)
+  }
+
+  bodies = pairs.encode_all(history, distinct.items())
+  parallel.filled_by(seeking.size, i => {
+    choices = trials[first_trials[i]..first_trials[i + 1]].map(trial => Choice {
+      companion: trial.companion,
+      bytes: record.linked(trial.companion, bodies[trial.body]),
     })
 
-    offers.min_by(offer => offer.bytes.size)
-  })
+    best = choices.min_by(choice => choice.bytes.size)
+      else return Choice { companion: none, bytes: record.alone(history, seeking[i]) }
 
-  best.filter_map(offer => offer)
+    bytes = record.alone_within(history, seeking[i], best.bytes.size) else return best
+    Choice { companion: none, bytes }
+  })
 }
+
+// A companion to try, and the position of what the test comes to beside it.
+data Trial { companion: Size, body: u32 }

@@ -10,8 +10,18 @@ import ./history { Outcome, Run, max_builds, outcome_count }
 import ./range_coder { BadStream, Decoder, Encoder }
 import ./tracks { Reader, Recorder }
 
-// Codes the runs after the first, or returns none once they take more than `max_size` bytes.
-pub fn encode(take own: Reader, companion: Reader, build_count: u32, max_size: Int) -> List<u8>? {
+// Codes the runs after the first.
+pub fn encode(own: Reader, companion: Reader, build_count: u32) -> List<u8> {
+  encode_within(own, companion, build_count, Int.max_value()) else panic("nothing is that large")
+}
+
+// The same, but returns none as soon as they take more than `max_size` bytes.
+pub fn encode_within(
+  take own: Reader,
+  companion: Reader,
+  build_count: u32,
+  max_size: Int,
+) -> List<u8>? {
   first = own.run()
   own.advance()
   var model = Model {}, writer = Writer { own, encoder: Encoder.new(), max_size }

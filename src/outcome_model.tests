@@ -18,9 +18,7 @@ fn with_readers<T: Owned>(
 }
 
 fn encode_runs(runs: [Run], companion: [Run], build_count: u32) -> List<u8> {
-  with_readers(runs, companion, build_count, (own, theirs) => {
-    encode(own, theirs, build_count, Int.max_value()) else []
-  })
+  with_readers(runs, companion, build_count, (own, theirs) => { encode(own, theirs, build_count) })
 }
 
 fn decode_runs(bytes: [u8], first: Run, companion: [Run], build_count: u32) -> List<Run>? {
@@ -113,7 +111,7 @@ test "coding gives up exactly when the limit is passed" (seed: u32) {
   runs = runs_of(flaky(edit rng, 200, rng.float() / 4.0))
   size = encode_runs(runs, [], 200).size
   for limit in [0, size - 1, size] {
-    found = with_readers(runs, [], 200, (own, theirs) => encode(own, theirs, 200, limit))
+    found = with_readers(runs, [], 200, (own, theirs) => encode_within(own, theirs, 200, limit))
     expect (found is none) == (limit < size)
   }
 }

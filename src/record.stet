@@ -9,7 +9,7 @@ import leb128
 import ./catalog { Impossible }
 import ./history { History, Run }
 import ./outcome_model
-import ./tracks { Reader, Recorder, Test }
+import ./tracks { Reader, Recorder }
 
 pub type Method = runs | coded | linked(companion: Size)
 
@@ -17,24 +17,28 @@ const method_count = 3
 
 // Returns the record of a test that has no companion.
 pub fn alone(history: History, index: Size) -> List<u8> {
-  subject = history.tests[index]
-  if subject.is_steady() { return frame(:runs, steps_of(history.runs(index))) }
-  frame(:coded, body_of(history, subject, Reader.empty(history.build_count())))
+  alone_within(history, index, Int.max_value()) else panic("nothing is that large")
 }
 
-pub fn linked(history: History, index: Size, companion: Size) -> List<u8> {
-  theirs = history.tracks.reader(history.tests[companion])
-  frame(:linked(companion), body_of(history, history.tests[index], theirs))
+// The same, or none if it has more than `max_size` bytes, which may be known long before its end.
+pub fn alone_within(history: History, index: Size, max_size: Int) -> List<u8>? {
+  (subject, end) = (history.tests[index], history.build_count())
+  bytes = if subject.is_steady() {
+    frame(:runs, steps_of(history.runs(index)))
+  } else {
+    own = history.tracks.reader(subject)
+    frame(:coded, try outcome_model.encode_within(own, Reader.empty(end), end, max_size))
+  }
+
+  if bytes.size > max_size { none } else { bytes }
 }
 
-fn body_of(history: History, subject: Test, companion: Reader) -> List<u8> {
-  own = history.tracks.reader(subject)
-  outcome_model.encode(own, companion, history.build_count(), Int.max_value())
-    else panic("no limit")
-}
+// Returns the record of a test that outcome_model has coded beside this companion.
+pub fn linked(companion: Size, body: [u8]) -> List<u8> { frame(:linked(companion), body) }
 
 fn frame(method: Method, body: [u8]) -> List<u8> {
   var output = List<u8>()
+  output.reserve_exact(2 * leb128.max_size + body.size)
   match method {
     :runs => leb128.put(edit output, u64(body.size * method_count))
     :coded => leb128.put(edit output, u64(body.size * method_count + 1))

@@ -50,6 +50,12 @@ pub fn Tracks.whole(self, track: u32) -> Tail {
   Tail { track, start: found.start, count: found.count, size: found.bytes.size }
 }
 
+// Returns the track's run that ends where this tail starts. The tail can't be the whole track.
+pub fn Tracks.run_before(self, tail: Tail) -> Run {
+  bytes = @list[tail.track].bytes
+  split_last(bytes[..bytes.size - tail.size], tail.start).0
+}
+
 // Keeps a test's runs, the last of which ends at `end`. They're likeliest to be shared if older
 // tests are added first.
 pub fn Tracks.add(edit self, take runs: Recorder, end: u32) -> Test {
