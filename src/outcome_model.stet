@@ -6,6 +6,8 @@
 //
 // A context usually lasts for many builds, so one symbol covers a whole stretch of them, and says
 // which has the change, if any does. The work then grows with the changes, and not with the builds.
+part lockstep
+
 import ./history { Outcome, Run, max_builds, outcome_count }
 import ./range_coder { BadStream, Decoder, Encoder }
 import ./tracks { Reader, Recorder }
@@ -25,7 +27,7 @@ pub fn encode_within(
   first = own.run()
   own.advance()
   var model = Model {}, writer = Writer { own, encoder: Encoder.new(), max_size }
-  model.code(edit writer, first, companion, build_count) catch _ { panic("only reading can fail") }
+  model.write(edit writer, first, companion, build_count)
   if writer.is_full() { none } else { writer.encoder.finish() }
 }
 
@@ -253,6 +255,12 @@ inline fn Model.code<C: Coder>(
       own = code_change(edit coder, edit @successors[pair], since, state)
     }
   }
+}
+
+fn Model.write(edit self, edit writer: Writer, first: Run, companion: Reader, end: u32) {
+  from companion
+
+  @code(edit writer, first, companion, end) catch _ { panic("only reading can fail") }
 }
 
 // Codes a stretch, and moves `build` past it, or past its change. Returns whether there was one.

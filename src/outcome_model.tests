@@ -1,7 +1,6 @@
 import random
 import ./plain/outcome_model as plain
 import ./samples { flaky, runs_of }
-import ./tracks { Tracks }
 
 // `companion` is empty if there's none.
 fn with_readers<T: Owned>(
@@ -133,5 +132,54 @@ test "any bytes are read or refused as the plain version does" (
     }
 
     expect decode_runs(bytes[..size], first, runs_of(theirs, 1), build_count) == expected
+  }
+}
+
+// Each test has some runs of its own, and then the rest of the track.
+fn follower(edit rng: random.Rng, edit tracks: Tracks, track: [Run], end: u32) -> Test {
+  from = rng.between(1, track.size - 1)
+  start = track[from].start - 1 - u32(rng.below(track[from].start - track[from - 1].start))
+  var outcome = track[from - 1].outcome
+  if rng.chance(0.3) {
+    outcome = Outcome.all[(Int(track[from].outcome) + 1 + rng.below(4)) % 5]
+  }
+
+  tracks.add(Recorder.of([Run { start, outcome }] + track[from..]), end)
+}
+
+test "lanes write what the plain version does, for runs of any length" (seed: u32) {
+  (run_count, longest, lanes_used) =
+    each((3, 3, 1), (130, 3, lane_count), (60, 40, 9), (12, 1 << 28, 9))
+  var rng = random.new(seed), track = List<Run>(), end: u32 = 0, outcome = 0
+  for _ in 0..run_count {
+    outcome = if rng.chance(0.9) { Int(outcome == 0) } else { (outcome + 1 + rng.below(4)) % 5 }
+    track.push(Run { start: end, outcome: Outcome.all[outcome] })
+    end += u32(rng.between(1, longest))
+  }
+
+  var tracks = Tracks.new()
+  _ = tracks.add(Recorder.of(track), end)
+  pairs = List.filled_by(lanes_used, _ => Pair {
+    own: follower(edit rng, edit tracks, track, end),
+    companion: follower(edit rng, edit tracks, track, end),
+  })
+
+  expect encode_in_lockstep(tracks, pairs, end)
+    == pairs.map(pair => plain.encode(tracks.runs(pair.own), tracks.runs(pair.companion), end))
+}
+
+test "a lane's floats give exactly what integers do" (seed: u32) {
+  var rng = random.new(seed), ranges = Ranges {}
+  for _ in 0..200 {
+    total = rng.between(1, 1 << rng.between(0, 37))
+    size = rng.between(1, total)
+    start = rng.between(0, total - size)
+    near = rng.between(min_range + total, min_range << rng.between(1, 8))
+    for range in [near, near - near % total, near - near % total - 1, min_range << 8] {
+      ranges.reset(0, range)
+      ranges.put(0, F64(start), F64(size), F64(total))
+      expect whole(ranges.range[0]) + whole(ranges.range_rest[0]) == range / total * size
+      expect whole(ranges.rise[0] - rise_base) + whole(ranges.rise_rest[0]) == range / total * start
+    }
   }
 }

@@ -1,8 +1,8 @@
 // Codes many tests beside their companions, without doing the same work twice.
 import parallel
 import ./history { History, Run }
-import ./outcome_model
-import ./tracks { Test }
+import ./outcome_model { lane_count }
+import ./tracks { Tail, Test }
 
 // All that decides the bytes of a test that's coded beside a companion.
 pub data Pair { own: Test, companion: Test }
@@ -21,12 +21,48 @@ pub fn Pair.of(history: History, own: Test, companion: Test) -> Pair {
   Pair { own, companion: Test { ..companion, first: Run { ..companion.first, start: 0 } } }
 }
 
+// The shorter tail. If both are on one track, it has the runs that the two have in common.
+pub fn Pair.common_tail(self) -> Tail {
+  if @own.tail.count <= @companion.tail.count { @own.tail } else { @companion.tail }
+}
+
+// Lockstep pays for this many pairs or more, if each has this many runs in common.
+pub const min_lanes = 4
+pub const min_common_runs = 16
+
+// Returns the track along which a test follows its companion, or 0 if that's not worth using.
+fn Pair.track(self) -> u32 {
+  track = @own.tail.track
+  if track == @companion.tail.track and @common_tail().count >= min_common_runs { track } else { 0 }
+}
+
 // Returns the bytes of each pair.
 pub fn encode_all(history: History, pairs: [Pair]) -> List<List<u8>> {
-  parallel.map(pairs, pair => {
-    (own, companion) = (history.tracks.reader(pair.own), history.tracks.reader(pair.companion))
-    outcome_model.encode(own, companion, history.build_count())
-  })
+  var order = List.filled_by(pairs.size, i => i)
+  order.sort_by_int(i => pairs[i].common_tail().count)
+  order.sort_by_int(i => pairs[i].track())
+  var batches = List<[Int]>()
+  for group in order.chunks_by(i => pairs[i].track()) {
+    size = if pairs[group[0]].track() == 0 { 1 } else { lane_count }
+    for batch in group.chunks(size) { batches.push(batch) }
+  }
+
+  coded = parallel.map(batches, batch => encode_batch(history, batch.map(i => pairs[i])))
+  var bodies = List.filled(pairs.size, List<u8>())
+  for number, batch in take coded {
+    for at, body in take batch { bodies[batches[number][at]] = body }
+  }
+
+  bodies
+}
+
+// If there's more than one pair, they all have to be on the same track.
+pub fn encode_batch(history: History, pairs: [Pair]) -> List<List<u8>> {
+  (tracks, end) = (history.tracks, history.build_count())
+  if pairs.size >= min_lanes { return outcome_model.encode_in_lockstep(tracks, pairs, end) }
+  pairs.map(
+    pair => outcome_model.encode(tracks.reader(pair.own), tracks.reader(pair.companion), end)
+  )
 }
 
 // Gives each different item a number, from 0 up.

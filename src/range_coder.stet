@@ -4,7 +4,7 @@
 // The coder works on a window of 56 bits, and shifts a byte out when its range falls below 48.
 const window_bytes = 7
 const full_range = 1 << 56
-const min_range = 1 << 48
+pub const min_range = 1 << 48
 
 // Rounding then wastes less than 1/256 of the range, even at the largest total.
 pub type Total = Int where 1 <= it <= 1 << 40
@@ -15,7 +15,7 @@ pub const certainty = 1 << 12
 // The bytes aren't any that an Encoder could have written.
 pub data BadStream {}
 
-pub type Encoder { output: List<u8> = [], low: Int = 0, range: Int = full_range }
+pub type Encoder { output: List<u8> = [], low: Int = 0, pub readonly range: Int = full_range }
 
 pub fn Encoder.new() -> Encoder { Encoder {} }
 
@@ -40,6 +40,15 @@ pub inline fn Encoder.put_bit(edit self, ones: Int, chance: Int) {
   unit = @range >> 12
   @low += unit * (chance & ones)
   @range = unit * ((chance ^ ones) + (ones & (certainty + 1)))
+  @widen()
+}
+
+// Takes the result of some symbols that were worked out elsewhere. Only the last of them may have
+// left the range below `min_range`.
+pub fn Encoder.narrow(edit self, rise: Int, range: Int) {
+  require 0 <= rise, 0 < range <= @range - rise
+
+  (@low, @range) = (@low + rise, range)
   @widen()
 }
 

@@ -169,6 +169,13 @@ pub fn Tracks.reader(self, subject: Test) -> Reader {
   }
 }
 
+// Begins at the tail's own first run.
+pub fn Tracks.tail_reader(self, tail: Tail) -> Reader {
+  var reader = Reader { start: tail.start, end: tail.start, outcome: :absent, bytes: @bytes(tail) }
+  reader.advance()
+  reader
+}
+
 // Has no runs at all, as for a companion that isn't there.
 pub fn Reader.empty(end: u32) -> Reader { Reader { start: end, end, outcome: :absent, bytes: [] } }
 
