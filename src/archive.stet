@@ -7,12 +7,12 @@
 //   checksum    the CRC-32 of all that's before it, lowest byte first
 import crc
 import cursor
-import parallel
 import ./catalog { Impossible }
 import ./forest { Forest }
 import ./history { History }
 import ./linking
 import ./record { Method, Record }
+import ./restore
 
 const magic = "TPK"
 const version: u8 = 1
@@ -69,14 +69,7 @@ fn decode_contents(contents: [u8]) -> (History, List<Cost>) {
 
   if not input.is_at_end() { fail Impossible {} }
 
-  for wave in links_of(records).waves() {
-    decoded = parallel.map(wave, index => records[index].decode(history, index))
-    for i, runs in take decoded {
-      history.tests[wave[i]] = history.tracks.add(runs, history.build_count())
-    }
-  }
-
-  history.tracks.finish()
+  restore.restore(edit history, records, links_of(records))
   (history, costs)
 }
 

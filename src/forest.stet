@@ -58,21 +58,14 @@ pub fn heights_of(companions: [Size?]) -> List<Int?> {
   heights
 }
 
-// Returns all the tests in groups, where a test's companion is always in an earlier group.
-pub fn Forest.waves(self) -> List<List<Size>> {
-  var indexes = List.filled_by(@ranks.size, index => Size(index))
-  indexes.sort_by_int(index => -@ranks[index])
-  indexes.chunks_by(index => @ranks[index]).map(wave => copy wave)
-}
-
 // Returns for each test the one that its links end at. Two tests with different roots can be linked
 // without making a cycle.
 pub fn Forest.roots(self) -> List<Size> {
   var roots = List.filled(@ranks.size, Size(0))
-  for wave in @waves() {
-    for index in wave {
-      roots[index] = if @companions[index] is some(next) { roots[next] } else { index }
-    }
+  var indexes = List.filled_by(@ranks.size, index => Size(index))
+  indexes.sort_by_int(index => -@ranks[index])
+  for index in indexes {
+    roots[index] = if @companions[index] is some(next) { roots[next] } else { index }
   }
 
   roots

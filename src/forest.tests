@@ -21,14 +21,7 @@ test "links are refused only if they make a cycle" (wishes: List<(Index, Index)>
   }
 
   forest = Forest.of(model) else panic("the model has no cycle")
-  waves = forest.waves()
-  expect waves.flat_map(wave => wave).sorted() == [0, 1, 2, 3, 4, 5, 6]
-  for number, wave in waves {
-    for index in wave {
-      expect forest.roots()[index] == chain_from(model, index).last()
-      if model[index] is some(next) { expect waves[..number].any(earlier => earlier.has(next)) }
-    }
-  }
+  for index, root in forest.roots() { expect root == chain_from(model, index).last() }
 }
 
 test "a long chain can't be closed" {

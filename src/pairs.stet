@@ -27,8 +27,8 @@ pub fn Pair.common_tail(self) -> Tail {
 }
 
 // Lockstep pays for this many pairs or more, if each has this many runs in common.
-pub const min_lanes = 4
-pub const min_common_runs = 16
+const min_lanes = 4
+const min_common_runs = 16
 
 // Returns the track along which a test follows its companion, or 0 if that's not worth using.
 fn Pair.track(self) -> u32 {
@@ -57,7 +57,7 @@ pub fn encode_all(history: History, pairs: [Pair]) -> List<List<u8>> {
 }
 
 // If there's more than one pair, they all have to be on the same track.
-pub fn encode_batch(history: History, pairs: [Pair]) -> List<List<u8>> {
+fn encode_batch(history: History, pairs: [Pair]) -> List<List<u8>> {
   (tracks, end) = (history.tracks, history.build_count())
   if pairs.size >= min_lanes { return outcome_model.encode_in_lockstep(tracks, pairs, end) }
   pairs.map(

@@ -9,7 +9,7 @@ import leb128
 import ./catalog { Impossible }
 import ./history { History, Run }
 import ./outcome_model
-import ./tracks { Reader, Recorder }
+import ./tracks { Reader, Recorder, Test }
 
 pub type Method = runs | coded | linked(companion: Size)
 
@@ -70,22 +70,14 @@ pub fn Record.companion(self) -> Size? {
   if @method is :linked(companion) { companion } else { none }
 }
 
-// Returns the runs of the test at `index`. The history needs only its first run, and all of its
-// companion's.
-pub fn Record.decode(self, history: History, index: Size) -> Recorder {
-  require if @companion() is some(companion) { companion < history.tests.size }
+// Returns the runs of the test that begins with `first`. A linked record needs its companion.
+pub fn Record.decode(self, history: History, first: Run, companion: Test?) -> Recorder {
+  require (companion is none) == (@companion() is none)
 
-  (first, build_count) = (history.tests[index].first, history.build_count())
-  match @method {
-    :runs => Recorder.of(read_steps(@body, first, build_count))
-    :coded => outcome_model.decode(@body, first, Reader.empty(build_count), build_count)
-    :linked(companion) => outcome_model.decode(
-      @body,
-      first,
-      history.tracks.reader(history.tests[companion]),
-      build_count,
-    )
-  }
+  end = history.build_count()
+  if @method is :runs { return Recorder.of(read_steps(@body, first, end)) }
+  theirs = if companion is some(known) { history.tracks.reader(known) } else { Reader.empty(end) }
+  outcome_model.decode(@body, first, theirs, end)
 }
 
 fn steps_of(runs: [Run]) -> List<u8> {

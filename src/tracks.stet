@@ -195,6 +195,22 @@ pub inline fn Reader.advance(edit self) {
   }
 }
 
+// For each first run, returns the test that has that and then the rest of a track, or none if it
+// would have one outcome in two runs in a row. The runs have to be in order of their starts.
+pub fn Tracks.followers(self, track: u32, firsts: [Run]) -> List<Test?> {
+  var tail = @whole(track), path = @tail_reader(tail)
+  size = tail.size
+  firsts.map(first => {
+    while tail.count > 0 and tail.start <= first.start {
+      tail = Tail { track, start: path.end, count: tail.count - 1, size: size - path.at }
+      path.advance()
+    }
+
+    if tail.count == 0 { return some(Test { first, tail: Tail.empty(tail.start) }) }
+    if path.outcome == first.outcome { none } else { Test { first, tail } }
+  })
+}
+
 // Returns the builds at which a tail's runs start. It has no branch on how long a run is.
 pub fn Tracks.starts(self, tail: Tail) -> List<u32> {
   var starts = List.filled(Int(tail.count) + 1, u32(0))

@@ -72,3 +72,17 @@ test "two parts are joined into the runs of the whole" (a: List<Spell>, b: Spell
   joined = tracks.add(recorder, middle + length)
   expect tracks.runs(joined) == runs_of(a + [b] + c).0
 }
+
+test "a follower has the runs of its track that start after it does" (a: Spell, b: List<Spell>) {
+  (runs, end) = runs_of([a] + b)
+  if runs.size == 1 { return }
+  var tracks = Tracks.new()
+  track = tracks.add(Recorder.of(runs), end).tail.track
+  starts = runs.flat_map(run => [run.start.saturating_sub(1), run.start].list()).sorted()
+  firsts = (starts + [end]).map(start => Run { start, outcome: :failed })
+  for i, found in tracks.followers(track, firsts) {
+    later = runs.filter(run => run.start > firsts[i].start)
+    expect (found is none) == (later.first()?.outcome == Outcome.failed)
+    if found is some(follower) { expect tracks.runs(follower) == [firsts[i]] + later }
+  }
+}

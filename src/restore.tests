@@ -1,0 +1,60 @@
+import random
+import ./plain/outcome_model as plain_model
+import ./range_coder
+import ./samples { flaky, history_of_runs, runs_of }
+
+const build_count = 700
+
+// A suite whose tests begin at different builds. Some of them stray from it, once each.
+fn suite(edit rng: random.Rng, stray_chance: F64) -> List<List<Run>> {
+  usual = flaky(edit rng, build_count, 0.5)
+  List.filled_by(24, index => {
+    var outcomes = copy usual
+    if rng.chance(stray_chance) { outcomes[rng.below(build_count)] = :timed_out }
+    start = index / 3 * 5
+    runs_of(outcomes[start..], start)
+  })
+}
+
+// Each test links to one a little before it in this order, so there are long chains.
+fn links_in(edit rng: random.Rng, order: [Size]) -> List<Size?> {
+  var links = List<Size?>.filled(order.size, none)
+  for at in 1..order.size { links[order[at]] = order[max(at - 1 - rng.below(3), 0)] }
+  links
+}
+
+fn bodies_of(runs: [List<Run>], links: [Size?]) -> List<List<u8>> {
+  List.filled_by(runs.size, index => {
+    companion = if links[index] is some(other) { runs[other] } else { List<Run>() }
+    plain_model.encode(runs[index], companion, build_count)
+  })
+}
+
+fn restored(runs: [List<Run>], links: [Size?], bodies: [List<u8>]) -> List<List<Run>> {
+  var history = history_of_runs(runs.map(own => own[..1].list()), build_count)
+  records = List.filled_by(runs.size, index => Record {
+    method: if links[index] is some(other) { :linked(other) } else { :coded },
+    body: bodies[index],
+  })
+
+  restore(edit history, records, Forest.of(links.list()) else panic("the links have no cycle"))
+  List.filled_by(runs.size, index => history.runs(index))
+}
+
+test "a suite is restored, however many of the guesses are wrong" (seed: u32) {
+  var rng = random.new(seed)
+  runs = suite(edit rng, each(0.0, 0.15, 1.0))
+  var order = List.filled_by(runs.size, index => Size(index))
+  if seed % 2 == 1 { rng.shuffle(edit order) }
+  links = links_in(edit rng, order)
+  expect restored(runs, links, bodies_of(runs, links)) == runs
+}
+
+test "a record that looks like a follower's, with a byte too many, is refused" {
+  var rng = random.new(1)
+  runs = suite(edit rng, 0.0)
+  links = links_in(edit rng, List.filled_by(runs.size, index => Size(index)))
+  var bodies = bodies_of(runs, links)
+  bodies[each(1, 10, 23)].push(0)
+  expect restored(runs, links, bodies) fails range_coder.BadStream {}
+}
