@@ -1,4 +1,4 @@
-// Reads and writes the text form of a history, which has two kinds of line:
+// Reads the text form of a history, which has two kinds of line:
 //
 //   test NAME           adds a test
 //   build ID OUTCOMES   has one letter for each test that has been added so far, in that order
@@ -106,35 +106,4 @@ pub fn Joiner.finish(take self) -> History {
 
   tracks.finish()
   History { builds: @builds, names: @names.keys(), tests, tracks }
-}
-
-// Passes the log to `add`, a piece at a time.
-pub fn write<E>(history: History, add: fn([u8]) fails E) {
-  changes = changes_by_build(history)
-  var letters = List<u8>()
-  for build in 0..=history.builds.size {
-    while history.tests.get(letters.size) is some(added) and added.first.start == build {
-      add("test {history.names[letters.size]}\n")
-      letters.push(added.first.outcome.letter)
-    }
-
-    id = history.builds.get(build) else break
-    for change in changes[build] { letters[change.test_index] = change.letter }
-    add(if letters.is_empty() { "build {id}" } else { "build {id} " })
-    add(letters)
-    add("\n")
-  }
-}
-
-data Change { test_index: u32, letter: u8 }
-
-fn changes_by_build(history: History) -> List<List<Change>> {
-  var changes = List.filled(history.builds.size, List<Change>())
-  for index, subject in history.tests {
-    for run in history.tracks.runs(subject)[1..] {
-      changes[run.start].push(Change { test_index: u32(index), letter: run.outcome.letter })
-    }
-  }
-
-  changes
 }

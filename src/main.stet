@@ -6,6 +6,7 @@ import system
 import ./archive { Archive }
 import ./history { History }
 import ./log
+import ./log_writer
 import ./report
 import ./segment { Scanner }
 
@@ -65,7 +66,7 @@ fn pack(source: cli.FileOrDash, options: Pack) {
 fn unpack(source: cli.FileOrDash, options: Unpack) {
   if options.out is some(out) { refuse_to_overwrite(source, out) }
   history = read_archive(source).history
-  io.save_or_print(options.out?.path(), add => log.write(history, add)) catch e {
+  io.save_or_print(options.out?.path(), add => log_writer.write(history, add)) catch e {
     fail write_failure(e)
   }
 }

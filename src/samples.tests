@@ -2,6 +2,7 @@
 import random
 import ./history { History, Outcome, Run }
 import ./log
+import ./log_writer
 import ./plain/history as plain
 import ./segment { Scanner }
 import ./tracks { Recorder, Tracks }
@@ -22,7 +23,7 @@ pub fn parse(text: Str, segment_lines: Size = 100) -> History {
 
 pub fn to_text(history: History) -> Text {
   var bytes = List<u8>()
-  log.write(history, piece => bytes.extend(piece))
+  log_writer.write(history, piece => bytes.extend(piece))
   bytes.into_text() else panic("a log is UTF-8")
 }
 
