@@ -38,16 +38,8 @@ fn Pair.track(self) -> u32 {
 
 // Returns the bytes of each pair.
 pub fn encode_all(history: History, pairs: [Pair]) -> List<List<u8>> {
-  var order = List.filled_by(pairs.size, i => i)
-  order.sort_by_int(i => pairs[i].common_tail().count)
-  order.sort_by_int(i => pairs[i].track())
-  var batches = List<[Int]>()
-  for group in order.chunks_by(i => pairs[i].track()) {
-    size = if pairs[group[0]].track() == 0 { 1 } else { lane_count }
-    for batch in group.chunks(size) { batches.push(batch) }
-  }
-
-  coded = parallel.map(batches, batch => encode_batch(history, batch.map(i => pairs[i])))
+  batches = batches_of(pairs)
+  coded = parallel.map(batches, batch => encode_batch(history, pairs, batch))
   var bodies = List.filled(pairs.size, List<u8>())
   for number, batch in take coded {
     for at, body in take batch { bodies[batches[number][at]] = body }
@@ -56,11 +48,25 @@ pub fn encode_all(history: History, pairs: [Pair]) -> List<List<u8>> {
   bodies
 }
 
-// If there's more than one pair, they all have to be on the same track.
-fn encode_batch(history: History, pairs: [Pair]) -> List<List<u8>> {
-  (tracks, end) = (history.tracks, history.build_count())
-  if pairs.size >= min_lanes { return outcome_model.encode_in_lockstep(tracks, pairs, end) }
-  pairs.map(
+// Returns the positions of the pairs, in groups that can be coded together.
+pub fn batches_of(pairs: [Pair]) -> List<List<Int>> {
+  var order = List.filled_by(pairs.size, i => i)
+  order.sort_by_int(i => pairs[i].common_tail().count)
+  order.sort_by_int(i => pairs[i].track())
+  var batches = List<List<Int>>()
+  for group in order.chunks_by(i => pairs[i].track()) {
+    size = if pairs[group[0]].track() == 0 or group.size < min_lanes { 1 } else { lane_count }
+    for batch in group.chunks(size) { batches.push(batch.list()) }
+  }
+
+  batches
+}
+
+// Returns the bytes of each pair in one of those groups.
+pub fn encode_batch(history: History, pairs: [Pair], batch: [Int]) -> List<List<u8>> {
+  (tracks, end, chosen) = (history.tracks, history.build_count(), batch.map(i => pairs[i]))
+  if chosen.size >= min_lanes { return outcome_model.encode_in_lockstep(tracks, chosen, end) }
+  chosen.map(
     pair => outcome_model.encode(tracks.reader(pair.own), tracks.reader(pair.companion), end)
   )
 }

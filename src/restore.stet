@@ -9,13 +9,17 @@ import ./forest { Forest }
 import ./history { History, Run }
 import ./pairs { Pair }
 import ./record { Method, Record }
-import ./tracks { Test }
+import ./tracks { Recorder, Test }
 
 // A guess is wasted if one that it rests on is wrong, so a test is decoded after this many.
 const max_guesses = 2
 
 // A shorter history is as quick to decode.
-const min_guessed_runs = 256
+const min_guessed_runs = 1024
+
+// The tests that are nobody's companion are left for last, when they can keep all the cores busy.
+// They're decoded this many at a time, since each holds memory until its runs can be shared.
+const max_leaves_at_once = 1024
 
 // About the most bytes that it takes to follow a companion through this many runs.
 fn following_size(run_count: Int) -> Int { 40 + run_count / 256 }
@@ -25,6 +29,7 @@ type Restorer {
   originals: List<Size>,       // For each test, the first that's stored in just the same way.
   children: List<List<Size>>,  // For each original, the originals that have it as a companion.
   guesses_left: List<u8>,
+  leaves: List<Size> = [],  // The tests that have been put off.
 }
 
 // Gives each test the runs after its first. `forest` has the records' links.
@@ -46,7 +51,10 @@ pub fn restore(edit history: History, records: [Record], forest: Forest) {
     }
   }
 
-  while not ready.is_empty() { ready = restorer.restore_wave(edit history, ready) }
+  while not ready.is_empty() or not restorer.leaves.is_empty() {
+    ready = restorer.restore_wave(edit history, ready)
+  }
+
   for index, original in restorer.originals { history.tests[index] = history.tests[original] }
   history.tracks.finish()
 }
@@ -71,30 +79,68 @@ fn Restorer.restore_wave(edit self, edit history: History, ready: [Size]) -> Lis
   for index in ready {
     if @companion_of(history, index) is some(known) and @may_follow(history, index, known) {
       guesses.push(Guess { index, known, after: none })
+    } else if @children[index].is_empty() {
+      @leaves.push(index)
     } else {
       unguessed.push(index)
     }
   }
 
-  @add_descendants(history, edit guesses)
-  confirmed = @confirm(history, guesses)
-  decoded = parallel.map(unguessed, index => {
-    @records[index].decode(history, history.tests[index].first, @companion_of(history, index))
-  })
-
-  for i, runs in take decoded {
-    history.tests[unguessed[i]] = history.tracks.add(runs, history.build_count())
-    next.extend(@children[unguessed[i]])
+  if ready.is_empty() {
+    unguessed = @leaves.split_off(max(@leaves.size - max_leaves_at_once, 0))
   }
 
+  @add_descendants(history, edit guesses)
+  var guessed = guessed_tests(history, guesses)
+  (tried, trials) = trials_of(history, guesses, edit guessed)
+  batches = pairs.batches_of(trials)
+
+  // It's all one loop, since waking the other cores can take as long as a job does.
+  results: List<Result> = parallel.filled_by(batches.size + unguessed.size, job => {
+    if batches.get(job) is some(batch) { return :coded(pairs.encode_batch(history, trials, batch)) }
+    index = unguessed[job - batches.size]
+    :decoded(
+      @records[index].decode(history, history.tests[index].first, @companion_of(history, index))
+    )
+  })
+
+  for job, result in take results {
+    match take result {
+      :coded(bodies) => for at, body in bodies {
+        i = tried[batches[job][at]]
+        if body != @records[guesses[i].index].body { guessed[i] = none }
+      }
+      :decoded(runs) => {
+        index = unguessed[job - batches.size]
+        history.tests[index] = history.tracks.add(runs, history.build_count())
+        next.extend(@children[index])
+      }
+    }
+  }
+
+  next + @settle(edit history, guesses, guessed)
+}
+
+type Result = coded(List<List<u8>>) | decoded(Recorder)
+
+// Keeps each guess that gave the right bytes, and rests only on others that did. Returns the tests
+// that are then ready.
+fn Restorer.settle(
+  edit self,
+  edit history: History,
+  guesses: [Guess],
+  take tests: List<Test?>,
+) -> List<Size> {
+  var next = List<Size>()
   for i, guess in guesses {
-    if confirmed[i] is some(restored) {
-      history.tests[guess.index] = restored
-      next.extend(
-        @children[guess.index].filter(child => not @may_follow(history, child, guess.known))
-      )
-    } else if guess.after is some(earlier) and confirmed[earlier] is none {
+    if guess.after is some(earlier) and tests[earlier] is none {
+      tests[i] = none
       @guesses_left[guess.index] -= 1
+    } else if tests[i] is some(restored) {
+      history.tests[guess.index] = restored
+      for child in @children[guess.index] {
+        if not @may_follow(history, child, guess.known) { next.push(child) }
+      }
     } else {
       @guesses_left[guess.index] = 0
       next.push(guess.index)
@@ -128,28 +174,21 @@ fn Restorer.add_descendants(self, history: History, edit guesses: List<Guess>) {
   }
 }
 
-// Returns the test of each guess that's right, and rests only on others that are.
-fn Restorer.confirm(self, history: History, guesses: [Guess]) -> List<Test?> {
-  var tests = guessed_tests(history, guesses), trials = List<Pair>(), tried = List<Size>()
+// Returns the positions of the guesses that can be tried, and a pair for each. The rest are
+// dropped.
+fn trials_of(history: History, guesses: [Guess], edit tests: [Test?]) -> (List<Size>, List<Pair>) {
+  var tried = List<Size>(), trials = List<Pair>()
   for i, guess in guesses {
     companion = if guess.after is some(earlier) { tests[earlier] } else { some(guess.known) }
     if tests[i] is some(own) and companion is some(theirs) {
-      trials.push(Pair.of(history, own, theirs))
       tried.push(i)
+      trials.push(Pair.of(history, own, theirs))
     } else {
       tests[i] = none
     }
   }
 
-  for at, body in pairs.encode_all(history, trials) {
-    guess = guesses[tried[at]]
-    if body != @records[guess.index].body
-        or (guess.after is some(earlier) and tests[earlier] is none) {
-      tests[tried[at]] = none
-    }
-  }
-
-  tests
+  (tried, trials)
 }
 
 // Each track is walked once. There's no test if its second run would repeat its first outcome.
@@ -157,13 +196,13 @@ fn guessed_tests(history: History, guesses: [Guess]) -> List<Test?> {
   var order = List.filled_by(guesses.size, i => i)
   order.sort_by_int(i => history.tests[guesses[i].index].first.start)
   order.sort_by_int(i => guesses[i].known.tail.track)
-  groups = order.chunks_by(i => guesses[i].known.tail.track)
-  found = parallel.map(groups, group => {
-    firsts = group.map(i => history.tests[guesses[i].index].first)
-    history.tracks.followers(guesses[group[0]].known.tail.track, firsts)
-  })
-
   var tests = List<Test?>.filled(guesses.size, none)
-  for at, follower in found.flatten() { tests[order[at]] = follower }
+  for group in order.chunks_by(i => guesses[i].known.tail.track) {
+    firsts = group.map(i => history.tests[guesses[i].index].first)
+    for at, follower in history.tracks.followers(guesses[group[0]].known.tail.track, firsts) {
+      tests[group[at]] = follower
+    }
+  }
+
   tests
 }

@@ -3,7 +3,7 @@ import ./plain/outcome_model as plain_model
 import ./range_coder
 import ./samples { flaky, history_of_runs, runs_of }
 
-const build_count = 700
+const build_count = 2 * min_guessed_runs + 300
 
 // A suite whose tests begin at different builds. Some of them stray from it, once each.
 fn suite(edit rng: random.Rng, stray_chance: F64) -> List<List<Run>> {
