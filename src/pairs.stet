@@ -49,7 +49,7 @@ pub fn encode_all(history: History, pairs: [Pair]) -> List<List<u8>> {
 }
 
 // Returns the positions of the pairs, in groups that can be coded together.
-pub fn batches_of(pairs: [Pair]) -> List<List<Int>> {
+fn batches_of(pairs: [Pair]) -> List<List<Int>> {
   var order = List.filled_by(pairs.size, i => i)
   order.sort_by_int(i => pairs[i].common_tail().count)
   order.sort_by_int(i => pairs[i].track())
@@ -63,7 +63,7 @@ pub fn batches_of(pairs: [Pair]) -> List<List<Int>> {
 }
 
 // Returns the bytes of each pair in one of those groups.
-pub fn encode_batch(history: History, pairs: [Pair], batch: [Int]) -> List<List<u8>> {
+fn encode_batch(history: History, pairs: [Pair], batch: [Int]) -> List<List<u8>> {
   (tracks, end, chosen) = (history.tracks, history.build_count(), batch.map(i => pairs[i]))
   if chosen.size >= min_lanes { return outcome_model.encode_in_lockstep(tracks, chosen, end) }
   chosen.map(

@@ -3,6 +3,9 @@
 // A tiny record for a long history nearly always means that the test just follows its companion.
 // So that's guessed, for whole chains of such tests, and the guesses are coded in lockstep. One is
 // kept only if it gives the record's very bytes, which can then decode to nothing else.
+//
+// Chains can be thousands of tests long, which would leave most cores idle. So a round goes several
+// steps down them, taking its guesses on trust, and then checks those all at once.
 import parallel
 import xxh
 import ./forest { Forest }
@@ -11,26 +14,37 @@ import ./pairs { Pair }
 import ./record { Method, Record }
 import ./tracks { Recorder, Test }
 
-// A guess is wasted if one that it rests on is wrong, so a test is decoded after this many.
-const max_guesses = 2
+const steps_per_round = 32
 
-// A shorter history is as quick to decode.
+// Work that rests on a wrong guess is wasted, so a test is put at that risk only this often.
+const max_risks = 3
+
+// A shorter history is as quick to decode as to guess.
 const min_guessed_runs = 1024
 
-// The tests that are nobody's companion are left for last, when they can keep all the cores busy.
-// They're decoded this many at a time, since each holds memory until its runs can be shared.
-const max_leaves_at_once = 1024
-
 // About the most bytes that it takes to follow a companion through this many runs.
-fn following_size(run_count: Int) -> Int { 40 + run_count / 256 }
+fn following_size(run_count: Int) -> Int { 16 + run_count / 300 }
+
+// The tests that are nobody's companion are left for last, and decoded this many at a time, since
+// each holds memory until its runs can be shared.
+const leaves_at_once = 512
+
+// The history holds a test's runs once it's `proposed`, but they may be wrong until it's
+// `restored`.
+type Stage = waiting | proposed | restored | left_for_last
+
+data Progress { stage: Stage = :waiting, risks: u8 = 0, is_misguessed: Bool = false }
 
 type Restorer {
   records: [Record],
   originals: List<Size>,       // For each test, the first that's stored in just the same way.
   children: List<List<Size>>,  // For each original, the originals that have it as a companion.
-  guesses_left: List<u8>,
-  leaves: List<Size> = [],  // The tests that have been put off.
+  progress: List<Progress>,
+  leaves: List<Size> = [],
 }
+
+// A test that's been given runs in this round, after any that it rests on.
+data Proposal { index: Size, is_guess: Bool }
 
 // Gives each test the runs after its first. `forest` has the records' links.
 pub fn restore(edit history: History, records: [Record], forest: Forest) {
@@ -38,7 +52,7 @@ pub fn restore(edit history: History, records: [Record], forest: Forest) {
     records,
     originals: originals_of(history, records),
     children: List.filled(records.size, List<Size>()),
-    guesses_left: List.filled(records.size, u8(max_guesses)),
+    progress: List.filled(records.size, Progress {}),
   }
 
   var ready = List<Size>()
@@ -51,11 +65,19 @@ pub fn restore(edit history: History, records: [Record], forest: Forest) {
     }
   }
 
-  while not ready.is_empty() or not restorer.leaves.is_empty() {
-    ready = restorer.restore_wave(edit history, ready)
+  while not ready.is_empty() { ready = restorer.run_round(edit history, ready) }
+  for leaves in restorer.leaves.chunks(leaves_at_once) {
+    decoded = parallel.map(leaves, index => restorer.decode(history, index))
+    for i, runs in take decoded {
+      history.tests[leaves[i]] = history.tracks.add(runs, history.build_count())
+    }
   }
 
-  for index, original in restorer.originals { history.tests[index] = history.tests[original] }
+  for index, original in restorer.originals {
+    if restorer.progress[original].stage is :waiting | :proposed { panic("a test wasn't restored") }
+    history.tests[index] = history.tests[original]
+  }
+
   history.tracks.finish()
 }
 
@@ -69,97 +91,96 @@ fn originals_of(history: History, records: [Record]) -> List<Size> {
   })
 }
 
-fn Restorer.companion_of(self, history: History, index: Size) -> Test? {
-  history.tests[@originals[try @records[index].companion()]]
+fn Restorer.parent(self, index: Size) -> Size? { @originals[try @records[index].companion()] }
+
+fn Restorer.is_ready(self, index: Size) -> Bool {
+  @progress[@parent(index) else return true].stage == :restored
 }
 
-// Takes tests whose companions are known. Returns the next such tests.
-fn Restorer.restore_wave(edit self, edit history: History, ready: [Size]) -> List<Size> {
-  var guesses = List<Guess>(), unguessed = List<Size>(), next = List<Size>()
-  for index in ready {
-    if @companion_of(history, index) is some(known) and @may_follow(history, index, known) {
-      guesses.push(Guess { index, known, after: none })
-    } else if @children[index].is_empty() {
-      @leaves.push(index)
-    } else {
-      unguessed.push(index)
-    }
+fn Restorer.decode(self, history: History, index: Size) -> Recorder {
+  companion = @parent(index).map(parent => history.tests[parent])
+  @records[index].decode(history, history.tests[index].first, companion)
+}
+
+// Takes tests whose companions are restored, and returns the next such tests.
+fn Restorer.run_round(edit self, edit history: History, ready: [Size]) -> List<Size> {
+  var proposals = List<Proposal>(), next = ready.list()
+  for _ in 0..steps_per_round {
+    first_new = proposals.size
+    @propose(edit history, next, edit proposals)
+    next = @waiting_children(proposals[first_new..])
+    next.retain(index => @progress[index].risks < max_risks)
   }
 
-  if ready.is_empty() {
-    unguessed = @leaves.split_off(max(@leaves.size - max_leaves_at_once, 0))
+  @settle(history, proposals)
+
+  // A test in `ready` that's still waiting was guessed wrongly, and will now be decoded.
+  restored = proposals.filter(proposal => @progress[proposal.index].stage == :restored)
+  ready.filter(index => @progress[index].stage == :waiting) + @waiting_children(restored)
+}
+
+fn Restorer.waiting_children(self, parents: [Proposal]) -> List<Size> {
+  parents.flat_map(
+    parent => @children[parent.index].filter(child => @progress[child].stage == :waiting)
+  )
+}
+
+// Guesses or decodes these tests, whose companions have runs, and guesses any that follow them.
+fn Restorer.propose(
+  edit self,
+  edit history: History,
+  indexes: [Size],
+  edit proposals: List<Proposal>,
+) {
+  var guesses = List<Guess>(), unguessed = List<Size>()
+  for index in indexes {
+    if @parent(index) is some(parent) and @may_follow(history, index, history.tests[parent]) {
+      guesses.push(Guess { index, known: history.tests[parent] })
+    } else if not @children[index].is_empty() {
+      unguessed.push(index)
+    } else if @is_ready(index) {
+      @leaves.push(index)
+      @progress[index].stage = :left_for_last
+    }
   }
 
   @add_descendants(history, edit guesses)
-  var guessed = guessed_tests(history, guesses)
-  (tried, trials) = trials_of(history, guesses, edit guessed)
-  batches = pairs.batches_of(trials)
+  for i, guessed in guessed_tests(history, guesses) {
+    index = guesses[i].index
+    if @parent(index) is some(parent) and @progress[parent].stage == :waiting { continue }
+    history.tests[index] = guessed else {
+      @progress[index].is_misguessed = true
+      continue
+    }
 
-  // It's all one loop, since waking the other cores can take as long as a job does.
-  results: List<Result> = parallel.filled_by(batches.size + unguessed.size, job => {
-    if batches.get(job) is some(batch) { return :coded(pairs.encode_batch(history, trials, batch)) }
-    index = unguessed[job - batches.size]
-    :decoded(
-      @records[index].decode(history, history.tests[index].first, @companion_of(history, index))
-    )
+    @progress[index].stage = :proposed
+    proposals.push(Proposal { index, is_guess: true })
+  }
+
+  // Beside a wrong companion, even a good record may be refused.
+  decoded: List<Recorder?> = parallel.map(unguessed, index => {
+    @decode(history, index) catch refusal {
+      if @is_ready(index) { fail refusal } else { none }
+    }
   })
 
-  for job, result in take results {
-    match take result {
-      :coded(bodies) => for at, body in bodies {
-        i = tried[batches[job][at]]
-        if body != @records[guesses[i].index].body { guessed[i] = none }
-      }
-      :decoded(runs) => {
-        index = unguessed[job - batches.size]
-        history.tests[index] = history.tracks.add(runs, history.build_count())
-        next.extend(@children[index])
-      }
-    }
+  for i, found in take decoded {
+    index = unguessed[i]
+    history.tests[index] = history.tracks.add(take found else continue, history.build_count())
+    @progress[index].stage = :proposed
+    proposals.push(Proposal { index, is_guess: false })
   }
-
-  next + @settle(edit history, guesses, guessed)
 }
 
-type Result = coded(List<List<u8>>) | decoded(Recorder)
-
-// Keeps each guess that gave the right bytes, and rests only on others that did. Returns the tests
-// that are then ready.
-fn Restorer.settle(
-  edit self,
-  edit history: History,
-  guesses: [Guess],
-  take tests: List<Test?>,
-) -> List<Size> {
-  var next = List<Size>()
-  for i, guess in guesses {
-    if guess.after is some(earlier) and tests[earlier] is none {
-      tests[i] = none
-      @guesses_left[guess.index] -= 1
-    } else if tests[i] is some(restored) {
-      history.tests[guess.index] = restored
-      for child in @children[guess.index] {
-        if not @may_follow(history, child, guess.known) { next.push(child) }
-      }
-    } else {
-      @guesses_left[guess.index] = 0
-      next.push(guess.index)
-    }
-  }
-
-  next
-}
-
-// That a test is on the track of `known`, which is its nearest ancestor that's been restored. If
-// its companion is only guessed too, `after` is the position of that guess.
-data Guess { index: Size, known: Test, after: Size? }
+// That a test is on the track of `known`, which is an ancestor.
+data Guess { index: Size, known: Test }
 
 fn Restorer.may_follow(self, history: History, index: Size, known: Test) -> Bool {
-  track = history.tracks.whole(known.tail.track)
-  @guesses_left[index] > 0
+  (track, start) = (history.tracks.whole(known.tail.track), history.tests[index].first.start)
+  not @progress[index].is_misguessed
     and known.tail.count >= min_guessed_runs
     and @records[index].body.size <= following_size(known.tail.count)
-    and history.tests[index].first.start >= min(known.first.start, track.start)
+    and start >= min(known.first.start, track.start)
 }
 
 fn Restorer.add_descendants(self, history: History, edit guesses: List<Guess>) {
@@ -167,28 +188,37 @@ fn Restorer.add_descendants(self, history: History, edit guesses: List<Guess>) {
   while guesses.get(at) is some(guess) {
     (parent, known) = (guess.index, guess.known)
     for index in @children[parent] {
-      if @may_follow(history, index, known) { guesses.push(Guess { index, known, after: at }) }
+      if @progress[index].risks < max_risks and @may_follow(history, index, known) {
+        guesses.push(Guess { index, known })
+      }
     }
 
     at += 1
   }
 }
 
-// Returns the positions of the guesses that can be tried, and a pair for each. The rest are
-// dropped.
-fn trials_of(history: History, guesses: [Guess], edit tests: [Test?]) -> (List<Size>, List<Pair>) {
-  var tried = List<Size>(), trials = List<Pair>()
-  for i, guess in guesses {
-    companion = if guess.after is some(earlier) { tests[earlier] } else { some(guess.known) }
-    if tests[i] is some(own) and companion is some(theirs) {
-      tried.push(i)
-      trials.push(Pair.of(history, own, theirs))
+// Restores each proposal whose companion is restored, unless it's a guess that gives other bytes.
+fn Restorer.settle(edit self, history: History, proposals: [Proposal]) {
+  guessed = proposals.filter(proposal => proposal.is_guess).map(proposal => proposal.index)
+  trials = guessed.map(index => {
+    parent = @parent(index) else panic("only a linked test is guessed")
+    Pair.of(history, history.tests[index], history.tests[parent])
+  })
+
+  bodies = pairs.encode_all(history, trials)
+  var guess_count = 0
+  for proposal in proposals {
+    index = proposal.index
+    is_wrong = proposal.is_guess and bodies[guess_count] != @records[index].body
+    guess_count += Int(proposal.is_guess)
+    @progress[index] = if not @is_ready(index) {
+      Progress { ..@progress[index], stage: :waiting, risks: @progress[index].risks + 1 }
+    } else if is_wrong {
+      Progress { ..@progress[index], stage: :waiting, is_misguessed: true }
     } else {
-      tests[i] = none
+      Progress { ..@progress[index], stage: :restored }
     }
   }
-
-  (tried, trials)
 }
 
 // Each track is walked once. There's no test if its second run would repeat its first outcome.

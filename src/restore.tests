@@ -58,3 +58,15 @@ test "a record that looks like a follower's, with a byte too many, is refused" {
   bodies[each(1, 10, 23)].push(0)
   expect restored(runs, links, bodies) fails range_coder.BadStream {}
 }
+
+test "a chain that takes several rounds is restored, with a wrong guess at every other link" {
+  var rng = random.new(2), outcomes = flaky(edit rng, build_count, 0.5)
+  runs = List.filled_by(2 * steps_per_round + 9, index => {
+    if index % 2 == 0 { outcomes[rng.below(build_count)] = :timed_out }
+    if index % 6 == 0 { outcomes = flaky(edit rng, build_count, 0.5) }
+    runs_of(outcomes[index..], index)
+  })
+
+  links: List<Size?> = List.filled_by(runs.size, index => Size.of(index - 1))
+  expect restored(runs, links, bodies_of(runs, links)) == runs
+}
