@@ -7,6 +7,8 @@
 //   checksum    the CRC-32 of all that's before it, lowest byte first
 import crc
 import cursor
+import leb128
+import parallel
 import ./catalog { Impossible }
 import ./forest { Forest }
 import ./history { History }
@@ -37,40 +39,73 @@ pub data Archive { history: History, costs: List<Cost>, size: Size }
 pub fn encode_checked(history: History) -> (List<u8>, Archive) {
   claim decode(result.0).history.is_same_as(history)
 
-  file = encode(history)
-  restored = decode(file) catch refusal { panic("the new file was refused: {refusal.message}") }
+  // The catalog is one long stream, so a core codes it and reads it back while the others link.
+  ((written, outline), records) = parallel.both_complete(
+    () => {
+      bytes = catalog.encode(history)
+      (bytes, decode_catalog(bytes) catch _ { panic("the new catalog was refused") })
+    },
+    () => linking.choose_records(history),
+  )
+
+  file = assemble(written, records)
+  restored = {
+    sections = split(file)
+    if sections.catalog != written { panic("the new file has another catalog") }
+    decode_records(outline, sections.records, file.size)
+  } catch refusal {
+    panic("the new file was refused: {refusal.message}")
+  }
+
   if not restored.history.is_same_as(history) { panic("the new file doesn't restore the history") }
   (file, restored)
 }
 
-fn encode(history: History) -> List<u8> {
+fn assemble(catalog_bytes: [u8], take records: List<List<u8>>) -> List<u8> {
   var contents = List<u8>()
-  cursor.put_length_prefixed(edit contents, catalog.encode(history))
-  for bytes in linking.choose_records(history) { contents.extend(bytes) }
+  contents.reserve_exact(leb128.max_size + catalog_bytes.size + records.sum(bytes => bytes.size))
+  cursor.put_length_prefixed(edit contents, catalog_bytes)
+  for bytes in take records { contents.extend(bytes) }
   seal(contents)
 }
 
 pub fn decode(file: [u8]) -> Archive {
-  contents = unseal(file)
-  (history, costs) = decode_contents(contents) catch _ { fail Refusal.malformed }
-  Archive { history, costs, size: file.size }
+  sections = split(file)
+  decode_records(decode_catalog(sections.catalog), sections.records, file.size)
 }
 
-fn decode_contents(contents: [u8]) -> (History, List<Cost>) {
-  var input = cursor.new(contents)
-  var history = catalog.decode(input.length_prefixed())
-  var records = List<Record>(), costs = List<Cost>()
-  for _ in 0..history.tests.size {
-    start = input.position()
-    found = record.read(edit input)
-    costs.push(Cost { method: found.method, size: input.position() - start })
-    records.push(found)
+data Sections { catalog: [u8], records: [u8] }
+
+fn split(file: [u8]) -> Sections {
+  var input = cursor.new(unseal(file))
+  bytes = input.length_prefixed() catch _ { fail Refusal.malformed }
+  Sections { catalog: bytes, records: input.rest }
+}
+
+fn decode_catalog(bytes: [u8]) -> History {
+  catalog.decode(bytes) catch _ { fail Refusal.malformed }
+}
+
+// `history` is the catalog's, which has only the first run of each test.
+fn decode_records(take history: History, bytes: [u8], file_size: Size) -> Archive {
+  var input = cursor.new(bytes), records = List<Record>(), costs = List<Cost>()
+  records.reserve_exact(history.tests.size)
+  costs.reserve_exact(history.tests.size)
+  {
+    for _ in 0..history.tests.size {
+      start = input.position()
+      found = record.read(edit input)
+      costs.push(Cost { method: found.method, size: input.position() - start })
+      records.push(found)
+    }
+
+    if not input.is_at_end() { fail Impossible {} }
+    restore.restore(edit history, records, links_of(records))
+  } catch _ {
+    fail Refusal.malformed
   }
 
-  if not input.is_at_end() { fail Impossible {} }
-
-  restore.restore(edit history, records, links_of(records))
-  (history, costs)
+  Archive { history, costs, size: file_size }
 }
 
 // Fails if a companion doesn't exist, or if the links have a cycle.

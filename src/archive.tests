@@ -3,6 +3,11 @@ import ./plain/history as plain_history
 import ./plain/log as plain_log
 import ./samples { Step, log_of, parse, plain_of, project_log, small_log, tangled_history, to_text }
 
+// Leaves out the check, so that it's the tests that find any fault.
+fn encode(history: History) -> List<u8> {
+  assemble(catalog.encode(history), linking.choose_records(history))
+}
+
 test "every outcome is restored" (steps: List<Step>) {
   history = parse(log_of(steps))
   expect plain_of(decode(encode(history)).history) == plain_of(history)
