@@ -57,10 +57,7 @@ fn turned_down(history: History, offers: [Offer], roots: [Size]) -> List<Size> {
   var wishes = List<Size?>.filled(roots.size, none)
   for offer in offers { wishes[offer.index] = roots[offer.companion] }
   heights = forest.heights_of(wishes)
-  var contested = parallel.map(offers.filter(offer => heights[offer.index] is none), offer => {
-    (offer, record.alone(history, offer.index).size - offer.size)
-  })
-
+  var contested = with_savings(history, offers.filter(offer => heights[offer.index] is none))
   contested.sort_by_int(((_, saving)) => -saving)
 
   var losers = List<Size>()
@@ -74,6 +71,16 @@ fn turned_down(history: History, offers: [Offer], roots: [Size]) -> List<Size> {
   }
 
   losers.reversed()
+}
+
+// Pairs each offer with how many bytes it saves.
+fn with_savings(history: History, offers: [Offer]) -> List<(Offer, Int)> {
+  var distinct = Numbering<Pair>.new()
+  numbers = offers.map(
+    offer => distinct.number(Pair.alone(history.tests[offer.index], history.build_count()))
+  )
+  sizes = pairs.encode_all(history, distinct.items()).map(body => record.coded(body).size)
+  List.filled_by(offers.size, i => (offers[i], sizes[numbers[i]] - offers[i].size))
 }
 
 spec fn is_no_loss(chosen: [u8], alone: [u8]) -> Bool {

@@ -1,7 +1,7 @@
-// Codes up to 32 tests at once, each of which has come to follow its companion along one track.
+// Codes up to 32 tests at once, if they're all on one track, and their companions are all on one.
 //
-// From then on they all have the same symbols in the same contexts, and differ only in what they've
-// learned and in their ranges. So each gets a lane of a vector, and the bytes are just what
+// Once they've begun, they have the same changes in the same contexts, and differ only in what
+// they've learned and in their ranges. So each gets a lane of a vector, and the bytes are just what
 // `encode` would write. The lanes are floats, since vectors can't divide integers.
 part of outcome_model
 
@@ -9,35 +9,37 @@ import masks
 import cpu/simd512
 import ./pairs { Pair }
 import ./range_coder { min_range }
-import ./tracks { Tail, Test, Tracks }
+import ./tracks { Tracks }
 
 pub const lane_count = 32
 
 // Every number in a row is a whole one.
 type Row = [F64; lane_count]
+type Counts = [u16; lane_count]
 
-// The tails of a pair have to be on the same track as those of all the others.
+// The pairs all have to have the same `tracks()`.
 pub fn encode_in_lockstep(tracks: Tracks, pairs: [Pair], build_count: u32) -> List<List<u8>> {
   require 0 < pairs.size <= lane_count
 
-  // Each test is coded by itself until it meets its companion, and takes a lane at that run.
-  order = List.filled_by(pairs.size, i => i).sorted_by(i => pairs[i].common_tail().start)
-  var lanes = Box.of(Lanes {}), path = tracks.tail_reader(pairs[order[0]].common_tail())
+  // Each test is coded by itself until it and its companion are in their tails, and takes a lane
+  // there.
+  order = List.filled_by(pairs.size, i => i).sorted_by(i => pairs[i].later_tail().start)
+  var lanes = Box.of(Lanes {}), walk = Walk.new(tracks, pairs[order[0]])
   for number in order {
     pair = pairs[number]
-    meeting = pair.common_tail().start
-    lanes.follow(edit path, meeting, build_count)
+    joining = pair.later_tail().start + 1
+    lanes.follow(edit walk, joining)
     var own = tracks.reader(pair.own), model = Model {}
     own.advance()
     var writer = Writer { own, encoder: Encoder.new(), max_size: Int.max_value() }
-    model.write(edit writer, pair.own.first, tracks.reader(pair.companion), meeting + 1)
+    model.write(edit writer, pair.own.first, tracks.reader(pair.companion), joining)
     lanes.join(model, writer.encoder)
   }
 
-  lanes.follow(edit path, build_count, build_count)
+  lanes.follow(edit walk, build_count)
   var bodies = List.filled(pairs.size, List<u8>())
   for lane, number in order {
-    lanes.flush(lane)
+    lanes.ranges.flush(lane, edit lanes.encoders)
     bodies[number] = replace(edit lanes.encoders[lane], Encoder.new()).finish()
   }
 
@@ -46,40 +48,55 @@ pub fn encode_in_lockstep(tracks: Tracks, pairs: [Pair], build_count: u32) -> Li
 
 data Tallies { changes: Row = [1.0; lane_count], repeats: Row = [1.0; lane_count] }
 
-// A Model and an Encoder for each lane. The model has only the contexts of a test that follows:
-// `quiet` is by its outcome, and the others are by its next outcome and then its present one.
+// Where the lanes are. `own` is at the run that has the build before `build`, and `companion` is at
+// its first run that hasn't been reached.
+type Walk { build: Int, own: Reader, companion: Reader, state: State }
+
+// Begins where this pair takes its lane.
+fn Walk.new(tracks: Tracks, pair: Pair) -> Walk {
+  from tracks
+
+  last = pair.later_tail().start
+  var own = tracks.reader(pair.own), companion = tracks.reader(pair.companion)
+  while own.end <= last { own.advance() }
+  state = skip_through(edit companion, last)
+  Walk { build: Int(last) + 1, own, companion, state }
+}
+
+// A Model and an Encoder for each lane.
 type Lanes {
-  quiet: [[Tallies; age_classes]; outcome_count] = [[Tallies {}; age_classes]; outcome_count],
-  prompted: [[Tallies; age_classes]; step_count] = [[Tallies {}; age_classes]; step_count],
-  successors: [[Row; outcome_count]; step_count] = [[[1.0; lane_count]; outcome_count]; step_count],
+  quiet: [[Tallies; age_classes]; pair_count] = [[Tallies {}; age_classes]; pair_count],
+  prompted: [[Tallies; age_classes]; pair_count] = [[Tallies {}; age_classes]; pair_count],
+  successors: [[Counts; outcome_count]; pair_count] =
+    [[[1; lane_count]; outcome_count]; pair_count],
   ranges: Ranges = Ranges {},
   encoders: List<Encoder> = [],  // The lanes after these are idle, and their bytes are dropped.
 }
 
-const step_count = outcome_count * outcome_count
-
-// A range has 56 bits and a float only 53, so each number here is the sum of two floats. `rise` is
-// how far the bottom of the range has risen since the lane's encoder was last told, plus
-// `rise_base`.
+// A range has 56 bits and a float only 53, so each number here is the sum of two floats, of which
+// the first is a multiple of `grain`. `rise` is how far the bottom of the range has risen since the
+// lane's encoder was last told.
 data Ranges {
   range: Row = [F64(min_range << 8); lane_count],
   range_rest: Row = [0.0; lane_count],
-  rise: Row = [rise_base; lane_count],
+  rise: Row = [0.0; lane_count],
   rise_rest: Row = [0.0; lane_count],
 }
 
-// This keeps every `rise` between 2^60 and 2^61, so that the difference of two is exact.
-const rise_base = F64(1 << 60)
+const grain = 256
+
+// The floats just above this are `grain` apart, so adding it rounds to a multiple of that.
+const rounder = F64(grain << 52)
+
+// It's more than a float's error on a quotient below `grain`, and less than 1 / any total.
+const nudge = 1.0 / F64(1 << 40)
 
 fn Lanes.join(edit self, model: Model, take encoder: Encoder) {
   lane = @encoders.size
-  for own in 0..outcome_count {
-    for age, edit tallies in @quiet[own] { tallies.set(lane, model.quiet[pair_of(own, own)][age]) }
-  }
-
-  for step in 0..step_count {
-    for age, edit tallies in @prompted[step] { tallies.set(lane, model.prompted[step][age]) }
-    for index, edit row in @successors[step] { row[lane] = F64(model.successors[step].size(index)) }
+  for pair in 0..pair_count {
+    for age, edit tallies in @quiet[pair] { tallies.set(lane, model.quiet[pair][age]) }
+    for age, edit tallies in @prompted[pair] { tallies.set(lane, model.prompted[pair][age]) }
+    for index, edit row in @successors[pair] { row[lane] = u16(model.successors[pair].size(index)) }
   }
 
   @ranges.reset(lane, encoder.range)
@@ -91,107 +108,167 @@ inline fn Tallies.set(edit self, lane: Int, tally: Tally) {
 }
 
 fn Ranges.reset(edit self, lane: Int, range: Int) {
-  @range[lane] = F64(range)
-  @range_rest[lane] = F64(range - whole(@range[lane]))
-  (@rise[lane], @rise_rest[lane]) = (rise_base, 0.0)
+  (@range[lane], @range_rest[lane]) = (F64(range - range % grain), F64(range % grain))
+  (@rise[lane], @rise_rest[lane]) = (0.0, 0.0)
 }
 
 inline fn whole(number: F64) -> Int { number.to_int() else panic("a lane has lost its number") }
 
 // Brings a lane's encoder up to date, which writes any bytes that are due.
-fn Lanes.flush(edit self, lane: Int) {
-  edit encoder = @encoders.get(lane) else {
-    @ranges.reset(lane, min_range << 8)
+fn Ranges.flush(edit self, lane: Int, edit encoders: [Encoder]) {
+  edit encoder = encoders.get(lane) else {
+    @reset(lane, min_range << 8)
     return
   }
 
-  rise = whole(@ranges.rise[lane] - rise_base) + whole(@ranges.rise_rest[lane])
-  encoder.narrow(rise, whole(@ranges.range[lane]) + whole(@ranges.range_rest[lane]))
-  @ranges.reset(lane, encoder.range)
+  rise = whole(@rise[lane]) + whole(@rise_rest[lane])
+  encoder.narrow(rise, whole(@range[lane]) + whole(@range_rest[lane]))
+  @reset(lane, encoder.range)
 }
 
-// Codes the runs of `path` that start before `until`, and the change that ends each one.
-simd fn Lanes.follow(edit self, edit path: Reader, until: u32, build_count: u32) {
+// Does what Model.code does, up to `end`, a context at a time.
+simd fn Lanes.follow(edit self, edit walk: Walk, end: u32) {
   simd512.enable()
-  while path.start < until {
-    (own, length) = (Int(path.outcome), Int(path.end - path.start))
-    if length > 1 { @put_quiet(own, 0, 1) }
-    if length > 2 { @put_quiet(own, 1, min(length, settled_age) - 2) }
-    if length > settled_age { @put_quiet(own, 2, length - settled_age) }
-    path.advance()
-    if path.start < build_count { @put_change(own, Int(path.outcome), age_class(length)) }
+  while walk.build < end {
+    (build, since) = (walk.build, Int(walk.own.start))
+    is_prompted = walk.companion.start == build
+    if is_prompted {
+      walk.state = Int(walk.companion.outcome)
+      walk.companion.advance()
+    }
+
+    (pair, age) = (pair_of(walk.state, Int(walk.own.outcome)), build - since)
+    room = if is_prompted or age == 1 {
+      1
+    } else {
+      min(walk.companion.start, class_end(since, build)) - build
+    }
+
+    quiet_count = min(walk.own.end - build, room)
+    if is_prompted {
+      put_builds(
+        edit @ranges,
+        edit @encoders,
+        edit @prompted[pair][age_class(age)],
+        room,
+        quiet_count,
+      )
+    } else {
+      put_builds(edit @ranges, edit @encoders, edit @quiet[pair][age_class(age)], room, quiet_count)
+    }
+
+    walk.build += quiet_count
+    if quiet_count < room {
+      walk.own.advance()
+      walk.build += 1
+      @put_outcome(pair, Int(walk.own.outcome))
+    }
   }
 }
 
-// Codes builds in which neither test changes. Some lanes may need several stretches for them.
-inline fn Lanes.put_quiet(edit self, own: Own, age: Int, build_count: Int) {
-  var left = [F64(build_count); lane_count]
-  loop {
-    edit tallies = @quiet[own][age]
-    var lengths = copy left
-    is_split = masks.bitmask_x32(k => left[k] * tallies.changes[k] > tallies.repeats[k]) != 0
-    if is_split {
-      for k in 0..lane_count {
-        due = (tallies.repeats[k] / tallies.changes[k]).floor()
-        lengths[k] = if due < left[k] {
-          if due < 1.0 and left[k] > 0.0 { 1.0 } else { due }
-        } else {
-          left[k]
-        }
-      }
-    }
+// Codes `room` builds that have one context, or if `quiet_count` is less, that many and a change.
+inline fn put_builds(
+  edit ranges: Ranges,
+  edit encoders: [Encoder],
+  edit tallies: Tallies,
+  room: Int,
+  quiet_count: Int,
+) {
+  is_cut =
+    room > 1 and masks.bitmask_x32(k => F64(room) * tallies.changes[k] > tallies.repeats[k]) != 0
+  if quiet_count == room and not is_cut {
+    put_quiet(edit ranges, edit tallies, F64(room))
+    ranges.widen(edit encoders)
+    return
+  }
 
+  if room == 1 {
     for k in 0..lane_count {
-      (changes, length) = (tallies.changes[k], lengths[k])
-      total = 2.0 * tallies.repeats[k] + (length + 1.0) * changes
-      start = 2.0 * length * changes
-
-      // A lane that has finished gets a symbol that's certain, which changes nothing.
-      real_total = if length > 0.0 { total } else { 1.0 }
-      @ranges.put(k, start, real_total - start, real_total)
-      tallies.repeats[k] += length * F64(sighting)
-      left[k] -= length
+      ranges.put_first(k, 2.0 * tallies.changes[k], 2.0 * (tallies.changes[k] + tallies.repeats[k]))
     }
 
-    @widen()
-    if not is_split or masks.bitmask_x32(k => left[k] > 0.0) == 0 { return }
+    ranges.widen(edit encoders)
+  } else {
+    put_stretches(edit ranges, edit encoders, edit tallies, room, quiet_count)
+    if quiet_count == room { return }
+  }
+
+  for k in 0..lane_count {
+    seen = tallies.changes[k] + F64(sighting)
+    tallies.changes[k] = halved_if(seen > F64(max_count), seen)
+    tallies.repeats[k] = halved_if(seen > F64(max_count), tallies.repeats[k])
   }
 }
 
-// Codes a build in which both tests change to the same outcome.
-inline fn Lanes.put_change(edit self, own: Own, next: Own, age: Int) {
-  step = pair_of(next, own)
-  edit tallies = @prompted[step][age]
+// Codes one stretch that has no change.
+inline fn put_quiet(edit ranges: Ranges, edit tallies: Tallies, length: F64) {
   for k in 0..lane_count {
     (changes, repeats) = (tallies.changes[k], tallies.repeats[k])
-    @ranges.put_first(k, 2.0 * changes, 2.0 * (changes + repeats))
-    seen = changes + F64(sighting)
-    tallies.changes[k] = halved_if(seen > F64(max_count), seen)
-    tallies.repeats[k] = halved_if(seen > F64(max_count), repeats)
+    (start, total) = ((2.0 * length) * changes, (length + 1.0).mul_add(changes, 2.0 * repeats))
+    ranges.put(k, start, total - start, total)
+    tallies.repeats[k] = repeats + length * F64(sighting)
   }
+}
 
-  @widen()
-  edit shares = @successors[step]
-  var start = [0.0; lane_count], total = [0.0; lane_count]
+// The lanes may cut the builds into stretches differently, and so take different numbers of turns.
+inline fn put_stretches(
+  edit ranges: Ranges,
+  edit encoders: [Encoder],
+  edit tallies: Tallies,
+  room: Int,
+  quiet_count: Int,
+) {
+  var room_left = [F64(room); lane_count], quiet_left = [F64(quiet_count); lane_count]
+  loop {
+    for k in 0..lane_count {
+      due = (tallies.repeats[k] / tallies.changes[k]).floor()
+      length = smaller(room_left[k], if due < 1.0 { 1.0 } else { due })
+      share = 2.0 * tallies.changes[k]
+      (is_change, quiet) = (quiet_left[k] < length, smaller(quiet_left[k], length))
+
+      // A lane that has finished gets a symbol that's certain, which changes nothing.
+      full = (length + 1.0).mul_add(tallies.changes[k], 2.0 * tallies.repeats[k])
+      (start, total) = (quiet * share, if length > 0.0 { full } else { 1.0 })
+      rest = total - start
+      ranges.put(k, start, if is_change { share } else { rest }, total)
+      tallies.repeats[k] = quiet.mul_add(F64(sighting), tallies.repeats[k])
+      later = room_left[k] - length
+      room_left[k] = if is_change { 0.0 } else { later }
+      quiet_left[k] -= quiet
+    }
+
+    ranges.widen(edit encoders)
+    if masks.bitmask_x32(k => room_left[k] > 0.0) == 0 { return }
+  }
+}
+
+inline fn smaller(a: F64, b: F64) -> F64 {
+  if a < b { a } else { b }
+}
+
+inline fn Lanes.put_outcome(edit self, pair: Int, next: Own) {
+  edit shares = @successors[pair]
+  var start = [u16(0); lane_count], total = [u16(0); lane_count], sizes = copy shares[next]
   for index in 0..outcome_count {
-    if index == next { start = total }
-    for k in 0..lane_count { total[k] += shares[index][k] }
+    before = if index < next { u16.max_value() } else { 0 }
+    for k in 0..lane_count {
+      start[k] += shares[index][k] & before
+      total[k] += shares[index][k]
+    }
   }
 
-  var sizes = copy shares[next]
-  for k in 0..lane_count {
-    @ranges.put(k, start[k], sizes[k], total[k])
-    sizes[k] += F64(sighting)
-  }
-
+  for k in 0..lane_count { @ranges.put(k, F64(start[k]), F64(sizes[k]), F64(total[k])) }
+  for k in 0..lane_count { sizes[k] += sighting }
   shares[next] = sizes
   for index in 0..outcome_count {
     for k in 0..lane_count {
-      shares[index][k] = halved_if(sizes[k] > F64(max_count), shares[index][k])
+      count = shares[index][k]
+      half = count - (count >> 1)
+      shares[index][k] = if sizes[k] > max_count { half } else { count }
     }
   }
 
-  @widen()
+  @ranges.widen(edit @encoders)
 }
 
 inline fn halved_if(is_due: Bool, count: F64) -> F64 {
@@ -199,34 +276,31 @@ inline fn halved_if(is_due: Bool, count: F64) -> F64 {
   if is_due { half } else { count }
 }
 
-// A range that's this small is held by one float.
-inline fn Lanes.widen(edit self) {
-  var narrow = u64(masks.bitmask_x32(k => @ranges.range[k] < F64(min_range)))
+// The sum is exact for any range that's near the limit.
+inline fn Ranges.is_narrow(self, k: Int) -> Bool { @range[k] + @range_rest[k] < F64(min_range) }
+
+inline fn Ranges.widen(edit self, edit encoders: [Encoder]) {
+  var narrow = u64(masks.bitmask_x32(k => @is_narrow(k)))
   while narrow != 0 {
-    @flush(masks.first_set_bit(narrow))
+    @flush(masks.first_set_bit(narrow), edit encoders)
     narrow = masks.clear_first_set_bit(narrow)
   }
 }
 
-// Does what Encoder.put does to one lane's range, exactly. Each `mul_add` finds what a product lost
-// to rounding, and that's a small whole number, so it isn't rounded itself.
+// Does what Encoder.put does to one lane's range. No product here is rounded, since each is either
+// a multiple of `grain` that's below 2^57, or is below 2^53.
 inline fn Ranges.put(edit self, k: Int, start: F64, size: F64, total: F64) {
   (rough, fine) = @put_first(k, size, total)
-  risen = rough.mul_add(start, @rise[k])
-  @rise_rest[k] += fine.mul_add(start, rough.mul_add(start, @rise[k] - risen))
-  @rise[k] = risen
+  @rise[k] = rough.mul_add(start, @rise[k])
+  @rise_rest[k] = fine.mul_add(start, @rise_rest[k])
 }
 
 // The same for a symbol that starts at 0. Returns two floats whose sum is the range / `total`.
 inline fn Ranges.put_first(edit self, k: Int, size: F64, total: F64) -> ignorable (F64, F64) {
   inverse = 1.0 / total
-  rough = (@range[k] * inverse).floor()
+  rough = (@range[k] + @range_rest[k]).mul_add(inverse, rounder) - rounder
   remainder = (-rough).mul_add(total, @range[k]) + @range_rest[k]
-
-  // The half keeps this well clear of a whole number, where rounding could tip it.
-  fine = ((remainder + 0.5) * inverse).floor()
-  range = (rough + fine) * size
-  @range_rest[k] = fine.mul_add(size, rough.mul_add(size, -range))
-  @range[k] = range
+  fine = remainder.mul_add(inverse, nudge).floor()
+  (@range[k], @range_rest[k]) = (rough * size, fine * size)
   (rough, fine)
 }

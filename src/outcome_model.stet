@@ -169,6 +169,11 @@ const age_classes = 3
 
 inline fn age_class(age: Int) -> Int { Int(age > 1) + Int(age >= settled_age) }
 
+// Returns where the age class of a recent or settled outcome ends.
+inline fn class_end(since: Int, build: Int) -> Int {
+  if build - since < settled_age { since + settled_age } else { max_builds }
+}
+
 // The position of a test's own outcome.
 type Own = Int where 0 <= it < outcome_count
 
@@ -207,7 +212,7 @@ fn guess_successors() -> [Shares; pair_count] {
 }
 
 // Codes the builds after `first` begins, up to `end`. That's the end of the history, or just after
-// one of the companion's changes. Each kind of stretch has its own call, so that it's compiled and
+// a change of either test's. Each kind of stretch has its own call, so that it's compiled and
 // predicted by itself.
 inline fn Model.code<C: Coder>(
   edit self,
@@ -216,12 +221,7 @@ inline fn Model.code<C: Coder>(
   take companion: Reader,
   end: u32,
 ) {
-  var state: State = no_companion
-  while companion.start <= first.start and companion.start < companion.end {
-    state = Int(companion.outcome)
-    companion.advance()
-  }
-
+  var state = skip_through(edit companion, first.start)
   if first.start >= end { return }
   var own: Own = Int(first.outcome), since: Build = first.start, build: Build = first.start + 1
   while build < end {
@@ -233,8 +233,7 @@ inline fn Model.code<C: Coder>(
         edit tally = @quiet[pair][1 + Int(age >= settled_age)]
 
         // A stretch ends with its context, or sooner if a change is due by then.
-        class_end = if age < settled_age { since + settled_age } else { max_builds }
-        var length = min(companion.start, class_end) - build
+        var length = min(companion.start, class_end(since, build)) - build
         if length * tally.changes > tally.repeats { length = max(tally.repeats / tally.changes, 1) }
         code_builds(edit coder, edit tally, edit build, length)
       }
@@ -242,7 +241,7 @@ inline fn Model.code<C: Coder>(
       if changed {
         since = build - 1
         own = code_change(edit coder, edit @successors[pair], since, state)
-        if coder.is_full() { return }
+        if coder.is_full() or build >= end { return }
       }
     }
 
@@ -255,6 +254,17 @@ inline fn Model.code<C: Coder>(
       own = code_change(edit coder, edit @successors[pair], since, state)
     }
   }
+}
+
+// Moves a companion past the runs that have started by this build, and returns its state there.
+inline fn skip_through(edit companion: Reader, build: u32) -> State {
+  var state: State = no_companion
+  while companion.start <= build and companion.start < companion.end {
+    state = Int(companion.outcome)
+    companion.advance()
+  }
+
+  state
 }
 
 fn Model.write(edit self, edit writer: Writer, first: Run, companion: Reader, end: u32) {

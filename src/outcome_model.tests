@@ -1,6 +1,7 @@
 import random
 import ./plain/outcome_model as plain
 import ./samples { flaky, runs_of }
+import ./tracks { Test }
 
 // `companion` is empty if there's none.
 fn with_readers<T: Owned>(
@@ -147,25 +148,43 @@ fn follower(edit rng: random.Rng, edit tracks: Tracks, track: [Run], end: u32) -
   tracks.add(Recorder.of([Run { start, outcome }] + track[from..]), end)
 }
 
-test "lanes write what the plain version does, for runs of any length" (seed: u32) {
-  (run_count, longest, lanes_used) =
-    each((3, 3, 1), (130, 3, lane_count), (60, 40, 9), (12, 1 << 28, 9))
-  var rng = random.new(seed), track = List<Run>(), end: u32 = 0, outcome = 0
-  for _ in 0..run_count {
+// Mostly passes and fails in turn. The last run ends at `end`.
+fn any_track(edit rng: random.Rng, longest: Int, end: u32) -> List<Run> {
+  var track = List<Run>(), start = 0, outcome = 0
+  while start < end {
     outcome = if rng.chance(0.9) { Int(outcome == 0) } else { (outcome + 1 + rng.below(4)) % 5 }
-    track.push(Run { start: end, outcome: Outcome.all[outcome] })
-    end += u32(rng.between(1, longest))
+    track.push(Run { start: u32(start), outcome: Outcome.all[outcome] })
+    start += rng.between(1, longest)
   }
 
-  var tracks = Tracks.new()
-  _ = tracks.add(Recorder.of(track), end)
-  pairs = List.filled_by(lanes_used, _ => Pair {
-    own: follower(edit rng, edit tracks, track, end),
-    companion: follower(edit rng, edit tracks, track, end),
+  track
+}
+
+type Companions = on_same_track | on_another_track | missing
+
+test "lanes write what the plain version does, for runs of any length" (seed: u32) {
+  (longest, end, lanes_used) =
+    each((3, u32(7), 1), (3, 260, lane_count), (40, 1200, 9), (1 << 29, max_builds, 9))
+  var rng = random.new(seed), tracks = Tracks.new()
+  companions = each(Companions.all)
+  own_track = any_track(edit rng, longest, end)
+  other_track = if companions == :on_same_track {
+    own_track
+  } else {
+    any_track(edit rng, longest, end)
+  }
+
+  for track in [own_track, other_track] { _ = tracks.add(Recorder.of(track), end) }
+  pairs = List.filled_by(lanes_used, _ => {
+    own = follower(edit rng, edit tracks, own_track, end)
+    companion = follower(edit rng, edit tracks, other_track, end)
+    if companions == :missing { Pair.alone(own, end) } else { Pair { own, companion } }
   })
 
-  expect encode_in_lockstep(tracks, pairs, end)
-    == pairs.map(pair => plain.encode(tracks.runs(pair.own), tracks.runs(pair.companion), end))
+  expect encode_in_lockstep(tracks, pairs, end) == pairs.map(pair => {
+    theirs = if companions == :missing { List<Run>() } else { tracks.runs(pair.companion) }
+    plain.encode(tracks.runs(pair.own), theirs, end)
+  })
 }
 
 test "a lane's floats give exactly what integers do" (seed: u32) {
@@ -179,7 +198,7 @@ test "a lane's floats give exactly what integers do" (seed: u32) {
       ranges.reset(0, range)
       ranges.put(0, F64(start), F64(size), F64(total))
       expect whole(ranges.range[0]) + whole(ranges.range_rest[0]) == range / total * size
-      expect whole(ranges.rise[0] - rise_base) + whole(ranges.rise_rest[0]) == range / total * start
+      expect whole(ranges.rise[0]) + whole(ranges.rise_rest[0]) == range / total * start
     }
   }
 }

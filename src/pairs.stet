@@ -21,19 +21,29 @@ pub fn Pair.of(history: History, own: Test, companion: Test) -> Pair {
   Pair { own, companion: Test { ..companion, first: Run { ..companion.first, start: 0 } } }
 }
 
-// The shorter tail. If both are on one track, it has the runs that the two have in common.
-pub fn Pair.common_tail(self) -> Tail {
-  if @own.tail.count <= @companion.tail.count { @own.tail } else { @companion.tail }
+// Has a companion that doesn't exist until the history is over, which is the same as having none.
+pub fn Pair.alone(own: Test, build_count: u32) -> Pair {
+  first = Run { start: build_count, outcome: :absent }
+  Pair { own, companion: Test { first, tail: Tail.empty(build_count) } }
+}
+
+// Once this tail has started, the pair is like any other that's on the same tracks.
+pub fn Pair.later_tail(self) -> Tail {
+  is_alone = @companion.first.start == @companion.tail.start
+  if is_alone or @own.tail.start >= @companion.tail.start { @own.tail } else { @companion.tail }
 }
 
 // Lockstep pays for this many pairs or more, if each has this many runs in common.
 const min_lanes = 4
 const min_common_runs = 16
 
-// Returns the track along which a test follows its companion, or 0 if that's not worth using.
-fn Pair.track(self) -> u32 {
-  track = @own.tail.track
-  if track == @companion.tail.track and @common_tail().count >= min_common_runs { track } else { 0 }
+// The test's track and its companion's, or none if the pair is too short for lockstep.
+fn Pair.tracks(self) -> (u32, u32)? {
+  if @later_tail().count < min_common_runs {
+    none
+  } else {
+    (@own.tail.track, @companion.tail.track)
+  }
 }
 
 // Returns the bytes of each pair.
@@ -50,13 +60,20 @@ pub fn encode_all(history: History, pairs: [Pair]) -> List<List<u8>> {
 
 // Returns the positions of the pairs, in groups that can be coded together.
 fn batches_of(pairs: [Pair]) -> List<List<Int>> {
-  var order = List.filled_by(pairs.size, i => i)
-  order.sort_by_int(i => pairs[i].common_tail().count)
-  order.sort_by_int(i => pairs[i].track())
-  var batches = List<List<Int>>()
-  for group in order.chunks_by(i => pairs[i].track()) {
-    size = if pairs[group[0]].track() == 0 or group.size < min_lanes { 1 } else { lane_count }
-    for batch in group.chunks(size) { batches.push(batch.list()) }
+  var groups = Map<(u32, u32), List<Int>>(), batches = List<List<Int>>()
+  for i, pair in pairs {
+    if pair.tracks() is some(key) {
+      groups.get_or_insert(key, []).push(i)
+    } else {
+      batches.push([i])
+    }
+  }
+
+  for _, edit group in groups {
+    group.sort_by_int(i => pairs[i].later_tail().start)
+    for batch in group.chunks(if group.size < min_lanes { 1 } else { lane_count }) {
+      batches.push(batch.list())
+    }
   }
 
   batches

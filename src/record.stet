@@ -33,6 +33,9 @@ pub fn alone_within(history: History, index: Size, max_size: Int) -> List<u8>? {
   if bytes.size > max_size { none } else { bytes }
 }
 
+// Returns the record of a test that outcome_model has coded with no companion.
+pub fn coded(body: [u8]) -> List<u8> { frame(:coded, body) }
+
 // Returns the record of a test that outcome_model has coded beside this companion.
 pub fn linked(companion: Size, body: [u8]) -> List<u8> { frame(:linked(companion), body) }
 
