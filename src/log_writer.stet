@@ -3,11 +3,21 @@
 import ./history { History }
 import ./tracks { Reader }
 
-// The changes are sorted into this many builds at a time, so that they stay in the cache.
-const window_size = 128
+// The tracks are read a window of builds at a time, in groups that the cores share. A window should
+// have enough changes to be worth waking them for, and few enough to stay in their caches.
+const changes_per_window = 400_000
+const max_window_size = 1024
+const group_count = 8
 
-// The run of a track that begins at some build.
-data Change { track: u32, letter: u8 }
+// A run that begins at some build. `place` is a track, or the test that has a track to itself.
+data Change { place: u32, letter: u8 }
+
+// The changes in one build.
+data Changes { of_tests: List<Change> = [], of_tracks: List<Change> = [] }
+
+data Source { place: u32, is_one_test: Bool, reader: Reader }
+
+data Group { sources: List<Source>, window: List<Changes> }
 
 // The mask has a byte of ones for each of a track's tests among the eight at `word`.
 data Patch { word: u32, mask: u64 }
@@ -17,11 +27,19 @@ type Line { bytes: List<u8>, margin: Size, test_count: Size = 0 }
 
 // Passes the log to `add`, a piece at a time.
 pub fn write<E>(history: History, add: fn([u8]) fails E) {
+  change_count = List
+    .filled_by(history.tracks.count(), track => history.tracks.whole(u32(track)).count)
+    .sum(count => Int(count))
+  window_size = changes_per_window / (change_count / max(history.builds.size, 1) + 1)
+  write_in_windows(history, window_size.clamp(1, max_window_size), add)
+}
+
+fn write_in_windows<E>(history: History, window_size: Size, add: fn([u8]) fails E) {
   var line = Line.new(history), patches = List.filled(history.tracks.count(), List<Patch>())
-  var readers = readers_of(history), window = List.filled(window_size, List<Change>())
+  var groups = groups_of(history, min(window_size, history.builds.size))
 
   // A test has its first outcome until its tail starts, and from then on it has its track's.
-  var joiners = List.filled_by(history.tests.size, index => index), joined = 0
+  var joiners = List.filled_by(history.tests.size, index => u32(index)), joined = 0
   joiners.sort_by_int(index => history.tests[index].tail.start)
   for build, id in history.builds {
     line.add_tests(history, build, add)
@@ -31,10 +49,14 @@ pub fn write<E>(history: History, add: fn([u8]) fails E) {
     }
 
     if build % window_size == 0 {
-      fill(edit window, edit readers, min(build + window_size, history.builds.size))
+      end = min(build + window_size, history.builds.size)
+      groups.parallel_each((_, edit group) => group.fill(build, end))
     }
 
-    apply(edit line.bytes[line.margin..], window[build % window_size], patches)
+    for group in groups {
+      apply(edit line.bytes[line.margin..], group.window[build % window_size], patches)
+    }
+
     line.add_build(id, add)
   }
 
@@ -66,13 +88,35 @@ fn Line.add_build<E>(edit self, id: Str, add: fn([u8]) fails E) {
   add(@bytes[start..end + 1])
 }
 
-// With the tracks in order of how many tests they have, the loop over patches is easy to predict.
-fn readers_of(history: History) -> List<(u32, Reader)> {
+fn groups_of(history: History, window_size: Size) -> List<Group> {
+  from history
+
   var test_counts = List.filled(history.tracks.count(), 0)
   for subject in history.tests { test_counts[subject.tail.track] += 1 }
-  var order = List.filled_by(test_counts.size - 1, i => u32(i + 1))
-  order.sort_by_int(track => test_counts[track])
-  order.map(track => (track, history.tracks.tail_reader(history.tracks.whole(track))))
+  var sources = List<Source>()
+  for index, subject in history.tests {
+    track = subject.tail.track
+    count = replace(edit test_counts[track], 0)
+    if count == 0 or track == 0 { continue }
+    sources.push(
+      if count == 1 {
+        Source {
+          place: u32(index),
+          is_one_test: true,
+          reader: history.tracks.tail_reader(subject.tail),
+        }
+      } else {
+        Source {
+          place: track,
+          is_one_test: false,
+          reader: history.tracks.tail_reader(history.tracks.whole(track)),
+        }
+      }
+    )
+  }
+
+  sources.chunks(sources.size / group_count + 1)
+    .map(chunk => Group { sources: chunk.list(), window: List.filled(window_size, Changes {}) })
 }
 
 fn join(edit patches: List<Patch>, index: Int) {
@@ -84,32 +128,38 @@ fn join(edit patches: List<Patch>, index: Int) {
   }
 }
 
-// Reads the runs that begin in the window that ends at `end`.
-fn fill(edit window: [List<Change>], edit readers: [(u32, Reader)], end: Int) {
-  require window.size == window_size
+// Reads the runs that begin in these builds.
+fn Group.fill(edit self, start: Int, end: Int) {
+  for edit changes in @window {
+    changes.of_tests.clear()
+    changes.of_tracks.clear()
+  }
 
-  for edit changes in window { changes.clear() }
-  for edit entry in readers {
-    var reader = entry.1
-    while reader.start < end {
-      window[reader.start % window_size].push(Change {
-        track: entry.0,
-        letter: reader.outcome.letter,
-      })
+  for at in 0..@sources.size {
+    if @sources.get(at + 4) is some(later) { later.reader.prefetch() }
+    edit source = @sources[at]
+    while source.reader.start < end {
+      edit changes = @window[source.reader.start - start]
+      change = Change { place: source.place, letter: source.reader.outcome.letter }
+      if source.is_one_test {
+        changes.of_tests.push(change)
+      } else {
+        changes.of_tracks.push(change)
+      }
 
-      reader.advance()
+      source.reader.advance()
     }
-
-    entry.1 = reader
   }
 }
 
-fn apply(edit letters: [u8], changes: [Change], patches: [List<Patch>]) {
-  for change in changes {
+fn apply(edit letters: [u8], changes: Changes, patches: [List<Patch>]) {
+  for change in changes.of_tracks {
     eight = u64(change.letter) * 0x0101_0101_0101_0101
-    for patch in patches[change.track] {
+    for patch in patches[change.place] {
       at = 8 * Int(patch.word)
       letters.store_le64(at, (letters.load_le64(at) & ~patch.mask) | (eight & patch.mask))
     }
   }
+
+  for change in changes.of_tests { letters[change.place] = change.letter }
 }

@@ -181,6 +181,8 @@ pub fn Reader.empty(end: u32) -> Reader { Reader { start: end, end, outcome: :ab
 
 pub inline fn Reader.run(self) -> Run { Run { start: @start, outcome: @outcome } }
 
+pub inline fn Reader.prefetch(self) { @bytes.prefetch(@at + 32) }
+
 pub inline fn Reader.advance(edit self) {
   @start = @end
   head = @bytes.get(@at) else return
