@@ -1,5 +1,6 @@
 // The outcomes of every test in every build, as they're held in memory. Nearly all outcomes repeat
 // the one before, so a test keeps only the builds at which its outcome changes.
+import parallel
 import ./tracks { Test, Tracks }
 
 pub table Outcome | letter: u8 {
@@ -46,15 +47,15 @@ pub fn History.is_same_as(self, other: History) -> Bool {
     return false
   }
 
-  for index, own in @tests {
-    theirs = other.tests[index]
-    if index > 0 and own == @tests[index - 1] and theirs == other.tests[index - 1] { continue }
-    if own.first != theirs.first
-        or own.tail.start != theirs.tail.start
-        or @tracks.bytes(own.tail) != other.tracks.bytes(theirs.tail) {
-      return false
-    }
-  }
+  parallel.filled_by(@tests.size, index => @has_same_runs(other, index)).all(is_same => is_same)
+}
 
-  true
+// A test needs no look of its own if it's just like the one before it, in both histories.
+fn History.has_same_runs(self, other: History, index: Size) -> Bool {
+  (own, theirs) = (@tests[index], other.tests[index])
+  if index > 0 and own == @tests[index - 1] and theirs == other.tests[index - 1] { return true }
+  own.first == theirs.first
+    and own.tail.start == theirs.tail.start
+    and own.tail.count == theirs.tail.count
+    and @tracks.bytes(own.tail) == other.tracks.bytes(theirs.tail)
 }

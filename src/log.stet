@@ -2,6 +2,7 @@
 //
 //   test NAME           adds a test
 //   build ID OUTCOMES   has one letter for each test that has been added so far, in that order
+import parallel
 import ./history { History, Run, max_builds }
 import ./segment { Segment }
 import ./tracks { Recorder, Test, Tracks }
@@ -76,34 +77,50 @@ fn Joiner.add_line(edit self, take line: segment.Line) {
   }
 }
 
+// Tests are put together this many at a time, since each holds memory until its runs can be shared.
+const tests_at_once = 256
+
 pub fn Joiner.finish(take self) -> History {
-  var tracks = Tracks.new(), tests = List<Test>()
+  // A test is just like the one before it, unless it was added later or begins a span somewhere.
+  var is_leader =
+    List.filled_by(@first_builds.size, i => i == 0 or @first_builds[i] != @first_builds[i - 1])
+  for part in @parts {
+    for span in part.rows.spans { is_leader[span.first_test] = true }
+  }
 
-  // For each part, how many of its spans have begun.
-  var begun = List.filled(@parts.size, 0)
-  for index, start in @first_builds {
-    var is_like_previous = index > 0 and start == @first_builds[index - 1]
-    for number, part in @parts {
-      if part.rows.spans.get(begun[number])?.first_test == index {
-        begun[number] += 1
-        is_like_previous = false
-      }
-    }
-
-    if is_like_previous {
-      tests.push(tests[index - 1])
-      continue
-    }
-
-    var runs = Recorder.new(Run { start, outcome: :absent })
-    for number, part in @parts {
-      if start >= part.end { continue }
-      runs.append(part.rows.tracks, part.rows.spans[begun[number] - 1].runs, part.offset, part.end)
-    }
-
-    tests.push(tracks.add(runs, u32(@builds.size)))
+  var leaders = List.filled_by(is_leader.size, index => Size(index))
+  leaders.retain(index => is_leader[index])
+  var tracks = Tracks.new(), joined = List<Test>()
+  for batch in leaders.chunks(tests_at_once) {
+    recorders = parallel.map(batch, index => join_runs(index, @first_builds[index], @parts))
+    for runs in take recorders { joined.push(tracks.add(runs, u32(@builds.size))) }
   }
 
   tracks.finish()
-  History { builds: @builds, names: @names.keys(), tests, tracks }
+  var leader_count = 0
+  tests = is_leader.map(leads => {
+    leader_count += Int(leads)
+    joined[leader_count - 1]
+  })
+
+  var names = List<Text>()
+  for name in take @names { names.push(name) }
+  History { builds: @builds, names, tests, tracks }
+}
+
+fn Part.runs_of(self, index: Size) -> Test {
+  @rows.spans[@rows.spans.partition_point(span => span.first_test <= index) - 1].runs
+}
+
+// Returns all the runs of the test that was added before the build `start`.
+fn join_runs(index: Size, start: u32, all_parts: [Part]) -> Recorder {
+  parts = all_parts[all_parts.partition_point(part => part.end <= start)..]
+  pieces = parts.map(part => part.runs_of(index))
+  var runs = Recorder.new(Run { start, outcome: :absent })
+  runs.reserve_for(pieces)
+  for i, part in parts {
+    runs.append(part.rows.tracks, pieces[i], part.offset, part.end)
+  }
+
+  runs
 }

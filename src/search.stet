@@ -64,7 +64,12 @@ pub fn Index.new(history: History) -> Index {
     candidates[number].members.push(Member { index, place })
   }
 
-  blocks = parallel.map(candidates.chunks(block_size).list(), block => Block.new(history, block))
+  // The last blocks take longest, so they're begun first.
+  var blocks = parallel.map(
+    candidates.chunks(block_size).list().reversed(),
+    block => Block.new(history, block),
+  )
+  blocks.reverse()
   Index {
     change_counts: candidates.map(candidate => candidate.tail.count),
     candidates,
@@ -84,7 +89,7 @@ fn Block.new(history: History, candidates: [Candidate]) -> Block {
   // No test changes in the first build, so that's the empty row.
   var row_of_build = List.filled(rows.size, u32(0)), kept: u32 = 1
   for build in 1..rows.size {
-    if rows[build] == [0; block_words] { continue }
+    if rows[build].all(word => word == 0) { continue }
     (rows[kept], row_of_build[build]) = (rows[build], kept)
     kept += 1
   }

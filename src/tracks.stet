@@ -10,6 +10,7 @@ import xxh
 import ./history { Outcome, Run }
 
 const more: u8 = 0x80
+const max_run_size = 5
 
 // The last `count` runs of a track, which take `size` bytes. The first begins at the build `start`.
 // If there are none, that's the end of the history.
@@ -110,6 +111,11 @@ pub inline fn Recorder.add(edit self, run: Run) {
   }
 
   @last = run
+}
+
+// Makes room to append all of these.
+pub fn Recorder.reserve_for(edit self, parts: [Test]) {
+  @bytes.reserve_exact(parts.sum(part => max_run_size + part.tail.size))
 }
 
 // Adds a test's runs from a later part of the history, which has the builds from `offset` to `end`,
