@@ -98,6 +98,9 @@ pub type Scale { unit: Int }
 // Begins to read a symbol. Find it by `is_below` or `number`, and then `skip` it.
 pub inline fn Decoder.scale(self, total: Total) -> Scale { Scale { unit: @range / total } }
 
+// The same as `scale(certainty)`.
+pub inline fn Decoder.bit_scale(self) -> Scale { Scale { unit: @range >> 12 } }
+
 // The same as `number(scale) < limit`, without a division.
 pub inline fn Decoder.is_below(self, scale: Scale, limit: Int) -> Bool {
   @offset < scale.unit * limit
@@ -116,19 +119,18 @@ pub inline fn Decoder.skip(edit self, scale: Scale, start: Int, size: Int) {
   @widen()
 }
 
-// Reads what `put_bit` wrote, and returns its `ones`.
-pub inline fn Decoder.read_bit(edit self, chance: Int) -> Int {
+// Reads what `put_bit` wrote.
+pub inline fn Decoder.read_bit(edit self, chance: Int) -> Bool {
   require 0 <= chance < certainty
 
-  unit = @range >> 12
-  (split, end) = (unit * chance, unit * certainty)
+  (split, end) = ((@range >> 12) * chance, @range & -certainty)
   if @offset >= end { fail BadStream {} }
-  ones = -Int(@offset >= split)
-  above = end - split
-  @range = if @offset >= split { above } else { split }
-  @offset -= split & ones
+  (above, rest) = (end - split, @offset - split)
+  bit = @offset >= split
+  @range = if bit { above } else { split }
+  @offset = if bit { rest } else { @offset }
   @widen()
-  ones
+  bit
 }
 
 inline fn Decoder.widen(edit self) {
