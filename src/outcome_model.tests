@@ -202,3 +202,45 @@ test "a lane's floats give exactly what integers do" (seed: u32) {
     }
   }
 }
+
+// Tests that begin at any build. A companion may be older, younger, missing or the test's twin.
+fn unrelated_pairs(
+  edit rng: random.Rng,
+  edit tracks: Tracks,
+  longest: Int,
+  end: u32,
+  count: Int,
+) -> List<Pair> {
+  List.filled_by(count, _ => {
+    (runs, other) = (any_track(edit rng, longest, end), any_track(edit rng, longest, end))
+    own = tracks.add(Recorder.of(runs[rng.below(runs.size)..]), end)
+    theirs = if rng.chance(0.3) { runs } else { other }
+    companion = tracks.add(Recorder.of(theirs[rng.below(theirs.size)..]), end)
+    if rng.chance(0.2) { Pair.alone(own, end) } else { Pair { own, companion } }
+  })
+}
+
+fn companion_runs(tracks: Tracks, pair: Pair, end: u32) -> List<Run> {
+  tracks.runs(pair.companion).filter(run => run.start < end)
+}
+
+test "unrelated tests are written abreast as the plain version writes them" (seed: u32) {
+  (longest, end, count) = each(
+    (3, u32(7), lane_count),
+    (2, 400, 3),
+    (40, 900, 5),
+    (1 << 18, 1 << 20, 5),
+    (1 << 29, max_builds, 5),
+  )
+  var rng = random.new(seed), tracks = Tracks.new()
+  pairs = unrelated_pairs(edit rng, edit tracks, longest, end, count)
+  expect encode_abreast(tracks, pairs, end) == pairs.map(
+    pair => plain.encode(tracks.runs(pair.own), companion_runs(tracks, pair, end), end)
+  )
+}
+
+test "a test that's far longer than the rest isn't coded abreast of them" {
+  batches = batches_abreast(List.filled(lane_count + 1, 10) + [1000])
+  expect batches.map(batch => batch.size) == [1, lane_count, 1]
+  expect batches[0] == [lane_count + 1]
+}

@@ -34,7 +34,7 @@ pub fn Pair.later_tail(self) -> Tail {
 }
 
 // Lockstep pays for this many pairs or more, if each has this many runs in common.
-const min_lanes = 4
+const min_lanes = 10
 const min_common_runs = 16
 
 // The test's track and its companion's, or none if the pair is too short for lockstep.
@@ -48,44 +48,56 @@ fn Pair.tracks(self) -> (u32, u32)? {
 
 // Returns the bytes of each pair.
 pub fn encode_all(history: History, pairs: [Pair]) -> List<List<u8>> {
-  batches = batches_of(pairs)
+  batches = batches_of(pairs, history.build_count())
   coded = parallel.map(batches, batch => encode_batch(history, pairs, batch))
   var bodies = List.filled(pairs.size, List<u8>())
   for number, batch in take coded {
-    for at, body in take batch { bodies[batches[number][at]] = body }
+    for at, body in take batch { bodies[batches[number].positions[at]] = body }
   }
 
   bodies
 }
 
-// Returns the positions of the pairs, in groups that can be coded together.
-fn batches_of(pairs: [Pair]) -> List<List<Int>> {
-  var groups = Map<(u32, u32), List<Int>>(), batches = List<List<Int>>()
+// Some pairs that are coded together.
+data Batch { positions: List<Int>, is_lockstep: Bool }
+
+fn batches_of(pairs: [Pair], end: u32) -> List<Batch> {
+  var groups = Map<(u32, u32), List<Int>>(), unrelated = List<Int>(), batches = List<Batch>()
   for i, pair in pairs {
     if pair.tracks() is some(key) {
       groups.get_or_insert(key, []).push(i)
     } else {
-      batches.push([i])
+      unrelated.push(i)
     }
   }
 
   for _, edit group in groups {
     group.sort_by_int(i => pairs[i].later_tail().start)
-    for batch in group.chunks(if group.size < min_lanes { 1 } else { lane_count }) {
-      batches.push(batch.list())
+    for batch in group.chunks(lane_count) {
+      if batch.size < min_lanes {
+        unrelated.extend(batch)
+      } else {
+        batches.push(Batch { positions: batch.list(), is_lockstep: true })
+      }
     }
   }
 
-  batches
+  abreast = outcome_model.batches_abreast(unrelated.map(i => pairs[i].work(end)))
+  abreast.map(batch => Batch { positions: batch.map(at => unrelated[at]), is_lockstep: false })
+    + batches
 }
 
-// Returns the bytes of each pair in one of those groups.
-fn encode_batch(history: History, pairs: [Pair], batch: [Int]) -> List<List<u8>> {
-  (tracks, end, chosen) = (history.tracks, history.build_count(), batch.map(i => pairs[i]))
-  if chosen.size >= min_lanes { return outcome_model.encode_in_lockstep(tracks, chosen, end) }
-  chosen.map(
-    pair => outcome_model.encode(tracks.reader(pair.own), tracks.reader(pair.companion), end)
-  )
+// About how many stretches it has.
+fn Pair.work(self, end: u32) -> Int {
+  2 * Int(@own.tail.count) + @companion.tail.count_after(@own.first.start, end)
+}
+
+fn encode_batch(history: History, pairs: [Pair], batch: Batch) -> List<List<u8>> {
+  (tracks, end, chosen) =
+    (history.tracks, history.build_count(), batch.positions.map(i => pairs[i]))
+  if batch.is_lockstep { return outcome_model.encode_in_lockstep(tracks, chosen, end) }
+  if chosen.size > 1 { return outcome_model.encode_abreast(tracks, chosen, end) }
+  [outcome_model.encode(tracks.reader(chosen[0].own), tracks.reader(chosen[0].companion), end)]
 }
 
 // Gives each different item a number, from 0 up.

@@ -18,6 +18,11 @@ pub data Tail { track: u32, start: u32, count: u32, size: Size }
 
 pub fn Tail.empty(end: u32) -> Tail { Tail { track: 0, start: end, count: 0, size: 0 } }
 
+// About how many of the runs start after this build, if they're spread evenly up to `end`.
+pub fn Tail.count_after(self, build: u32, end: u32) -> Int {
+  if build <= @start { @count } else { Int(u64(@count) * u64(end - build) / u64(end - @start)) }
+}
+
 // A test doesn't exist before its first run. Each later run starts at a later build, and has a
 // different outcome from the one before it. A test that was added after the last build has one
 // empty run, which is absent.
@@ -144,6 +149,20 @@ inline fn put_run(edit bytes: List<u8>, outcome: Outcome, length: u32) {
 
 inline fn outcome_of(byte: u8) -> Outcome { Outcome.all[Int(byte >> 4)] }
 
+// Returns the position of the outcome of the run whose bytes are the lowest of `word`.
+pub inline fn first_outcome(word: u64) -> u64 { (word >> 4) & 7 }
+
+// Returns that run's length, and its size in bytes, with no branch.
+pub inline fn first_length(word: u64) -> (u64, u64) {
+  // The mask covers the bytes before the next one that begins a run.
+  firsts = (~word & 0x80_8080_8000) | 0x8000_0000_0000
+  mask = (firsts ^ (firsts - 1)) >> 8
+  run = word & mask
+  var length = run & 15
+  for at in 1..max_run_size { length |= (run >> (at + 3)) & (u64(127) << (7 * at - 3)) }
+  (length, u64(mask.count_ones()) / 8)
+}
+
 // Returns the last run, which ends at `end`, and the bytes before it.
 fn split_last(bytes: [u8], end: u32) -> (Run, [u8]) {
   var at = bytes.size - 1, length = 0
@@ -186,6 +205,12 @@ pub fn Tracks.tail_reader(self, tail: Tail) -> Reader {
 pub fn Reader.empty(end: u32) -> Reader { Reader { start: end, end, outcome: :absent, bytes: [] } }
 
 pub inline fn Reader.run(self) -> Run { Run { start: @start, outcome: @outcome } }
+
+// Writes this run and the later ones, as a track has them.
+pub fn Reader.put_remaining(self, edit output: List<u8>) {
+  put_run(edit output, @outcome, @end - @start)
+  output.extend(@bytes[@at..])
+}
 
 pub inline fn Reader.prefetch(self) { @bytes.prefetch(@at + 32) }
 
