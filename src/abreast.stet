@@ -124,12 +124,18 @@ type Step {
 
 inline fn Step.is_change(self, k: Int) -> Bool { @quiet[k] < @length[k] }
 
+// Returns the symbol's start and size.
+inline fn Step.stretch_symbol(self, k: Int) -> (F64, F64) {
+  share = 2.0 * @changes[k]
+  start = @quiet[k] * share
+  rest = @total[k] - start
+  (start, if @is_change(k) { share } else { rest })
+}
+
 inline fn Step.put_stretches(self, edit ranges: Ranges) {
   for k in 0..lane_count {
-    share = 2.0 * @changes[k]
-    start = @quiet[k] * share
-    rest = @total[k] - start
-    ranges.put(k, start, if @is_change(k) { share } else { rest }, @total[k])
+    (start, size) = @stretch_symbol(k)
+    ranges.put(k, start, size, @total[k])
   }
 }
 
@@ -142,17 +148,21 @@ inline fn running_sums(counts: u64) -> u64 {
   twos +% (twos <<% (2 * share_bits)) +% (counts <<% (4 * share_bits))
 }
 
+inline fn Step.outcome_symbol(self, k: Int, counts: u64, ends: u64) -> (F64, F64) {
+  size = float((counts >> @shift(k)) & share_mask)
+  (float((ends >> @shift(k)) & share_mask) - size, size)
+}
+
 inline fn Step.put_outcomes(self, edit ranges: Ranges) {
-  var size: Row = [0.0; lane_count], end: Row = [0.0; lane_count], total: Row = [0.0; lane_count]
+  var start: Row = [0.0; lane_count], size: Row = [0.0; lane_count], total: Row = [0.0; lane_count]
   for k in 0..lane_count {
-    shift = @shift(k)
-    counts = if @is_change(k) { @shares[k] } else { u64(1) << shift }
+    counts = if @is_change(k) { @shares[k] } else { u64(1) << @shift(k) }
     ends = running_sums(counts)
-    (size[k], end[k]) = (float((counts >> shift) & share_mask), float((ends >> shift) & share_mask))
+    (start[k], size[k]) = @outcome_symbol(k, counts, ends)
     total[k] = float(u64(field(ends, outcome_count - 1)))
   }
 
-  for k in 0..lane_count { ranges.put(k, end[k] - size[k], size[k], total[k]) }
+  for k in 0..lane_count { ranges.put(k, start[k], size[k], total[k]) }
 }
 
 // The tables have an item for each lane in each context. These are the steps between contexts.

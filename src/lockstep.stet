@@ -287,20 +287,31 @@ inline fn Ranges.widen(edit self, edit encoders: [Encoder]) {
   }
 }
 
-// Does what Encoder.put does to one lane's range. No product here is rounded, since each is either
-// a multiple of `grain` that's below 2^57, or is below 2^53.
-inline fn Ranges.put(edit self, k: Int, start: F64, size: F64, total: F64) {
-  (rough, fine) = @put_first(k, size, total)
-  @rise[k] = rough.mul_add(start, @rise[k])
-  @rise_rest[k] = fine.mul_add(start, @rise_rest[k])
-}
+// A lane's range divided by a symbol's total, as the sum of two floats.
+data Unit { rough: F64, fine: F64 }
 
-// The same for a symbol that starts at 0. Returns two floats whose sum is the range / `total`.
-inline fn Ranges.put_first(edit self, k: Int, size: F64, total: F64) -> ignorable (F64, F64) {
+inline fn Ranges.unit(self, k: Int, total: F64) -> Unit {
   inverse = 1.0 / total
   rough = (@range[k] + @range_rest[k]).mul_add(inverse, rounder) - rounder
   remainder = (-rough).mul_add(total, @range[k]) + @range_rest[k]
-  fine = remainder.mul_add(inverse, nudge).floor()
-  (@range[k], @range_rest[k]) = (rough * size, fine * size)
-  (rough, fine)
+  Unit { rough, fine: remainder.mul_add(inverse, nudge).floor() }
+}
+
+// No product here is rounded, since each is either a multiple of `grain` that's below 2^57, or is
+// below 2^53.
+inline fn Ranges.narrow(edit self, k: Int, unit: Unit, start: F64, size: F64) {
+  (@range[k], @range_rest[k]) = (unit.rough * size, unit.fine * size)
+  @rise[k] = unit.rough.mul_add(start, @rise[k])
+  @rise_rest[k] = unit.fine.mul_add(start, @rise_rest[k])
+}
+
+// Does what Encoder.put does to one lane's range.
+inline fn Ranges.put(edit self, k: Int, start: F64, size: F64, total: F64) {
+  @narrow(k, @unit(k, total), start, size)
+}
+
+// The same for a symbol that starts at 0.
+inline fn Ranges.put_first(edit self, k: Int, size: F64, total: F64) {
+  unit = @unit(k, total)
+  (@range[k], @range_rest[k]) = (unit.rough * size, unit.fine * size)
 }

@@ -224,19 +224,89 @@ fn companion_runs(tracks: Tracks, pair: Pair, end: u32) -> List<Run> {
   tracks.runs(pair.companion).filter(run => run.start < end)
 }
 
+// The longest run, the number of builds and the number of tests.
+const unrelated_shapes: List<(Int, u32, Int)> = [
+  (3, 7, lane_count),
+  (2, 400, 3),
+  (40, 900, 5),
+  (1 << 18, 1 << 20, 5),
+  (1 << 29, max_builds, 5),
+]
+
 test "unrelated tests are written abreast as the plain version writes them" (seed: u32) {
-  (longest, end, count) = each(
-    (3, u32(7), lane_count),
-    (2, 400, 3),
-    (40, 900, 5),
-    (1 << 18, 1 << 20, 5),
-    (1 << 29, max_builds, 5),
-  )
+  (longest, end, count) = each(unrelated_shapes)
   var rng = random.new(seed), tracks = Tracks.new()
   pairs = unrelated_pairs(edit rng, edit tracks, longest, end, count)
   expect encode_abreast(tracks, pairs, end) == pairs.map(
     pair => plain.encode(tracks.runs(pair.own), companion_runs(tracks, pair, end), end)
   )
+}
+
+fn decoded_abreast(
+  tracks: Tracks,
+  pairs: [Pair],
+  bodies: [List<u8>],
+  end: u32,
+) -> List<List<Run>>? {
+  var tests = List<Coded>(), restored = Tracks.new()
+  for i, pair in pairs {
+    tests.push(Coded {
+      bytes: bodies[i],
+      first: pair.own.first,
+      companion: tracks.reader(pair.companion),
+    })
+  }
+
+  recorders = decode_abreast(tests, end) catch _ { return none }
+  added = recorders.map(runs => restored.add(runs, end))
+  added.map(subject => restored.runs(subject))
+}
+
+test "unrelated tests are restored abreast" (seed: u32) {
+  (longest, end, count) = each(unrelated_shapes)
+  var rng = random.new(seed), tracks = Tracks.new()
+  pairs = unrelated_pairs(edit rng, edit tracks, longest, end, count)
+  bodies =
+    pairs.map(pair => plain.encode(tracks.runs(pair.own), companion_runs(tracks, pair, end), end))
+  expect decoded_abreast(tracks, pairs, bodies, end) == pairs.map(pair => tracks.runs(pair.own))
+}
+
+test "a lane reads or refuses any bytes as the plain version does" (seed: u32, bytes: List<u8>) {
+  var rng = random.new(seed), tracks = Tracks.new()
+  pairs = unrelated_pairs(edit rng, edit tracks, 9, 30, 1)
+  for source in [bytes, List.filled(7, u8(0xff)) + bytes] {
+    for size in 0..=min(source.size, 10) {
+      expected: List<Run>? = plain.decode(
+        source[..size],
+        pairs[0].own.first,
+        companion_runs(tracks, pairs[0], 30),
+        30,
+      ) catch _ {
+        none
+      }
+
+      expect decoded_abreast(tracks, pairs, [source[..size].list()], 30).map(runs => runs[0].list())
+        == expected
+    }
+  }
+}
+
+test "a lane finds the number that integers do, on either side of a boundary" (seed: u32) {
+  var rng = random.new(seed), ranges = Ranges {}
+  for _ in 0..200 {
+    total = rng.between(2, 1 << rng.between(1, 37))
+    step = rng.between(1, min(total, 2 * max_count))
+    range = rng.between(min_range, min_range << rng.between(1, 8))
+    limit = rng.between(1, total / step)
+    boundary = range / total * step * rng.between(1, limit)
+    for offset in [0, boundary - 1, min(boundary, range - 1), range - 1] {
+      var decoder = Decoder.new([0])
+      decoder.narrow(offset, range)
+      ranges.follow(0, decoder)
+      found = ranges.number(0, ranges.unit(0, F64(total)), F64(step), F64(limit))
+      expect whole(found) == min(offset / (range / total * step), limit)
+    }
+  }
 }
 
 test "a test that's far longer than the rest isn't coded abreast of them" {

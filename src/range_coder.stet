@@ -84,7 +84,7 @@ fn shift_byte(edit output: List<u8>, low: Int) {
 }
 
 // `offset` is how far the coded number is above the bottom of the range.
-pub type Decoder { input: [u8], at: Size, offset: Int, range: Int }
+pub type Decoder { input: [u8], at: Size, pub readonly offset: Int, pub readonly range: Int }
 
 pub fn Decoder.new(input: [u8]) -> Decoder {
   var decoder = Decoder { input, at: 0, offset: 0, range: full_range }
@@ -113,9 +113,14 @@ pub inline fn Decoder.number(self, scale: Scale, step: Int = 1) -> Int {
 
 // Fails if the number is past this symbol's, as it is if it's past the total.
 pub inline fn Decoder.skip(edit self, scale: Scale, start: Int, size: Int) {
-  @offset -= scale.unit * start
-  @range = scale.unit * size
-  if @offset >= @range { fail BadStream {} }
+  @narrow(@offset - scale.unit * start, scale.unit * size)
+}
+
+// Takes the result of some symbols. Only the last of them may have left the range below
+// `min_range`.
+pub inline fn Decoder.narrow(edit self, offset: Int, range: Int) {
+  if offset >= range { fail BadStream {} }
+  (@offset, @range) = (offset, range)
   @widen()
 }
 

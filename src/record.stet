@@ -73,14 +73,40 @@ pub fn Record.companion(self) -> Size? {
   if @method is :linked(companion) { companion } else { none }
 }
 
-// Returns the runs of the test that begins with `first`. A linked record needs its companion.
-pub fn Record.decode(self, history: History, first: Run, companion: Test?) -> Recorder {
-  require (companion is none) == (@companion() is none)
+// A record, and the first run of its test. A linked record also needs its companion.
+pub data Job { record: Record, first: Run, companion: Test? }
+  where (companion is none) == (record.companion() is none)
 
+pub fn Job.decode(self, history: History) -> Recorder {
   end = history.build_count()
-  if @method is :runs { return Recorder.of(read_steps(@body, first, end)) }
-  theirs = if companion is some(known) { history.tracks.reader(known) } else { Reader.empty(end) }
-  outcome_model.decode(@body, first, theirs, end)
+  if @record.method is :runs { return Recorder.of(read_steps(@record.body, @first, end)) }
+  outcome_model.decode(@record.body, @first, reader_of(history, @companion), end)
+}
+
+// About how many stretches the record has. Each change takes two, and a byte holds a few changes.
+pub fn Job.work(self, build_count: u32) -> Int {
+  if @record.method is :runs { return 0 }
+  prompts = @companion.map(known => known.tail.count_after(@first.start, build_count)) else 0
+  2 * (prompts + 3 * @record.body.size)
+}
+
+// Decodes one of outcome_model's `batches_abreast`.
+pub fn decode_batch(history: History, jobs: [Job]) -> List<Recorder> {
+  if jobs.size == 1 or jobs.any(job => job.record.method is :runs) {
+    return jobs.map(job => job.decode(history))
+  }
+
+  var tests = List<outcome_model.Coded>()
+  for job in jobs {
+    companion = reader_of(history, job.companion)
+    tests.push(outcome_model.Coded { bytes: job.record.body, first: job.first, companion })
+  }
+
+  outcome_model.decode_abreast(tests, history.build_count())
+}
+
+fn reader_of(history: History, companion: Test?) -> Reader {
+  history.tracks.reader(companion else return Reader.empty(history.build_count()))
 }
 
 fn steps_of(runs: [Run]) -> List<u8> {

@@ -4,7 +4,7 @@ import ./samples { history_of_runs, runs_of }
 fn decode(bytes: [u8], first: Run, build_count: Int) -> List<Run> {
   var input = cursor.new(bytes)
   var history = history_of_runs([[first]], build_count)
-  runs = read(edit input).decode(history, first, none)
+  runs = Job { record: read(edit input), first, companion: none }.decode(history)
   history.tests[0] = history.tracks.add(runs, u32(build_count))
   history.runs(0)
 }

@@ -10,8 +10,9 @@ import parallel
 import xxh
 import ./forest { Forest }
 import ./history { History, Run }
+import ./outcome_model
 import ./pairs { Pair }
-import ./record { Method, Record }
+import ./record { Job, Method, Record }
 import ./tracks { Recorder, Test }
 
 const steps_per_round = 32
@@ -25,9 +26,9 @@ const min_guessed_runs = 1024
 // About the most bytes that it takes to follow a companion through this many runs.
 fn following_size(run_count: Int) -> Int { 16 + run_count / 300 }
 
-// The tests that are nobody's companion are left for last, and decoded this many at a time, since
-// each holds memory until its runs can be shared.
-const leaves_at_once = 512
+// The tests that are nobody's companion are left for last, and decoded abreast. Each holds memory
+// until its runs can be shared, so there are only this many batches at a time.
+const batches_at_once = 32
 
 // The history holds a test's runs once it's `proposed`, but they may be wrong until it's
 // `restored`.
@@ -66,13 +67,7 @@ pub fn restore(edit history: History, records: [Record], forest: Forest) {
   }
 
   while not ready.is_empty() { ready = restorer.run_round(edit history, ready) }
-  for leaves in restorer.leaves.chunks(leaves_at_once) {
-    decoded = parallel.map(leaves, index => restorer.decode(history, index))
-    for i, runs in take decoded {
-      history.tests[leaves[i]] = history.tracks.add(runs, history.build_count())
-    }
-  }
-
+  restorer.restore_leaves(edit history)
   for index, original in restorer.originals {
     if restorer.progress[original].stage is :waiting | :proposed { panic("a test wasn't restored") }
     history.tests[index] = history.tests[original]
@@ -97,9 +92,27 @@ fn Restorer.is_ready(self, index: Size) -> Bool {
   @progress[@parent(index) else return true].stage == :restored
 }
 
-fn Restorer.decode(self, history: History, index: Size) -> Recorder {
+fn Restorer.job(self, history: History, index: Size) -> Job {
+  from self
+
   companion = @parent(index).map(parent => history.tests[parent])
-  @records[index].decode(history, history.tests[index].first, companion)
+  Job { record: @records[index], first: history.tests[index].first, companion }
+}
+
+fn Restorer.restore_leaves(self, edit history: History) {
+  end = history.build_count()
+  work = @leaves.map(index => @job(history, index).work(end))
+  for batches in outcome_model.batches_abreast(work).chunks(batches_at_once) {
+    decoded = parallel.map(batches, batch => {
+      record.decode_batch(history, batch.map(at => @job(history, @leaves[at])))
+    })
+
+    for number, batch in take decoded {
+      for i, runs in take batch {
+        history.tests[@leaves[batches[number][i]]] = history.tracks.add(runs, end)
+      }
+    }
+  }
 }
 
 // Takes tests whose companions are restored, and returns the next such tests.
@@ -159,7 +172,7 @@ fn Restorer.propose(
 
   // Beside a wrong companion, even a good record may be refused.
   decoded: List<Recorder?> = parallel.map(unguessed, index => {
-    @decode(history, index) catch refusal {
+    @job(history, index).decode(history) catch refusal {
       if @is_ready(index) { fail refusal } else { none }
     }
   })
