@@ -30,7 +30,10 @@ pub type Scanner {
   leaders: List<u64> = [],   // A bit for each test, which is set if it's the first of a span.
   slots: List<u32> = [],     // For each of those tests, its position in `recorders`.
   recorders: List<Recorder> = [],
-  changes: List<Changes> = [],  // Scratch space.
+
+  // Scratch space.
+  words: List<Int> = [],
+  changes: List<Changes> = [],
 }
 
 // For the 64 tests from 64 * `word` on, which have a new letter, and which have a different one
@@ -87,6 +90,23 @@ pub fn scan<E>(
 ) -> Segment {
   require from <= to <= file_size, buffer_size > 0
 
+  // A good build has no line feed among its letters, so they needn't be searched for one. But then
+  // a short line runs into the next, and would be refused for the wrong reason.
+  scanner = scan_lines(from, to, file_size, buffer_size, :skip_letters, read_at)
+  if not scanner.is_stopped { return scanner.finish() }
+  scan_lines(from, to, file_size, buffer_size, :every_byte, read_at).finish()
+}
+
+type EndSearch = skip_letters | every_byte
+
+fn scan_lines<E>(
+  from: Size,
+  to: Size,
+  file_size: Size,
+  buffer_size: Size,
+  search: EndSearch,
+  read_at: fn(Size, edit [u8]) fails E,
+) -> Scanner {
   var scanner = Scanner.new(), buffer = List.filled(buffer_size, u8(0))
 
   // The buffer has `held` bytes of an unfinished line, which begins at `start`. A segment's lines
@@ -105,7 +125,10 @@ pub fn scan<E>(
       }
 
       (at, searched, is_skipping) = (end + 1, end + 1, false)
-      if scanner.is_stopped or start + at >= to { return scanner.finish() }
+      if scanner.is_stopped or start + at >= to { return scanner }
+      if search == :skip_letters {
+        searched = min(at + scanner.least_line_size(buffer[at..filled]), filled)
+      }
     }
 
     if is_skipping { at = filled }
@@ -119,8 +142,18 @@ pub fn scan<E>(
     (start, held) = (start + at, filled - at)
   }
 
-  scanner.finish()
+  scanner
 }
+
+// If these bytes begin with a good line, it has at least this many of them.
+fn Scanner.least_line_size(self, bytes: [u8]) -> Int {
+  rest = bytes.strip_prefix("build ") else return 0
+  id_size = rest.find_in(id_endings) else return 0
+  if @build_count == 0 or rest[id_size] != ' ' { return 0 }
+  "build ".size + id_size + 1 + @latest.size + @new_test_count
+}
+
+const id_endings = ascii_set(" \n")
 
 // Drops a byte-order mark from the start of the file.
 fn without_mark(line: [u8], offset: Int) -> [u8] {
@@ -142,7 +175,7 @@ fn Scanner.add_build(edit self, id: Str, letters: [u8]) {
   }
 
   @grow_to(letters.size)
-  find_changes(@latest, letters, edit @changes)
+  find_changes(@latest, letters, edit @words, edit @changes)
   @split_spans()
   bad_letter = @record_changes(letters)
   @lines.push(:build(id, letters.size, bad_letter))
@@ -157,6 +190,7 @@ fn Scanner.grow_to(edit self, test_count: Size) {
   @latest.grow_to(test_count, Outcome.absent.letter)
   @slots.grow_to(test_count, 0)
   @leaders.grow_to(test_count.ceil_div(64), 0)
+  @words.grow_to(@leaders.size, 0)
   @begin_span(first_new, Recorder.new(unstarted(@build_count)))
 }
 
@@ -166,33 +200,35 @@ fn Scanner.begin_span(edit self, index: Size, take recorder: Recorder) {
   @recorders.push(recorder)
 }
 
-// Lists the words that have a changed letter, or that come just after one.
-simd fn find_changes(before: [u8], after: [u8], edit found: List<Changes>) {
+// Lists the words that have a changed letter, or that come just after one. Which those are can't be
+// predicted, so they're first put in `words` with no branch.
+simd fn find_changes(before: [u8], after: [u8], edit words: [Int], edit found: List<Changes>) {
   require before.size == after.size
 
+  var count = 0, previous: u64 = 0
+  whole_words = after.size / 64
+  for word in 0..whole_words {
+    changed = masks.bitmask_x64(lane => before[64 * word + lane] != after[64 * word + lane])
+    words[count] = word
+    count += Int((changed | (previous >> 63)) != 0)
+    previous = changed
+  }
+
+  if after.size % 64 != 0 {
+    words[count] = whole_words
+    count += 1
+  }
+
   found.clear()
-  var at: Size = 0, previous: u64 = 0
-  while at < after.size {
-    is_inside = at > 0 and at + 64 <= after.size
-    changed = if is_inside {
-      masks.bitmask_x64(lane => before[at + lane] != after[at + lane])
+  for word in words[..count] {
+    at = 64 * word
+    unlike_previous = if at == 0 {
+      differences(after, after[1..]) <<% 1
     } else {
-      differences(before[at..], after[at..])
+      differences(after[at - 1..], after[at..])
     }
 
-    if (changed | (previous >> 63)) != 0 {
-      unlike_previous = if is_inside {
-        masks.bitmask_x64(lane => after[at - 1 + lane] != after[at + lane])
-      } else if at == 0 {
-        differences(after, after[1..]) <<% 1
-      } else {
-        differences(after[at - 1..], after[at..])
-      }
-
-      found.push(Changes { word: at / 64, changed, unlike_previous })
-    }
-
-    (at, previous) = (at + 64, changed)
+    found.push(Changes { word, changed: differences(before[at..], after[at..]), unlike_previous })
   }
 }
 

@@ -8,8 +8,8 @@ test "a name has to be UTF-8" { expect parse_name([0xff]) fails :bad_name }
 test "find_changes matches a plain version" (size: u8, flips: List<u8>) {
   before = List.filled(size, u8('P'))
   after = List.filled_by(size, i => if flips.has(u8(i)) { u8('F') } else { 'P' })
-  var found = List<Changes>()
-  find_changes(before, after, edit found)
+  var words = [0; 4], found = List<Changes>()
+  find_changes(before, after, edit words, edit found)
   for i in 0..size {
     word = found.first_where(changes => changes.word == i / 64)
     expect (((word?.changed else 0) >> (i % 64)) & 1 == 1) == (before[i] != after[i])
@@ -67,4 +67,20 @@ test "line endings and byte-order marks are read as the plain version reads them
   for segment_size in 1..=text.size {
     for buffer_size in [1, 5, 64] { expect is_read_plainly(text, segment_size, buffer_size) }
   }
+}
+
+test "a short build is refused as one, even if a later line ends just where it should have" {
+  start = List.filled_by(9, index => "test t{index}\n").join("") + "build 1 PPPPPPPPP\n"
+  rest =
+    each("build 2 PP\ntest a\n", "build 2\ntest PPPPPPPPP\n", "build 2 PPPPPPPP\r\n", "build 2 P\n")
+  for buffer_size in [20, 110, 500] { expect is_read_plainly(start + rest, 500, buffer_size) }
+}
+
+test "a log with any one byte changed is read or refused as the plain version does" (
+  steps: List<Step>,
+  at: u16,
+) {
+  var text = ("test first\n" + log_of(steps)).into_bytes()
+  text[Int(at) % text.size] = each('\n', ' ', '\r', 'F')
+  expect is_read_plainly(text, 200, 64)
 }
