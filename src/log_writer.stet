@@ -5,7 +5,7 @@ import ./tracks { Reader }
 
 // The tracks are read a window of builds at a time, in groups that the cores share. A window should
 // have enough changes to be worth waking them for, and few enough to stay in their caches.
-const changes_per_window = 400_000
+const changes_per_window = 100_000
 const max_window_size = 1024
 const group_count = 8
 
@@ -130,7 +130,8 @@ fn join(edit patches: List<Patch>, index: Int) {
 
 // Reads the runs that begin in these builds.
 fn Group.fill(edit self, start: Int, end: Int) {
-  for edit changes in @window {
+  edit window = @window[..]
+  for edit changes in window {
     changes.of_tests.clear()
     changes.of_tracks.clear()
   }
@@ -138,16 +139,15 @@ fn Group.fill(edit self, start: Int, end: Int) {
   for at in 0..@sources.size {
     if @sources.get(at + 4) is some(later) { later.reader.prefetch() }
     edit source = @sources[at]
-    while source.reader.start < end {
-      edit changes = @window[source.reader.start - start]
-      change = Change { place: source.place, letter: source.reader.outcome.letter }
-      if source.is_one_test {
-        changes.of_tests.push(change)
-      } else {
-        changes.of_tracks.push(change)
-      }
-
-      source.reader.advance()
+    place = source.place
+    if source.is_one_test {
+      source.reader.each_run_before(end, (build, letter) => {
+        window[build - start].of_tests.push(Change { place, letter })
+      })
+    } else {
+      source.reader.each_run_before(end, (build, letter) => {
+        window[build - start].of_tracks.push(Change { place, letter })
+      })
     }
   }
 }

@@ -228,6 +228,17 @@ pub inline fn Reader.advance(edit self) {
   }
 }
 
+// Passes the start and the letter of each run that starts before `limit`, and moves past them.
+pub inline fn Reader.each_run_before(edit self, limit: Int, f: fn(u32, u8)) {
+  var near = copy self  // A copy can stay in registers.
+  while near.start < limit {
+    f(near.start, near.outcome.letter)
+    near.advance()
+  }
+
+  (@start, @end, @outcome, @at) = (near.start, near.end, near.outcome, near.at)
+}
+
 // For each first run, returns the test that has that and then the rest of a track, or none if it
 // would have one outcome in two runs in a row. The runs have to be in order of their starts.
 pub fn Tracks.followers(self, track: u32, firsts: [Run]) -> List<Test?> {
