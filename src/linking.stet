@@ -100,16 +100,32 @@ fn best_choices(history: History, seeking: [Size], shortlists: [List<Size>]) -> 
   }
 
   bodies = pairs.encode_all(history, distinct.items())
-  parallel.filled_by(seeking.size, i => {
-    choices = trials[first_trials[i]..first_trials[i + 1]].map(trial => Choice {
-      companion: trial.companion,
-      bytes: record.linked(trial.companion, bodies[trial.body]),
+  var linked = parallel.filled_by(seeking.size, i => {
+    best = try trials[first_trials[i]..first_trials[i + 1]].min_by(
+      trial => record.linked_size(trial.companion, bodies[trial.body].size)
+    )
+    some(Choice {
+      companion: best.companion,
+      bytes: record.linked(best.companion, bodies[best.body]),
     })
+  })
 
-    best = choices.min_by(choice => choice.bytes.size)
-      else return Choice { companion: none, bytes: record.alone(history, seeking[i]) }
+  // A test that's just like the one before it would get the same answer.
+  limits = linked.map(choice => choice?.bytes.size else Int.max_value())
+  var leaders = List<Int>()
+  numbers = List.filled_by(seeking.size, i => {
+    if i == 0
+        or limits[i] != limits[i - 1]
+        or history.tests[seeking[i]] != history.tests[seeking[i - 1]] {
+      leaders.push(i)
+    }
 
-    bytes = record.alone_within(history, seeking[i], best.bytes.size) else return best
+    leaders.size - 1
+  })
+
+  alone = parallel.map(leaders, i => record.alone_within(history, seeking[i], limits[i]))
+  List.filled_by(seeking.size, i => {
+    bytes = alone[numbers[i]] else return linked[i].take() else panic("it had no limit")
     Choice { companion: none, bytes }
   })
 }

@@ -39,6 +39,12 @@ pub fn coded(body: [u8]) -> List<u8> { frame(:coded, body) }
 // Returns the record of a test that outcome_model has coded beside this companion.
 pub fn linked(companion: Size, body: [u8]) -> List<u8> { frame(:linked(companion), body) }
 
+pub fn linked_size(companion: Size, body_size: Size) -> Int {
+  varint_size(body_size * method_count + 2) + varint_size(companion) + body_size
+}
+
+fn varint_size(number: Int) -> Int { max(u64(number).bit_width(), 1).ceil_div(7) }
+
 fn frame(method: Method, body: [u8]) -> List<u8> {
   var output = List<u8>()
   output.reserve_exact(2 * leb128.max_size + body.size)

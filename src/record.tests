@@ -34,3 +34,8 @@ test "a run that's empty, repeats an outcome or starts after the last build is r
   expect decode([3, 2 * 5 + 1], first, 3).size == 2
   expect decode([3, each(0 * 5 + 1, 1 * 5 + 0, 3 * 5 + 1)], first, 3) fails Impossible {}
 }
+
+test "a linked record's size is known before it's made" {
+  (companion, size) = (each(0, 127, 128, 16_383, 16_384), each(0, 41, 42, 5460, 5461))
+  expect linked_size(companion, size) == linked(companion, List.filled(size, u8(0))).size
+}

@@ -80,10 +80,15 @@ pub fn Index.new(history: History) -> Index {
 
 fn Block.new(history: History, candidates: [Candidate]) -> Block {
   var rows: List<Row> = List.filled(history.builds.size, [u64(0); block_words])
-  for lane, candidate in candidates {
-    for build in history.tracks.starts(candidate.tail) {
-      rows[build][lane / 64] |= u64(1) << (lane % 64)
+  for word, group in candidates.chunks(64).list() {
+    // One word of every row is far likelier to fit in the cache.
+    var column = List.filled(rows.size, u64(0))
+    for lane, candidate in group {
+      bit = u64(1) << lane
+      for build in history.tracks.starts(candidate.tail) { column[build] |= bit }
     }
+
+    for build, bits in column { rows[build][word] = bits }
   }
 
   // No test changes in the first build, so that's the empty row.

@@ -255,19 +255,32 @@ pub fn Tracks.followers(self, track: u32, firsts: [Run]) -> List<Test?> {
   })
 }
 
-// Returns the builds at which a tail's runs start. It has no branch on how long a run is.
+// Returns the builds at which a tail's runs start. It has no branch on how long one run is, but
+// takes a short cut through 16 in a row that have a byte each.
 pub fn Tracks.starts(self, tail: Tail) -> List<u32> {
   var starts = List.filled(Int(tail.count) + 1, u32(0))
-  var count = 0
-  var build = Int(tail.start)
-  var weight = 1
-  for byte in @bytes(tail) {
-    starts[count] = u32(build)
-    is_first = byte < more
-    count += Int(is_first)
-    later = Int(byte & 127) * weight
-    build += if is_first { Int(byte & 15) } else { later }
-    weight = if is_first { 16 } else { weight << 7 }
+  var count: Size = 0, build = tail.start, weight = 1
+  for chunk in @bytes(tail).chunks(16) {
+    if chunk.size == 16 and (chunk.load_le64(0) | chunk.load_le64(8)) & 0x8080_8080_8080_8080 == 0 {
+      edit next = starts[count..count + 16]
+      for i in 0..16 {
+        next[i] = build
+        build += u32(chunk[i] & 15)
+      }
+
+      (count, weight) = (count + 16, 16)
+      continue
+    }
+
+    for byte in chunk {
+      starts[count] = build
+      is_first = byte < more
+      count += Int(is_first)
+      later = Int(byte & 127) * weight
+      build = u32(build + (if is_first { Int(byte & 15) } else { later }))
+      heavier = weight * 128
+      weight = if is_first { 16 } else { heavier }
+    }
   }
 
   starts.truncate(tail.count)

@@ -86,3 +86,16 @@ test "a follower has the runs of its track that start after it does" (a: Spell, 
     if found is some(follower) { expect tracks.runs(follower) == [firsts[i]] + later }
   }
 }
+
+test "the starts are right wherever a long run falls among short ones" {
+  for long in 0..40 {
+    runs = List.filled_by(41, i => Run {
+      start: u32(3 * i + 5000 * Int(i > long)),
+      outcome: Outcome.all[i % 5],
+    })
+
+    var tracks = Tracks.new()
+    added = tracks.add(Recorder.of(runs), 5125)
+    expect tracks.starts(added.tail) == runs[1..].map(run => run.start)
+  }
+}
