@@ -14,7 +14,7 @@ import ./forest { Forest }
 import ./history { History }
 import ./linking
 import ./record { Method, Record }
-import ./restore
+import ./restore { Keep }
 
 const magic = "TPK"
 const version: u8 = 1
@@ -28,8 +28,8 @@ pub table Refusal | message: Str {
   malformed       | "it's damaged: its checksum is right, but its contents are impossible"
 }
 
-// How a test is stored, and the size of its whole record.
-pub data Cost { method: Method, size: Size }
+// How a test is stored, the size of its whole record, and how often its outcome changes.
+pub data Cost { method: Method, size: Size, change_count: u32 }
 
 // What a file holds. There's a cost for each test, and `size` is the whole file's.
 pub data Archive { history: History, costs: List<Cost>, size: Size }
@@ -52,7 +52,7 @@ pub fn encode_checked(history: History) -> (List<u8>, Archive) {
   restored = {
     sections = split(file)
     if sections.catalog != written { panic("the new file has another catalog") }
-    decode_records(outline, sections.records, file.size)
+    decode_records(outline, sections.records, file.size, :runs)
   } catch refusal {
     panic("the new file was refused: {refusal.message}")
   }
@@ -69,9 +69,10 @@ fn assemble(catalog_bytes: [u8], take records: List<List<u8>>) -> List<u8> {
   seal(contents)
 }
 
-pub fn decode(file: [u8]) -> Archive {
+// With `:only_counts`, the history has just the first run of each test.
+pub fn decode(file: [u8], keep: Keep = :runs) -> Archive {
   sections = split(file)
-  decode_records(decode_catalog(sections.catalog), sections.records, file.size)
+  decode_records(decode_catalog(sections.catalog), sections.records, file.size, keep)
 }
 
 data Sections { catalog: [u8], records: [u8] }
@@ -87,7 +88,7 @@ fn decode_catalog(bytes: [u8]) -> History {
 }
 
 // `history` is the catalog's, which has only the first run of each test.
-fn decode_records(take history: History, bytes: [u8], file_size: Size) -> Archive {
+fn decode_records(take history: History, bytes: [u8], file_size: Size, keep: Keep) -> Archive {
   var input = cursor.new(bytes), records = List<Record>(), costs = List<Cost>()
   records.reserve_exact(history.tests.size)
   costs.reserve_exact(history.tests.size)
@@ -95,12 +96,13 @@ fn decode_records(take history: History, bytes: [u8], file_size: Size) -> Archiv
     for _ in 0..history.tests.size {
       start = input.position()
       found = record.read(edit input)
-      costs.push(Cost { method: found.method, size: input.position() - start })
+      costs.push(Cost { method: found.method, size: input.position() - start, change_count: 0 })
       records.push(found)
     }
 
     if not input.is_at_end() { fail Impossible {} }
-    restore.restore(edit history, records, links_of(records))
+    counts = restore.restore(edit history, records, links_of(records), keep)
+    for index, count in counts { costs[index].change_count = count }
   } catch _ {
     fail Refusal.malformed
   }

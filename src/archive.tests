@@ -123,3 +123,21 @@ test "the check before saving sees any difference between two histories" (
   expect a.is_same_as(b) == (plain_of(a) == plain_of(b))
   expect a.is_same_as(parse(log_of(steps + [last]), 2))
 }
+
+test "counting the changes gives the same costs as restoring them, or the same refusal" (
+  seed: u32,
+  forgery: (u16, u8)?,
+) {
+  var contents = copy unseal(encode(tangled_history(seed, 60, 60)))
+  if forgery is some((position, byte)) { contents[Int(position) % contents.size] = byte }
+  file = seal(contents)
+  whole = decode(file) catch :malformed {
+    expect decode(file, :only_counts) fails :malformed
+    return
+  }
+
+  expect decode(file, :only_counts).costs == whole.costs
+  for index, cost in whole.costs {
+    expect cost.change_count == whole.history.runs(index).size - 1
+  }
+}

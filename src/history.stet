@@ -1,7 +1,7 @@
 // The outcomes of every test in every build, as they're held in memory. Nearly all outcomes repeat
 // the one before, so a test keeps only the builds at which its outcome changes.
 import parallel
-import ./tracks { Test, Tracks }
+import ./tracks { Tail, Test, Tracks }
 
 pub table Outcome | letter: u8 {
   passed          | 'P'
@@ -40,6 +40,13 @@ pub data History { builds: List<Text>, names: List<Text>, tests: List<Test>, tra
 pub fn History.build_count(self) -> u32 { u32(@builds.size) }
 
 pub fn History.runs(self, index: Size) -> List<Run> { @tracks.runs(@tests[index]) }
+
+// Leaves each test with only its first run.
+pub fn History.forget_changes(edit self) {
+  end = @build_count()
+  for edit subject in @tests { subject.tail = Tail.empty(end) }
+  @tracks = Tracks.new()
+}
 
 // Two histories may share their runs in different ways, so `==` would ask too much.
 pub fn History.is_same_as(self, other: History) -> Bool {

@@ -8,6 +8,7 @@ import ./history { History }
 import ./log
 import ./log_writer
 import ./report
+import ./restore { Keep }
 import ./segment { Scanner }
 
 const default_top = 10
@@ -65,7 +66,7 @@ fn pack(source: cli.FileOrDash, options: Pack) {
 
 fn unpack(source: cli.FileOrDash, options: Unpack) {
   if options.out is some(out) { refuse_to_overwrite(source, out) }
-  history = read_archive(source).history
+  history = read_archive(source, :runs).history
   io.save_or_print(options.out?.path(), add => log_writer.write(history, add)) catch e {
     fail write_failure(e)
   }
@@ -146,9 +147,9 @@ fn read_in_order(take input: io.Reader) -> History {
   joiner.finish()
 }
 
-fn read_archive(source: cli.FileOrDash) -> Archive {
+fn read_archive(source: cli.FileOrDash, keep: Keep) -> Archive {
   file = io.reader_or_stdin(source.path()).read_all() catch e { fail read_failure(e) }
-  archive.decode(file) catch refusal { fail input_failure(source, refusal.message) }
+  archive.decode(file, keep) catch refusal { fail input_failure(source, refusal.message) }
 }
 
 fn input_failure(source: cli.FileOrDash, message: Str) -> Failure {
@@ -166,7 +167,7 @@ fn main() -> u8 {
     match command {
       :pack(source, options) => pack(source, options)
       :unpack(source, options) => unpack(source, options)
-      :costs(source, options) => print_report(read_archive(source), options.top)
+      :costs(source, options) => print_report(read_archive(source, :only_counts), options.top)
     }
   } catch failure {
     return io.report(failure.kind.exit_code, "testpack: {system.unquoted_line(failure.message)}")

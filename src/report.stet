@@ -45,15 +45,15 @@ fn summary(file: Archive) -> Text {
 
 // Tests that take the same number of bytes are listed in the order that they were added.
 fn costliest(file: Archive, top: Size) -> Text {
-  tests = file.history.tests
-  ranked = List.filled_by(tests.size, index => index).sorted_by(index => -file.costs[index].size)
+  ranked =
+    List.filled_by(file.costs.size, index => index).sorted_by(index => -file.costs[index].size)
   var rows: List<List<Text>> = [["bytes", "changes", "test", "companion"]]
   for index in ranked.first_items(top) {
     cost = file.costs[index]
     companion = if cost.method is :linked(other) { file.history.names[other] } else { "-" }
     rows.push([
       cost.size.with_commas(),
-      tests[index].change_count().with_commas(),
+      Int(cost.change_count).with_commas(),
       file.history.names[index],
       companion,
     ])

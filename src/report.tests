@@ -2,10 +2,10 @@ import ./samples { parse, small_log }
 
 fn sample() -> Archive {
   costs = [
-    Cost { method: :coded, size: 40 },
-    Cost { method: :linked(2), size: 1200 },
-    Cost { method: :runs, size: 40 },
-    Cost { method: :runs, size: 1 },
+    Cost { method: :coded, size: 40, change_count: 3 },
+    Cost { method: :linked(2), size: 1200, change_count: 1 },
+    Cost { method: :runs, size: 40, change_count: 1 },
+    Cost { method: :runs, size: 1, change_count: 0 },
   ]
 
   Archive { history: parse(small_log), costs, size: 1300 }
@@ -37,6 +37,6 @@ test "the list may be empty, or ask for more tests than there are" {
 
 test "a name can't send escapes to the terminal" {
   history = parse("test a\u{1b}[2J\n")
-  file = Archive { history, costs: [Cost { method: :runs, size: 1 }], size: 20 }
+  file = Archive { history, costs: [Cost { method: :runs, size: 1, change_count: 0 }], size: 20 }
   expect not describe(file, 1).contains("\u{1b}")
 }

@@ -28,7 +28,7 @@ fn following_size(run_count: Int) -> Int { 16 + run_count / 300 }
 
 // The tests that are nobody's companion are left for last, and decoded abreast. Each holds memory
 // until its runs can be shared, so there are only this many batches at a time.
-const batches_at_once = 32
+const batches_at_once = 16
 
 // The history holds a test's runs once it's `proposed`, but they may be wrong until it's
 // `restored`.
@@ -47,8 +47,12 @@ type Restorer {
 // A test that's been given runs in this round, after any that it rests on.
 data Proposal { index: Size, is_guess: Bool }
 
-// Gives each test the runs after its first. `forest` has the records' links.
-pub fn restore(edit history: History, records: [Record], forest: Forest) {
+// Every record is decoded and checked either way, but counts take far less memory.
+pub type Keep = runs | only_counts
+
+// Returns how often each test changes, and if runs are to be kept, gives it those after its first.
+// `forest` has the records' links.
+pub fn restore(edit history: History, records: [Record], forest: Forest, keep: Keep) -> List<u32> {
   var restorer = Restorer {
     records,
     originals: originals_of(history, records),
@@ -67,13 +71,19 @@ pub fn restore(edit history: History, records: [Record], forest: Forest) {
   }
 
   while not ready.is_empty() { ready = restorer.run_round(edit history, ready) }
-  restorer.restore_leaves(edit history)
+  var counts = history.tests.map(subject => subject.tail.count)
+  restorer.restore_leaves(edit history, edit counts, keep)
   for index, original in restorer.originals {
     if restorer.progress[original].stage is :waiting | :proposed { panic("a test wasn't restored") }
-    history.tests[index] = history.tests[original]
+    (history.tests[index], counts[index]) = (history.tests[original], counts[original])
   }
 
-  history.tracks.finish()
+  match keep {
+    :runs => history.tracks.finish()
+    :only_counts => history.forget_changes()
+  }
+
+  counts
 }
 
 fn originals_of(history: History, records: [Record]) -> List<Size> {
@@ -99,7 +109,7 @@ fn Restorer.job(self, history: History, index: Size) -> Job {
   Job { record: @records[index], first: history.tests[index].first, companion }
 }
 
-fn Restorer.restore_leaves(self, edit history: History) {
+fn Restorer.restore_leaves(self, edit history: History, edit counts: [u32], keep: Keep) {
   end = history.build_count()
   work = @leaves.map(index => @job(history, index).work(end))
   for batches in outcome_model.batches_abreast(work).chunks(batches_at_once) {
@@ -109,7 +119,9 @@ fn Restorer.restore_leaves(self, edit history: History) {
 
     for number, batch in take decoded {
       for i, runs in take batch {
-        history.tests[@leaves[batches[number][i]]] = history.tracks.add(runs, end)
+        index = @leaves[batches[number][i]]
+        counts[index] = runs.count
+        if keep == :runs { history.tests[index] = history.tracks.add(runs, end) }
       }
     }
   }

@@ -37,7 +37,8 @@ fn restored(runs: [List<Run>], links: [Size?], bodies: [List<u8>]) -> List<List<
     body: bodies[index],
   })
 
-  restore(edit history, records, Forest.of(links.list()) else panic("the links have no cycle"))
+  forest = Forest.of(links.list()) else panic("the links have no cycle")
+  _ = restore(edit history, records, forest, :runs)
   List.filled_by(runs.size, index => history.runs(index))
 }
 

@@ -92,7 +92,7 @@ pub type Recorder {
   first: Run,
   last: Run,
   second_start: u32 = 0,
-  count: u32 = 0,
+  pub readonly count: u32 = 0,  // Of the runs after the first.
   bytes: List<u8> = [],
 }
 
