@@ -47,6 +47,7 @@ type Block { rows: List<Row>, row_of_build: List<u32> }
 pub type Index {
   candidates: List<Candidate>,
   change_counts: List<u32>,  // For each candidate.
+  extents: List<Extent>,     // For each word of candidates.
   blocks: List<Block>,
   scorer: Scorer,
 }
@@ -72,6 +73,7 @@ pub fn Index.new(history: History) -> Index {
   blocks.reverse()
   Index {
     change_counts: candidates.map(candidate => candidate.tail.count),
+    extents: candidates.chunks(64).map(word => Extent.of(word)),
     candidates,
     blocks,
     scorer: Scorer.new(history.builds.size),
@@ -151,9 +153,9 @@ fn Index.answer(self, history: History, questions: [Question], roots: [Size]) ->
   typical = questions[questions.size / 2].tail.count
   home = @change_counts.partition_point(count => count < typical) / block_size
   for number in List.filled_by(@blocks.size, n => n).sorted_by(n => (n - home).abs()) {
-    change_counts = @change_counts.chunk_up_to(number, block_size)
+    extent = Extent.of(@candidates.chunk_up_to(number, block_size))
     for edit seeker in seekers {
-      if seeker.could_match(change_counts, seeker.change_count, @scorer) {
+      if seeker.could_match(extent, seeker.change_count, @scorer) {
         seeker.consider(self, number, add_rows(@blocks[number], seeker.samples), roots)
       }
     }
@@ -179,6 +181,7 @@ type Seeker {
   samples: List<u32>,  // Builds at which it changes. They're padded with 0, at which no test does.
   best: List<Match> = [],  // The highest score is first.
   to_match: F64 = F64.smallest_normal(),  // No lower score can get on the list.
+  ties_end: Int = Int.max_value(),  // Nor can that very score, from this place on.
 }
 
 fn Seeker.new(changes: [u32], root: Size?) -> Seeker {
@@ -193,11 +196,23 @@ fn Seeker.new(changes: [u32], root: Size?) -> Seeker {
   Seeker { root, change_count: changes.size, samples }
 }
 
-// Says whether a candidate with one of these counts could get on the list, if it has at most
-// `common` changes in common. The best case is one that has those changes and no others.
-inline fn Seeker.could_match(self, change_counts: [u32], common: Int, scorer: Scorer) -> Bool {
-  (fewest, most) = (Int(change_counts[0]), Int(change_counts[change_counts.size - 1]))
-  scorer.score(@change_count, common.clamp(fewest, most), common) >= @to_match
+// What's known of some candidates that are side by side: the fewest and the most changes that any
+// has, and the first place that any of their members has.
+data Extent { fewest: Int, most: Int, first_place: Size }
+
+fn Extent.of(candidates: [Candidate]) -> Extent {
+  Extent {
+    fewest: candidates[0].tail.count,
+    most: candidates[candidates.size - 1].tail.count,
+    first_place: candidates[0].members[0].place,
+  }
+}
+
+// Says whether one of those candidates could get on the list, if it has at most `common` changes in
+// common. The best case is one that has those changes and no others.
+inline fn Seeker.could_match(self, extent: Extent, common: Int, scorer: Scorer) -> Bool {
+  best_case = scorer.score(@change_count, common.clamp(extent.fewest, extent.most), common)
+  best_case > @to_match or (best_case == @to_match and extent.first_place < @ties_end)
 }
 
 // Goes through each word's candidates, from the most shared changes down, while any could still
@@ -206,6 +221,7 @@ fn Seeker.consider(edit self, index: Index, block: Size, counts: Counts, roots: 
   for word in 0..min(block_words, index.candidates.size.ceil_div(64) - block * block_words) {
     first = block * block_size + word * 64
     change_counts = index.change_counts[first..].first_items(64)
+    extent = index.extents[first / 64]
     var unseen = u64.max_value() >> (64 - change_counts.size)
     while unseen != 0 {
       (lane, sampled) = largest_count(counts, word, unseen)
@@ -215,7 +231,7 @@ fn Seeker.consider(edit self, index: Index, block: Size, counts: Counts, roots: 
         sampled * @change_count / max_samples
       }
 
-      if not @could_match(change_counts, common, index.scorer) { break }
+      if not @could_match(extent, common, index.scorer) { break }
       unseen &= ~(u64(1) << lane)
       score = index.scorer.score(@change_count, change_counts[lane], common)
       if score < @to_match { continue }
@@ -233,7 +249,11 @@ fn Seeker.keep(edit self, found: Match) -> Bool {
   if at >= wanted { return false }
   @best.insert(at, found)
   @best.truncate(wanted)
-  if @best.size == wanted { @to_match = @best[wanted - 1].score }
+  if @best.size == wanted {
+    last = @best[wanted - 1]
+    (@to_match, @ties_end) = (last.score, (last.member.place + 1).round_up(64))
+  }
+
   true
 }
 

@@ -103,3 +103,10 @@ test "a steady test gets the plain version's shortlist too" {
   expect history.tests[0].is_steady()
   expect shortlists(history, [0], roots) == plain.shortlists(plain_of(history), [0], roots)
 }
+
+test "the shortlists are the plain version's in a history so short that most scores tie" {
+  var rng = random.new(9)
+  history = history_of(List.filled_by(800, _ => List.filled_by(9, _ => Outcome.all[rng.below(5)])))
+  expect Index.new(history).blocks.size > 1
+  expect has_plain_shortlists(history, 1)
+}
