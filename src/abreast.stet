@@ -58,11 +58,8 @@ simd fn write_abreast(
     }
 
     step.put_stretches(edit ranges)
-    for k in 0..lane_count {
-      step.outcome[k] = own.outcome(k)
-      own.advance_if(k, step.is_change(k))
-    }
-
+    for k in 0..lane_count { step.outcome[k] = own.outcome(k) }
+    for k in 0..lane_count { own.advance_if(k, step.is_change(k)) }
     models.learn(step)
     ranges.widen(edit encoders)
     step.put_outcomes(edit ranges)
@@ -71,6 +68,12 @@ simd fn write_abreast(
 }
 
 type Words = [u64; lane_count]
+
+// Own and State, as unsigned numbers, which make better vector code.
+type LaneOwn = u64 where it < outcome_count
+type LaneState = u64 where it <= no_companion
+
+type LaneShares = u64 where it < 1 << (share_bits * outcome_count)
 
 // Converts a number below 2^52, in a way that any vectors can.
 inline fn float(number: u64) -> F64 { F64.from_bits(number | 0x4330_0000_0000_0000) - F64(1 << 52) }
@@ -98,7 +101,7 @@ inline fn Cursors.load(edit self) {
   for k in 0..lane_count { @word[k] = @bytes.load_le64(Int(@at[k])) }
 }
 
-inline fn Cursors.outcome(self, k: Int) -> u64 { tracks.first_outcome(@word[k]) }
+inline fn Cursors.outcome(self, k: Int) -> LaneOwn { tracks.first_outcome(@word[k]) }
 
 // It has to `load` again before it's next used.
 inline fn Cursors.advance_if(edit self, k: Int, is_due: Bool) {
@@ -111,15 +114,15 @@ inline fn Cursors.advance_if(edit self, k: Int, is_due: Bool) {
 // The context of each lane's next stretch, what's been learned there, and the stretch itself. The
 // coder then fills in how many of its builds are `quiet`, and if not all are, the new `outcome`.
 type Step {
-  tally_at: Words = [0; lane_count],
-  shares_at: Words = [0; lane_count],
+  tally_at: [TallyAt; lane_count] = [0; lane_count],
+  shares_at: [SharesAt; lane_count] = [0; lane_count],
   changes: Row = [0.0; lane_count],
   repeats: Row = [0.0; lane_count],
-  shares: Words = [0; lane_count],
+  shares: [LaneShares; lane_count] = [0; lane_count],
   length: Row = [0.0; lane_count],
   total: Row = [0.0; lane_count],
   quiet: Row = [0.0; lane_count],
-  outcome: Words = [0; lane_count],
+  outcome: [LaneOwn; lane_count] = [0; lane_count],
 }
 
 inline fn Step.is_change(self, k: Int) -> Bool { @quiet[k] < @length[k] }
@@ -140,7 +143,7 @@ inline fn Step.put_stretches(self, edit ranges: Ranges) {
 }
 
 // Where the new outcome's count is in the shares. Without a change, any place will do.
-inline fn Step.shift(self, k: Int) -> Int { share_bits * Int(min(@outcome[k], outcome_count - 1)) }
+inline fn Step.shift(self, k: Int) -> Int { share_bits * Int(@outcome[k]) }
 
 // The same as multiplying by `one_of_each`, which is slow in a vector.
 inline fn running_sums(counts: u64) -> u64 {
@@ -171,13 +174,17 @@ const age_step = 32 * pair_step
 const prompted_step = 4 * age_step
 const tally_count = 2 * prompted_step
 
+type Lane = u64 where it < lane_count
+type SharesAt = u64 where it < age_step
+type TallyAt = u64 where it < tally_count
+
 // A tally is kept in one float, as its repeats plus this much for each of its changes.
 const change_weight = 1.0 / 512.0
 
-const lane_numbers: Words = numbered_lanes()
+const lane_numbers = numbered_lanes()
 
-fn numbered_lanes() -> Words {
-  var numbers: Words = [0; lane_count]
+fn numbered_lanes() -> [Lane; lane_count] {
+  var numbers: [Lane; lane_count] = [0; lane_count]
   for k in 0..lane_count { numbers[k] = u64(k) }
   numbers
 }
@@ -186,16 +193,16 @@ fn numbered_lanes() -> Words {
 type Models {
   build: Row,
   since: Row = [0.0; lane_count],
-  own: Words = [0; lane_count],
-  state: Words = [0; lane_count],
+  own: [LaneOwn; lane_count] = [0; lane_count],
+  state: [LaneState; lane_count] = [0; lane_count],
   companions: Cursors,
   tallies: List<F64>,
-  successors: List<u64>,
+  successors: List<LaneShares>,
   end: F64,
 }
 
 fn Models.new(end: u32) -> Models {
-  var successors = List<u64>()
+  var successors = List<LaneShares>()
   for shares in first_successors { successors.grow_by(lane_count, shares.counts) }
   successors.grow_to(age_step, 0)
   Models {
@@ -223,7 +230,8 @@ inline fn Models.plan(edit self, edit step: Step) {
   for k in 0..lane_count {
     (build, prompt) = (@build[k], @companions.start[k])
     is_prompted = (prompt == build) & (build < end)
-    state = if is_prompted { @companions.outcome(k) } else { @state[k] }
+    next = @companions.outcome(k)
+    state = if is_prompted { next } else { @state[k] }
     @state[k] = state
     @companions.advance_if(k, is_prompted)
 
@@ -234,16 +242,14 @@ inline fn Models.plan(edit self, edit step: Step) {
     quiet_room = smaller(prompt, age_end) - build
     room[k] = if is_prompted { 1.0 } else { quiet_room }
 
-    at = (((state & 7) * outcome_count + (@own[k] & 7)) * pair_step) | lane_numbers[k]
+    at = ((state * outcome_count + @own[k]) * pair_step) | lane_numbers[k]
     step.shares_at[k] = at
     step.tally_at[k] = at | age_at | (if is_prompted { prompted_step } else { 0 })
   }
 
   (tallies, successors) = (@tallies[..tally_count], @successors[..age_step])
-  for k in 0..lane_count { tally[k] = tallies[Int(step.tally_at[k] % tally_count)] }
-  for k in 0..lane_count {
-    step.shares[k] = successors[Int(step.shares_at[k] % age_step)]
-  }
+  for k in 0..lane_count { tally[k] = tallies[Int(step.tally_at[k])] }
+  for k in 0..lane_count { step.shares[k] = successors[Int(step.shares_at[k])] }
 
   for k in 0..lane_count {
     repeats = tally[k].floor()
@@ -258,7 +264,7 @@ inline fn Models.plan(edit self, edit step: Step) {
 
 // Moves each lane past its stretch, or past its change.
 inline fn Models.learn(edit self, step: Step) {
-  var tally: Row = [0.0; lane_count], shares: Words = [0; lane_count]
+  var tally: Row = [0.0; lane_count]
   for k in 0..lane_count {
     is_change = step.is_change(k)
     change_count = if is_change { 1.0 } else { 0.0 }
@@ -267,20 +273,30 @@ inline fn Models.learn(edit self, step: Step) {
     is_full = changes > F64(max_count)
     tally[k] = halved_if(is_full, changes).mul_add(change_weight, halved_if(is_full, repeats))
 
-    shift = step.shift(k)
-    more = step.shares[k] + (u64(sighting) << shift)
-    half = ((more + one_of_each) >> 1) & (one_of_each * (share_mask >> 1))
-    learned = if (more >> shift) & share_mask > max_count { half } else { more }
-    shares[k] = if is_change { learned } else { step.shares[k] }
-
     build = @build[k] + step.quiet[k]
     @since[k] = if is_change { build } else { @since[k] }
-    @own[k] = if is_change { step.outcome[k] } else { @own[k] }
     @build[k] = build + change_count
   }
 
   edit tallies = @tallies[..tally_count]
-  for k in 0..lane_count { tallies[Int(step.tally_at[k] % tally_count)] = tally[k] }
+  for k in 0..lane_count { tallies[Int(step.tally_at[k])] = tally[k] }
+  @learn_outcomes(step)
+}
+
+inline fn Models.learn_outcomes(edit self, step: Step) {
+  var learned: Words = [0; lane_count], shares: [LaneShares; lane_count] = [0; lane_count]
+  for k in 0..lane_count {
+    (before, shift) = (step.shares[k], step.shift(k))
+    more = before + (u64(sighting) << shift)
+    half = ((more + one_of_each) >> 1) & (one_of_each * (share_mask >> 1))
+    after = if (more >> shift) & share_mask > max_count { half } else { more }
+    learned[k] = if step.is_change(k) { after } else { before }
+
+    (last, next) = (@own[k], step.outcome[k])
+    @own[k] = if step.is_change(k) { next } else { last }
+  }
+
+  for k in 0..lane_count { shares[k] = learned[k] }  // Its guard would keep that loop scalar.
   edit successors = @successors[..age_step]
-  for k in 0..lane_count { successors[Int(step.shares_at[k] % age_step)] = shares[k] }
+  for k in 0..lane_count { successors[Int(step.shares_at[k])] = shares[k] }
 }

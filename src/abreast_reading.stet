@@ -142,8 +142,8 @@ inline fn Step.read_outcomes(edit self, edit ranges: Ranges) {
 }
 
 // Counts the outcomes, apart from the last, that end at or before `number`. No sum reaches the top
-// bit of its field, so one subtraction compares them all.
-inline fn outcome_at(number: u64, ends: u64) -> u64 {
+// bit of its field, so one subtraction compares them all. It may wrap above those fields.
+inline fn outcome_at(number: u64, ends: u64) -> LaneOwn {
   tops = (one_of_each >> share_bits) << (share_bits - 1)
   u64((((running_sums(number) | tops) -% ends) & tops).count_ones())
 }
