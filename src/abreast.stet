@@ -151,6 +151,7 @@ inline fn running_sums(counts: u64) -> u64 {
   twos +% (twos <<% (2 * share_bits)) +% (counts <<% (4 * share_bits))
 }
 
+// Returns the symbol's start and size. `ends` has the running sums of the `counts`.
 inline fn Step.outcome_symbol(self, k: Int, counts: u64, ends: u64) -> (F64, F64) {
   size = float((counts >> @shift(k)) & share_mask)
   (float((ends >> @shift(k)) & share_mask) - size, size)
@@ -223,6 +224,7 @@ fn Models.begin(edit self, lane: Int, first: Run, take companion: Reader) {
 
 inline fn Models.is_done(self) -> Bool { @build.all(build => build == @end) }
 
+// Finds each lane's context, and from that its next stretch.
 inline fn Models.plan(edit self, edit step: Step) {
   @companions.load()
   var room: Row = [0.0; lane_count], tally: Row = [0.0; lane_count]

@@ -95,6 +95,8 @@ inline fn Ranges.number(self, k: Int, unit: Unit, step: F64, limit: F64) -> F64 
   near - (if excess > 0.0 { 1.0 } else { 0.0 })
 }
 
+// A Unit for each lane. Several short loops run faster than one whose steps all wait for each
+// other.
 data Units { rough: Row = [0.0; lane_count], fine: Row = [0.0; lane_count] }
 
 inline fn Ranges.units(self, totals: Row) -> Units {
@@ -131,9 +133,12 @@ inline fn Step.read_outcomes(edit self, edit ranges: Ranges) {
   }
 
   units = ranges.units(totals)
+  var numbers: Words = [0; lane_count]
   for k in 0..lane_count {
-    @outcome[k] = outcome_at(integer(ranges.number(k, units.at(k), 1.0, totals[k])), ends[k])
+    numbers[k] = integer(ranges.number(k, units.at(k), 1.0, totals[k]))
   }
+
+  for k in 0..lane_count { @outcome[k] = outcome_at(numbers[k], ends[k]) }
 
   for k in 0..lane_count {
     (start, size) = @outcome_symbol(k, counts[k], ends[k])
