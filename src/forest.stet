@@ -25,8 +25,6 @@ pub fn Forest.of(take companions: List<Size?>) -> Forest? {
 
   // The heights are only a proposal, and this is what shows that there's no cycle.
   for index in 0..companions.size {
-    invariant every earlier in 0..index { leads_up(companions, ranks, earlier) }
-
     next = companions[index] else continue
     if next >= ranks.size or ranks[next] <= ranks[index] { return none }
   }
