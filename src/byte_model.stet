@@ -1,6 +1,5 @@
 // Compresses names and other small data. Each bit is predicted from the two bytes before it, and
 // from the bits of its own byte that are already known.
-import hint
 import ./range_coder { Decoder, Encoder, certainty }
 
 const context_bits = 12
@@ -61,7 +60,6 @@ inline fn put_bit(edit encoder: Encoder, edit slot: u16, bit: Int) {
 
 // Every bit uses up some input, so a false `size` fails before it can fill memory.
 pub fn decompress(compressed: [u8], size: Size) -> List<u8> {
-  hint.no_inline()
   var trees = new_trees(), decoder = Decoder.new(compressed), recent: u16 = 0, bytes = List<u8>()
   for _ in 0..size {
     context = context_of(recent)
