@@ -35,21 +35,33 @@ A test has no letter in the builds before it was added. The history file's forma
 | `xz -6` | 7.3 MB | 16 s |
 | `zstd -19 --long` | 5.6 MB | 21 s |
 | testpack with no companions | 4.7 MB | |
-| testpack | 1.1 MB | 1.7 s to pack, in 150 MB, and 0.3 s to unpack |
+| testpack | 1.1 MB | 0.5 s to pack, in 70 MB, and 0.2 s to unpack |
 
-Memory grows with how often outcomes change, and the search for companions with the square of the number of unstable tests. A billion outcomes of pure noise take 77 s and 9 GB to pack.
+The program is tuned on two logs with suites, fixtures and commit hashes. `python3 test/make_ci_log.py 50000 100000` makes the full one (4 GB, packed into 5.2 MB). With `50000 20000 --partial 0.3` it makes the partial one (800 MB, packed into 2.9 MB), where three builds in ten run only a tenth of the suites. These times are on four cores with AVX-512, with the log in the page cache, and vary by about a fifth.
+
+| | Full log | Partial log |
+|-|-:|-:|
+| `pack` | 1.2 s, 130 MB | 1.8 s, 115 MB |
+| `unpack` to /dev/null | 0.7 s, 60 MB | 0.8 s, 60 MB |
+| `unpack -o`, which waits for the disk | 3.6 s, 60 MB | 1.5 s, 60 MB |
+| `costs` | 0.5 s, 45 MB | 0.5 s, 45 MB |
+
+Without AVX-512, the computing takes about a third longer. A log from a pipe is read on one core, so the full one then takes 2.6 s to pack.
+
+Memory grows with how often outcomes change, and the search for companions with the square of the number of unstable tests. In both, tests with the same outcomes count as one. A billion outcomes of pure noise take 45 s and 3 GB to pack.
 
 The search shortlists four companions for a test by the changes that they share, and keeps the one that really codes it smallest. So it can miss the very best. On two made-up logs of a few thousand tests, the shortlists came within 3% of the size that trying every pair gave.
 
 ## What's proved, and what isn't
 **Proved**
 - The links that are read from a history file have no cycle, or else the file is refused. `pack` reads its own file in that way before it saves it.
-- Each test's record is either the one that it would have with no companion, or is smaller than that, with the bytes of its link included. So a link is kept only if it saves more than it costs.
 - Each outcome is read from its own letter and from no other, so skipped and absent can't be mixed up there.
 
 **Checked on every pack.** The new file is decoded, and isn't saved unless it has every name and outcome that was read from the log, and the build at which each test began.
 
 **Only tested**
+- That a link is kept only if it saves more than it costs: each test's record is either the one that it would have with no companion, or is smaller than that, with the bytes of its link included.
+- That the tuned code writes the same bytes, and reads or refuses the same input, as the plain version in src/plain.
 - That a log is read and written correctly, and that a test that didn't exist yet stays apart from a skipped one on the way.
 - That the coding round trip succeeds, so that the check above never stops a pack, and that a file saved in version 1 is still restored.
 - That good companions are found and linked, and that a link is turned down as a cycle only if it would make one.
