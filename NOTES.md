@@ -16,6 +16,7 @@
 ## Other rules
 - A log comes back byte for byte, except that every line then ends in LF, and a byte-order mark, or a space after a build that has no tests, is dropped.
 - A log with any bad line is refused whole, with that line's number. A blank line is a bad one, and so is an empty name or ID, or one with a carriage return in it.
+- A history file with a good checksum is still refused as damaged if no log could have made its names, IDs or outcomes.
 - Two builds may have the same ID, as a rerun would.
 - A history holds at most 4,294,967,295 builds.
 - A steady test has no companion, and isn't anyone's.

@@ -72,6 +72,7 @@ test "a forged file is refused or read as a whole history, and never panics" (
   forged = decode(seal(contents)) catch :malformed { return }
   history = forged.history
   expect plain_of(decode(encode(history)).history) == plain_of(history)
+  expect plain_of(parse(to_text(history))) == plain_of(history)
 }
 
 const version_1: [u8] = embed "golden/version_1.tpk"

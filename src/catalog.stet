@@ -10,7 +10,7 @@
 import cursor { Cursor }
 import leb128
 import ./byte_model
-import ./history { History, Outcome, Run, max_builds, outcome_count }
+import ./history { BuildId, History, Name, Outcome, Run, max_builds, outcome_count }
 import ./tracks { Tail, Test, Tracks }
 
 // The bytes are all there, but they describe something that can't be.
@@ -38,13 +38,15 @@ pub fn decode(bytes: [u8]) -> History {
   plain = byte_model.decompress(compressed.rest, size)
 
   var input = cursor.new(plain)
-  builds = read_names(edit input)
+  builds = read_names(edit input).map(id => BuildId.of(id) else fail Impossible {})
   if builds.size > max_builds { fail Impossible {} }
   names = read_names(edit input)
+  if Set.of(names).size < names.size { fail Impossible {} }
   var tests = List<Test>(), previous_start = u32(0)
   for _ in names {
     first = read_step(edit input, previous_start)
     if first.start > builds.size { fail Impossible {} }
+    if first.start == builds.size and first.outcome != :absent { fail Impossible {} }
     tests.push(Test { first, tail: Tail.empty(u32(builds.size)) })
     previous_start = first.start
   }
@@ -74,14 +76,14 @@ fn put_names(edit output: List<u8>, names: [Text]) {
   }
 }
 
-fn read_names(edit input: Cursor) -> List<Text> {
-  var names = List<Text>(), name = List<u8>()
+fn read_names(edit input: Cursor) -> List<Name> {
+  var names = List<Name>(), name = List<u8>()
   for _ in 0..input.varint_size() {
     shared_size = input.varint_size()
     if shared_size > name.size { fail Impossible {} }
     name.truncate(shared_size)
     name.extend(input.bytes_until('\n'))
-    names.push(name.utf8() else fail Impossible {})
+    names.push(Name.of(name.utf8() else fail Impossible {}) else fail Impossible {})
   }
 
   names

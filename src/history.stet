@@ -33,9 +33,14 @@ pub const max_builds = 0xffff_ffff
 // An outcome that lasts from the build `start` until the next run starts, or the history ends.
 pub data Run { start: u32, outcome: Outcome }
 
+// A name has to fit on a line of the log, where a carriage return would be taken for part of the
+// line's ending. An ID also ends at the first space.
+pub type Name = Text where not it.is_empty() and not it.has('\n') and not it.has('\r')
+pub type BuildId = Name where not it.has(' ')
+
 // The tests and their names are in the order that they were added, and `builds` has each build's
 // ID.
-pub data History { builds: List<Text>, names: List<Text>, tests: List<Test>, tracks: Tracks }
+pub data History { builds: List<BuildId>, names: List<Name>, tests: List<Test>, tracks: Tracks }
 
 pub fn History.build_count(self) -> u32 { u32(@builds.size) }
 

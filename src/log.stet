@@ -3,7 +3,7 @@
 //   test NAME           adds a test
 //   build ID OUTCOMES   has one letter for each test that has been added so far, in that order
 import parallel
-import ./history { History, Run, max_builds }
+import ./history { BuildId, History, Name, Run, max_builds }
 import ./segment { Segment }
 import ./tracks { Recorder, Test, Tracks }
 
@@ -31,8 +31,8 @@ pub fn Problem.message(self) -> Text {
 
 // Puts a log's segments together, and checks what no segment could know by itself.
 pub type Joiner {
-  builds: List<Text> = [],
-  names: Set<Text> = Set(),
+  builds: List<BuildId> = [],
+  names: Set<Name> = Set(),
   first_builds: List<u32> = [],  // For each test, the build that it was added before.
   parts: List<Part> = [],
   line_count: Int = 0,
@@ -103,7 +103,7 @@ pub fn Joiner.finish(take self) -> History {
     joined[leader_count - 1]
   })
 
-  var names = List<Text>()
+  var names = List<Name>()
   for name in take @names { names.push(name) }
   History { builds: @builds, names, tests, tracks }
 }

@@ -1,6 +1,8 @@
 // These tests run the real main on a simulated machine.
+import codec
 import server/scenarios {
   CommandResult, check_all_or_nothing, check_concurrent, read_file, read_file_bytes, run_command,
+  write_file,
 }
 import ./samples { Step, log_of, small_log }
 
@@ -54,6 +56,16 @@ test "a failure has a message and an exit code, and changes no file" with scenar
     expect run_command("pack log").exit_code == 2
     expect run_command("pack log -o missing/history").exit_code == 3
     expect read_file("other") == other_log
+  })
+}
+
+test "a forged file is refused if its log would be, as when a build's ID is a space"
+    with scenarios {
+  with_tool(() => {
+    file = codec.from_hex("54504b010b090100200a0100a8c78000002f08f9f5") else panic("it's hex")
+    write_file("forged", file)
+    expect run_command("{each("unpack", "costs")} forged")
+      == refused(1, "forged: it's damaged: its checksum is right, but its contents are impossible")
   })
 }
 

@@ -3,14 +3,14 @@
 // The tests of a suite are usually side by side, and change together. So neighbors are recorded as
 // one span for as long as their letters agree, and a build costs nothing for the rest of a span.
 import masks
-import ./history { Outcome, Run }
+import ./history { BuildId, Name, Outcome, Run }
 import ./log { Problem }
 import ./tracks { Recorder, Test, Tracks }
 
 // A build's `bad_letter` is the position of the first letter that isn't an outcome.
 pub type Line =
-  | new_test(name: Text)
-  | build(id: Text, letter_count: Size, bad_letter: Size?)
+  | new_test(name: Name)
+  | build(id: BuildId, letter_count: Size, bad_letter: Size?)
   | bad(Problem)
 
 // The runs of the tests from `first_test` up to the next span's. Builds are numbered from the
@@ -160,15 +160,13 @@ fn without_mark(line: [u8], offset: Int) -> [u8] {
   if offset == 0 { line.strip_prefix("\u{feff}") else line } else { line }
 }
 
-// A carriage return at the end of a name would be read back as part of the line's ending.
-fn parse_name(bytes: [u8]) -> Str {
-  if bytes.is_empty() or bytes.has('\r') { fail Problem.bad_name }
-  bytes.utf8() else fail Problem.bad_name
+fn parse_name(bytes: [u8]) -> Name {
+  Name.of(bytes.utf8() else fail Problem.bad_name) else fail Problem.bad_name
 }
 
 fn unstarted(start: u32) -> Run { Run { start, outcome: :absent } }
 
-fn Scanner.add_build(edit self, id: Str, letters: [u8]) {
+fn Scanner.add_build(edit self, take id: BuildId, letters: [u8]) {
   // Only the joiner can tell whether the first build has the right count.
   if @build_count > 0 and letters.size != @latest.size + @new_test_count {
     fail Problem.wrong_count(letters.size, @latest.size + @new_test_count)

@@ -31,11 +31,12 @@ pub fn decode(bytes: [u8]) -> History {
 
   var input = cursor.new(plain)
   builds = read_names(edit input)
-  if builds.size > max_builds { fail Impossible {} }
+  if builds.size > max_builds or builds.any(id => id.has(' ')) { fail Impossible {} }
   var tests = List<Test>(), previous_start = u32(0)
   for name in read_names(edit input) {
     first = read_step(edit input, previous_start)
-    if first.start > builds.size { fail Impossible {} }
+    if first.start > builds.size or tests.any(other => other.name == name) { fail Impossible {} }
+    if first.start == builds.size and first.outcome != :absent { fail Impossible {} }
     tests.push(Test { name, runs: [first] })
     previous_start = first.start
   }
@@ -72,6 +73,7 @@ fn read_names(edit input: Cursor) -> List<Text> {
     if shared_size > name.size { fail Impossible {} }
     name.truncate(shared_size)
     name.extend(input.bytes_until('\n'))
+    if name.is_empty() or name.has('\r') { fail Impossible {} }
     names.push(name.utf8() else fail Impossible {})
   }
 
