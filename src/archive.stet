@@ -10,9 +10,11 @@ import cursor
 import leb128
 import parallel
 import ./catalog { Impossible }
+import ./fingerprint { Fingerprint }
 import ./forest { Forest }
 import ./history { History }
 import ./linking
+import ./log_writer
 import ./record { Method, Record }
 import ./restore { Keep }
 
@@ -34,10 +36,14 @@ pub data Cost { method: Method, size: Size, change_count: u32 }
 // What a file holds. There's a cost for each test, and `size` is the whole file's.
 pub data Archive { history: History, costs: List<Cost>, size: Size }
 
-// Returns the file, and what it decodes to. The log may be deleted once it's packed, so the two
-// histories are compared before anyone can save the file.
-pub fn encode_checked(history: History) -> (List<u8>, Archive) {
-  claim decode(result.0).history.is_same_as(history)
+// The new file doesn't restore what it was made from, which only a bug can cause.
+pub type Mismatch = other_history | other_log
+
+// Returns the file, and what it decodes to. The log may be deleted once it's packed, so before
+// anyone can save the file, it's compared with the history, and with the log's fingerprint.
+pub fn encode_checked(history: History, original: Fingerprint) -> (List<u8>, Archive) {
+  claim if succeeds { decode(result.0).history.is_same_as(history) }
+  claim if succeeds { log_writer.fingerprint(decode(result.0).history) == original }
 
   // The catalog is one long stream, so a core codes it and reads it back while the others link.
   ((written, outline), records) = parallel.both_complete(
@@ -57,7 +63,8 @@ pub fn encode_checked(history: History) -> (List<u8>, Archive) {
     panic("the new file was refused: {refusal.message}")
   }
 
-  if not restored.history.is_same_as(history) { panic("the new file doesn't restore the history") }
+  if not restored.history.is_same_as(history) { fail Mismatch.other_history }
+  if log_writer.fingerprint(restored.history) != original { fail Mismatch.other_log }
   (file, restored)
 }
 

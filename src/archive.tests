@@ -1,7 +1,9 @@
 import ./plain/archive as plain
 import ./plain/history as plain_history
 import ./plain/log as plain_log
-import ./samples { Step, log_of, parse, plain_of, project_log, small_log, tangled_history, to_text }
+import ./samples {
+  Step, fingerprint_of, log_of, parse, plain_of, project_log, small_log, tangled_history, to_text,
+}
 
 // Leaves out the check, so that it's the tests that find any fault.
 fn encode(history: History) -> List<u8> {
@@ -92,7 +94,7 @@ test "a file that was saved in version 1 is still restored" {
 test "a project's log is packed into the plain version's bytes" (seed: u32) {
   (test_count, build_count) = each((12, 40), (90, 300))
   text = project_log(seed, test_count, build_count)
-  (file, restored) = encode_checked(parse(text))
+  (file, restored) = encode_checked(parse(text), fingerprint_of(text))
   expect unseal(file) == plain.encode(plain_log.parse(text))
   expect to_text(restored.history) == text
 }
@@ -123,6 +125,19 @@ test "the check before saving sees any difference between two histories" (
   (a, b) = (parse(log_of(steps + [last])), parse(log_of(steps + [other]), 2))
   expect a.is_same_as(b) == (plain_of(a) == plain_of(b))
   expect a.is_same_as(parse(log_of(steps + [last]), 2))
+}
+
+test "a pack stops if the history isn't the log's, as it wouldn't be after a slip in reading" {
+  text = "test a\nbuild 1 P\ntest b\nbuild 2 PS\nbuild 3 FS\n"
+  misread = each(
+    text.replace("3 FS", "3 PS"),
+    text.replace("3 FS", "3 SF"),
+    text.replace("build 2 PS\n", ""),
+    text.replace("test b", "test b "),
+    text.replace("build 1 P\ntest b", "test b\nbuild 1 PS"),
+  )
+
+  expect encode_checked(parse(misread), fingerprint_of(text)) fails :other_log
 }
 
 test "counting the changes gives the same costs as restoring them, or the same refusal" (

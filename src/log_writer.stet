@@ -1,5 +1,6 @@
 // Writes a history as a log. There's one line of letters, which is changed in place from build to
 // build. Each run of a track is read once, and sets the letters of all its tests, eight at a time.
+import ./fingerprint { Fingerprint }
 import ./history { History }
 import ./tracks { Reader }
 
@@ -32,6 +33,13 @@ pub fn write<E>(history: History, add: fn([u8]) fails E) {
     .sum(count => Int(count))
   window_size = changes_per_window / (change_count / max(history.builds.size, 1) + 1)
   write_in_windows(history, window_size.clamp(1, max_window_size), add)
+}
+
+// Returns the fingerprint of just what `write` writes.
+pub fn fingerprint(history: History) -> Fingerprint {
+  var written = Fingerprint {}
+  write(history, piece => written.add(piece))
+  written
 }
 
 fn write_in_windows<E>(history: History, window_size: Size, add: fn([u8]) fails E) {

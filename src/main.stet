@@ -4,12 +4,13 @@ import cores
 import io
 import system
 import ./archive { Archive }
+import ./fingerprint { Excerpt, Fingerprint }
 import ./history { History }
 import ./log
 import ./log_writer
 import ./report
 import ./restore { Keep }
-import ./segment { Scanner }
+import ./segment { Scanner, Segment }
 
 const default_top = 10
 
@@ -57,7 +58,10 @@ data Failure { kind: FailureKind, message: Text }
 
 fn pack(source: cli.FileOrDash, options: Pack) {
   refuse_to_overwrite(source, options.out)
-  (file, packed) = archive.encode_checked(read_log(source))
+  (history, original) = read_log(source)
+  (file, packed) = archive.encode_checked(history, original) catch mismatch {
+    panic("the new file doesn't restore the log ({mismatch.name}), so it wasn't saved")
+  }
 
   // Unlike `save`, this refuses /dev/stdout, where the report would be mixed into the file.
   io.save_with(options.out.path(), add => add(file)) catch e { fail write_failure(e) }
@@ -84,7 +88,7 @@ fn refuse_to_overwrite(source: cli.FileOrDash, out: cli.File) {
   }
 }
 
-fn read_log(source: cli.FileOrDash) -> History {
+fn read_log(source: cli.FileOrDash) -> (History, Fingerprint) {
   {
     if open_if_large(source.path()) is some(file) {
       size = file.size()
@@ -110,31 +114,37 @@ fn open_if_large(source: Path?) -> io.File? {
   if stat.kind == :file and stat.size >= min_segment_size { io.open(path) } else { none }
 }
 
-fn read_on_cores(file: io.File, segment_size: Size) -> History {
+fn read_on_cores(file: io.File, segment_size: Size) -> (History, Fingerprint) {
   size = file.size()
   starts = List.filled_by(size.ceil_div(segment_size), number => number * segment_size)
-  joiner = cores.fold(
+  (joiner, seen) = cores.fold(
     starts,
     :in_order,
-    log.Joiner.new(),
-    from => segment.scan(
-      from,
-      min(from + segment_size, size),
-      size,
-      buffer_size,
-      (at, edit into) => {
-        if file.read_at(at, edit into) < into.size { fail file.error(:busy) }  // It has shrunk.
-      },
-    ),
-    (edit joiner, take next) => joiner.add(next),
+    (log.Joiner.new(), Excerpt.new(0)),
+    from => read_segment(file, from, min(from + segment_size, size), size),
+    (edit so_far, take next) => {
+      so_far.0.add(take next.0)
+      so_far.1.append(next.1)
+    },
   )
 
-  joiner.finish()
+  (joiner.finish(), seen.finish(size))
 }
 
-fn read_in_order(take input: io.Reader) -> History {
-  var joiner = log.Joiner.new(), scanner = Scanner.new(), size = 0
+fn read_segment(file: io.File, from: Size, to: Size, file_size: Size) -> (Segment, Excerpt) {
+  var seen = Excerpt.new(from)
+  scanned = segment.scan(from, to, file_size, buffer_size, (at, edit into) => {
+    if file.read_at(at, edit into) < into.size { fail file.error(:busy) }  // It has shrunk.
+    seen.see(at, into, to)
+  })
+
+  (scanned, seen)
+}
+
+fn read_in_order(take input: io.Reader) -> (History, Fingerprint) {
+  var joiner = log.Joiner.new(), scanner = Scanner.new(), size = 0, seen = Fingerprint {}
   input.each_line(line => {
+    seen.add_line(line)
     scanner.add_line(line)
     size += line.size
     if scanner.is_stopped or size >= stream_segment_size {
@@ -144,7 +154,7 @@ fn read_in_order(take input: io.Reader) -> History {
   })
 
   joiner.add(scanner.finish())
-  joiner.finish()
+  (joiner.finish(), seen)
 }
 
 fn read_archive(source: cli.FileOrDash, keep: Keep) -> Archive {

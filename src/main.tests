@@ -4,7 +4,7 @@ import server/scenarios {
   CommandResult, check_all_or_nothing, check_concurrent, read_file, read_file_bytes, run_command,
   write_file,
 }
-import ./samples { Step, log_of, small_log }
+import ./samples { Step, fingerprint_of, log_of, small_log, to_text }
 
 const other_log = "test a\nbuild 1 P\n"
 
@@ -36,6 +36,24 @@ test "CR LF and a missing last line ending come back as LF" with scenarios {
     expect run_command("pack - -o history", input: "test a\r\nbuild 1 P").exit_code == 0
     expect run_command("unpack history").stdout == other_log
   })
+}
+
+test "a byte-order mark, and a space after a build with no tests, are dropped" with scenarios {
+  with_tool(() => {
+    expect run_command("pack - -o history", input: "\u{feff}build 1 \r\ntest a \n").exit_code == 0
+    expect run_command("unpack history").stdout == "build 1\ntest a \n"
+  })
+}
+
+test "a file that's read on all cores has the fingerprint of the log that it's restored as" (
+  steps: List<Step>,
+  segment_size: u8,
+) with Fs, Disk, FileInfo, FileControl = system.FakeDisk.new() {
+  tidy = "build 0\n" + log_of(steps)
+  io.save("log", each(tidy, "\u{feff}build 0 \r\n" + log_of(steps).replace("\n", "\r\n")))
+  (history, original) = read_on_cores(io.open("log"), Int(segment_size) + 1)
+  expect to_text(history) == tidy
+  expect original == fingerprint_of(tidy)
 }
 
 test "a failure has a message and an exit code, and changes no file" with scenarios {

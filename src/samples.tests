@@ -1,5 +1,6 @@
 // Logs and histories for the other tests to use.
 import random
+import ./fingerprint { Fingerprint }
 import ./history { History, Outcome, Run }
 import ./log
 import ./log_writer
@@ -25,6 +26,12 @@ pub fn to_text(history: History) -> Text {
   var bytes = List<u8>()
   log_writer.write(history, piece => bytes.extend(piece))
   bytes.into_text() else panic("a log is UTF-8")
+}
+
+pub fn fingerprint_of(text: [u8]) -> Fingerprint {
+  var whole = Fingerprint {}
+  whole.add(text)
+  whole
 }
 
 // Has every outcome, a build before any test, a late test and one that hasn't run yet.

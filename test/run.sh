@@ -46,6 +46,10 @@ expect_exit 0 "$PROGRAM" pack - -o history < log
 cmp history piped
 "$PROGRAM" unpack history | cmp - log
 
+sed 's/$/\r/' log > windows
+expect_exit 0 "$PROGRAM" pack windows -o history
+cmp history piped
+
 # Of two bad lines in different segments, it's the first that's reported.
 sed -e '5000s/.*/oops/' -e '8000s/.*/oops/' log > bad
 expect_exit 1 "$PROGRAM" pack bad -o history
