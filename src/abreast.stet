@@ -1,9 +1,9 @@
 // Codes up to 32 unrelated tests at once, each in a lane of a vector.
 //
-// Model.code spends most of its time on branches that can't be predicted, and this has none. In one
-// step, every lane codes a stretch, and then an outcome if it has changed. Unlike in lockstep, each
-// is at its own build, so it looks up its own context and reads its own tracks. A lane with nothing
-// to code gets a symbol that's certain, which changes nothing.
+// Model.code_run spends most of its time on branches that can't be predicted, and this has none. In
+// one step, every lane codes a stretch, and then an outcome if it has changed. Unlike in lockstep,
+// each is at its own build, so it looks up its own context and reads its own tracks. A lane with
+// nothing to code gets a symbol that's certain, which changes nothing.
 part of outcome_model
 
 import cpu/simd
@@ -190,7 +190,7 @@ fn numbered_lanes() -> [Lane; lane_count] {
   numbers
 }
 
-// A Model for each lane, and the variables of Model.code. An idle lane's `build` is the `end`.
+// A Model for each lane, and the variables of Model.code_run. An idle lane's `build` is the `end`.
 type Models {
   build: Row,
   since: Row = [0.0; lane_count],

@@ -29,11 +29,9 @@ pub fn encode_in_lockstep(tracks: Tracks, pairs: [Pair], build_count: u32) -> Li
     pair = pairs[number]
     joining = pair.later_tail().start + 1
     lanes.follow(edit walk, joining)
-    var own = tracks.reader(pair.own), model = Model {}
-    own.advance()
-    var writer = Writer { own, encoder: Encoder.new(), max_size: Int.max_value() }
-    model.write(edit writer, pair.own.first, tracks.reader(pair.companion), joining)
-    lanes.join(model, writer.encoder)
+    var writing = Writing.new(tracks.reader(pair.own), tracks.reader(pair.companion))
+    while writing.place.build < joining { writing.write_run(joining) }
+    lanes.join(writing.model, writing.writer.encoder)
   }
 
   lanes.follow(edit walk, build_count)
@@ -126,7 +124,7 @@ fn Ranges.flush(edit self, lane: Int, edit encoders: [Encoder]) {
   @reset(lane, encoder.range)
 }
 
-// Does what Model.code does, up to `end`, a context at a time.
+// Does what Model.code_run does, up to `end`, a context at a time.
 simd fn Lanes.follow(edit self, edit walk: Walk, end: u32) {
   simd512.enable()
   while walk.build < end {

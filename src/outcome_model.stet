@@ -14,27 +14,59 @@ import ./tracks { Reader, Recorder }
 
 // Codes the runs after the first.
 pub fn encode(own: Reader, companion: Reader, build_count: u32) -> List<u8> {
-  encode_within(own, companion, build_count, Int.max_value()) else panic("nothing is that large")
+  var writing = Writing.new(own, companion)
+  while writing.place.build < build_count { writing.write_run(build_count) }
+  writing.writer.encoder.finish()
 }
 
 // The same, but returns none as soon as they take more than `max_size` bytes.
-pub fn encode_within(
-  take own: Reader,
-  companion: Reader,
-  build_count: u32,
-  max_size: Int,
-) -> List<u8>? {
-  first = own.run()
+pub fn encode_within(own: Reader, companion: Reader, build_count: u32, max_size: Int) -> List<u8>? {
+  claim if encode(own, companion, build_count) returns whole {
+    if result is some(bytes) { bytes == whole } else { whole.size > max_size }
+  }
+
+  var writing = Writing.new(own, companion)
+  spec var passes = 0
+  while writing.writer.encoder.size() <= max_size {
+    invariant passes >= 0
+    invariant if encode(own, companion, build_count) returns _ {
+      identical(writing, encode.given(own, companion, build_count).after(passes).writing)
+    }
+
+    if writing.place.build >= build_count { return writing.writer.encoder.finish() }
+    writing.write_run(build_count)
+    spec passes += 1
+  }
+
+  // The output never shrinks, so it would still be too large after each of `encode`'s later passes.
+  prove if encode(own, companion, build_count) returns _ {
+    every n in passes..encode.given(own, companion, build_count).passes() + 1 {
+      encode.given(own, companion, build_count).after(n).writing.writer.encoder.size() > max_size
+    }
+  }
+
+  none
+}
+
+// A test that's partly written.
+type Writing { model: Model, writer: Writer, place: Place }
+
+fn Writing.new(take own: Reader, companion: Reader) -> Writing {
+  place = Place.new(own.run(), companion)
   own.advance()
-  var model = Model {}, writer = Writer { own, encoder: Encoder.new(), max_size }
-  model.write(edit writer, first, companion, build_count)
-  if writer.is_full() { none } else { writer.encoder.finish() }
+  Writing { model: Model {}, writer: Writer { own, encoder: Encoder.new() }, place }
+}
+
+fn Writing.write_run(edit self, end: u32) {
+  claim @writer.encoder.size() >= (old @writer.encoder).size()
+
+  @model.code_run(edit @writer, edit @place, end) catch _ { panic("only reading can fail") }
 }
 
 pub fn decode(bytes: [u8], first: Run, companion: Reader, build_count: u32) -> Recorder {
-  var model = Model {}
+  var model = Model {}, place = Place.new(first, companion)
   var restorer = Restorer { decoder: Decoder.new(bytes), runs: Recorder.new(first) }
-  model.code(edit restorer, first, companion, build_count)
+  while place.build < build_count { model.code_run(edit restorer, edit place, build_count) }
   restorer.decoder.finish()
   restorer.runs
 }
@@ -54,13 +86,10 @@ trait Coder {
 
   // Returns the outcome that begins at this build.
   code_outcome(edit self, build: Build, shares: Shares, likeliest: State) -> Own fails BadStream
-
-  // Says whether to give up.
-  is_full(self) -> Bool
 }
 
 // `own` is at the next run to write.
-type Writer { own: Reader, encoder: Encoder, max_size: Int }
+type Writer { own: Reader, encoder: Encoder }
 
 Writer is Coder {
   inline fn code_stretch(edit self, stretch: Stretch) -> Build? fails BadStream {
@@ -81,8 +110,6 @@ Writer is Coder {
     @own.advance()
     index
   }
-
-  inline fn is_full(self) -> Bool { @encoder.size() > @max_size }
 }
 
 type Restorer { decoder: Decoder, runs: Recorder }
@@ -116,8 +143,6 @@ Restorer is Coder {
     @runs.add(Run { start: u32(build), outcome: Outcome.all[index] })
     index
   }
-
-  inline fn is_full(self) -> Bool { false }
 }
 
 // Counts begin at a fraction of one sighting, so a context that never varies is soon nearly free.
@@ -211,49 +236,63 @@ fn guess_successors() -> [Shares; pair_count] {
   successors
 }
 
-// Codes the builds after `first` begins, up to `end`. That's the end of the history, or just after
-// a change of either test's. Each kind of stretch has its own call, so that it's compiled and
-// predicted by itself.
-inline fn Model.code<C: Coder>(
-  edit self,
-  edit coder: C,
-  first: Run,
-  take companion: Reader,
-  end: u32,
-) {
-  var state = skip_through(edit companion, first.start)
-  if first.start >= end { return }
-  var own: Own = Int(first.outcome), since: Build = first.start, build: Build = first.start + 1
-  while build < end {
-    while build < companion.start {
-      (pair, age) = (pair_of(state, own), build - since)
+// How far a test has been coded. `build` is the next one, and the test has had the outcome `own`
+// from the build `since`. `companion` is at its first run that hasn't been reached.
+type Place { build: Int, since: Build, own: Own, companion: Reader, state: State }
+
+// Begins just after the build at which the test does.
+fn Place.new(first: Run, take companion: Reader) -> Place {
+  state = skip_through(edit companion, first.start)
+  Place {
+    build: Int(first.start) + 1,
+    since: first.start,
+    own: Int(first.outcome),
+    companion,
+    state,
+  }
+}
+
+// Codes the builds through the test's next change, or up to `end`. That's the end of the history,
+// or just after a change of either test's. Each kind of stretch has its own call, so that it's
+// compiled and predicted by itself.
+inline fn Model.code_run<C: Coder>(edit self, edit coder: C, edit place: Place, end: u32) {
+  var build: Build = place.build
+  (own, since) = (place.own, place.since)
+  loop {
+    while build < place.companion.start {
+      (pair, age) = (pair_of(place.state, own), build - since)
       changed = if age == 1 {
         code_builds(edit coder, edit @quiet[pair][0], edit build, 1)
       } else {
         edit tally = @quiet[pair][1 + Int(age >= settled_age)]
 
         // A stretch ends with its context, or sooner if a change is due by then.
-        var length = min(companion.start, class_end(since, build)) - build
+        var length = min(place.companion.start, class_end(since, build)) - build
         if length * tally.changes > tally.repeats { length = max(tally.repeats / tally.changes, 1) }
         code_builds(edit coder, edit tally, edit build, length)
       }
 
       if changed {
-        since = build - 1
-        own = code_change(edit coder, edit @successors[pair], since, state)
-        if coder.is_full() or build >= end { return }
+        (place.build, place.since) = (build, build - 1)
+        place.own = code_change(edit coder, edit @successors[pair], build - 1, place.state)
+        return
       }
     }
 
     if build >= end { break }
-    state = Int(companion.outcome)
-    companion.advance()
-    pair = pair_of(state, own)
+    place.state = Int(place.companion.outcome)
+    place.companion.advance()
+    pair = pair_of(place.state, own)
     if code_builds(edit coder, edit @prompted[pair][age_class(build - since)], edit build, 1) {
-      since = build - 1
-      own = code_change(edit coder, edit @successors[pair], since, state)
+      (place.build, place.since) = (build, build - 1)
+      place.own = code_change(edit coder, edit @successors[pair], build - 1, place.state)
+      return
     }
+
+    if build >= end { break }
   }
+
+  place.build = build
 }
 
 // Moves a companion past the runs that have started by this build, and returns its state there.
@@ -265,12 +304,6 @@ inline fn skip_through(edit companion: Reader, build: u32) -> State {
   }
 
   state
-}
-
-fn Model.write(edit self, edit writer: Writer, first: Run, companion: Reader, end: u32) {
-  from companion
-
-  @code(edit writer, first, companion, end) catch _ { panic("only reading can fail") }
 }
 
 // Codes a stretch, and moves `build` past it, or past its change. Returns whether there was one.

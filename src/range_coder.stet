@@ -62,6 +62,8 @@ inline fn Encoder.widen(edit self) {
 
 // One more byte is always enough, since the decoder reads zeros after the end.
 pub fn Encoder.finish(take self) -> List<u8> {
+  claim result.size == (old self).size()
+
   shift_byte(edit @output, @low.round_up(min_range))
   @output
 }
