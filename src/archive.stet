@@ -15,7 +15,7 @@ import ./forest { Forest }
 import ./history { History }
 import ./linking
 import ./log_writer
-import ./record { Method, Record }
+import ./record { Draft, Method, Record }
 import ./restore { Keep }
 
 const magic = "TPK"
@@ -68,11 +68,11 @@ pub fn encode_checked(history: History, original: Fingerprint) -> (List<u8>, Arc
   (file, restored)
 }
 
-fn assemble(catalog_bytes: [u8], take records: List<List<u8>>) -> List<u8> {
+fn assemble(catalog_bytes: [u8], take records: List<Draft>) -> List<u8> {
   var contents = List<u8>()
-  contents.reserve_exact(leb128.max_size + catalog_bytes.size + records.sum(bytes => bytes.size))
+  contents.reserve_exact(leb128.max_size + catalog_bytes.size + records.sum(draft => draft.size()))
   cursor.put_length_prefixed(edit contents, catalog_bytes)
-  for bytes in take records { contents.extend(bytes) }
+  for draft in take records { record.put(edit contents, draft) }
   seal(contents)
 }
 

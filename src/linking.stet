@@ -3,28 +3,44 @@ import parallel
 import ./forest { Forest }
 import ./history { History }
 import ./pairs { Numbering, Pair }
-import ./record
+import ./record { Draft }
 import ./search
-
-// The record that a test would like, and its companion if it has one. The record includes the link.
-data Choice { companion: Size?, bytes: List<u8> }
+import ./tracks { Test }
 
 // A link that a test would like, and the size of its record with it.
-data Offer { index: Size, companion: Size, size: Size }
+data Offer { index: Size, companion: Size, size: Int }
+
+// A record that has a link is smaller, with the link's own bytes, than the test's record would be
+// alone. One that has no link is that very record.
+pub spec fn is_no_loss(history: History, subject: Test, chosen: Draft) -> Bool {
+  opaque
+
+  if record.alone(history, subject) returns alone {
+    if chosen.method is :linked(_) {
+      chosen.bytes().size < alone.bytes().size
+    } else {
+      chosen == alone
+    }
+  }
+}
+
+spec fn has_no_loss(history: History, records: [Draft?]) -> Bool {
+  records.size == history.tests.size and every index, found in records {
+    if found is some(draft) { is_no_loss(history, history.tests[index], draft) }
+  }
+}
 
 // Works in rounds. Each test asks for its best companion, and those that save the most are linked
 // first. One whose link would make a cycle tries again, outside the tree that it's now the root of.
 // That tree has taken in another test that was asking, so at most half of them try again.
-pub fn choose_records(history: History) -> List<List<u8>> {
+pub fn choose_records(history: History) -> List<Draft> {
   claim result.size == history.tests.size
 
   // A link is kept only if it saves more bytes than it takes.
-  tested claim every index in 0..result.size {
-    is_no_loss(result[index], record.alone(history, index))
-  }
+  claim every index, subject in history.tests { is_no_loss(history, subject, result[index]) }
 
-  var records = parallel.filled_by(history.tests.size, index => {
-    if history.tests[index].is_steady() { record.alone(history, index) } else { List<u8>() }
+  var records: List<Draft?> = parallel.map(history.tests, subject => {
+    if subject.is_steady() { some(record.alone(history, subject)) } else { none }
   })
 
   var companions = List<Size?>.filled(history.tests.size, none)
@@ -32,23 +48,38 @@ pub fn choose_records(history: History) -> List<List<u8>> {
   seeking.retain(index => not history.tests[index].is_steady())
   candidates = search.Index.new(history)
   while not seeking.is_empty() {
+    invariant has_no_loss(history, records)
+
     roots = (Forest.of(copy companions) else panic("the links have a cycle")).roots()
-    choices = best_choices(history, seeking, candidates.shortlists(history, seeking, roots))
+    subjects = seeking.map(index => history.tests[index])
+    linked = best_links(history, subjects, candidates.shortlists(history, seeking, roots))
     var offers = List<Offer>()
-    for i, choice in take choices {
+    for i, choice in take keep_if_smaller(history, subjects, linked) {
+      invariant has_no_loss(history, records)
+
       index = seeking[i]
-      if choice.companion is some(companion) {
-        offers.push(Offer { index, companion, size: choice.bytes.size })
+      companions[index] = choice.method.companion()
+      if companions[index] is some(companion) {
+        offers.push(Offer { index, companion, size: choice.size() })
       }
 
-      (companions[index], records[index]) = (choice.companion, choice.bytes)
+      records[index] = choice
     }
 
     seeking = turned_down(history, offers, roots)
     for index in seeking { companions[index] = none }
   }
 
-  records
+  var chosen = List<Draft>()
+  chosen.reserve_exact(records.size)
+  for index, draft in take records {
+    invariant chosen.size == index
+    invariant every i in 0..index { is_no_loss(history, history.tests[i], chosen[i]) }
+
+    chosen.push(take draft else panic("a test was never asked"))
+  }
+
+  chosen
 }
 
 // Returns the tests whose offers can't be taken. In each cycle that the offers would make, that's
@@ -79,20 +110,20 @@ fn with_savings(history: History, offers: [Offer]) -> List<(Offer, Int)> {
   numbers = offers.map(
     offer => distinct.number(Pair.alone(history.tests[offer.index], history.build_count()))
   )
-  sizes = pairs.encode_all(history, distinct.items()).map(body => record.coded(body).size)
+  sizes = pairs.encode_all(history, distinct.items()).map(body => record.size_of(:coded, body.size))
   List.filled_by(offers.size, i => (offers[i], sizes[numbers[i]] - offers[i].size))
 }
 
-spec fn is_no_loss(chosen: [u8], alone: [u8]) -> Bool {
-  chosen == alone or chosen.size < alone.size
-}
-
 // The search only estimates, so each test is really coded beside each name on its shortlist.
-fn best_choices(history: History, seeking: [Size], shortlists: [List<Size>]) -> List<Choice> {
+fn best_links(history: History, subjects: [Test], shortlists: [List<Size>]) -> List<Draft?> {
+  claim every found in result {
+    if found is some(draft) { draft.method is :linked(_) }
+  }
+
   var distinct = Numbering<Pair>.new(), trials = List<Trial>(), first_trials: List<Size> = [0]
-  for i, index in seeking {
+  for i, subject in subjects {
     for companion in shortlists[i] {
-      pair = Pair.of(history, history.tests[index], history.tests[companion])
+      pair = Pair.of(history, subject, history.tests[companion])
       trials.push(Trial { companion, body: distinct.number(pair) })
     }
 
@@ -100,34 +131,56 @@ fn best_choices(history: History, seeking: [Size], shortlists: [List<Size>]) -> 
   }
 
   bodies = pairs.encode_all(history, distinct.items())
-  var linked = parallel.filled_by(seeking.size, i => {
+  parallel.filled_by(subjects.size, i => {
     best = try trials[first_trials[i]..first_trials[i + 1]].min_by(
-      trial => record.linked_size(trial.companion, bodies[trial.body].size)
+      trial => record.size_of(:linked(trial.companion), bodies[trial.body].size)
     )
-    some(Choice {
-      companion: best.companion,
-      bytes: record.linked(best.companion, bodies[best.body]),
-    })
+    some(Draft { method: :linked(best.companion), body: bodies[best.body] })
   })
+}
+
+// Returns each test's linked record if that's smaller than its record alone, and otherwise that
+// one.
+fn keep_if_smaller(history: History, subjects: [Test], take linked: List<Draft?>) -> List<Draft> {
+  require linked.size == subjects.size
+  proved require every found in linked {
+    if found is some(draft) { draft.method is :linked(_) }
+  }
+
+  claim result.size == subjects.size
+  claim every i, subject in subjects { is_no_loss(history, subject, result[i]) }
 
   // A test that's just like the one before it would get the same answer.
-  limits = linked.map(choice => choice?.bytes.size else Int.max_value())
-  var leaders = List<Int>()
-  numbers = List.filled_by(seeking.size, i => {
-    if i == 0
-        or limits[i] != limits[i - 1]
-        or history.tests[seeking[i]] != history.tests[seeking[i - 1]] {
-      leaders.push(i)
+  limits = linked.map(draft => draft?.size() else Int.max_value())
+  var questions = List<(Test, Int)>(), numbers = List<Size>()
+  for i, subject in subjects {
+    invariant numbers.size == i
+    invariant every k in 0..i { questions.get(numbers[k]) == (subjects[k], limits[k]) }
+
+    if questions.last() != (subject, limits[i]) { questions.push((subject, limits[i])) }
+    numbers.push(questions.size - 1)
+  }
+
+  answers =
+    parallel.map(questions, ((subject, limit)) => record.alone_within(history, subject, limit))
+  var chosen = List<Draft>()
+  for i, draft in take linked {
+    invariant chosen.size == i
+    invariant every k in 0..i { is_no_loss(history, subjects[k], chosen[k]) }
+
+    prove answers[numbers[i]] == record.alone_within(history, subjects[i], limits[i])
+    if answers[numbers[i]] is some(alone) {
+      prove is_no_loss(history, subjects[i], alone)
+      chosen.push(alone)
+    } else {
+      smaller = take draft else panic("it had no limit")
+      prove limits[i] == smaller.bytes().size
+      prove is_no_loss(history, subjects[i], smaller)
+      chosen.push(smaller)
     }
+  }
 
-    leaders.size - 1
-  })
-
-  alone = parallel.map(leaders, i => record.alone_within(history, seeking[i], limits[i]))
-  List.filled_by(seeking.size, i => {
-    bytes = alone[numbers[i]] else return linked[i].take() else panic("it had no limit")
-    Choice { companion: none, bytes }
-  })
+  chosen
 }
 
 // A companion to try, and the position of what the test comes to beside it.

@@ -1,13 +1,9 @@
-import cursor
 import random
 import ./history { Outcome }
-import ./samples { flaky, history_of }
+import ./samples { bytes_of, flaky, history_of }
 
 fn companions_of(outcomes: [List<Outcome>]) -> List<Size?> {
-  choose_records(history_of(outcomes)).map(bytes => {
-    var input = cursor.new(bytes)
-    record.read(edit input).companion() catch _ { panic("a record is cut short") }
-  })
+  choose_records(history_of(outcomes)).map(draft => draft.method.companion())
 }
 
 fn with_failures_of(outcomes: [Outcome], other: [Outcome]) -> List<Outcome> {
@@ -44,10 +40,9 @@ test "a link that saves no more than it takes is left out" (seed: u32) {
   var rng = random.new(seed)
   common = flaky(edit rng, 40, 0.2)
   history = history_of(List.filled_by(4, _ => with_failures_of(flaky(edit rng, 40, 0.05), common)))
-  for index, bytes in choose_records(history) {
-    var input = cursor.new(bytes)
-    if record.read(edit input).companion() is not none {
-      expect bytes.size < record.alone(history, index).size
+  for index, draft in choose_records(history) {
+    if draft.method is :linked(_) {
+      expect bytes_of(draft).size < bytes_of(record.alone(history, history.tests[index])).size
     }
   }
 }

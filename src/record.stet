@@ -15,50 +15,89 @@ pub type Method = runs | coded | linked(companion: Size)
 
 const method_count = 3
 
-// Returns the record of a test that has no companion.
-pub fn alone(history: History, index: Size) -> List<u8> {
-  alone_within(history, index, Int.max_value()) else panic("nothing is that large")
+pub fn Method.companion(self) -> Size? {
+  if self is :linked(companion) { companion } else { none }
 }
 
-// The same, or none if it has more than `max_size` bytes, which may be known long before its end.
-pub fn alone_within(history: History, index: Size, max_size: Int) -> List<u8>? {
-  (subject, end) = (history.tests[index], history.build_count())
-  bytes = if subject.is_steady() {
-    frame(:runs, steps_of(history.runs(index)))
-  } else {
-    own = history.tracks.reader(subject)
-    frame(:coded, try outcome_model.encode_within(own, Reader.empty(end), end, max_size))
-  }
+// A record that's ready to be written.
+pub data Draft { method: Method, body: List<u8> }
 
-  if bytes.size > max_size { none } else { bytes }
-}
+// What comes before a body of this size.
+pub spec fn header(method: Method, body_size: Int) -> List<u8> {
+  require body_size >= 0
 
-// Returns the record of a test that outcome_model has coded with no companion.
-pub fn coded(body: [u8]) -> List<u8> { frame(:coded, body) }
-
-// Returns the record of a test that outcome_model has coded beside this companion.
-pub fn linked(companion: Size, body: [u8]) -> List<u8> { frame(:linked(companion), body) }
-
-pub fn linked_size(companion: Size, body_size: Size) -> Int {
-  varint_size(body_size * method_count + 2) + varint_size(companion) + body_size
-}
-
-fn varint_size(number: Int) -> Int { max(u64(number).bit_width(), 1).ceil_div(7) }
-
-fn frame(method: Method, body: [u8]) -> List<u8> {
-  var output = List<u8>()
-  output.reserve_exact(2 * leb128.max_size + body.size)
   match method {
-    :runs => leb128.put(edit output, u64(body.size * method_count))
-    :coded => leb128.put(edit output, u64(body.size * method_count + 1))
-    :linked(companion) => {
-      leb128.put(edit output, u64(body.size * method_count + 2))
-      leb128.put(edit output, u64(companion))
-    }
+    :runs => leb128.encoding(body_size * method_count)
+    :coded => leb128.encoding(body_size * method_count + 1)
+    :linked(companion) => leb128.encoding(body_size * method_count + 2) + leb128.encoding(companion)
+  }
+}
+
+// All that the record takes in a file, including any link.
+pub spec fn Draft.bytes(self) -> List<u8> { header(@method, @body.size) + @body }
+
+// Returns the record of a test that has no companion.
+pub fn alone(history: History, subject: Test) -> Draft {
+  claim result.method is not :linked(_)
+
+  if subject.is_steady() {
+    return Draft { method: :runs, body: steps_of(history.tracks.runs(subject)) }
   }
 
-  output.extend(body)
-  output
+  (own, end) = (history.tracks.reader(subject), history.build_count())
+  Draft { method: :coded, body: outcome_model.encode(own, Reader.empty(end), end) }
+}
+
+// The same for an unstable test, or none if it has more than `max_size` bytes, which may be known
+// long before its end.
+pub fn alone_within(history: History, subject: Test, max_size: Int) -> Draft? {
+  require not subject.is_steady()
+  claim if result is some(draft) { draft.method is :coded }
+  claim if alone(history, subject) returns whole {
+    if result is some(draft) { draft == whole } else { whole.bytes().size > max_size }
+  }
+
+  (own, end) = (history.tracks.reader(subject), history.build_count())
+  body = try outcome_model.encode_within(own, Reader.empty(end), end, max_size)
+  if size_of(:coded, body.size) > max_size { none } else { Draft { method: :coded, body } }
+}
+
+pub fn size_of(method: Method, body_size: Size) -> Int {
+  claim result == header(method, body_size).size + body_size
+
+  link_size = if method is :linked(companion) { varint_size(companion) } else { 0 }
+  varint_size(head_of(method, body_size)) + link_size + body_size
+}
+
+pub fn Draft.size(self) -> Int {
+  claim result == @bytes().size
+
+  size_of(@method, @body.size)
+}
+
+fn varint_size(number: Int) -> Int {
+  require number >= 0
+  claim result == leb128.encoding(number).size
+
+  var size = 1, rest = number
+  while rest >= 128 { (size, rest) = (size + 1, rest / 128) }
+  size
+}
+
+fn head_of(method: Method, body_size: Size) -> Int {
+  body_size * method_count + match method {
+    :runs => 0
+    :coded => 1
+    :linked(_) => 2
+  }
+}
+
+pub fn put(edit output: List<u8>, draft: Draft) {
+  claim output == old output + draft.bytes()
+
+  leb128.put(edit output, u64(head_of(draft.method, draft.body.size)))
+  if draft.method is :linked(companion) { leb128.put(edit output, u64(companion)) }
+  output.extend(draft.body)
 }
 
 // A record that's been found in a file, and not yet decoded.
@@ -75,9 +114,7 @@ pub fn read(edit input: Cursor) -> Record {
   Record { method, body: input.bytes(head / method_count) }
 }
 
-pub fn Record.companion(self) -> Size? {
-  if @method is :linked(companion) { companion } else { none }
-}
+pub fn Record.companion(self) -> Size? { @method.companion() }
 
 // A record, and the first run of its test. A linked record also needs its companion.
 pub data Job { record: Record, first: Run, companion: Test? }

@@ -1,5 +1,5 @@
 import ./history { Outcome }
-import ./samples { history_of_runs, runs_of }
+import ./samples { bytes_of, history_of_runs, runs_of }
 
 fn decode(bytes: [u8], first: Run, build_count: Int) -> List<Run> {
   var input = cursor.new(bytes)
@@ -10,7 +10,8 @@ fn decode(bytes: [u8], first: Run, build_count: Int) -> List<Run> {
 }
 
 fn encode(outcomes: [Outcome], start: Int) -> List<u8> {
-  alone(history_of_runs([runs_of(outcomes, start)], start + outcomes.size), 0)
+  history = history_of_runs([runs_of(outcomes, start)], start + outcomes.size)
+  bytes_of(alone(history, history.tests[0]))
 }
 
 test "runs, worked by hand" {
@@ -37,5 +38,6 @@ test "a run that's empty, repeats an outcome or starts after the last build is r
 
 test "a linked record's size is known before it's made" {
   (companion, size) = (each(0, 127, 128, 16_383, 16_384), each(0, 41, 42, 5460, 5461))
-  expect linked_size(companion, size) == linked(companion, List.filled(size, u8(0))).size
+  draft = Draft { method: :linked(companion), body: List.filled(size, u8(0)) }
+  expect size_of(:linked(companion), size) == bytes_of(draft).size
 }

@@ -5,6 +5,7 @@ import ./history { History, Outcome, Run }
 import ./log
 import ./log_writer
 import ./plain/history as plain
+import ./record
 import ./segment { Scanner }
 import ./tracks { Recorder, Tracks }
 
@@ -32,6 +33,12 @@ pub fn fingerprint_of(text: [u8]) -> Fingerprint {
   var whole = Fingerprint {}
   whole.add(text)
   whole
+}
+
+pub fn bytes_of(draft: record.Draft) -> List<u8> {
+  var bytes = List<u8>()
+  record.put(edit bytes, draft)
+  bytes
 }
 
 // Has every outcome, a build before any test, a late test and one that hasn't run yet.
