@@ -42,8 +42,12 @@ pub type Mismatch = other_history | other_log
 // Returns the file, and what it decodes to. The log may be deleted once it's packed, so before
 // anyone can save the file, it's compared with the history, and with the log's fingerprint.
 pub fn encode_checked(history: History, original: Fingerprint) -> (List<u8>, Archive) {
-  claim if succeeds { decode(result.0).history.is_same_as(history) }
-  claim if succeeds { log_writer.fingerprint(decode(result.0).history) == original }
+  claim if succeeds { identical(decode(result.0), result.1) }
+  claim if succeeds { result.1.history.is_same_as(history) }
+  claim if succeeds { log_writer.fingerprint(result.1.history) == original }
+
+  // In the file as it's read, each test that has a link takes fewer bytes than it would without.
+  claim if succeeds { has_only_saving_links(history, result.1.costs) }
 
   // The catalog is one long stream, so a core codes it and reads it back while the others link.
   ((written, outline), records) = parallel.both_complete(
@@ -55,11 +59,7 @@ pub fn encode_checked(history: History, original: Fingerprint) -> (List<u8>, Arc
   )
 
   file = assemble(written, records)
-  restored = {
-    sections = split(file)
-    if sections.catalog != written { panic("the new file has another catalog") }
-    decode_records(outline, sections.records, file.size, :runs)
-  } catch refusal {
+  restored = decode_records(outline, split(file).records, file.size, :runs) catch refusal {
     panic("the new file was refused: {refusal.message}")
   }
 
@@ -68,11 +68,30 @@ pub fn encode_checked(history: History, original: Fingerprint) -> (List<u8>, Arc
   (file, restored)
 }
 
+spec fn has_only_saving_links(history: History, costs: [Cost]) -> Bool {
+  costs.size == history.tests.size and every index, cost in costs {
+    if record.alone(history, history.tests[index]) returns alone {
+      if cost.method is :linked(_) { cost.size < alone.bytes().size }
+    }
+  }
+}
+
+spec fn bytes_of(drafts: [Draft]) -> List<u8> { drafts.flat_map(draft => draft.bytes()) }
+
 fn assemble(catalog_bytes: [u8], take records: List<Draft>) -> List<u8> {
+  // The file holds just this catalog and these records.
+  claim split(result).catalog == catalog_bytes and split(result).records == bytes_of(old records)
+
   var contents = List<u8>()
   contents.reserve_exact(leb128.max_size + catalog_bytes.size + records.sum(draft => draft.size()))
   cursor.put_length_prefixed(edit contents, catalog_bytes)
-  for draft in take records { record.put(edit contents, draft) }
+  spec start = contents
+  for i, draft in take records {
+    invariant contents == start + bytes_of((old records)[..i])
+
+    record.put(edit contents, draft)
+  }
+
   seal(contents)
 }
 
@@ -96,25 +115,70 @@ fn decode_catalog(bytes: [u8]) -> History {
 
 // `history` is the catalog's, which has only the first run of each test.
 fn decode_records(take history: History, bytes: [u8], file_size: Size, keep: Keep) -> Archive {
-  var input = cursor.new(bytes), records = List<Record>(), costs = List<Cost>()
-  records.reserve_exact(history.tests.size)
-  costs.reserve_exact(history.tests.size)
-  {
-    for _ in 0..history.tests.size {
-      start = input.position()
-      found = record.read(edit input)
-      costs.push(Cost { method: found.method, size: input.position() - start, change_count: 0 })
-      records.push(found)
+  claim if succeeds { result.costs.size == result.history.tests.size }
+  claim every drafts: List<Draft> {
+    if succeeds and bytes == bytes_of(drafts) and drafts.size == result.costs.size {
+      are_costs_of(result.costs, drafts)
     }
+  }
 
-    if not input.is_at_end() { fail Impossible {} }
+  {
+    (records, sizes) = read_records(bytes, history.tests.size)
     counts = restore.restore(edit history, records, links_of(records), keep)
-    for index, count in counts { costs[index].change_count = count }
+    costs = List.filled_by(history.tests.size, index => Cost {
+      method: records[index].method,
+      size: sizes[index],
+      change_count: counts[index],
+    })
+
+    Archive { history, costs, size: file_size }
   } catch _ {
     fail Refusal.malformed
   }
+}
 
-  Archive { history, costs, size: file_size }
+spec fn are_costs_of(costs: [Cost], drafts: [Draft]) -> Bool {
+  costs.size == drafts.size and every i, cost in costs {
+    cost.method == drafts[i].method and cost.size == drafts[i].bytes().size
+  }
+}
+
+// Returns the records that fill these bytes, and the size of each.
+fn read_records(bytes: [u8], count: Size) -> (List<Record>, List<Size>) {
+  claim if succeeds { result.0.size == count and result.1.size == count }
+
+  // They're the ones that were written.
+  claim every drafts: List<Draft> {
+    if succeeds and bytes == bytes_of(drafts) and drafts.size == count {
+      were_read(result.0, result.1, drafts)
+    }
+  }
+
+  var input = cursor.new(bytes), records = List<Record>(), sizes = List<Size>()
+  records.reserve_exact(count)
+  for i in 0..count {
+    invariant records.size == i and sizes.size == i
+    invariant every drafts: List<Draft> {
+      if bytes == bytes_of(drafts) and drafts.size == count {
+        input.rest == bytes_of(drafts[i..]) and were_read(records, sizes, drafts[..i])
+      }
+    }
+
+    before = input.remaining()
+    records.push(record.read(edit input))
+    sizes.push(before - input.remaining())
+  }
+
+  if not input.is_at_end() { fail Impossible {} }
+  (records, sizes)
+}
+
+spec fn were_read(records: [Record], sizes: [Size], drafts: [Draft]) -> Bool {
+  records.size == drafts.size and sizes.size == drafts.size and every i, draft in drafts {
+    records[i].method == draft.method
+      and records[i].body == draft.body
+      and sizes[i] == draft.bytes().size
+  }
 }
 
 // Fails if a companion doesn't exist, or if the links have a cycle.
@@ -130,6 +194,8 @@ fn links_of(records: [Record]) -> Forest {
 }
 
 fn seal(contents: [u8]) -> List<u8> {
+  claim unseal(result) == contents
+
   var file = concat([magic, [version], contents])
   file.put_le32(crc.crc32(0, file))
   file

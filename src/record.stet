@@ -104,6 +104,15 @@ pub fn put(edit output: List<u8>, draft: Draft) {
 pub data Record { method: Method, body: [u8] }
 
 pub fn read(edit input: Cursor) -> Record {
+  // It reads back what `put` wrote.
+  claim every draft: Draft {
+    if succeeds and (old input.rest).starts_with(draft.bytes()) {
+      result.method == draft.method
+        and result.body == draft.body
+        and old input.rest == draft.bytes() + input.rest
+    }
+  }
+
   head = input.varint_size()
   method: Method = match head % method_count {
     0 => :runs
