@@ -57,15 +57,29 @@ table FailureKind | exit_code: u8 {
 data Failure { kind: FailureKind, message: Text }
 
 fn pack(source: cli.FileOrDash, options: Pack) {
+  // All that it saves is a file that has passed the checks, against the log that it read.
+  claim never uses files except [files.read, save_history]
+  claim before save_history(_, file) {
+    any read_log(from) returned (history, original) {
+      from == source and any archive.encode_checked(packed, expected) returned (checked, _) {
+        identical(packed, history) and expected == original and file == checked
+      }
+    }
+  }
+
   refuse_to_overwrite(source, options.out)
   (history, original) = read_log(source)
   (file, packed) = archive.encode_checked(history, original) catch mismatch {
     panic("the new file doesn't restore the log ({mismatch.name}), so it wasn't saved")
   }
 
-  // Unlike `save`, this refuses /dev/stdout, where the report would be mixed into the file.
-  io.save_with(options.out.path(), add => add(file)) catch e { fail write_failure(e) }
+  save_history(options.out.path(), file)
   print_report(packed, options.top)
+}
+
+// Unlike `io.save`, this refuses /dev/stdout, where the report would be mixed into the file.
+fn save_history(path: Path, file: [u8]) {
+  io.save_with(path, add => add(file)) catch e { fail write_failure(e) }
 }
 
 fn unpack(source: cli.FileOrDash, options: Unpack) {
