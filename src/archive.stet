@@ -12,7 +12,7 @@ import parallel
 import ./catalog { Impossible }
 import ./fingerprint { Fingerprint }
 import ./forest { Forest }
-import ./history { History }
+import ./history { History, are_the_same }
 import ./linking
 import ./log_writer
 import ./record { Draft, Method, Record }
@@ -43,7 +43,7 @@ pub type Mismatch = other_history | other_log
 // anyone can save the file, it's compared with the history, and with the log's fingerprint.
 pub fn encode_checked(history: History, original: Fingerprint) -> (List<u8>, Archive) {
   claim if succeeds { identical(decode(result.0), result.1) }
-  claim if succeeds { result.1.history.is_same_as(history) }
+  claim if succeeds { are_the_same(result.1.history, history) }
   claim if succeeds { log_writer.fingerprint(result.1.history) == original }
 
   // In the file as it's read, each test that has a link takes fewer bytes than it would without.

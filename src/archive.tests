@@ -1,8 +1,10 @@
+import ./history { Outcome }
 import ./plain/archive as plain
 import ./plain/history as plain_history
 import ./plain/log as plain_log
 import ./samples {
-  Step, fingerprint_of, log_of, parse, plain_of, project_log, small_log, tangled_history, to_text,
+  Step, fingerprint_of, history_of, log_of, parse, plain_of, project_log, small_log,
+  tangled_history, to_text,
 }
 
 // Leaves out the check, so that it's the tests that find any fault.
@@ -125,6 +127,24 @@ test "the check before saving sees any difference between two histories" (
   (a, b) = (parse(log_of(steps + [last])), parse(log_of(steps + [other]), 2))
   expect a.is_same_as(b) == (plain_of(a) == plain_of(b))
   expect a.is_same_as(parse(log_of(steps + [last]), 2))
+}
+
+test "the check before saving sees one outcome that differs, even in a test that's like the last" {
+  suite = List<List<Outcome>>.filled(3, [:passed, :passed, :failed, :skipped, :skipped])
+  var changed = copy suite
+  changed[each(0..3)][each(0..5)] = each(Outcome.all)
+  (a, b) = (history_of(suite), history_of(changed))
+  expect a.is_same_as(b) == (changed == suite) and b.is_same_as(a) == (changed == suite)
+}
+
+test "the check before saving sees a difference anywhere in a log" (
+  before: List<Step>,
+  step: Step,
+  other: Step,
+  after: List<Step>,
+) {
+  (a, b) = (parse(log_of(before + [step] + after)), parse(log_of(before + [other] + after), 2))
+  expect a.is_same_as(b) == (plain_of(a) == plain_of(b))
 }
 
 test "a pack stops if the history isn't the log's, as it wouldn't be after a slip in reading" {

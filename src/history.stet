@@ -1,6 +1,7 @@
 // The outcomes of every test in every build, as they're held in memory. Nearly all outcomes repeat
 // the one before, so a test keeps only the builds at which its outcome changes.
 import parallel
+import ./streaks { outcome_in }
 import ./tracks { Tail, Test, Tracks }
 
 pub table Outcome | letter: u8 {
@@ -46,6 +47,24 @@ pub fn History.build_count(self) -> u32 { u32(@builds.size) }
 
 pub fn History.runs(self, index: Size) -> List<Run> { @tracks.runs(@tests[index]) }
 
+// What a test did in a build. It's none if the test didn't exist yet, and so is never `skipped`.
+pub spec fn History.outcome(self, index: Int, build: Int) -> Outcome? {
+  subject = try @tests.get(index)
+  outcome_in(@tracks.streaks(subject), build - subject.first.start)
+}
+
+// They have the same builds and the same names, and each test has the same first build, and the
+// same outcome in every build.
+pub spec fn are_the_same(a: History, b: History) -> Bool {
+  a.builds == b.builds
+    and a.names == b.names
+    and a.tests.size == b.tests.size
+    and every index in 0..a.tests.size {
+      a.tests[index].first.start == b.tests[index].first.start
+        and every build in 0..a.builds.size { a.outcome(index, build) == b.outcome(index, build) }
+    }
+}
+
 // Leaves each test with only its first run.
 pub fn History.forget_changes(edit self) {
   end = @build_count()
@@ -55,15 +74,36 @@ pub fn History.forget_changes(edit self) {
 
 // Two histories may share their runs in different ways, so `==` would ask too much.
 pub fn History.is_same_as(self, other: History) -> Bool {
+  claim if result { are_the_same(self, other) }
+
   if @builds != other.builds or @names != other.names or @tests.size != other.tests.size {
     return false
   }
 
-  parallel.filled_by(@tests.size, index => @has_same_runs(other, index)).all(is_same => is_same)
+  verdicts = parallel.filled_by(@tests.size, index => @has_same_runs(other, index))
+  for index, is_same in verdicts {
+    invariant every earlier in 0..index { have_same_runs(self, other, earlier) }
+
+    if not is_same { return false }
+  }
+
+  true
+}
+
+spec fn have_same_runs(a: History, b: History, index: Int) -> Bool {
+  require 0 <= index < min(a.tests.size, b.tests.size)
+
+  a.tests[index].first == b.tests[index].first
+    and a.tracks.streaks(a.tests[index]) == b.tracks.streaks(b.tests[index])
 }
 
 // A test needs no look of its own if it's just like the one before it, in both histories.
 fn History.has_same_runs(self, other: History, index: Size) -> Bool {
+  require index < min(@tests.size, other.tests.size)
+  claim if result and (index == 0 or have_same_runs(self, other, index - 1)) {
+    have_same_runs(self, other, index)
+  }
+
   (own, theirs) = (@tests[index], other.tests[index])
   if index > 0 and own == @tests[index - 1] and theirs == other.tests[index - 1] { return true }
   own.first == theirs.first

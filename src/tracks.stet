@@ -8,6 +8,7 @@
 // same wherever it's kept, and they can be read from either end.
 import xxh
 import ./history { Outcome, Run }
+import ./streaks { Streak, streaks_in }
 
 const more: u8 = 0x80
 const max_run_size = 5
@@ -48,7 +49,23 @@ pub fn Tracks.new() -> Tracks { Tracks {} }
 
 pub fn Tracks.count(self) -> Size { @list.size }
 
-pub fn Tracks.bytes(self, tail: Tail) -> [u8] { @list[tail.track].bytes.last_items(tail.size) }
+pub fn Tracks.bytes(self, tail: Tail) -> [u8] {
+  claim result == @tail_bytes(tail)
+
+  @list[tail.track].bytes.last_items(tail.size)
+}
+
+// The same for any tail, even one that isn't in these tracks.
+pub spec fn Tracks.tail_bytes(self, tail: Tail) -> [u8] {
+  track = @list.get(Int(tail.track)) else return []
+  track.bytes[max(track.bytes.size - tail.size, 0)..]
+}
+
+// All of a test's runs.
+pub spec fn Tracks.streaks(self, subject: Test) -> List<Streak> {
+  [Streak { outcome: subject.first.outcome, length: subject.tail.start - subject.first.start }]
+    + streaks_in(@tail_bytes(subject.tail))
+}
 
 // Returns all of a track.
 pub fn Tracks.whole(self, track: u32) -> Tail {
