@@ -52,7 +52,7 @@ pub fn decode(bytes: [u8]) -> History {
   }
 
   if not input.is_at_end() { fail Impossible {} }
-  History { builds, names, tests, tracks: Tracks.new() }
+  History { builds, names, tests, tracks: Tracks.new(u32(builds.size)) }
 }
 
 // A step is one varint, with a run's outcome and how many builds after `from` it starts.

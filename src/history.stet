@@ -69,7 +69,7 @@ pub spec fn are_the_same(a: History, b: History) -> Bool {
 pub fn History.forget_changes(edit self) {
   end = @build_count()
   for edit subject in @tests { subject.tail = Tail.empty(end) }
-  @tracks = Tracks.new()
+  @tracks = Tracks.new(end)
 }
 
 // Two histories may share their runs in different ways, so `==` would ask too much.

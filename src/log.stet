@@ -90,10 +90,10 @@ pub fn Joiner.finish(take self) -> History {
 
   var leaders = List.filled_by(is_leader.size, index => Size(index))
   leaders.retain(index => is_leader[index])
-  var tracks = Tracks.new(), joined = List<Test>()
+  var tracks = Tracks.new(u32(@builds.size)), joined = List<Test>()
   for batch in leaders.chunks(tests_at_once) {
     recorders = parallel.map(batch, index => join_runs(index, @first_builds[index], @parts))
-    for runs in take recorders { joined.push(tracks.add(runs, u32(@builds.size))) }
+    for runs in take recorders { joined.push(tracks.add(runs)) }
   }
 
   tracks.finish()
@@ -118,9 +118,7 @@ fn join_runs(index: Size, start: u32, all_parts: [Part]) -> Recorder {
   pieces = parts.map(part => part.runs_of(index))
   var runs = Recorder.new(Run { start, outcome: :absent })
   runs.reserve_for(pieces)
-  for i, part in parts {
-    runs.append(part.rows.tracks, pieces[i], part.offset, part.end)
-  }
+  for i, part in parts { runs.append(part.rows.tracks, pieces[i], part.offset) }
 
   runs
 }

@@ -10,10 +10,10 @@ fn with_readers<T: Owned>(
   build_count: u32,
   f: fn(Reader, Reader) -> T,
 ) -> T {
-  var tracks = Tracks.new()
-  own = tracks.add(Recorder.of(runs), build_count)
+  var tracks = Tracks.new(build_count)
+  own = tracks.add(Recorder.of(runs))
   if companion.is_empty() { return f(tracks.reader(own), Reader.empty(build_count)) }
-  theirs = tracks.add(Recorder.of(companion), build_count)
+  theirs = tracks.add(Recorder.of(companion))
   f(tracks.reader(own), tracks.reader(theirs))
 }
 
@@ -23,9 +23,9 @@ fn encode_runs(runs: [Run], companion: [Run], build_count: u32) -> List<u8> {
 
 fn decode_runs(bytes: [u8], first: Run, companion: [Run], build_count: u32) -> List<Run>? {
   with_readers([first], companion, build_count, (_, theirs) => {
-    var tracks = Tracks.new()
+    var tracks = Tracks.new(build_count)
     runs = decode(bytes, first, theirs, build_count) catch _ { return none }
-    added = tracks.add(runs, build_count)
+    added = tracks.add(runs)
     some(tracks.runs(added))
   })
 }
@@ -145,7 +145,7 @@ fn follower(edit rng: random.Rng, edit tracks: Tracks, track: [Run], end: u32) -
     outcome = Outcome.all[(Int(track[from].outcome) + 1 + rng.below(4)) % 5]
   }
 
-  tracks.add(Recorder.of([Run { start, outcome }] + track[from..]), end)
+  tracks.add(Recorder.of([Run { start, outcome }] + track[from..]))
 }
 
 // Mostly passes and fails in turn. The last run ends at `end`.
@@ -165,7 +165,7 @@ type Companions = on_same_track | on_another_track | missing
 test "lanes write what the plain version does, for runs of any length" (seed: u32) {
   (longest, end, lanes_used) =
     each((3, u32(7), 1), (3, 260, lane_count), (40, 1200, 9), (1 << 29, max_builds, 9))
-  var rng = random.new(seed), tracks = Tracks.new()
+  var rng = random.new(seed), tracks = Tracks.new(end)
   companions = each(Companions.all)
   own_track = any_track(edit rng, longest, end)
   other_track = if companions == :on_same_track {
@@ -174,7 +174,7 @@ test "lanes write what the plain version does, for runs of any length" (seed: u3
     any_track(edit rng, longest, end)
   }
 
-  for track in [own_track, other_track] { _ = tracks.add(Recorder.of(track), end) }
+  for track in [own_track, other_track] { _ = tracks.add(Recorder.of(track)) }
   pairs = List.filled_by(lanes_used, _ => {
     own = follower(edit rng, edit tracks, own_track, end)
     companion = follower(edit rng, edit tracks, other_track, end)
@@ -213,9 +213,9 @@ fn unrelated_pairs(
 ) -> List<Pair> {
   List.filled_by(count, _ => {
     (runs, other) = (any_track(edit rng, longest, end), any_track(edit rng, longest, end))
-    own = tracks.add(Recorder.of(runs[rng.below(runs.size)..]), end)
+    own = tracks.add(Recorder.of(runs[rng.below(runs.size)..]))
     theirs = if rng.chance(0.3) { runs } else { other }
-    companion = tracks.add(Recorder.of(theirs[rng.below(theirs.size)..]), end)
+    companion = tracks.add(Recorder.of(theirs[rng.below(theirs.size)..]))
     if rng.chance(0.2) { Pair.alone(own, end) } else { Pair { own, companion } }
   })
 }
@@ -235,7 +235,7 @@ const unrelated_shapes: List<(Int, u32, Int)> = [
 
 test "unrelated tests are written abreast as the plain version writes them" (seed: u32) {
   (longest, end, count) = each(unrelated_shapes)
-  var rng = random.new(seed), tracks = Tracks.new()
+  var rng = random.new(seed), tracks = Tracks.new(end)
   pairs = unrelated_pairs(edit rng, edit tracks, longest, end, count)
   expect encode_abreast(tracks, pairs, end) == pairs.map(
     pair => plain.encode(tracks.runs(pair.own), companion_runs(tracks, pair, end), end)
@@ -248,7 +248,7 @@ fn decoded_abreast(
   bodies: [List<u8>],
   end: u32,
 ) -> List<List<Run>>? {
-  var tests = List<Coded>(), restored = Tracks.new()
+  var tests = List<Coded>(), restored = Tracks.new(end)
   for i, pair in pairs {
     tests.push(Coded {
       bytes: bodies[i],
@@ -258,13 +258,13 @@ fn decoded_abreast(
   }
 
   recorders = decode_abreast(tests, end) catch _ { return none }
-  added = recorders.map(runs => restored.add(runs, end))
+  added = recorders.map(runs => restored.add(runs))
   added.map(subject => restored.runs(subject))
 }
 
 test "unrelated tests are restored abreast" (seed: u32) {
   (longest, end, count) = each(unrelated_shapes)
-  var rng = random.new(seed), tracks = Tracks.new()
+  var rng = random.new(seed), tracks = Tracks.new(end)
   pairs = unrelated_pairs(edit rng, edit tracks, longest, end, count)
   bodies =
     pairs.map(pair => plain.encode(tracks.runs(pair.own), companion_runs(tracks, pair, end), end))
@@ -272,7 +272,7 @@ test "unrelated tests are restored abreast" (seed: u32) {
 }
 
 test "a lane reads or refuses any bytes as the plain version does" (seed: u32, bytes: List<u8>) {
-  var rng = random.new(seed), tracks = Tracks.new()
+  var rng = random.new(seed), tracks = Tracks.new(30)
   pairs = unrelated_pairs(edit rng, edit tracks, 9, 30, 1)
   for source in [bytes, List.filled(7, u8(0xff)) + bytes] {
     for size in 0..=min(source.size, 10) {

@@ -121,7 +121,7 @@ fn Restorer.restore_leaves(self, edit history: History, edit counts: [u32], keep
       for i, runs in take batch {
         index = @leaves[batches[number][i]]
         counts[index] = runs.count
-        if keep == :runs { history.tests[index] = history.tracks.add(runs, end) }
+        if keep == :runs { history.tests[index] = history.tracks.add(runs) }
       }
     }
   }
@@ -191,7 +191,7 @@ fn Restorer.propose(
 
   for i, found in take decoded {
     index = unguessed[i]
-    history.tests[index] = history.tracks.add(take found else continue, history.build_count())
+    history.tests[index] = history.tracks.add(take found else continue)
     @progress[index].stage = :proposed
     proposals.push(Proposal { index, is_guess: false })
   }

@@ -100,8 +100,8 @@ pub fn history_of(outcomes: [List<Outcome>]) -> History {
 }
 
 pub fn history_of_runs(runs: [List<Run>], build_count: Int) -> History {
-  var tracks = Tracks.new()
-  tests = runs.map(own => tracks.add(Recorder.of(own), u32(build_count)))
+  var tracks = Tracks.new(u32(build_count))
+  tests = runs.map(own => tracks.add(Recorder.of(own)))
   History {
     builds: List.filled_by(build_count, build => "{build}"),
     names: List.filled_by(runs.size, index => "t{index}"),

@@ -16,7 +16,9 @@ pub type Line =
 // The runs of the tests from `first_test` up to the next span's. Builds are numbered from the
 // segment's first.
 pub data Span { first_test: Size, runs: Test }
-pub data Rows { spans: List<Span>, tracks: Tracks }
+
+pub type Rows { pub readonly spans: List<Span>, pub readonly tracks: Tracks }
+  claim every span in @spans { @tracks.holds(span.runs) }
 
 // If the scanner saw that a line was bad, that's the last line.
 pub data Segment { lines: List<Line>, rows: Rows }
@@ -62,21 +64,24 @@ pub fn Scanner.add_line(edit self, line: [u8]) {
 }
 
 pub fn Scanner.finish(take self) -> Segment {
-  var rows = Rows { spans: [], tracks: Tracks.new() }
-  if @is_stopped { return Segment { lines: @lines, rows } }
+  var spans = List<Span>(), tracks = Tracks.new(@build_count)
+  if @is_stopped {
+    return Segment { lines: @lines, rows: Rows { spans, tracks } }
+  }
+
   for word, leaders in @leaders {
     var rest = leaders
     while rest != 0 {
       first_test = 64 * word + masks.first_set_bit(rest)
       recorder = replace(edit @recorders[@slots[first_test]], Recorder.new(unstarted(0)))
-      rows.spans.push(Span { first_test, runs: rows.tracks.add(recorder, @build_count) })
+      spans.push(Span { first_test, runs: tracks.add(recorder) })
       rest = masks.clear_first_set_bit(rest)
     }
   }
 
-  rows.tracks.finish()
-  rows.spans.shrink_to_fit()
-  Segment { lines: @lines, rows }
+  tracks.finish()
+  spans.shrink_to_fit()
+  Segment { lines: @lines, rows: Rows { spans, tracks } }
 }
 
 // Scans the lines of a file that begin at `from` or later, and before `to`. `read_at` fills a

@@ -33,3 +33,35 @@ pub spec fn outcome_in(streaks: [Streak], offset: Int) -> Outcome? {
     outcome_in(streaks[1..], offset - first.length)
   }
 }
+
+// Each run has at least one build, and another outcome than the run before it.
+pub spec fn are_runs(streaks: [Streak]) -> Bool {
+  (every streak in streaks { streak.length >= 1 })
+    and every i in 1..streaks.size { streaks[i - 1].outcome != streaks[i].outcome }
+}
+
+pub spec fn total_length(streaks: [Streak]) -> Int { streaks.sum(streak => streak.length) }
+
+// The bytes don't begin in the middle of a run.
+pub spec fn begins_a_run(bytes: [u8]) -> Bool { bytes.is_empty() or bytes[0] < 128 }
+
+// Bytes that begin a run mean the same, whatever comes before them.
+pub proof fn streaks_join(early: [u8], late: [u8]) {
+  require begins_a_run(late)
+
+  claim streaks_in(early + late) == streaks_in(early) + streaks_in(late)
+  claim high_part(early + late) == high_part(early)
+
+  if not early.is_empty() {
+    prove (early + late)[1..] == early[1..] + late
+    streaks_join(early[1..], late)
+  }
+}
+
+// The bytes that come after a run's first, for this much of its length.
+pub spec fn high_bytes(high: Int) -> List<u8> {
+  claim streaks_in(result) == []
+  claim high_part(result) == max(high, 0)
+
+  if high <= 0 { [] } else { [u8(128 + high % 128)] + high_bytes(high / 128) }
+}

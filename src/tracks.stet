@@ -8,7 +8,9 @@
 // same wherever it's kept, and they can be read from either end.
 import xxh
 import ./history { Outcome, Run }
-import ./streaks { Streak, streaks_in }
+import ./streaks {
+  Streak, are_runs, begins_a_run, high_bytes, high_part, streaks_in, streaks_join, total_length,
+}
 
 const more: u8 = 0x80
 const max_run_size = 5
@@ -36,16 +38,51 @@ pub fn Test.change_count(self) -> Int { @tail.count }
 // A steady test is stored as runs. The others are unstable, and are arithmetic-coded.
 pub fn Test.is_steady(self) -> Bool { @change_count() <= max_steady_changes }
 
-type Track { start: u32, count: u32, bytes: List<u8> }
-
-// Track 0 is empty. `by_ending` finds the latest track whose last 1, 2, 4 or more bytes have a
-// hash.
-pub type Tracks {
-  list: List<Track> = [Track { start: 0, count: 0, bytes: [] }],
-  by_ending: Map<u64, u32> = Map(),
+// A test begins within the builds, or else has no outcome yet.
+pub fn is_first_run(first: Run, end: u32) -> Bool {
+  first.start < end or first == Run { start: end, outcome: :absent }
 }
 
-pub fn Tracks.new() -> Tracks { Tracks {} }
+// These bytes have `count` runs, which are in order, and fill the builds from `start` to `end`.
+spec fn fills(bytes: [u8], count: Int, start: Int, end: Int) -> Bool {
+  begins_a_run(bytes)
+    and streaks_in(bytes).size == count
+    and are_runs(streaks_in(bytes))
+    and start + total_length(streaks_in(bytes)) == end
+}
+
+type Track { start: u32, count: u32, bytes: List<u8> }
+
+// Every track lasts until the build `end`, and track 0 is empty. `by_ending` finds the latest track
+// whose last 1, 2, 4 or more bytes have a hash.
+pub type Tracks { pub readonly end: u32, list: List<Track>, by_ending: Map<u64, u32> = Map() }
+  claim @list.size >= 1
+  claim every track in @list { fills(track.bytes, track.count, track.start, @end) }
+
+// The test has a first run, and its later ones are in these tracks. They're in order, and last
+// until the final build.
+pub spec fn Tracks.holds(self, subject: Test) -> Bool {
+  (first, tail) = (subject.first, subject.tail)
+  is_first_run(first, @end)
+    and tail.track < @list.size
+    and tail.size <= @list[tail.track].bytes.size
+    and fills(@tail_bytes(tail), tail.count, tail.start, @end)
+    and (tail.count == 0 or are_runs(@streaks(subject)))
+}
+
+pub fn Tracks.new(end: u32) -> Tracks {
+  claim result.end == end
+
+  Tracks { end, list: [Track { start: end, count: 0, bytes: [] }] }
+}
+
+// Returns a test that never changes.
+pub fn Tracks.unchanging(self, first: Run) -> Test {
+  require is_first_run(first, @end)
+  claim @holds(result) and result.first == first
+
+  Test { first, tail: Tail.empty(@end) }
+}
 
 pub fn Tracks.count(self) -> Size { @list.size }
 
@@ -79,13 +116,31 @@ pub fn Tracks.run_before(self, tail: Tail) -> Run {
   split_last(bytes[..bytes.size - tail.size], tail.start).0
 }
 
-// Keeps a test's runs, the last of which ends at `end`. They're likeliest to be shared if older
+// Keeps a test's runs, the last of which lasts until `end`. They're likeliest to be shared if older
 // tests are added first.
-pub fn Tracks.add(edit self, take runs: Recorder, end: u32) -> Test {
+pub fn Tracks.add(edit self, take runs: Recorder) -> Test {
+  require runs.count == 0 or runs.last.start < @end
+  claim @holds(result) and result.first == (old runs).first
+
+  // The test has just the runs that were recorded, even if it shares them.
+  claim @streaks(result)
+    == (old runs).ended()
+      + [Streak { outcome: (old runs).last.outcome, length: @end - (old runs).last.start }]
+
+  // No other test changes.
+  claim @end == old @end
+  claim every other: Test {
+    if (old self).holds(other) {
+      @holds(other) and @streaks(other) == (old self).streaks(other)
+    }
+  }
+
   (first, start, count) = (runs.first, runs.second_start, runs.count)
-  if count == 0 { return Test { first, tail: Tail.empty(end) } }
-  var bytes = take runs.bytes
-  put_run(edit bytes, runs.last.outcome, end - runs.last.start)
+  if count == 0 { return @unchanging(first) }
+  last = runs.last
+  var bytes = runs.into_bytes()
+  put_run(edit bytes, last.outcome, @end - last.start)
+  prove fills(bytes, count, start, @end)
   (size, longest) = (bytes.size, u64(bytes.size).bit_width() - 1)
   if @by_ending.get(hash_ending(bytes, longest)) is some(track)
       and @list[track].bytes.ends_with(bytes) {
@@ -102,15 +157,34 @@ pub fn Tracks.add(edit self, take runs: Recorder, end: u32) -> Test {
 fn hash_ending(bytes: [u8], power: Int) -> u64 { xxh.xxh64(bytes.last_items(1 << power)) }
 
 // Frees the memory that's only needed to add tests.
-pub fn Tracks.finish(edit self) { @by_ending = Map() }
+pub fn Tracks.finish(edit self) {
+  claim @end == old @end
+  claim every subject: Test { @holds(subject) == (old self).holds(subject) }
+
+  @by_ending = Map()
+}
 
 // Collects one test's runs. `bytes` has those between the first and the last.
 pub type Recorder {
-  first: Run,
-  last: Run,
+  pub readonly first: Run,
+  pub readonly last: Run,
   second_start: u32 = 0,
   pub readonly count: u32 = 0,  // Of the runs after the first.
   bytes: List<u8> = [],
+}
+  // The runs that have ended are in order, and the last run begins just after them.
+  claim @ended().size == @count and are_runs(@ended())
+  claim @first.start + total_length(@ended()) == @last.start
+  claim if @count == 0 {
+    @last == @first and @bytes.is_empty()
+  } else {
+    @ended()[@count - 1].outcome != @last.outcome and begins_a_run(@bytes)
+  }
+
+// All the runs but the last.
+pub spec fn Recorder.ended(self) -> List<Streak> {
+  if @count == 0 { return [] }
+  [Streak { outcome: @first.outcome, length: @second_start - @first.start }] + streaks_in(@bytes)
 }
 
 pub fn Recorder.new(first: Run) -> Recorder { Recorder { first, last: first } }
@@ -121,8 +195,16 @@ pub fn Recorder.of(runs: [Run]) -> Recorder {
   recorder
 }
 
-// The outcome has to be a new one. If the first run would be left empty, this one takes its place.
+// Begins a later run, with a new outcome. Or if the first run would be left empty, replaces that.
 pub inline fn Recorder.add(edit self, run: Run) {
+  require if run.start > @last.start {
+    run.outcome != @last.outcome
+  } else {
+    @count == 0 and run.start == @first.start
+  }
+
+  claim @first.start == old @first.start and @last == run
+
   if @count > 0 {
     put_run(edit @bytes, @last.outcome, run.start - @last.start)
     @count += 1
@@ -135,14 +217,20 @@ pub inline fn Recorder.add(edit self, run: Run) {
   @last = run
 }
 
+fn Recorder.into_bytes(take self) -> List<u8> { @bytes }
+
 // Makes room to append all of these.
 pub fn Recorder.reserve_for(edit self, parts: [Test]) {
   @bytes.reserve_exact(parts.sum(part => max_run_size + part.tail.size))
 }
 
-// Adds a test's runs from a later part of the history, which has the builds from `offset` to `end`,
-// and numbers them from 0.
-pub fn Recorder.append(edit self, tracks: Tracks, part: Test, offset: u32, end: u32) {
+// Adds a test's runs from a later part of the history, which begins at the build `offset`, and
+// numbers its builds from 0.
+pub fn Recorder.append(edit self, tracks: Tracks, part: Test, offset: u32) {
+  require @last.start <= offset + part.first.start
+  proved require tracks.holds(part)
+  claim @first.start == old @first.start
+
   if part.first.outcome != @last.outcome {
     @add(Run { start: offset + part.first.start, outcome: part.first.outcome })
   }
@@ -150,18 +238,29 @@ pub fn Recorder.append(edit self, tracks: Tracks, part: Test, offset: u32, end: 
   if part.tail.count == 0 { return }
   bytes = tracks.bytes(part.tail)
   @add(Run { start: offset + part.tail.start, outcome: outcome_of(bytes[0]) })
-  (last, rest) = split_last(bytes, end)
+  (last, rest) = split_last(bytes, offset + tracks.end)
+  proof streaks_join(@bytes, rest)
   @bytes.extend(rest)
   (@last, @count) = (last, @count + part.tail.count - 1)
 }
 
 inline fn put_run(edit bytes: List<u8>, outcome: Outcome, length: u32) {
-  bytes.push(u8((Int(outcome) << 4) + (Int(length) & 15)))
+  claim streaks_in(bytes) == streaks_in(old bytes) + [Streak { outcome, length }]
+  claim if begins_a_run(old bytes) { begins_a_run(bytes) }
+
+  head = u8((Int(outcome) << 4) + (Int(length) & 15))
+  bytes.push(head)
   var rest = length >> 4
+  spec added = [head] + high_bytes(rest)
   while rest > 0 {
+    invariant bytes + high_bytes(rest) == old bytes + added
+
     bytes.push(more | u8(rest & 127))
     rest >>= 7
   }
+
+  prove streaks_in(added) == [Streak { outcome, length }]
+  proof streaks_join(old bytes, added)
 }
 
 inline fn outcome_of(byte: u8) -> Outcome { Outcome.all[Int(byte >> 4)] }
@@ -182,13 +281,21 @@ pub inline fn first_length(word: u64) -> (u64, u64) {
 
 // Returns the last run, which ends at `end`, and the bytes before it.
 fn split_last(bytes: [u8], end: u32) -> (Run, [u8]) {
+  claim result.1.is_prefix_of(bytes)
+  claim streaks_in(bytes)
+    == streaks_in(result.1) + [Streak { outcome: result.0.outcome, length: end - result.0.start }]
+
   var at = bytes.size - 1, length = 0
   while bytes[at] >= more {
+    invariant -1 <= at < bytes.size
+    invariant streaks_in(bytes[at + 1..]) == [] and length == high_part(bytes[at + 1..])
+
     length = (length << 7) + Int(bytes[at] - more)
     at -= 1
   }
 
   start = u32(end - (length << 4) - Int(bytes[at] & 15))
+  proof streaks_join(bytes[..at], bytes[at..])
   (Run { start, outcome: outcome_of(bytes[at]) }, bytes[..at])
 }
 
@@ -201,6 +308,9 @@ pub type Reader {
   bytes: [u8],
   at: Size = 0,
 }
+
+// The bytes of the runs after this one.
+pub spec fn Reader.unread(self) -> [u8] { @bytes[min(@at, @bytes.size)..] }
 
 pub fn Tracks.reader(self, subject: Test) -> Reader {
   Reader {
@@ -232,13 +342,25 @@ pub fn Reader.put_remaining(self, edit output: List<u8>) {
 pub inline fn Reader.prefetch(self) { @bytes.prefetch(@at + 32) }
 
 pub inline fn Reader.advance(edit self) {
+  claim @start == old @end and @bytes == old @bytes
+  claim if not (old self).unread().is_empty() and begins_a_run((old self).unread()) {
+    streaks_in((old self).unread())
+        == [Streak { outcome: @outcome, length: @end - @start }] + streaks_in(@unread())
+      and begins_a_run(@unread())
+  }
+
   @start = @end
   head = @bytes.get(@at) else return
   @outcome = outcome_of(head)
   @end += u32(head & 15)
   @at += 1
   var shift = 4
+  spec later = @unread()
   while @bytes.get(@at) is some(byte) and byte >= more {
+    invariant shift >= 0 and streaks_in(@unread()) == streaks_in(later)
+    invariant @end + high_part(@unread()) * (1 << shift)
+      == @start + head % 16 + 16 * high_part(later)
+
     @end += u32(byte - more) << shift
     shift += 7
     @at += 1
@@ -259,17 +381,52 @@ pub inline fn Reader.each_run_before(edit self, limit: Int, f: fn(u32, u8)) {
 // For each first run, returns the test that has that and then the rest of a track, or none if it
 // would have one outcome in two runs in a row. The runs have to be in order of their starts.
 pub fn Tracks.followers(self, track: u32, firsts: [Run]) -> List<Test?> {
-  var tail = @whole(track), path = @tail_reader(tail)
+  claim result.size == firsts.size
+  claim every i, found in result {
+    if found is some(follower) { @holds(follower) and follower.first == firsts[i] }
+  }
+
+  var tail = @whole(track), path = @tail_reader(tail), found = List<Test?>()
   size = tail.size
-  firsts.map(first => {
+  for i, first in firsts {
+    invariant is_on_path(self, track, tail, path) and found.size == i
+    invariant every k, earlier in found {
+      if earlier is some(follower) { @holds(follower) and follower.first == firsts[k] }
+    }
+
     while tail.count > 0 and tail.start <= first.start {
+      invariant is_on_path(self, track, tail, path)
+
       tail = Tail { track, start: path.end, count: tail.count - 1, size: size - path.at }
       path.advance()
     }
 
-    if tail.count == 0 { return some(Test { first, tail: Tail.empty(tail.start) }) }
-    if path.outcome == first.outcome { none } else { Test { first, tail } }
-  })
+    found.push(
+      if tail.count == 0 {
+        @unchanging(first)
+      } else if path.outcome == first.outcome {
+        none
+      } else {
+        Test { first, tail }
+      }
+    )
+  }
+
+  found
+}
+
+// The tail is a part of this track, and the reader is at its first run.
+spec fn is_on_path(tracks: Tracks, track: u32, tail: Tail, path: Reader) -> Bool {
+  tail.track == track
+    and track < tracks.list.size
+    and tail.size <= tracks.list[track].bytes.size
+    and path.bytes == tracks.list[track].bytes
+    and fills(tracks.tail_bytes(tail), tail.count, tail.start, tracks.end)
+    and (tail.count == 0
+      or (begins_a_run(path.unread())
+        and streaks_in(tracks.tail_bytes(tail))
+          == [Streak { outcome: path.outcome, length: path.end - tail.start }]
+            + streaks_in(path.unread())))
 }
 
 // Returns the builds at which a tail's runs start. It has no branch on how long one run is, but

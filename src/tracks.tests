@@ -22,9 +22,9 @@ test "runs are read back, and every later part of them shares their track" (
   later: List<Spell>,
 ) {
   (runs, end) = runs_of([first] + later)
-  var tracks = Tracks.new()
+  var tracks = Tracks.new(end)
   for from in 0..runs.size {
-    added = tracks.add(Recorder.of(runs[from..]), end)
+    added = tracks.add(Recorder.of(runs[from..]))
     expect tracks.runs(added) == runs[from..]
     if 0 < from < runs.size - 1 { expect tracks.run_before(added.tail) == runs[from] }
     expect tracks.starts(added.tail) == runs[from + 1..].map(run => run.start)
@@ -37,10 +37,11 @@ test "runs that only end alike aren't mixed up" (
   earlier: List<(Spell, Spell)>,
   ending: List<Spell>,
 ) {
-  var tracks = Tracks.new(), added = List<(Test, List<Run>)>()
+  var tracks = Tracks.new(max_builds), added = List<(Test, List<Run>)>()
   for (first, second) in earlier {
-    (runs, end) = runs_of([first, second] + ending)
-    added.push((tracks.add(Recorder.of(runs), end), runs))
+    (from_zero, length) = runs_of([first, second] + ending)
+    runs = from_zero.map(run => Run { ..run, start: run.start + (max_builds - length) })
+    added.push((tracks.add(Recorder.of(runs)), runs))
   }
 
   for (subject, runs) in added { expect tracks.runs(subject) == runs }
@@ -48,8 +49,8 @@ test "runs that only end alike aren't mixed up" (
 
 test "the longest run is read back" {
   runs = [Run { start: 0, outcome: :passed }, Run { start: 1, outcome: :absent }]
-  var tracks = Tracks.new()
-  added = tracks.add(Recorder.of(runs), max_builds)
+  var tracks = Tracks.new(max_builds)
+  added = tracks.add(Recorder.of(runs))
   var reader = tracks.reader(added)
   reader.advance()
   expect (reader.run(), reader.end) == (runs[1], max_builds)
@@ -60,26 +61,27 @@ test "the longest run is read back" {
 test "two parts are joined into the runs of the whole" (a: List<Spell>, b: Spell, c: List<Spell>) {
   (early, middle) = runs_of(a)
   (late, length) = runs_of([b] + c)
-  var parts = Tracks.new(), tracks = Tracks.new()
-  part = parts.add(Recorder.of(late), length)
+  var parts = Tracks.new(length), tracks = Tracks.new(middle + length)
+  part = parts.add(Recorder.of(late))
   var recorder = if a.is_empty() {
     Recorder.new(Run { start: 0, outcome: :absent })
   } else {
     Recorder.of(early)
   }
 
-  recorder.append(parts, part, middle, middle + length)
-  joined = tracks.add(recorder, middle + length)
+  recorder.append(parts, part, middle)
+  joined = tracks.add(recorder)
   expect tracks.runs(joined) == runs_of(a + [b] + c).0
 }
 
 test "a follower has the runs of its track that start after it does" (a: Spell, b: List<Spell>) {
   (runs, end) = runs_of([a] + b)
   if runs.size == 1 { return }
-  var tracks = Tracks.new()
-  track = tracks.add(Recorder.of(runs), end).tail.track
+  var tracks = Tracks.new(end)
+  track = tracks.add(Recorder.of(runs)).tail.track
   starts = runs.flat_map(run => [run.start.saturating_sub(1), run.start].list()).sorted()
-  firsts = (starts + [end]).map(start => Run { start, outcome: :failed })
+  firsts =
+    starts.map(start => Run { start, outcome: :failed }) + [Run { start: end, outcome: :absent }]
   for i, found in tracks.followers(track, firsts) {
     later = runs.filter(run => run.start > firsts[i].start)
     expect (found is none) == (later.first()?.outcome == Outcome.failed)
@@ -94,8 +96,8 @@ test "the starts are right wherever a long run falls among short ones" {
       outcome: Outcome.all[i % 5],
     })
 
-    var tracks = Tracks.new()
-    added = tracks.add(Recorder.of(runs), 5125)
+    var tracks = Tracks.new(5125)
+    added = tracks.add(Recorder.of(runs))
     expect tracks.starts(added.tail) == runs[1..].map(run => run.start)
   }
 }
