@@ -10,8 +10,7 @@
 import cursor { Cursor }
 import leb128
 import ./byte_model
-import ./history { BuildId, History, Name, Outcome, Run, max_builds, outcome_count }
-import ./tracks { Tail, Test, Tracks }
+import ./history { BuildId, History, Name, Outcome, Run, outcome_count }
 
 // The bytes are all there, but they describe something that can't be.
 pub data Impossible {}
@@ -39,20 +38,14 @@ pub fn decode(bytes: [u8]) -> History {
 
   var input = cursor.new(plain)
   builds = read_names(edit input).map(id => BuildId.of(id) else fail Impossible {})
-  if builds.size > max_builds { fail Impossible {} }
   names = read_names(edit input)
-  if Set.of(names).size < names.size { fail Impossible {} }
-  var tests = List<Test>(), previous_start = u32(0)
+  var firsts = List<Run>()
   for _ in names {
-    first = read_step(edit input, previous_start)
-    if first.start > builds.size { fail Impossible {} }
-    if first.start == builds.size and first.outcome != :absent { fail Impossible {} }
-    tests.push(Test { first, tail: Tail.empty(u32(builds.size)) })
-    previous_start = first.start
+    firsts.push(read_step(edit input, firsts.last()?.start else 0))
   }
 
   if not input.is_at_end() { fail Impossible {} }
-  History { builds, names, tests, tracks: Tracks.new(u32(builds.size)) }
+  History.of(builds, names, firsts) else fail Impossible {}
 }
 
 // A step is one varint, with a run's outcome and how many builds after `from` it starts.

@@ -2,7 +2,7 @@
 // the one before, so a test keeps only the builds at which its outcome changes.
 import parallel
 import ./streaks { outcome_in }
-import ./tracks { Tail, Test, Tracks }
+import ./tracks { Recorder, Test, Tracks, is_first_run }
 
 pub table Outcome | letter: u8 {
   passed          | 'P'
@@ -39,13 +39,89 @@ pub data Run { start: u32, outcome: Outcome }
 pub type Name = Text where not it.is_empty() and not it.has('\n') and not it.has('\r')
 pub type BuildId = Name where not it.has(' ')
 
-// The tests and their names are in the order that they were added, and `builds` has each build's
-// ID.
-pub data History { builds: List<BuildId>, names: List<Name>, tests: List<Test>, tracks: Tracks }
+// `builds` has each build's ID.
+pub type History {
+  pub readonly builds: List<BuildId>,
+  pub readonly names: List<Name>,
+  pub readonly tests: List<Test>,
+  pub readonly tracks: Tracks,
+}
+  // Each test has a name of its own.
+  claim @names.size == @tests.size and are_distinct(@names)
+  // The tests are in the order that they were added.
+  claim every j in 0..@tests.size {
+    every i in 0..j { @tests[i].first.start <= @tests[j].first.start }
+  }
+  // Each has a first run, and its runs are in order, and last until the final build.
+  claim @tracks.end == @builds.size
+  claim every subject in @tests { @tracks.holds(subject) }
+  // Once it's made, only the outcomes can change.
+  claim every method { have_same_outline(self, old self) }
 
-pub fn History.build_count(self) -> u32 { u32(@builds.size) }
+pub spec fn are_distinct(names: [Name]) -> Bool {
+  every j in 0..names.size {
+    every i in 0..j { names[i] != names[j] }
+  }
+}
+
+// They have the same builds and the same names, and each test has the same first build.
+pub spec fn have_same_outline(a: History, b: History) -> Bool {
+  a.builds == b.builds
+    and a.names == b.names
+    and a.tests.size == b.tests.size
+    and every index in 0..a.tests.size { a.tests[index].first.start == b.tests[index].first.start }
+}
+
+// Returns a history in which each test has only its first run, or none if there can't be one.
+pub fn History.of(take builds: List<BuildId>, take names: List<Name>, firsts: [Run]) -> History? {
+  require firsts.size == names.size
+  claim if result is some(history) {
+    history.builds == old builds
+      and history.names == old names
+      and every index, first in firsts { history.tests[index].first == first }
+  }
+
+  var seen = Set<Str>()
+  for index, name in names {
+    invariant are_distinct(names[..index]) and every i in 0..index { seen.has(names[i]) }
+
+    if seen.has(name) { return none }
+    seen.add(name)
+  }
+
+  tracks = Tracks.new(try u32.of(builds.size))
+  var tests = List<Test>()
+  for index, first in firsts {
+    if not is_first_run(first, tracks.end) { return none }
+    if index > 0 and firsts[index - 1].start > first.start { return none }
+    tests.push(tracks.unchanging(first))
+  }
+
+  History { builds, names, tests, tracks }
+}
+
+pub fn History.build_count(self) -> u32 { @tracks.end }
 
 pub fn History.runs(self, index: Size) -> List<Run> { @tracks.runs(@tests[index]) }
+
+// Gives a test these runs. They're likeliest to be shared if older tests get theirs first.
+pub fn History.set_runs(edit self, index: Size, take runs: Recorder) {
+  require runs.first.start == @tests[index].first.start
+
+  @tests[index] = @tracks.add(runs)
+}
+
+// Gives a test runs that are already in the tracks.
+pub fn History.share_runs(edit self, index: Size, subject: Test) {
+  require subject.first.start == @tests[index].first.start
+  proved require @tracks.holds(subject)
+  claim identical(@tracks, old @tracks)
+
+  @tests[index] = subject
+}
+
+// Frees the memory that's only needed to set runs.
+pub fn History.finish(edit self) { @tracks.finish() }
 
 // What a test did in a build. It's none if the test didn't exist yet, and so is never `skipped`.
 pub spec fn History.outcome(self, index: Int, build: Int) -> Outcome? {
@@ -53,23 +129,18 @@ pub spec fn History.outcome(self, index: Int, build: Int) -> Outcome? {
   outcome_in(@tracks.streaks(subject), build - subject.first.start)
 }
 
-// They have the same builds and the same names, and each test has the same first build, and the
-// same outcome in every build.
+// They have the same builds, names and first builds, and each test has the same outcome in every
+// build.
 pub spec fn are_the_same(a: History, b: History) -> Bool {
-  a.builds == b.builds
-    and a.names == b.names
-    and a.tests.size == b.tests.size
-    and every index in 0..a.tests.size {
-      a.tests[index].first.start == b.tests[index].first.start
-        and every build in 0..a.builds.size { a.outcome(index, build) == b.outcome(index, build) }
-    }
+  have_same_outline(a, b) and every index in 0..a.tests.size {
+    every build in 0..a.builds.size { a.outcome(index, build) == b.outcome(index, build) }
+  }
 }
 
 // Leaves each test with only its first run.
 pub fn History.forget_changes(edit self) {
-  end = @build_count()
-  for edit subject in @tests { subject.tail = Tail.empty(end) }
-  @tracks = Tracks.new(end)
+  @tracks = Tracks.new(@tracks.end)
+  for edit subject in @tests { subject = @tracks.unchanging(subject.first) }
 }
 
 // Two histories may share their runs in different ways, so `==` would ask too much.

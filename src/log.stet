@@ -5,7 +5,7 @@
 import parallel
 import ./history { BuildId, History, Name, Run, max_builds }
 import ./segment { Segment }
-import ./tracks { Recorder, Test, Tracks }
+import ./tracks { Recorder, Test }
 
 pub type Problem =
   | unknown_line
@@ -90,22 +90,21 @@ pub fn Joiner.finish(take self) -> History {
 
   var leaders = List.filled_by(is_leader.size, index => Size(index))
   leaders.retain(index => is_leader[index])
-  var tracks = Tracks.new(u32(@builds.size)), joined = List<Test>()
-  for batch in leaders.chunks(tests_at_once) {
-    recorders = parallel.map(batch, index => join_runs(index, @first_builds[index], @parts))
-    for runs in take recorders { joined.push(tracks.add(runs)) }
-  }
-
-  tracks.finish()
-  var leader_count = 0
-  tests = is_leader.map(leads => {
-    leader_count += Int(leads)
-    joined[leader_count - 1]
-  })
-
   var names = List<Name>()
   for name in take @names { names.push(name) }
-  History { builds: @builds, names, tests, tracks }
+  firsts = @first_builds.map(start => Run { start, outcome: :absent })
+  var history = History.of(take @builds, names, firsts) else panic("each line was checked")
+  for batch in leaders.chunks(tests_at_once) {
+    recorders = parallel.map(batch, index => join_runs(index, @first_builds[index], @parts))
+    for i, runs in take recorders { history.set_runs(batch[i], runs) }
+  }
+
+  for index, leads in is_leader {
+    if not leads { history.share_runs(index, copy history.tests[index - 1]) }
+  }
+
+  history.finish()
+  history
 }
 
 fn Part.runs_of(self, index: Size) -> Test {

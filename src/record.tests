@@ -5,7 +5,7 @@ fn decode(bytes: [u8], first: Run, build_count: Int) -> List<Run> {
   var input = cursor.new(bytes)
   var history = history_of_runs([[first]], build_count)
   runs = Job { record: read(edit input), first, companion: none }.decode(history)
-  history.tests[0] = history.tracks.add(runs)
+  history.set_runs(0, runs)
   history.runs(0)
 }
 

@@ -75,11 +75,12 @@ pub fn restore(edit history: History, records: [Record], forest: Forest, keep: K
   restorer.restore_leaves(edit history, edit counts, keep)
   for index, original in restorer.originals {
     if restorer.progress[original].stage is :waiting | :proposed { panic("a test wasn't restored") }
-    (history.tests[index], counts[index]) = (history.tests[original], counts[original])
+    history.share_runs(index, history.tests[original])
+    counts[index] = counts[original]
   }
 
   match keep {
-    :runs => history.tracks.finish()
+    :runs => history.finish()
     :only_counts => history.forget_changes()
   }
 
@@ -121,7 +122,7 @@ fn Restorer.restore_leaves(self, edit history: History, edit counts: [u32], keep
       for i, runs in take batch {
         index = @leaves[batches[number][i]]
         counts[index] = runs.count
-        if keep == :runs { history.tests[index] = history.tracks.add(runs) }
+        if keep == :runs { history.set_runs(index, runs) }
       }
     }
   }
@@ -173,11 +174,12 @@ fn Restorer.propose(
   for i, guessed in guessed_tests(history, guesses) {
     index = guesses[i].index
     if @parent(index) is some(parent) and @progress[parent].stage == :waiting { continue }
-    history.tests[index] = guessed else {
+    follower = guessed else {
       @progress[index].is_misguessed = true
       continue
     }
 
+    history.share_runs(index, follower)
     @progress[index].stage = :proposed
     proposals.push(Proposal { index, is_guess: true })
   }
@@ -191,7 +193,7 @@ fn Restorer.propose(
 
   for i, found in take decoded {
     index = unguessed[i]
-    history.tests[index] = history.tracks.add(take found else continue)
+    history.set_runs(index, take found else continue)
     @progress[index].stage = :proposed
     proposals.push(Proposal { index, is_guess: false })
   }
@@ -248,6 +250,10 @@ fn Restorer.settle(edit self, history: History, proposals: [Proposal]) {
 
 // Each track is walked once. There's no test if its second run would repeat its first outcome.
 fn guessed_tests(history: History, guesses: [Guess]) -> List<Test?> {
+  claim every found in result {
+    if found is some(follower) { history.tracks.holds(follower) }
+  }
+
   var order = List.filled_by(guesses.size, i => i)
   order.sort_by_int(i => history.tests[guesses[i].index].first.start)
   order.sort_by_int(i => guesses[i].known.tail.track)

@@ -7,7 +7,7 @@ import ./log_writer
 import ./plain/history as plain
 import ./record
 import ./segment { Scanner }
-import ./tracks { Recorder, Tracks }
+import ./tracks { Recorder }
 
 pub fn parse(text: Str, segment_lines: Size = 100) -> History {
   var joiner = log.Joiner.new()
@@ -100,14 +100,14 @@ pub fn history_of(outcomes: [List<Outcome>]) -> History {
 }
 
 pub fn history_of_runs(runs: [List<Run>], build_count: Int) -> History {
-  var tracks = Tracks.new(u32(build_count))
-  tests = runs.map(own => tracks.add(Recorder.of(own)))
-  History {
-    builds: List.filled_by(build_count, build => "{build}"),
-    names: List.filled_by(runs.size, index => "t{index}"),
-    tests,
-    tracks,
-  }
+  var history = History.of(
+    List.filled_by(build_count, build => "{build}"),
+    List.filled_by(runs.size, index => "t{index}"),
+    runs.map(own => own[0]),
+  ) else panic("the tests are in the order added")
+
+  for index, own in runs { history.set_runs(index, Recorder.of(own)) }
+  history
 }
 
 // A history with steady tests, flaky ones, and ones that mostly follow an earlier test. They begin
