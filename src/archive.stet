@@ -12,7 +12,7 @@ import parallel
 import ./catalog { Impossible }
 import ./fingerprint { Fingerprint }
 import ./forest { Forest }
-import ./history { History, are_the_same }
+import ./history { History, are_the_same, exists_from_its_first_build }
 import ./linking
 import ./log_writer
 import ./record { Draft, Method, Record }
@@ -46,6 +46,18 @@ pub fn encode_checked(history: History, original: Fingerprint) -> (List<u8>, Arc
   claim if succeeds { are_the_same(result.1.history, history) }
   claim if succeeds { log_writer.fingerprint(result.1.history) == original }
 
+  // A test comes back as not existing in just the builds before it was added, and as skipped in
+  // just those where it was.
+  claim if succeeds {
+    every index, subject in history.tests {
+      every build in 0..history.builds.size {
+        found = result.1.history.outcome(index, build)
+        (found is none) == (build < subject.first.start)
+          and (found is some(:skipped)) == (history.outcome(index, build) is some(:skipped))
+      }
+    }
+  }
+
   // In the file as it's read, each test that has a link takes fewer bytes than it would without.
   claim if succeeds { has_only_saving_links(history, result.1.costs) }
 
@@ -65,6 +77,14 @@ pub fn encode_checked(history: History, original: Fingerprint) -> (List<u8>, Arc
 
   if not restored.history.is_same_as(history) { fail Mismatch.other_history }
   if log_writer.fingerprint(restored.history) != original { fail Mismatch.other_log }
+  prove every index, subject in history.tests {
+    every build in 0..history.builds.size {
+      (history.outcome(index, build) is none) == (build < subject.first.start)
+    }
+  } by {
+    exists_from_its_first_build(history, index, build)
+  }
+
   (file, restored)
 }
 

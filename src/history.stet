@@ -1,7 +1,7 @@
 // The outcomes of every test in every build, as they're held in memory. Nearly all outcomes repeat
 // the one before, so a test keeps only the builds at which its outcome changes.
 import parallel
-import ./streaks { outcome_in }
+import ./streaks { covers, outcome_in }
 import ./tracks { Recorder, Test, Tracks, is_first_run }
 
 pub table Outcome | letter: u8 {
@@ -102,7 +102,16 @@ pub fn History.of(take builds: List<BuildId>, take names: List<Name>, firsts: [R
 
 pub fn History.build_count(self) -> u32 { @tracks.end }
 
-pub fn History.runs(self, index: Size) -> List<Run> { @tracks.runs(@tests[index]) }
+pub fn History.runs(self, index: Size) -> List<Run> {
+  // There's a first run. Each later one starts in a later build, with a new outcome.
+  claim result.size == @tests[index].change_count() + 1 and result[0] == @tests[index].first
+  claim every i in 1..result.size {
+    result[i - 1].start < result[i].start < @builds.size
+      and result[i - 1].outcome != result[i].outcome
+  }
+
+  @tracks.runs(@tests[index])
+}
 
 // Gives a test these runs. They're likeliest to be shared if older tests get theirs first.
 pub fn History.set_runs(edit self, index: Size, take runs: Recorder) {
@@ -127,6 +136,18 @@ pub fn History.finish(edit self) { @tracks.finish() }
 pub spec fn History.outcome(self, index: Int, build: Int) -> Outcome? {
   subject = try @tests.get(index)
   outcome_in(@tracks.streaks(subject), build - subject.first.start)
+}
+
+// A test has an outcome in every build from its first, and in none before that.
+pub proof fn exists_from_its_first_build(history: History, index: Size, build: Size) {
+  require index < history.tests.size, build < history.builds.size
+
+  claim (history.outcome(index, build) is none) == (build < history.tests[index].first.start)
+
+  subject = history.tests[index]
+  if build >= subject.first.start {
+    covers(history.tracks.streaks(subject), build - subject.first.start)
+  }
 }
 
 // They have the same builds, names and first builds, and each test has the same outcome in every

@@ -65,3 +65,12 @@ pub spec fn high_bytes(high: Int) -> List<u8> {
 
   if high <= 0 { [] } else { [u8(128 + high % 128)] + high_bytes(high / 128) }
 }
+
+// Every build that the runs cover has an outcome.
+pub proof fn covers(streaks: [Streak], offset: Int) {
+  require 0 <= offset < total_length(streaks)
+
+  claim outcome_in(streaks, offset) is not none
+
+  if offset >= streaks[0].length { covers(streaks[1..], offset - streaks[0].length) }
+}

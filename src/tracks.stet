@@ -462,11 +462,38 @@ pub fn Tracks.starts(self, tail: Tail) -> List<u32> {
 }
 
 pub fn Tracks.runs(self, subject: Test) -> List<Run> {
+  // A Reader finds just the runs that the claims are about.
+  claim if @holds(subject) {
+    result.size == subject.tail.count + 1
+      and have_same_runs(result, @streaks(subject), subject.first.start)
+  }
+
+  claim if @holds(subject) {
+    every i in 1..result.size { result[i - 1].start < result[i].start < @end }
+  }
+
   var reader = @reader(subject), runs = List<Run>()
-  for _ in 0..=subject.tail.count {
+  spec all = @streaks(subject)
+  for i in 0..Int(subject.tail.count) + 1 {
+    invariant runs.size == i
+    invariant if @holds(subject) { have_same_runs(runs, all[..i], subject.first.start) }
+    invariant if @holds(subject) and i < all.size {
+      reader.start == subject.first.start + total_length(all[..i])
+        and all[i] == Streak { outcome: reader.outcome, length: reader.end - reader.start }
+        and all[i + 1..] == streaks_in(reader.unread())
+        and begins_a_run(reader.unread())
+    }
+
     runs.push(reader.run())
     reader.advance()
   }
 
   runs
+}
+
+// The first of the streaks begins at the build `start`.
+spec fn have_same_runs(runs: [Run], streaks: [Streak], start: Int) -> Bool {
+  runs.size == streaks.size and every i, run in runs {
+    run.outcome == streaks[i].outcome and run.start == start + total_length(streaks[..i])
+  }
 }
