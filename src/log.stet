@@ -4,7 +4,7 @@
 //   build ID OUTCOMES   has one letter for each test that has been added so far, in that order
 import parallel
 import ./history { BuildId, History, Name, Run, max_builds }
-import ./segment { Segment }
+import ./segment { Line, Segment }
 import ./tracks { Recorder, Test }
 
 pub type Problem =
@@ -36,7 +36,34 @@ pub type Joiner {
   first_builds: List<u32> = [],  // For each test, the build that it was added before.
   parts: List<Part> = [],
   line_count: Int = 0,
+  lines: ProofOnly<List<Line>> = proof_only([]),  // All the good lines so far.
 }
+  claim have_outline(@lines, @builds, @names.keys(), @first_builds)
+
+// These are the lines' IDs and names, in order. A test's first build is the next one after its
+// line, and a build has a letter for just the tests whose lines come before it.
+pub spec fn have_outline(
+  lines: [Line],
+  builds: [BuildId],
+  names: [Name],
+  first_builds: [u32],
+) -> Bool {
+  builds.size == build_count(lines)
+    and names.size == test_count(lines)
+    and first_builds.size == names.size
+    and every at, line in lines {
+      (build, index) = (build_count(lines[..at]), test_count(lines[..at]))
+      match line {
+        :new_test(name) =>
+          names.get(index) == name and first_builds.get(index) is some(first) and first == build
+        :build(id, letter_count, _) => builds.get(build) == id and letter_count == index
+        :bad(_) => false
+      }
+    }
+}
+
+spec fn build_count(lines: [Line]) -> Int { lines.count(line => line is :build(_, _, _)) }
+spec fn test_count(lines: [Line]) -> Int { lines.count(line => line is :new_test(_)) }
 
 // The outcomes in the builds from `offset` to `end`.
 type Part { offset: u32, end: u32, rows: segment.Rows }
@@ -45,9 +72,13 @@ pub fn Joiner.new() -> Joiner { Joiner {} }
 
 // Takes the next segment, or fails at its first bad line. After a failure, discard the joiner.
 pub fn Joiner.add(edit self, take next: Segment) {
+  claim if succeeds { @lines == old @lines + old next.lines }
+
   offset = u32(@builds.size)
   {
-    for line in take next.lines {
+    for at, line in take next.lines {
+      invariant @lines == old @lines + (old next.lines)[..at]
+
       @line_count += 1
       @add_line(line)
     }
@@ -60,7 +91,10 @@ pub fn Joiner.add(edit self, take next: Segment) {
   }
 }
 
-fn Joiner.add_line(edit self, take line: segment.Line) {
+fn Joiner.add_line(edit self, take line: Line) {
+  claim if succeeds { @lines == old @lines + [old line] }
+
+  spec lines = @lines + [line]
   match take line {
     :new_test(name) => {
       if @names.has(name) { fail Problem.repeated_test }
@@ -75,12 +109,21 @@ fn Joiner.add_line(edit self, take line: segment.Line) {
     }
     :bad(problem) => fail problem
   }
+
+  @lines = proof_only(lines)
 }
 
 // Tests are put together this many at a time, since each holds memory until its runs can be shared.
 const tests_at_once = 256
 
 pub fn Joiner.finish(take self) -> History {
+  claim have_outline(
+    old @lines,
+    result.builds,
+    result.names,
+    result.tests.map(subject => subject.first.start),
+  )
+
   // A test is just like the one before it, unless it was added later or begins a span somewhere.
   var is_leader =
     List.filled_by(@first_builds.size, i => i == 0 or @first_builds[i] != @first_builds[i - 1])

@@ -1,7 +1,7 @@
 // Writes a history as a log. There's one line of letters, which is changed in place from build to
 // build. Each run of a track is read once, and sets the letters of all its tests, eight at a time.
 import ./fingerprint { Fingerprint }
-import ./history { History }
+import ./history { History, exists_from_its_first_build }
 import ./tracks { Reader }
 
 // The tracks are read a window of builds at a time, in groups that the cores share. A window should
@@ -49,7 +49,9 @@ fn write_in_windows<E>(history: History, window_size: Size, add: fn([u8]) fails 
   // A test has its first outcome until its tail starts, and from then on it has its track's.
   var joiners = List.filled_by(history.tests.size, index => u32(index)), joined = 0
   joiners.sort_by_int(index => history.tests[index].tail.start)
-  for build, id in history.builds {
+  for build in 0..history.builds.size {
+    invariant line.has_tests_before(history, build)
+
     line.add_tests(history, build, add)
     while joiners.get(joined) is some(index) and history.tests[index].tail.start == build {
       join(edit patches[history.tests[index].tail.track], index)
@@ -65,7 +67,14 @@ fn write_in_windows<E>(history: History, window_size: Size, add: fn([u8]) fails 
       apply(edit line.bytes[line.margin..], group.window[build % window_size], patches)
     }
 
-    line.add_build(id, add)
+    prove every index in 0..history.tests.size {
+      (history.outcome(index, build) is none) == (build < history.tests[index].first.start)
+    } by {
+      exists_from_its_first_build(history, index, build)
+    }
+
+    (from, to) = line.frame(history, build)
+    add(line.bytes[from..to])
   }
 
   line.add_tests(history, history.builds.size, add)
@@ -76,8 +85,18 @@ fn Line.new(history: History) -> Line {
   Line { bytes: List.filled(margin + (history.tests.size + 1).round_up(8), u8(0)), margin }
 }
 
+// The tests whose lines have been written are those that began before this build.
+spec fn Line.has_tests_before(self, history: History, build: Int) -> Bool {
+  @test_count <= history.tests.size and every index, subject in history.tests {
+    (index < @test_count) == (subject.first.start < build)
+  }
+}
+
 // Writes the lines of the tests that were added just before this build.
 fn Line.add_tests<E>(edit self, history: History, build: Int, add: fn([u8]) fails E) {
+  proved require @has_tests_before(history, build)
+  claim if succeeds { @has_tests_before(history, build + 1) }
+
   while history.tests.get(@test_count) is some(added) and added.first.start == build {
     add("test {history.names[@test_count]}\n")
     @bytes[@margin + @test_count] = added.first.outcome.letter
@@ -85,7 +104,18 @@ fn Line.add_tests<E>(edit self, history: History, build: Int, add: fn([u8]) fail
   }
 }
 
-fn Line.add_build<E>(edit self, id: Str, add: fn([u8]) fails E) {
+// Puts the rest of a build's line around the letters, and returns where that starts and ends.
+fn Line.frame(edit self, history: History, build: Size) -> (Size, Size) {
+  // The line has a letter for each test that exists in this build, and nothing for the others.
+  proved require every index in 0..history.tests.size {
+    (index < @test_count) == (history.outcome(index, build) is not none)
+  }
+
+  claim @test_count == old @test_count
+  claim @bytes[result.0..result.1]
+    == build_line(history.builds[build], (old @bytes)[@margin..@margin + @test_count])
+
+  id = history.builds[build]
   id_end = @margin - Int(@test_count > 0)
   (id_start, end) = (id_end - id.size, @margin + @test_count)
   start = id_start - "build ".size
@@ -93,7 +123,11 @@ fn Line.add_build<E>(edit self, id: Str, add: fn([u8]) fails E) {
   @bytes[id_start..id_end].copy_from(id)
   @bytes[start..id_start].copy_from("build ")
   @bytes[end] = '\n'
-  add(@bytes[start..end + 1])
+  (start, end + 1)
+}
+
+spec fn build_line(id: [u8], letters: [u8]) -> [u8] {
+  "build ".bytes + id + (if letters.is_empty() { letters } else { [' '] + letters }) + ['\n']
 }
 
 fn groups_of(history: History, window_size: Size) -> List<Group> {
