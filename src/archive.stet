@@ -11,7 +11,7 @@ import leb128
 import parallel
 import ./catalog { Impossible }
 import ./fingerprint { Fingerprint }
-import ./forest { Forest }
+import ./forest { Forest, is_path }
 import ./history { History, are_the_same, exists_from_its_first_build }
 import ./linking
 import ./log_writer
@@ -117,8 +117,24 @@ fn assemble(catalog_bytes: [u8], take records: List<Draft>) -> List<u8> {
 
 // With `:only_counts`, the history has just the first run of each test.
 pub fn decode(file: [u8], keep: Keep = :runs) -> Archive {
+  // A file is refused if its checksum is wrong, or if its links have a cycle.
+  claim if succeeds {
+    file.size >= checksum_size
+      and file.le32(file.size - checksum_size) == crc.crc32(0, file[..file.size - checksum_size])
+  }
+
+  claim if succeeds { has_no_cycle(result.costs) }
+
   sections = split(file)
   decode_records(decode_catalog(sections.catalog), sections.records, file.size, keep)
+}
+
+// Following companions from a test, any number of times, never leads back to it.
+spec fn has_no_cycle(costs: [Cost]) -> Bool {
+  companions = costs.map(cost => cost.method.companion())
+  every path: List<Size> {
+    if path.size >= 2 and is_path(companions, path) { path[path.size - 1] != path[0] }
+  }
 }
 
 data Sections { catalog: [u8], records: [u8] }
@@ -135,7 +151,10 @@ fn decode_catalog(bytes: [u8]) -> History {
 
 // `history` is the catalog's, which has only the first run of each test.
 fn decode_records(take history: History, bytes: [u8], file_size: Size, keep: Keep) -> Archive {
-  claim if succeeds { result.costs.size == result.history.tests.size }
+  claim if succeeds {
+    result.costs.size == result.history.tests.size and has_no_cycle(result.costs)
+  }
+
   claim every drafts: List<Draft> {
     if succeeds and bytes == bytes_of(drafts) and drafts.size == result.costs.size {
       are_costs_of(result.costs, drafts)
@@ -144,12 +163,20 @@ fn decode_records(take history: History, bytes: [u8], file_size: Size, keep: Kee
 
   {
     (records, sizes) = read_records(bytes, history.tests.size)
-    counts = restore.restore(edit history, records, links_of(records), keep)
+    links = links_of(records)
+    counts = restore.restore(edit history, records, links, keep)
     costs = List.filled_by(history.tests.size, index => Cost {
       method: records[index].method,
       size: sizes[index],
       change_count: counts[index],
     })
+
+    prove costs.map(cost => cost.method.companion()) == links.companions
+    prove every path: List<Size> {
+      if path.size >= 2 and is_path(links.companions, path) { path[path.size - 1] != path[0] }
+    } by {
+      forest.has_no_cycle(links, path)
+    }
 
     Archive { history, costs, size: file_size }
   } catch _ {

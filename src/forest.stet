@@ -70,7 +70,7 @@ pub fn Forest.roots(self) -> List<Size> {
 }
 
 // Each test on the path has the next as its companion.
-spec fn is_path(companions: [Size?], path: [Size]) -> Bool {
+pub spec fn is_path(companions: [Size?], path: [Size]) -> Bool {
   (every index in path { index < companions.size })
     and every step in 1..path.size { companions[path[step - 1]] == path[step] }
 }
