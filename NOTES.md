@@ -4,6 +4,7 @@
 - SPEC.md doesn't say what the input looks like. We read a text log of our own, with a line for each new test and a line of letters for each build. A CI system's reports have to be turned into that first.
 - SPEC.md doesn't mention a test that's removed, or left out of one build. We give it a fifth outcome, absent, so that it isn't taken for a skipped one either.
 - SPEC.md doesn't say when a test is steady. We call it steady if its outcome changes at most four times.
+- Rule 6 can't cover a pack's last moment. If it's killed, or the disk fails, just after the new file has taken the old one's place, the whole new history is there.
 
 ## Rules that must always hold
 1. Every outcome that I pack comes back, under the same test and the same build.
@@ -23,4 +24,5 @@
 - Of two tests that want each other as a companion, the one that saves more gets the link, and the other looks elsewhere.
 - A test's cost is the bytes of its record, including its link but not its name or first outcome. Ten tests are listed unless `--top` says otherwise, and ties are in the order that the tests were added.
 - The report's count of outcomes includes absent ones, and leaves out the builds before a test was added.
+- `pack` prints its report before it replaces the old file, so only the exit code says that the history was saved. It fails if the report can't be written, but not if the reader just stops early, as `head` does.
 - `pack` writes its history to a file and never to a pipe, and neither command overwrites its own input.

@@ -59,7 +59,7 @@ data Failure { kind: FailureKind, message: Text }
 fn pack(source: cli.FileOrDash, options: Pack) {
   // All that it saves is a file that has passed the checks, against the log that it read.
   claim never uses files except [files.read, save_history]
-  claim before save_history(_, file) {
+  claim before save_history(_, file, _) {
     any read_log(from) returned (history, original) {
       from == source and any archive.encode_checked(packed, expected) returned (checked, _) {
         identical(packed, history) and expected == original and file == checked
@@ -73,13 +73,19 @@ fn pack(source: cli.FileOrDash, options: Pack) {
     panic("the new file doesn't restore the log ({mismatch.name}), so it wasn't saved")
   }
 
-  save_history(options.out.path(), file)
-  print_report(packed, options.top)
+  save_history(options.out.path(), file, report.describe(packed, options.top))
 }
 
-// Unlike `io.save`, this refuses /dev/stdout, where the report would be mixed into the file.
-fn save_history(path: Path, file: [u8]) {
-  io.save_with(path, add => add(file)) catch e { fail write_failure(e) }
+// The report is printed before the old file is replaced, since a pack that fails has to leave that
+// as it was. But a reader that has seen enough, as `head` has, is no reason to lose the new one.
+fn save_history(path: Path, file: [u8], summary: Str) {
+  // Unlike `save`, this refuses /dev/stdout, where the report would be mixed into the file.
+  io.save_with(path, add => {
+    add(file)
+    io.write_stdout(summary) catch io.Error { reason: :closed, .. } {}
+  }) catch e {
+    fail write_failure(e)
+  }
 }
 
 fn unpack(source: cli.FileOrDash, options: Unpack) {

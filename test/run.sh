@@ -28,6 +28,17 @@ cmp log restored
 test ! -s out
 test -s err
 
+# A pack that can't print its report fails, and so has to leave the old history.
+printf 'test c\n' > other
+expect_exit 3 sh -c '"$PROGRAM" pack other -o history > /dev/full'
+cmp history piped
+
+# But the history is saved if the report's reader stops early. This report can't fit in a pipe.
+seq 10000 | sed 's/^/test t/' > many
+{ "$PROGRAM" pack many -o kept --top 10000 && touch succeeded; } | head -n 1 > out
+test -e succeeded
+"$PROGRAM" unpack kept | cmp - many
+
 head -c 12 history > short
 expect_exit 1 "$PROGRAM" unpack short
 grep -q 'damaged or cut short' err
