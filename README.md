@@ -35,18 +35,21 @@ A test has no letter in the builds before it was added. The history file's forma
 | `xz -6` | 7.3 MB | 16 s |
 | `zstd -19 --long` | 5.6 MB | 21 s |
 | testpack with no companions | 4.7 MB | |
-| testpack | 1.1 MB | 0.5 s to pack, in 70 MB, and 0.2 s to unpack |
+| testpack | 1.1 MB | 0.8 s to pack, in 75 MB, and 0.3 s to unpack |
 
-The program is tuned on two logs with suites, fixtures and commit hashes. `python3 test/make_ci_log.py 50000 100000` makes the full one (4 GB, packed into 5.2 MB). With `50000 20000 --partial 0.3` it makes the partial one (800 MB, packed into 2.9 MB), where three builds in ten run only a tenth of the suites. These times are on four cores with AVX-512, with the log in the page cache, and vary by about a fifth.
+The program is tuned on two logs with suites, fixtures and commit hashes. `python3 test/make_ci_log.py 50000 100000` makes the full one (4 GB, packed into 5.2 MB). With `50000 20000 --partial 0.3` it makes the partial one (800 MB, packed into 2.9 MB), where three builds in ten run only a tenth of the suites.
 
-| | Full log | Partial log |
-|-|-:|-:|
-| `pack` | 1.2 s, 130 MB | 1.8 s, 115 MB |
-| `unpack` to /dev/null | 0.7 s, 60 MB | 0.8 s, 60 MB |
-| `unpack -o`, which waits for the disk | 3.6 s, 60 MB | 1.5 s, 60 MB |
-| `costs` | 0.5 s, 45 MB | 0.5 s, 45 MB |
+**Those two are fast only because a suite's tests mostly have the same outcomes.** Adding `--shards tests` to the partial one makes a split log of the same size, where a shard that times out is every sixteenth test and not every sixteenth suite. That packs about as small (3.0 MB), but takes four to six times as long.
 
-Without AVX-512, the computing takes about a third longer. A log from a pipe is read on one core, so the full one then takes 2.6 s to pack.
+These times are on four cores with AVX-512, with the log in the page cache, and vary by about a third. About 0.4 s of packing the full or the partial log goes to the check against the log's own bytes.
+
+| | Full log | Partial log | Split log |
+|-|-:|-:|-:|
+| `pack` | 1.9 s, 135 MB | 2.7 s, 120 MB | 12 s, 260 MB |
+| `unpack` to /dev/null | 0.9 s, 60 MB | 1.2 s, 60 MB | 6.6 s, 135 MB |
+| `costs` | 0.6 s, 45 MB | 0.8 s, 45 MB | 4.8 s, 100 MB |
+
+`unpack -o` also waits for the disk, which took about 3 s more for the full log. Without AVX-512, the computing takes about a third longer. A log from a pipe is read on one core, so the full one then takes 4.8 s to pack.
 
 Memory grows with how often outcomes change, and the search for companions with the square of the number of unstable tests. In both, tests with the same outcomes count as one. A billion outcomes of pure noise take 45 s and 3 GB to pack.
 

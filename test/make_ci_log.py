@@ -14,6 +14,8 @@ parser.add_argument("--partial", type=float, default=0,
                     help="the share of builds that run only a tenth of the suites")
 parser.add_argument("--growth", choices=["tests", "suites", "scattered"], default="tests",
                     help="new suites come a test at a time, or whole, or new tests join old suites")
+parser.add_argument("--shards", choices=["suites", "tests"], default="suites",
+                    help="a shard that times out is every sixteenth suite, or every sixteenth test")
 parser.add_argument("--seed", type=int, default=1)
 options = parser.parse_args()
 test_count, build_count, rng = options.tests, options.builds, random.Random(options.seed)
@@ -89,7 +91,9 @@ for build in range(build_count):
         row[test] = ord("F")
     for suite in broken[build]:
         fill(row, suite, b"F")
-    if build in timeouts:
+    if build in timeouts and options.shards == "tests":
+        row[timeouts[build]::SHARDS] = b"T" * len(range(timeouts[build], test_count, SHARDS))
+    elif build in timeouts:
         for suite in suites[timeouts[build]::SHARDS]:
             fill(row, suite, b"T")
     if rng.random() < options.partial:
