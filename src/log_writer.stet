@@ -67,12 +67,6 @@ fn write_in_windows<E>(history: History, window_size: Size, add: fn([u8]) fails 
       apply(edit line.bytes[line.margin..], group.window[build % window_size], patches)
     }
 
-    prove every index in 0..history.tests.size {
-      (history.outcome(index, build) is none) == (build < history.tests[index].first.start)
-    } by {
-      exists_from_its_first_build(history, index, build)
-    }
-
     (from, to) = line.frame(history, build)
     add(line.bytes[from..to])
   }
@@ -106,8 +100,10 @@ fn Line.add_tests<E>(edit self, history: History, build: Int, add: fn([u8]) fail
 
 // Puts the rest of a build's line around the letters, and returns where that starts and ends.
 fn Line.frame(edit self, history: History, build: Size) -> (Size, Size) {
+  proved require @has_tests_before(history, build + 1)
+
   // The line has a letter for each test that exists in this build, and nothing for the others.
-  proved require every index in 0..history.tests.size {
+  claim every index in 0..history.tests.size {
     (index < @test_count) == (history.outcome(index, build) is not none)
   }
 
@@ -116,6 +112,12 @@ fn Line.frame(edit self, history: History, build: Size) -> (Size, Size) {
     == build_line(history.builds[build], (old @bytes)[@margin..@margin + @test_count])
 
   id = history.builds[build]
+  prove every index in 0..history.tests.size {
+    (history.outcome(index, build) is none) == (build < history.tests[index].first.start)
+  } by {
+    exists_from_its_first_build(history, index, build)
+  }
+
   id_end = @margin - Int(@test_count > 0)
   (id_start, end) = (id_end - id.size, @margin + @test_count)
   start = id_start - "build ".size
