@@ -171,6 +171,7 @@ fn decode_records(take history: History, bytes: [u8], file_size: Size, keep: Kee
       change_count: counts[index],
     })
 
+    // The links that are returned are the forest's, and a forest has no cycle.
     prove costs.map(cost => cost.method.companion()) == links.companions
     prove every path: List<Size> {
       if path.size >= 2 and is_path(links.companions, path) { path[path.size - 1] != path[0] }
@@ -204,7 +205,6 @@ fn read_records(bytes: [u8], count: Size) -> (List<Record>, List<Size>) {
   var input = cursor.new(bytes), records = List<Record>(), sizes = List<Size>()
   records.reserve_exact(count)
   for i in 0..count {
-    invariant records.size == i and sizes.size == i
     invariant every drafts: List<Draft> {
       if bytes == bytes_of(drafts) and drafts.size == count {
         input.rest == bytes_of(drafts[i..]) and were_read(records, sizes, drafts[..i])

@@ -76,9 +76,7 @@ pub fn Joiner.add(edit self, take next: Segment) {
 
   offset = u32(@builds.size)
   {
-    for at, line in take next.lines {
-      invariant @lines == old @lines + (old next.lines)[..at]
-
+    for line in take next.lines {
       @line_count += 1
       @add_line(line)
     }

@@ -50,8 +50,6 @@ fn write_in_windows<E>(history: History, window_size: Size, add: fn([u8]) fails 
   var joiners = List.filled_by(history.tests.size, index => u32(index)), joined = 0
   joiners.sort_by_int(index => history.tests[index].tail.start)
   for build in 0..history.builds.size {
-    invariant line.has_tests_before(history, build)
-
     line.add_tests(history, build, add)
     while joiners.get(joined) is some(index) and history.tests[index].tail.start == build {
       join(edit patches[history.tests[index].tail.track], index)

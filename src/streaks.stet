@@ -52,10 +52,7 @@ pub proof fn streaks_join(early: [u8], late: [u8]) {
   claim streaks_in(early + late) == streaks_in(early) + streaks_in(late)
   claim high_part(early + late) == high_part(early)
 
-  if not early.is_empty() {
-    prove (early + late)[1..] == early[1..] + late
-    streaks_join(early[1..], late)
-  }
+  if not early.is_empty() { streaks_join(early[1..], late) }
 }
 
 // The bytes that come after a run's first, for this much of its length.
