@@ -70,7 +70,10 @@ fn pack(source: cli.FileOrDash, options: Pack) {
   refuse_to_overwrite(source, options.out)
   (history, original) = read_log(source)
   (file, packed) = archive.encode_checked(history, original) catch mismatch {
-    panic("the new file doesn't restore the log ({mismatch.name}), so it wasn't saved")
+    match mismatch {
+      :other_history => panic("the new file doesn't restore the history, so it wasn't saved")
+      :other_log => panic("the new file doesn't restore the log, so it wasn't saved")
+    }
   }
 
   save_history(options.out.path(), file, report.describe(packed, options.top))
