@@ -16,7 +16,7 @@ An input of `-` is standard input. To add builds to a history, restore its log, 
       echo 'build 43 PT' >> tmp/outcomes.log &&
       tmp/testpack pack tmp/outcomes.log -o tmp/history.tpk
 
-The exit code is 1 for a bad log or a damaged history file, 2 for a wrong command line or input that can't be read, and 3 for output that can't be written.
+The exit code is 1 for a bad log or a damaged history file, 2 for a wrong command line or input that can't be read, and 3 for output that can't be written. It's 101 for a bug in testpack, as when a new file fails its checks, and then nothing is saved.
 
 ## The log
 It's UTF-8 text, with two kinds of line:
@@ -51,23 +51,32 @@ These times are on four cores with AVX-512, with the log in the page cache, and 
 
 `unpack -o` also waits for the disk, which took about 3 s more for the full log. Without AVX-512, the computing takes about a third longer. A log from a pipe is read on one core, so the full one then takes 4.8 s to pack.
 
-Memory grows with how often outcomes change, and the search for companions with the square of the number of unstable tests. In both, tests with the same outcomes count as one. A billion outcomes of pure noise take 45 s and 3 GB to pack.
+Memory grows with how often outcomes change, and the search for companions with the square of the number of unstable tests. In both, tests with the same outcomes count as one. A billion passes and failures at random take about 70 s and 1.7 GB to pack.
 
 The search shortlists four companions for a test by the changes that they share, and keeps the one that really codes it smallest. So it can miss the very best. On two made-up logs of a few thousand tests, the shortlists came within 3% of the size that trying every pair gave.
 
 ## What's proved, and what isn't
-**Proved**
-- The links that are read from a history file have no cycle, or else the file is refused. `pack` reads its own file in that way before it saves it.
-- Each outcome is read from its own letter and from no other, so skipped and absent can't be mixed up there.
+A proof is about the calls that return, so none of these says that a good log or file is accepted.
 
-**Checked on every pack.** The new file is decoded, and isn't saved unless it has every name and outcome that was read from the log, and the build at which each test began.
+**Proved**
+- **A link saves more than it costs.** In the file that `pack` saves, a test that has a companion takes fewer bytes, with its link included, than it would alone. "Alone" is the record that the same coder writes with no companion, which has no link. The file holds just the records that were chosen.
+- **Links have no cycle.** A history file is refused if its links have one, or if its CRC-32 is wrong. `pack` reads its own file in that way before it saves it.
+- **Every history is valid,** whether it came from a log or from a file, even a forged one. No two tests have one name, and the tests are in the order that they were added. Each has a first run, and its runs are in order, within the builds, and last until the final one. Some of this holds because it's checked as a history is built: a file that breaks it is refused, and a bug that would break it stops the program.
+- **A test that didn't exist yet is apart from a skipped one.** In any history, a test has no outcome before its first build, and has one in every build from then on.
+  - In reading a log, a test's first build is the next one after its line, and a build is taken only if it has a letter for just the tests before it. That proof begins once the log has been scanned into lines.
+  - In writing a log, a build's line has its ID, and a letter for just the tests that exist in it. That proof doesn't say which letters they are, or cover the `test` lines.
+  - Each outcome is read from its own letter and from no other.
+
+**Checked on every pack.** It's proved that `pack` saves only a file that has passed both of these checks.
+1. The new file is decoded, and has to have every build ID, name, first build and outcome that was read from the log. It's proved that this comparison misses no difference, so a test comes back as skipped, or as not existing, in just the builds where it was.
+2. The log is written from the new file by the code that `unpack` uses, and has to have the size and the CRC-64 of the bytes that were read, apart from the line endings and the other bytes that NOTES.md says are dropped. That catches a slip in scanning, joining or writing, unless two CRCs happen to agree. Taking the CRC of what was read is only tested.
+
+**Checked whenever a name is read,** from a log or from a file: that it's one which a log can hold, and the same for a build's ID.
 
 **Only tested**
-- That a link is kept only if it saves more than it costs: each test's record is either the one that it would have with no companion, or is smaller than that, with the bytes of its link included.
+- That scanning, coding, decoding and writing give the right outcomes, so that the checks above never stop a pack, and that a file saved in version 1 is still restored.
 - That the tuned code writes the same bytes, and reads or refuses the same input, as the plain version in src/plain.
-- That a log is read and written correctly, and that a test that didn't exist yet stays apart from a skipped one on the way.
-- That the coding round trip succeeds, so that the check above never stops a pack, and that a file saved in version 1 is still restored.
 - That good companions are found and linked, and that a link is turned down as a cycle only if it would make one.
-- That a damaged file is refused (it has a CRC-32), and that a forged one doesn't crash the program.
-- That a failed or killed pack leaves the old history file or the new one, and never a part.
+- That damage makes a file's CRC-32 wrong, that a forged file doesn't crash the program, and that `pack` accepts any log that `unpack` writes.
+- That a failed or killed pack leaves the old history file or the new one, and never a part, and that one which can't print its report leaves the old one.
 - The numbers in the list of costliest tests.
