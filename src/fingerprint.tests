@@ -5,8 +5,9 @@ fn in_pieces(text: [u8], piece_size: Size, read_size: Size) -> Fingerprint {
   var whole = Excerpt.new(0)
   for from in 0..text.size by piece_size {
     var piece = Excerpt.new(from)
-    for at in max(from - 1, 0)..text.size by read_size {
-      piece.see(at, text[at..].first_items(read_size), min(from + piece_size, text.size))
+    to = min(from + piece_size, text.size)
+    for at in max(from - 1, 0)..min(to + 2 * read_size, text.size) by read_size {
+      piece.see(at, text[at..].first_items(read_size), to)
     }
 
     whole.append(piece)
