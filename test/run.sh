@@ -23,6 +23,11 @@ cmp history piped
 cat history | "$PROGRAM" unpack - -o restored
 cmp log restored
 
+# A file that's redirected to standard input is an input too.
+cp history only_copy
+expect_exit 2 "$PROGRAM" unpack - -o only_copy < only_copy
+cmp history only_copy
+
 # The report goes to standard output, so the history mustn't.
 "$PROGRAM" pack log -o /dev/stdout 2> err | cat > out
 test ! -s out
