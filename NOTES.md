@@ -25,4 +25,5 @@
 - A test's cost is the bytes of its record, including its link but not its name or first outcome. Ten tests are listed unless `--top` says otherwise, and ties are in the order that the tests were added.
 - The report's count of outcomes includes absent ones, and leaves out the builds before a test was added.
 - `pack` prints its report before it replaces the old file, so only the exit code says that the history was saved. It fails if the report can't be written, but not if the reader just stops early, as `head` does.
-- `pack` writes its history to a file and never to a pipe, and neither command overwrites its own input.
+- `pack` writes its history to a file and never to a pipe.
+- No command writes to the file that it reads, even through a link or a redirected standard input or output. It exits with 2 instead.

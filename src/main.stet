@@ -67,7 +67,8 @@ fn pack(source: cli.FileOrDash, options: Pack) {
     }
   }
 
-  refuse_to_overwrite(source, options.out)
+  refuse_to_overwrite(source, options.out.path())
+  refuse_to_overwrite(source, none)
   (history, original) = read_log(source)
   (file, packed) = archive.encode_checked(history, original) catch mismatch {
     match mismatch {
@@ -92,20 +93,28 @@ fn save_history(path: Path, file: [u8], summary: Str) {
 }
 
 fn unpack(source: cli.FileOrDash, options: Unpack) {
-  if options.out is some(out) { refuse_to_overwrite(source, out) }
+  refuse_to_overwrite(source, options.out?.path())
   history = read_archive(source, :runs).history
   io.save_or_print(options.out?.path(), add => log_writer.write(history, add)) catch e {
     fail write_failure(e)
   }
 }
 
-fn print_report(file: Archive, top: Size) {
-  io.with_stdout(add => add(report.describe(file, top))) catch e { fail write_failure(e) }
+fn list_costs(source: cli.FileOrDash, options: Costs) {
+  refuse_to_overwrite(source, none)
+  summary = report.describe(read_archive(source, :only_counts), options.top)
+  io.with_stdout(add => add(summary)) catch e { fail write_failure(e) }
 }
 
-fn refuse_to_overwrite(source: cli.FileOrDash, out: cli.File) {
-  path = source.path() else return
-  is_same = io.is_same_file(path, out.path()) catch e { fail read_failure(e) }
+// `out` is none for standard output. Either standard stream may have been redirected to a file. But
+// a terminal or a socket can be both the input and the output, and loses nothing by it.
+fn refuse_to_overwrite(source: cli.FileOrDash, out: Path?) {
+  input: Path = source.path() else "/dev/stdin"
+  output: Path = out else "/dev/stdout"
+  is_same = (io.is_same_file(input, output) and io.stat(input)?.kind == :file) catch e {
+    fail read_failure(e)
+  }
+
   if is_same {
     fail Failure { kind: :cannot_start, message: "the output would replace the input" }
   }
@@ -200,7 +209,7 @@ fn main() -> u8 {
     match command {
       :pack(source, options) => pack(source, options)
       :unpack(source, options) => unpack(source, options)
-      :costs(source, options) => print_report(read_archive(source, :only_counts), options.top)
+      :costs(source, options) => list_costs(source, options)
     }
   } catch failure {
     return io.report(failure.kind.exit_code, "testpack: {system.unquoted_line(failure.message)}")
