@@ -42,6 +42,7 @@ type Restorer {
   children: List<List<Size>>,  // For each original, the originals that have it as a companion.
   progress: List<Progress>,
   leaves: List<Size> = [],
+  attempt_count: Int = 0,  // Of guesses and decodings. It should be a few for each test.
 }
 
 // A test that's been given runs in this round, after any that it rests on.
@@ -53,6 +54,27 @@ pub type Keep = runs | only_counts
 // Returns how often each test changes, and if runs are to be kept, gives it those after its first.
 // `forest` has the records' links.
 pub fn restore(edit history: History, records: [Record], forest: Forest, keep: Keep) -> List<u32> {
+  restorer = restore_in_rounds(edit history, records, forest)
+  var counts = history.tests.map(subject => subject.tail.count)
+  restorer.restore_leaves(edit history, edit counts, keep)
+  for index, original in restorer.originals {
+    if restorer.progress[original].stage is :waiting | :proposed { panic("a test wasn't restored") }
+    history.share_runs(index, history.tests[original])
+    counts[index] = counts[original]
+  }
+
+  match keep {
+    :runs => history.finish()
+    :only_counts => history.forget_changes()
+  }
+
+  counts
+}
+
+// Restores all but the tests that are left for last.
+fn restore_in_rounds(edit history: History, records: [Record], forest: Forest) -> Restorer {
+  from records
+
   var restorer = Restorer {
     records,
     originals: originals_of(history, records),
@@ -71,20 +93,7 @@ pub fn restore(edit history: History, records: [Record], forest: Forest, keep: K
   }
 
   while not ready.is_empty() { ready = restorer.run_round(edit history, ready) }
-  var counts = history.tests.map(subject => subject.tail.count)
-  restorer.restore_leaves(edit history, edit counts, keep)
-  for index, original in restorer.originals {
-    if restorer.progress[original].stage is :waiting | :proposed { panic("a test wasn't restored") }
-    history.share_runs(index, history.tests[original])
-    counts[index] = counts[original]
-  }
-
-  match keep {
-    :runs => history.finish()
-    :only_counts => history.forget_changes()
-  }
-
-  counts
+  restorer
 }
 
 fn originals_of(history: History, records: [Record]) -> List<Size> {
@@ -171,6 +180,7 @@ fn Restorer.propose(
   }
 
   @add_descendants(history, edit guesses)
+  @attempt_count += guesses.size + unguessed.size
   for i, guessed in guessed_tests(history, guesses) {
     index = guesses[i].index
     if @parent(index) is some(parent) and @progress[parent].stage == :waiting { continue }

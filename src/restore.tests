@@ -1,4 +1,5 @@
 import random
+import ./history { Outcome }
 import ./plain/outcome_model as plain_model
 import ./range_coder
 import ./samples { flaky, history_of_runs, runs_of }
@@ -30,16 +31,32 @@ fn bodies_of(runs: [List<Run>], links: [Size?]) -> List<List<u8>> {
   })
 }
 
-fn restored(runs: [List<Run>], links: [Size?], bodies: [List<u8>]) -> List<List<Run>> {
-  var history = history_of_runs(runs.map(own => own[..1].list()), build_count)
+// What's known of a file before its records are decoded.
+fn undecoded(
+  runs: [List<Run>],
+  links: [Size?],
+  bodies: [List<u8>],
+) -> (History, List<Record>, Forest) {
+  from bodies
+
   records = List.filled_by(runs.size, index => Record {
     method: if links[index] is some(other) { :linked(other) } else { :coded },
     body: bodies[index],
   })
 
   forest = Forest.of(links.list()) else panic("the links have no cycle")
+  (history_of_runs(runs.map(own => own[..1].list()), build_count), records, forest)
+}
+
+fn restored(runs: [List<Run>], links: [Size?], bodies: [List<u8>]) -> List<List<Run>> {
+  var (history, records, forest) = undecoded(runs, links, bodies)
   _ = restore(edit history, records, forest, :runs)
   List.filled_by(runs.size, index => history.runs(index))
+}
+
+fn attempts_to_restore(runs: [List<Run>], links: [Size?], bodies: [List<u8>]) -> Int {
+  var (history, records, forest) = undecoded(runs, links, bodies)
+  restore_in_rounds(edit history, records, forest).attempt_count
 }
 
 test "a suite is restored, however many of the guesses are wrong" (seed: u32) {
@@ -70,4 +87,18 @@ test "a chain that takes several rounds is restored, with a wrong guess at every
 
   links: List<Size?> = List.filled_by(runs.size, index => Size.of(index - 1))
   expect restored(runs, links, bodies_of(runs, links)) == runs
+}
+
+test "tests that were added in builds that left out their suite take one attempt each" {
+  var rng = random.new(3)
+  usual = flaky(edit rng, build_count, 0.5)
+    .map(outcome => if outcome == :failed { Outcome.absent } else { outcome })
+
+  var starts = List.filled_by(build_count - 1, build => build)
+  starts.retain(build => usual[build] == :absent and usual[build + 1] == :passed)
+  runs = starts[..20].map(start => runs_of([Outcome.passed] + usual[start + 1..], start))
+  links: List<Size?> = List.filled_by(runs.size, index => Size.of(index - 1))
+  bodies = bodies_of(runs, links)
+  expect restored(runs, links, bodies) == runs
+  expect attempts_to_restore(runs, links, bodies) == runs.size
 }
