@@ -102,3 +102,28 @@ test "tests that were added in builds that left out their suite take one attempt
   expect restored(runs, links, bodies) == runs
   expect attempts_to_restore(runs, links, bodies) == runs.size
 }
+
+test "the work of restoring grows only with the number of tests, whatever they do" (seed: u32) {
+  var rng = random.new(seed)
+  usual = flaky(edit rng, build_count, 0.5)
+  (first_chance, stray_chance) = each((1.0, 0.0), (0.5, 0.1), (0.0, 0.5))
+  runs = List.filled_by(64, index => {
+    var outcomes = copy usual[index..]
+    if rng.chance(first_chance) { outcomes[0] = Outcome.all[rng.below(2 + seed % 4)] }
+    if rng.chance(stray_chance) {
+      outcomes[rng.below(outcomes.size)] = Outcome.all[rng.below(5)]
+    }
+
+    runs_of(outcomes, index)
+  })
+
+  links: List<Size?> = if seed % 3 == 2 {
+    links_in(edit rng, List.filled_by(runs.size, index => Size(index)))
+  } else {
+    List.filled_by(runs.size, index => Size.of(index - 1))
+  }
+
+  bodies = bodies_of(runs, links)
+  expect restored(runs, links, bodies) == runs
+  expect attempts_to_restore(runs, links, bodies) <= 5 * runs.size
+}
