@@ -181,14 +181,8 @@ fn Restorer.propose(
 
   @add_descendants(history, edit guesses)
   @attempt_count += guesses.size + unguessed.size
-  for i, guessed in guessed_tests(history, guesses) {
+  for i, follower in guessed_tests(history, guesses) {
     index = guesses[i].index
-    if @parent(index) is some(parent) and @progress[parent].stage == :waiting { continue }
-    follower = guessed else {
-      @progress[index].is_misguessed = true
-      continue
-    }
-
     history.share_runs(index, follower)
     @progress[index].stage = :proposed
     proposals.push(Proposal { index, is_guess: true })
@@ -258,16 +252,14 @@ fn Restorer.settle(edit self, history: History, proposals: [Proposal]) {
   }
 }
 
-// Each track is walked once. There's no test if its second run would repeat its first outcome.
-fn guessed_tests(history: History, guesses: [Guess]) -> List<Test?> {
-  claim every found in result {
-    if found is some(follower) { history.tracks.holds(follower) }
-  }
+// Each track is walked once.
+fn guessed_tests(history: History, guesses: [Guess]) -> List<Test> {
+  claim every follower in result { history.tracks.holds(follower) }
 
   var order = List.filled_by(guesses.size, i => i)
   order.sort_by_int(i => history.tests[guesses[i].index].first.start)
   order.sort_by_int(i => guesses[i].known.tail.track)
-  var tests = List<Test?>.filled(guesses.size, none)
+  var tests = guesses.map(guess => history.tests[guess.index])
   for group in order.chunks_by(i => guesses[i].known.tail.track) {
     firsts = group.map(i => history.tests[guesses[i].index].first)
     for at, follower in history.tracks.followers(guesses[group[0]].known.tail.track, firsts) {

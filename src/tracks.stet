@@ -378,41 +378,34 @@ pub inline fn Reader.each_run_before(edit self, limit: Int, f: fn(u32, u8)) {
   (@start, @end, @outcome, @at) = (near.start, near.end, near.outcome, near.at)
 }
 
-// For each first run, returns the test that has that and then the rest of a track, or none if it
-// would have one outcome in two runs in a row. The runs have to be in order of their starts.
-pub fn Tracks.followers(self, track: u32, firsts: [Run]) -> List<Test?> {
+// For each first run, returns the test that has that until a track next changes to another outcome,
+// and then has the rest of the track. The runs have to be in order of their starts.
+pub fn Tracks.followers(self, track: u32, firsts: [Run]) -> List<Test> {
   claim result.size == firsts.size
-  claim every i, found in result {
-    if found is some(follower) { @holds(follower) and follower.first == firsts[i] }
-  }
+  claim every i, follower in result { @holds(follower) and follower.first == firsts[i] }
 
-  var tail = @whole(track), path = @tail_reader(tail), found = List<Test?>()
-  size = tail.size
+  var tail = @whole(track), path = @tail_reader(tail), found = List<Test>()
   for i, first in firsts {
     invariant is_on_path(self, track, tail, path) and found.size == i
-    invariant every k, earlier in found {
-      if earlier is some(follower) { @holds(follower) and follower.first == firsts[k] }
-    }
+    invariant every k, earlier in found { @holds(earlier) and earlier.first == firsts[k] }
 
     while tail.count > 0 and tail.start <= first.start {
       invariant is_on_path(self, track, tail, path)
 
-      tail = Tail { track, start: path.end, count: tail.count - 1, size: size - path.at }
+      tail = tail.after(path)
       path.advance()
     }
 
-    found.push(
-      if tail.count == 0 {
-        @unchanging(first)
-      } else if path.outcome == first.outcome {
-        none
-      } else {
-        Test { first, tail }
-      }
-    )
+    rest = if tail.count > 0 and path.outcome == first.outcome { tail.after(path) } else { tail }
+    found.push(if rest.count == 0 { @unchanging(first) } else { Test { first, tail: rest } })
   }
 
   found
+}
+
+// Drops the tail's first run. `path` is at that run, and began at the start of the track.
+fn Tail.after(self, path: Reader) -> Tail {
+  Tail { track: @track, start: path.end, count: @count - 1, size: path.bytes.size - path.at }
 }
 
 // The tail is a part of this track, and the reader is at its first run.

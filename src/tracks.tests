@@ -82,10 +82,10 @@ test "a follower has the runs of its track that start after it does" (a: Spell, 
   starts = runs.flat_map(run => [run.start.saturating_sub(1), run.start].list()).sorted()
   firsts =
     starts.map(start => Run { start, outcome: :failed }) + [Run { start: end, outcome: :absent }]
-  for i, found in tracks.followers(track, firsts) {
-    later = runs.filter(run => run.start > firsts[i].start)
-    expect (found is none) == (later.first()?.outcome == Outcome.failed)
-    if found is some(follower) { expect tracks.runs(follower) == [firsts[i]] + later }
+  for i, follower in tracks.followers(track, firsts) {
+    var expected = [firsts[i]] + runs.filter(run => run.start > firsts[i].start)
+    expected.dedup_by(run => run.outcome)
+    expect tracks.runs(follower) == expected
   }
 }
 
