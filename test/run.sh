@@ -38,9 +38,10 @@ printf 'test c\n' > other
 expect_exit 3 sh -c '"$PROGRAM" pack other -o history > /dev/full'
 cmp history piped
 
-# But the history is saved if the report's reader stops early. This report can't fit in a pipe.
-seq 10000 | sed 's/^/test t/' > many
-{ "$PROGRAM" pack many -o kept --top 10000 && touch succeeded; } | head -n 1 > out
+# But the history is saved if the report's reader stops early. This report can't fit in a pipe,
+# even though the runtime enlarges one for a long write.
+seq 200000 | sed 's/^/test t/' > many
+{ "$PROGRAM" pack many -o kept --top 200000 && touch succeeded; } | head -n 1 > out
 test -e succeeded
 "$PROGRAM" unpack kept | cmp - many
 
