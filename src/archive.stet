@@ -171,8 +171,10 @@ fn decode_records(take history: History, bytes: [u8], file_size: Size, keep: Kee
       change_count: counts[index],
     })
 
-    // The links that are returned are the forest's, and a forest has no cycle.
+    // The links that are returned are the forest's.
     prove costs.map(cost => cost.method.companion()) == links.companions
+
+    // And a forest has no cycle.
     prove every path: List<Size> {
       if path.size >= 2 and is_path(links.companions, path) { path[path.size - 1] != path[0] }
     } by {
