@@ -1,10 +1,12 @@
 # Notes
 
 ## Open questions
+- Should `pack` refuse to replace a history with one that leaves out some of its builds? Today it never looks at the old file, and exits with 0. So an empty log, as from a pipe whose writer failed, wipes the history, and of two jobs that each add a build at once, only one's is kept. Refusing would need a flag for dropping builds on purpose.
+- Should there be a limit on what a history file may expand to? There's none, since SPEC.md gives none. A file of 1 KB whose builds all have one very long ID takes 4 GB to read.
 - SPEC.md doesn't say what the input looks like. We read a text log of our own, with a line for each new test and a line of letters for each build. A CI system's reports have to be turned into that first.
 - SPEC.md doesn't mention a test that's removed, or left out of one build. We give it a fifth outcome, absent, so that it isn't taken for a skipped one either.
 - SPEC.md doesn't say when a test is steady. We call it steady if its outcome changes at most four times.
-- Rule 6 can't cover a pack's last moment. If it's killed, or the disk fails, just after the new file has taken the old one's place, the whole new history is there.
+- Rule 6 can't cover a pack's last moment. If it's killed, or the disk fails, just after the new file has taken the old one's place, the whole new history is there. The exit code is then not 0, so a job that tries again would add its build twice.
 
 ## Rules that must always hold
 1. Every outcome that I pack comes back, under the same test and the same build.

@@ -16,6 +16,8 @@ An input of `-` is standard input. To add builds to a history, restore its log, 
       echo 'build 43 PT' >> tmp/outcomes.log &&
       tmp/testpack pack tmp/outcomes.log -o tmp/history.tpk
 
+**`pack` replaces the old history with whatever log it's given,** even an empty one. So don't pipe it the output of a command that may fail, and let only one job add builds at a time.
+
 The exit code is 1 for a bad log or a damaged history file, 2 for a wrong command line or input that can't be read, and 3 for output that can't be written. It's 101 for a bug in testpack, as when a new file fails its checks, and then nothing is saved.
 
 ## The log
@@ -77,6 +79,10 @@ A proof is about the calls that return, so none of these says that a good log or
 - That scanning, coding, decoding and writing give the right outcomes, so that the checks above never stop a pack, and that a file saved in version 1 is still restored.
 - That the tuned code writes the same bytes, and reads or refuses the same input, as the plain version in src/plain.
 - That good companions are found and linked, and that a link is turned down as a cycle only if it would make one.
-- That damage makes a file's CRC-32 wrong, that a forged file doesn't crash the program, and that `pack` accepts any log that `unpack` writes.
+- That the bytes which passed the checks are the ones that reach the disk, and that `unpack` passes the whole history to the code that writes the log.
+- That damage makes a file's CRC-32 wrong, and that `pack` accepts any log that `unpack` writes.
+- That a forged file doesn't crash the program. But a tiny one can hold names or IDs that fill the memory.
+- That no command writes to the file that it reads.
+- That the work of restoring a chain of companions grows only with its length.
 - That a failed or killed pack leaves the old history file or the new one, and never a part, and that one which can't print its report leaves the old one.
 - The numbers in the list of costliest tests.
