@@ -112,3 +112,11 @@ test "pack lists the costliest tests, and costs lists them again from the file" 
     expect run_command("costs log") == refused(1, "log: it isn't a history file")
   })
 }
+
+test "the empty log from a command that failed doesn't wipe a history" with scenarios {
+  with_tool(() => {
+    expect run_command("pack log -o history").exit_code == 0
+    expect run_command("pack - -o history", input: "").exit_code == 4
+    expect run_command("unpack history").stdout == small_log
+  })
+}
