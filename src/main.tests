@@ -4,7 +4,7 @@ import server/scenarios {
   CommandResult, check_all_or_nothing, check_concurrent, read_file, read_file_bytes, run_command,
   write_file,
 }
-import ./samples { Step, fingerprint_of, log_of, small_log, to_text }
+import ./samples { Fork, Step, fingerprint_of, first_line_not_in, log_of, small_log, to_text }
 
 const other_log = "test a\nbuild 1 P\n"
 
@@ -118,5 +118,48 @@ test "the empty log from a command that failed doesn't wipe a history" with scen
     expect run_command("pack log -o history").exit_code == 0
     expect run_command("pack - -o history", input: "").exit_code == 4
     expect run_command("unpack history").stdout == small_log
+  })
+}
+
+// Expects a pack over `history` to be refused for this reason, and to change nothing.
+fn expect_to_keep_history(input: Str, reason: Str) {
+  before = read_file_bytes("history")
+  packed = run_command("pack - -o history", input: input)
+  expect packed.exit_code == 4 and packed.stdout == ""
+  expect packed.stderr.contains(reason) and packed.stderr.contains("--replace")
+  expect read_file_bytes("history") == before
+}
+
+test "a history is replaced by just the logs that begin with its lines" (fork: Fork)
+    with scenarios {
+  (earlier, later) = fork.logs()
+  with_tool(() => {
+    expect run_command("pack - -o history", input: earlier).exit_code == 0
+    if first_line_not_in(earlier, later) is some(number) {
+      expect_to_keep_history(later, "line {number} ")
+    } else {
+      expect run_command("pack - -o history", input: later).exit_code == 0
+      expect run_command("unpack history").stdout == later
+    }
+  })
+}
+
+test "a file that unpack refuses is kept, for the same reason" (at: u8, mask: u8, junk: List<u8>)
+    with scenarios {
+  with_tool(() => {
+    expect run_command("pack log -o history").exit_code == 0
+    var file = read_file_bytes("history") else panic("it was just saved")
+    position = Int(at) % file.size
+    match each(0..4) {
+      0 => file[position] ^= max(mask, 1)
+      1 => file.truncate(max(position, 1))
+      2 => file.extend(junk + [mask])
+      else => file = junk + [mask]
+    }
+
+    write_file("history", file)
+    message = run_command("unpack history").stderr
+    reason = message.strip_prefix("testpack: history: ") else panic("it's damaged")
+    expect_to_keep_history(small_log, reason.trim())
   })
 }

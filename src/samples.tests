@@ -79,6 +79,31 @@ pub fn log_of(steps: [Step]) -> Text {
   text
 }
 
+// Two logs that begin alike. In the later one, the test or the build of one step may be renamed.
+pub data Fork { both: List<Step>, earlier: List<Step>, later: List<Step>, renamed: u8? }
+
+pub fn Fork.logs(self) -> (Text, Text) {
+  steps = @both + @later
+  var later = log_of(steps)
+  if @renamed is some(which) and not steps.is_empty() {
+    number = Int(which) % steps.size
+    later = later.replace("test t{number}\n", "test renamed\n")
+      .replace("build {number} ", "build renamed ")
+  }
+
+  (log_of(@both + @earlier), later)
+}
+
+// The number of the first of one log's lines that the other changes or lacks.
+pub fn first_line_not_in(earlier: Str, later: Str) -> Int? {
+  later_lines = later.lines()
+  for index, line in earlier.lines() {
+    if later_lines.get(index) != line { return index + 1 }
+  }
+
+  none
+}
+
 // The runs of a test that's added at build `start`, and then has these outcomes.
 pub fn runs_of(outcomes: [Outcome], start: Int = 0) -> List<Run> {
   var runs = List<Run>()
