@@ -378,6 +378,22 @@ pub inline fn Reader.each_run_before(edit self, limit: Int, f: fn(u32, u8)) {
   (@start, @end, @outcome, @at) = (near.start, near.end, near.outcome, near.at)
 }
 
+// Returns the first build in which a test here and one in the other tracks have different outcomes,
+// or else where the shorter history ends.
+pub fn Tracks.agreement_end(self, subject: Test, others: Tracks, other: Test) -> u32 {
+  require subject.first.start == other.first.start
+
+  var own = @reader(subject), theirs = others.reader(other)
+  end = min(@end, others.end)
+  while own.outcome == theirs.outcome {
+    if own.end != theirs.end or own.end >= end { return min(own.end, theirs.end) }
+    own.advance()
+    theirs.advance()
+  }
+
+  own.start
+}
+
 // For each first run, returns the test that has that until a track next changes to another outcome,
 // and then has the rest of the track. The runs have to be in order of their starts.
 pub fn Tracks.followers(self, track: u32, firsts: [Run]) -> List<Test> {
