@@ -1,7 +1,7 @@
 # Notes
 
 ## Open questions
-- Should `pack` refuse to replace a history with one that leaves out some of its builds? Today it never looks at the old file, and exits with 0. So an empty log, as from a pipe whose writer failed, wipes the history, and of two jobs that each add a build at once, only one's is kept. Refusing would need a flag for dropping builds on purpose.
+None.
 
 ## Rules that must always hold
 1. Every outcome that I pack comes back, under the same test and the same build.
@@ -10,6 +10,8 @@
 4. A test is linked to a companion only if that saves more bytes than the link takes.
 5. A damaged history file is refused, and isn't restored as other outcomes.
 6. A pack that fails or is killed leaves my old history or the whole new one, and never a part.
+7. Unless I give `--replace`, no pack removes or changes a test, build or outcome that my history held.
+8. A pack that's refused leaves my file byte for byte as it was.
 
 ## Other rules
 - A log comes back byte for byte, except that every line then ends in LF, and a byte-order mark, or a space after a build that has no tests, is dropped.

@@ -18,7 +18,7 @@ import ./log_writer
 import ./record { Draft, Method, Record }
 import ./restore { Keep }
 
-const magic = "TPK"
+pub const magic = "TPK"
 const version: u8 = 1
 const header_size = 4
 const checksum_size = 4

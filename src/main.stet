@@ -4,6 +4,7 @@ import cores
 import io
 import system
 import ./archive { Archive }
+import ./continuation
 import ./fingerprint { Excerpt, Fingerprint }
 import ./history { History }
 import ./log
@@ -33,6 +34,7 @@ type Command =
 data Pack {
   out: cli.File,            // the history file to write
   top: Size = default_top,  // how many of the costliest tests to list
+  replace: Bool,            // save over whatever is there, even if builds are lost
 }
 
 data Unpack {
@@ -52,6 +54,7 @@ table FailureKind | exit_code: u8 {
   bad_input       | 1
   cannot_start    | 2
   cannot_write    | 3
+  would_lose      | 4
 }
 
 data Failure { kind: FailureKind, message: Text }
@@ -77,7 +80,34 @@ fn pack(source: cli.FileOrDash, options: Pack) {
     }
   }
 
+  if not options.replace { refuse_to_lose(options.out.path(), packed.history) }
   save_history(options.out.path(), file, report.describe(packed, options.top))
+}
+
+// Fails if the file at this path has anything that the new history doesn't.
+fn refuse_to_lose(path: Path, later: History) {
+  earlier = (read_saved(path) else return) catch e {
+    fail match e {
+      archive.Refusal(refusal) => loss_failure("{path.display()}: {refusal.message}")
+      io.Error(error) => loss_failure("{error}")
+    }
+  }
+
+  if continuation.first_lost_line(earlier, later) is some(number) {
+    fail loss_failure("{path.display()}: the new log changes or lacks line {number} of its log")
+  }
+}
+
+// Returns none if there's nothing to lose: no file, an empty one, or something like /dev/null.
+fn read_saved(path: Path) -> History? {
+  stat = try io.stat(path)
+  if stat.kind != :file or stat.size == 0 { return none }
+
+  // A file that's named by mistake may be a log that's larger than the memory.
+  var input = io.reader(path)
+  _ = input.fill(archive.magic.size)
+  if not input.buffered().starts_with(archive.magic) { fail archive.Refusal.not_a_history }
+  archive.decode(input.read_all()).history
 }
 
 // The report is printed before the old file is replaced, since a pack that fails has to leave that
@@ -202,6 +232,10 @@ fn input_failure(source: cli.FileOrDash, message: Str) -> Failure {
 fn read_failure(error: io.Error) -> Failure { Failure { kind: :cannot_start, message: "{error}" } }
 
 fn write_failure(error: io.Error) -> Failure { Failure { kind: :cannot_write, message: "{error}" } }
+
+fn loss_failure(reason: Str) -> Failure {
+  Failure { kind: :would_lose, message: "{reason}. To save over it anyway, give --replace" }
+}
 
 fn main() -> u8 {
   command = cli.read<Command>("testpack") catch e { return cli.report(e) }

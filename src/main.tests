@@ -1,8 +1,9 @@
 // These tests run the real main on a simulated machine.
 import codec
+import file_details
 import server/scenarios {
-  CommandResult, check_all_or_nothing, check_concurrent, read_file, read_file_bytes, run_command,
-  write_file,
+  CommandResult, check_all_or_nothing, check_concurrent, main_host, read_file, read_file_bytes,
+  run_command, write_file,
 }
 import ./samples { Fork, Step, fingerprint_of, first_line_not_in, log_of, small_log, to_text }
 
@@ -70,6 +71,8 @@ test "a failure has a message and an exit code, and changes no file" with scenar
     expect run_command("unpack log -o other") == refused(1, "log: it isn't a history file")
     expect run_command("pack missing -o other") == refused(2, `"missing": no such file or folder`)
     expect run_command("pack other -o other") == refused(2, "the output would replace the input")
+    expect run_command("pack other -o other --replace")
+      == refused(2, "the output would replace the input")
     expect run_command("unpack other -o other") == refused(2, "the output would replace the input")
     expect run_command("pack log").exit_code == 2
     expect run_command("pack log -o missing/history").exit_code == 3
@@ -88,17 +91,18 @@ test "a forged file is refused if its log would be, as when a build's ID is a sp
 }
 
 test "whatever fails, the history file is the old one or the new one" with scenarios {
+  (old_log, flag) = each(("build 7\n", ""), (other_log, " --replace"))
   with_tool(() => {
-    expect run_command("pack other -o history").exit_code == 0
-    check_all_or_nothing("pack log -o history", reads: ["unpack history"])
+    expect run_command("pack - -o history", input: old_log).exit_code == 0
+    check_all_or_nothing("pack log -o history{flag}", reads: ["unpack history"])
   })
 }
 
 test "two commands at once act as if one ran after the other" with scenarios {
-  second = each("pack other -o history", "unpack history")
+  second = each("pack other -o history --replace", "unpack history")
   with_tool(() => {
     expect run_command("pack - -o history", input: "test first\n").exit_code == 0
-    check_concurrent("pack log -o history", second)
+    check_concurrent("pack log -o history --replace", second)
   })
 }
 
@@ -161,5 +165,67 @@ test "a file that unpack refuses is kept, for the same reason" (at: u8, mask: u8
     message = run_command("unpack history").stderr
     reason = message.strip_prefix("testpack: history: ") else panic("it's damaged")
     expect_to_keep_history(small_log, reason.trim())
+  })
+}
+
+fn pack_quietly(input: Str, flag: Str = "") -> CommandResult {
+  run_command("pack - -o history --top 0 {flag}".trim_end(), input: input)
+}
+
+// The report of a pack whose tests are all steady.
+fn reported(summary: Str, steady_row: Str, other_bytes: Int) -> CommandResult {
+  CommandResult {
+    stdout: """
+      {summary}
+
+      bytes  tests  stored
+      {steady_row}  steady, as runs
+          0      0  coded from their own past
+          0      0  coded with a companion
+         {other_bytes}         names, first outcomes and framing
+
+      """,
+  }
+}
+
+test "a history grows from an empty file, and loses builds only with --replace" with scenarios {
+  two_builds = "test net/dns\nbuild 41 P\ntest ui/menu\nbuild 42 FS\n"
+  three_builds = two_builds + "test db/lock\nbuild 43 PT-\n"
+  with_tool(() => {
+    write_file("history", "")
+    expect pack_quietly(two_builds)
+      == reported("3 outcomes of 2 tests in 2 builds take 43 bytes.", "    3      2", 40)
+    expect pack_quietly("") == refused(
+      4,
+      "history: the new log changes or lacks line 1 of its log. To save over it anyway, give --replace",
+    )
+
+    grown = reported("6 outcomes of 3 tests in 3 builds take 58 bytes.", "    6      3", 52)
+    expect pack_quietly("\u{feff}" + three_builds.replace("\n", "\r\n")) == grown
+    expect pack_quietly(three_builds) == grown
+    expect_to_keep_history(two_builds + "build 44 PP\n", "line 5 ")
+    expect_to_keep_history(three_builds.replace("FS", "F-") + "build 44 PPP\n", "line 4 ")
+    expect run_command("unpack history") == CommandResult { stdout: three_builds }
+    expect pack_quietly("test net/dns\nbuild 41 F\n", "--replace")
+      == reported("1 outcome of 1 test in 1 build take 28 bytes.", "    1      1", 27)
+    expect run_command("unpack history").stdout == "test net/dns\nbuild 41 F\n"
+  })
+}
+
+test "a file that isn't a readable history is replaced only with --replace" with scenarios {
+  (contents, mode, reason) = each(
+    ("build 7\n", 0o644, "it isn't a history file"),
+    ("TPK\u{2} from a later testpack", 0o644, "a version of the format"),
+    ("TPK\u{1}", 0o644, "damaged or cut short"),
+    ("TPK\u{1}", 0o200, "access is denied"),
+  )
+
+  with_tool(() => {
+    write_file("history", contents)
+    main_host().run_function(() => file_details.chmod("history", mode))
+    expect_to_keep_history(small_log, reason)
+    expect pack_quietly(small_log, "--replace").exit_code == 0
+    main_host().run_function(() => file_details.chmod("history", 0o644))
+    expect run_command("unpack history").stdout == small_log
   })
 }

@@ -87,7 +87,8 @@ pub fn Fork.logs(self) -> (Text, Text) {
   var later = log_of(steps)
   if @renamed is some(which) and not steps.is_empty() {
     number = Int(which) % steps.size
-    later = later.replace("test t{number}\n", "test renamed\n")
+    later = later
+      .replace("test t{number}\n", "test renamed\n")
       .replace("build {number} ", "build renamed ")
   }
 

@@ -11,3 +11,8 @@ test "$("$PROGRAM" unpack history | cksum)" = "$(make_log | cksum)"
 
 # Without companions, this would be over 4 MB.
 test "$(wc -c < history)" -lt 1200000
+
+# The history takes one more build.
+{ "$PROGRAM" unpack history && echo "build new $(yes P | head -n 50000 | tr -d '\n')"; } |
+  "$PROGRAM" pack - -o history > report
+grep -q 'in 20,001 builds' report

@@ -4,7 +4,6 @@ set -eu
 
 printf 'test a\nbuild 1 P\ntest b\nbuild 2 FS\n' > log
 "$PROGRAM" pack log -o history > /dev/null
-touch other
 ln -s input link
 failures=0
 
@@ -15,6 +14,7 @@ try() {
   cat "$original" > input
   ln input hard_link
   cp history kept
+  : > other
   code=0
   sh -c "$2" > out 2> err || code=$?
   if [ "$code" != "$expected_code" ] || ! cmp -s input "$original" || ! cmp -s kept history; then
@@ -38,6 +38,7 @@ try_outputs() {
 }
 
 try_outputs pack log '-o FILE' '-o kept >> FILE' '-o kept 1<> FILE'
+try_outputs 'pack --replace' log '-o FILE' '-o kept >> FILE'
 try_outputs unpack history '-o FILE' '>> FILE' '1<> FILE' '-o /dev/stdout >> FILE'
 try_outputs costs history '>> FILE' '1<> FILE'
 

@@ -34,8 +34,10 @@ test ! -s out
 test -s err
 
 # A pack that can't print its report fails, and so has to leave the old history.
-printf 'test c\n' > other
-expect_exit 3 sh -c '"$PROGRAM" pack other -o history > /dev/full'
+{ cat log; echo 'test c'; } > longer
+expect_exit 3 sh -c '"$PROGRAM" pack longer -o history > /dev/full'
+cmp history piped
+expect_exit 3 sh -c '"$PROGRAM" pack /dev/null -o history --replace > /dev/full'
 cmp history piped
 
 # But the history is saved if the report's reader stops early. This report can't fit in a pipe,
@@ -50,12 +52,25 @@ expect_exit 1 "$PROGRAM" unpack short
 grep -q 'damaged or cut short' err
 test ! -s out
 
+# A command that fails in a pipe leaves an empty log, which mustn't replace anything.
+expect_exit 4 sh -c 'false | "$PROGRAM" pack - -o history'
+cmp history piped
+expect_exit 4 sh -c '"$PROGRAM" unpack short | "$PROGRAM" pack - -o short'
+head -c 12 history | cmp - short
+
+# Another kind of file is refused without being read whole. This one takes no space on the disk.
+truncate -s 1T huge
+expect_exit 4 "$PROGRAM" pack log -o huge
+grep -q "isn't a history file.*--replace" err
+rm huge
+
 expect_exit 2 "$PROGRAM" unpack missing
 expect_exit 0 "$PROGRAM" --help
 grep -q usage out
 
 # A large file is read by several cores at once, and has to give what a pipe does.
 python3 "$(dirname "$0")/make_ci_log.py" 3000 6000 --partial 0.02 --growth scattered > log
+rm history piped
 cat log | "$PROGRAM" pack - -o piped > out
 expect_exit 0 "$PROGRAM" pack log -o history
 cmp history piped
