@@ -229,3 +229,12 @@ test "a file that isn't a readable history is replaced only with --replace" with
     expect run_command("unpack history").stdout == small_log
   })
 }
+
+test "of two jobs that add a build at once, one is refused" with scenarios {
+  with_tool(() => {
+    expect run_command("pack other -o history").exit_code == 0
+    write_file("first", other_log + "build 2 P\n")
+    write_file("second", other_log + "build 3 F\n")
+    check_concurrent("pack first -o history", "pack second -o history")
+  })
+}
