@@ -1,6 +1,7 @@
 // These tests run the real main on a simulated machine.
 import codec
 import file_details
+import tasks
 import server/scenarios {
   CommandResult, check_all_or_nothing, check_concurrent, main_host, read_file, read_file_bytes,
   run_command, write_file,
@@ -237,4 +238,49 @@ test "of two jobs that add a build at once, one is refused" with scenarios {
     write_file("second", other_log + "build 3 F\n")
     check_concurrent("pack first -o history", "pack second -o history")
   })
+}
+
+// A pack of one test's outcomes, which may name the history by a link to it.
+data Job { outcomes: Outcomes, replaces: Bool, uses_link: Bool }
+type Outcomes = List<Bool> where it.size <= 2
+
+fn Job.log(self) -> Text {
+  "test a\n" + @outcomes.map(passed => "build 1 {if passed { "P" } else { "F" }}\n").join("")
+}
+
+// Whether running the jobs one at a time, in this order, gives these exit codes and this log.
+fn explains(order: [Int], jobs: [Job], start: Str, codes: [Int], end: Str) -> Bool {
+  var saved = "{start}"
+  for index in order {
+    job = jobs[index]
+    is_saved = job.replaces or job.log().starts_with(saved)
+    if codes[index] != if is_saved { 0 } else { 4 } { return false }
+    if is_saved { saved = job.log() }
+  }
+
+  saved == end
+}
+
+fn expect_to_take_turns(jobs: [Job], start: Text?) {
+  with_tool(() => {
+    main_host().run_function(() => file_details.make_symlink("history", "link"))
+    if start is some(text) {
+      write_file("history", "")
+      if not text.is_empty() { expect pack_quietly(text).exit_code == 0 }
+    }
+
+    results = simulate(only: [], () => tasks.map(jobs, job => {
+      out = if job.uses_link { "link" } else { "history" }
+      run_command("pack - -o {out}{if job.replaces { " --replace" } else { "" }}", input: job.log())
+    }))
+
+    for packed in results { expect packed.stdout.is_empty() == (packed.exit_code != 0) }
+    (codes, end) = (results.map(packed => packed.exit_code), run_command("unpack history").stdout)
+    orders = [[0, 1, 2], [0, 2, 1], [1, 0, 2], [1, 2, 0], [2, 0, 1], [2, 1, 0]]
+    expect orders.any(order => explains(order, jobs, start else "", codes, end))
+  })
+}
+
+test "any three packs at once act as if they took turns" (a: Job, b: Job, c: Job) with scenarios {
+  expect_to_take_turns([a, b, c], each(none, some(""), some("test a\n")))
 }
