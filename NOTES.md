@@ -12,6 +12,7 @@ None.
 6. A pack that fails or is killed leaves my old history or the whole new one, and never a part.
 7. Unless I give `--replace`, no pack removes or changes a test, build or outcome that my history held.
 8. A pack that's refused leaves my file byte for byte as it was.
+9. When a pack exits with 0, all of its log is in the history, whatever other packs without `--replace` were running.
 
 ## Other rules
 - A log comes back byte for byte, except that every line then ends in LF, and a byte-order mark, or a space after a build that has no tests, is dropped.
@@ -24,5 +25,8 @@ None.
 - A test's cost is the bytes of its record, including its link but not its name or first outcome. Ten tests are listed unless `--top` says otherwise, and ties are in the order that the tests were added.
 - The report's count of outcomes includes absent ones, and leaves out the builds before a test was added.
 - `pack` prints its report before it replaces the old file, so only the exit code says that the history was saved. It fails if the report can't be written, but not if the reader just stops early, as `head` does.
+- A pack waits, with no time limit, while another is checking and saving the same history, or printing its report. That goes for `--replace` too.
+- A history that may not be written is refused with 4 if the log doesn't carry on from it, and otherwise with 3.
+- A killed pack can leave a hidden file beside the history, which the next pack removes.
 - `pack` writes its history to a file and never to a pipe.
 - No command writes to the file that it reads, even through a link or a redirected standard input or output. It exits with 2 instead.

@@ -18,6 +18,8 @@ An input of `-` is standard input. To add builds to a history, restore its log, 
 
 **`pack` replaces a history only with a log that carries on from it.** The history's lines, as `unpack` prints them, have to be the log's first lines, apart from their endings. So packing the same log again is safe. Any other log is refused, with the number of the first line that it changes or lacks. `pack` also refuses to replace any other file that isn't empty, such as a damaged history or one that it can't read. To drop or correct builds on purpose, give `--replace`, which saves over whatever is there.
 
+Packs of one history on one machine take turns. So of two jobs that each add a build, the later one is refused, and can start again from `unpack`.
+
 The exit code is 1 for a bad log or a damaged history file, 2 for a wrong command line or input that can't be read, 3 for output that can't be written, and 4 for a pack that's refused because it would lose what's in the file. That prints no report, and leaves the file as it was. The code is 101 for a bug in testpack, as when a new file fails its checks, and then nothing is saved.
 
 ## The log

@@ -12,6 +12,7 @@ import ./log_writer
 import ./report
 import ./restore { Keep }
 import ./segment { Scanner, Segment }
+import ./turns
 
 const default_top = 10
 
@@ -80,8 +81,25 @@ fn pack(source: cli.FileOrDash, options: Pack) {
     }
   }
 
-  if not options.replace { refuse_to_lose(options.out.path(), packed.history) }
-  save_history(options.out.path(), file, report.describe(packed, options.top))
+  save_history(options, file, packed)
+}
+
+// The report is printed before the old file is replaced, since a pack that fails has to leave that
+// as it was. But a reader that has seen enough, as `head` has, is no reason to lose the new one.
+fn save_history(options: Pack, file: [u8], packed: Archive) {
+  (path, summary) = (options.out.path(), report.describe(packed, options.top))
+
+  // This refuses /dev/stdout, where the report would be mixed into the file.
+  turns.save_with(path, add => {
+    if not options.replace { refuse_to_lose(path, packed.history) }
+    add(file)
+    io.write_stdout(summary) catch io.Error { reason: :closed, .. } {}
+  }) catch io.Error(e) {
+    // A file that may not be written gives no turn, but it's still refused as any other would be.
+    is_protected = e.reason is :denied | :read_only
+    if is_protected and not options.replace { refuse_to_lose(path, packed.history) }
+    fail write_failure(e)
+  }
 }
 
 // Fails if the file at this path has anything that the new history doesn't.
@@ -108,18 +126,6 @@ fn read_saved(path: Path) -> History? {
   _ = input.fill(archive.magic.size)
   if not input.buffered().starts_with(archive.magic) { fail archive.Refusal.not_a_history }
   archive.decode(input.read_all()).history
-}
-
-// The report is printed before the old file is replaced, since a pack that fails has to leave that
-// as it was. But a reader that has seen enough, as `head` has, is no reason to lose the new one.
-fn save_history(path: Path, file: [u8], summary: Str) {
-  // Unlike `save`, this refuses /dev/stdout, where the report would be mixed into the file.
-  io.save_with(path, add => {
-    add(file)
-    io.write_stdout(summary) catch io.Error { reason: :closed, .. } {}
-  }) catch e {
-    fail write_failure(e)
-  }
 }
 
 fn unpack(source: cli.FileOrDash, options: Unpack) {

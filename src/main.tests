@@ -284,3 +284,27 @@ fn expect_to_take_turns(jobs: [Job], start: Text?) {
 test "any three packs at once act as if they took turns" (a: Job, b: Job, c: Job) with scenarios {
   expect_to_take_turns([a, b, c], each(none, some(""), some("test a\n")))
 }
+
+test "a pack that's killed holds up no other, and costs none its build" with scenarios {
+  logs: List<Text> = [other_log + "build 2 P\n", other_log + "build 3 F\n"]
+  with_tool(() => {
+    expect pack_quietly(other_log).exit_code == 0
+    codes = simulate(only: [:crash], () => tasks.map(logs, text => pack_quietly(text).exit_code))
+    saved = run_command("unpack history").stdout
+    expect saved == other_log or logs.has(saved)
+    for index, code in codes { expect code != 0 or saved == logs[index] }
+    expect pack_quietly(saved + "build 4 T\n").exit_code == 0
+  })
+}
+
+test "a history that may not be written is refused with 4 if it would lose a line" with scenarios {
+  with_tool(() => {
+    expect pack_quietly(other_log).exit_code == 0
+    main_host().run_function(() => file_details.chmod("history", 0o444))
+    expect pack_quietly(other_log) == refused(3, `"history": access is denied`)
+    expect pack_quietly("", "--replace") == refused(3, `"history": access is denied`)
+    expect_to_keep_history("test a\n", "line 2 ")
+    main_host().run_function(() => file_details.chmod("history", 0))
+    expect_to_keep_history(other_log, "access is denied")
+  })
+}
