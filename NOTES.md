@@ -29,4 +29,4 @@ None.
 - A history that may not be written is refused with 4 if the log doesn't carry on from it, and otherwise with 3.
 - A killed pack can leave a hidden file beside the history, which the next pack removes.
 - `pack` writes its history to a file and never to a pipe.
-- No command writes to the file that it reads, even through a link or a redirected standard input or output. It exits with 2 instead.
+- No command writes to the file that it reads, even through a link or a redirected standard input or output. It exits with 2 instead. That includes printing a report into the history that a pack carries on from.

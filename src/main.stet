@@ -71,8 +71,8 @@ fn pack(source: cli.FileOrDash, options: Pack) {
     }
   }
 
-  refuse_to_overwrite(source, options.out.path())
-  refuse_to_overwrite(source, none)
+  refuse_to_overwrite(source.path(), options.out.path())
+  refuse_to_overwrite(source.path(), none)
   (history, original) = read_log(source)
   (file, packed) = archive.encode_checked(history, original) catch mismatch {
     match mismatch {
@@ -114,6 +114,9 @@ fn refuse_to_lose(path: Path, later: History) {
   if continuation.first_lost_line(earlier, later) is some(number) {
     fail loss_failure("{path.display()}: the new log changes or lacks line {number} of its log")
   }
+
+  // The report would damage the old history, which a pack that then failed would leave behind.
+  refuse_to_overwrite(path, none)
 }
 
 // Returns none if there's nothing to lose: no file, an empty one, or something like /dev/null.
@@ -129,7 +132,7 @@ fn read_saved(path: Path) -> History? {
 }
 
 fn unpack(source: cli.FileOrDash, options: Unpack) {
-  refuse_to_overwrite(source, options.out?.path())
+  refuse_to_overwrite(source.path(), options.out?.path())
   history = read_archive(source, :runs).history
   io.save_or_print(options.out?.path(), add => log_writer.write(history, add)) catch e {
     fail write_failure(e)
@@ -137,15 +140,15 @@ fn unpack(source: cli.FileOrDash, options: Unpack) {
 }
 
 fn list_costs(source: cli.FileOrDash, options: Costs) {
-  refuse_to_overwrite(source, none)
+  refuse_to_overwrite(source.path(), none)
   summary = report.describe(read_archive(source, :only_counts), options.top)
   io.with_stdout(add => add(summary)) catch e { fail write_failure(e) }
 }
 
-// `out` is none for standard output. Either standard stream may have been redirected to a file. But
-// a terminal or a socket can be both the input and the output, and loses nothing by it.
-fn refuse_to_overwrite(source: cli.FileOrDash, out: Path?) {
-  input: Path = source.path() else "/dev/stdin"
+// A path is none for a standard stream, which may have been redirected to a file. But a terminal or
+// a socket can be both the input and the output, and loses nothing by it.
+fn refuse_to_overwrite(source: Path?, out: Path?) {
+  input: Path = source else "/dev/stdin"
   output: Path = out else "/dev/stdout"
   is_same = (io.is_same_file(input, output) and io.stat(input)?.kind == :file) catch e {
     fail read_failure(e)

@@ -47,6 +47,12 @@ try_outputs costs history '>> FILE' '1<> FILE'
 original=headed
 try 2 '{ read -r _; "$PROGRAM" pack - -o input; } < input'
 
+# The history that a pack carries on from is an input too.
+original=history
+for output in '>> input' '1<> input' '>> hard_link'; do
+  try 2 "\"\$PROGRAM\" pack log -o link $output"
+done
+
 # Here the shell empties the log, which mustn't cost the history too.
 original=/dev/null
 try 2 '"$PROGRAM" pack input -o kept > input'
