@@ -384,6 +384,10 @@ pub fn Tracks.agreement_end(self, subject: Test, others: Tracks, other: Test) ->
   require subject.first.start == other.first.start
 
   var own = @reader(subject), theirs = others.reader(other)
+  if subject.first == other.first and own.end == theirs.end {
+    skip_to_last(edit own, edit theirs, @end)
+  }
+
   end = min(@end, others.end)
   while own.outcome == theirs.outcome {
     if own.end != theirs.end or own.end >= end { return min(own.end, theirs.end) }
@@ -392,6 +396,18 @@ pub fn Tracks.agreement_end(self, subject: Test, others: Tracks, other: Test) ->
   }
 
   own.start
+}
+
+// Both readers are at the same run. Usually they share all of `own`'s runs but the last, which ends
+// at `end`. The bytes show that at once, and both are then moved past those runs.
+fn skip_to_last(edit own: Reader, edit theirs: Reader, end: u32) {
+  if own.bytes.is_empty() { return }
+  (last, shared) = split_last(own.bytes, end)
+  rest = theirs.bytes.strip_prefix(shared) else return
+  if rest.is_empty() or rest[0] >= more { return }
+  (own.end, own.at, theirs.end, theirs.at) = (last.start, shared.size, last.start, shared.size)
+  own.advance()
+  theirs.advance()
 }
 
 // For each first run, returns the test that has that until a track next changes to another outcome,
