@@ -64,6 +64,7 @@ A proof is about the calls that return, so none of these says that a good log or
 
 **Proved**
 - **A link saves more than it costs.** In the file that `pack` saves, a test that has a companion takes fewer bytes, with its link included, than it would alone. "Alone" is the record that the same coder writes with no companion, which has no link. The file holds just the records that were chosen.
+- **A pack loses nothing that it found.** Without `--replace`, the old file is replaced only after it's been looked at, and if a history was read from it, the new file has all of that history's build IDs, names and outcomes, in the same places. Reading the old file, and that no other pack changes it meanwhile, are only tested.
 - **Links have no cycle.** A history file is refused if its links have one, or if its CRC-32 is wrong. `pack` reads its own file in that way before it saves it.
 - **Every history is valid,** whether it came from a log or from a file, even a forged one. No two tests have one name, and the tests are in the order that they were added. Each has a first run, and its runs are in order, within the builds, and last until the final one. Some of this holds because it's checked as a history is built: a file that breaks it is refused, and a bug that would break it stops the program.
 - **A test that didn't exist yet is apart from a skipped one.** In any history, a test has no outcome before its first build, and has one in every build from then on.
@@ -85,6 +86,9 @@ A proof is about the calls that return, so none of these says that a good log or
 - That damage makes a file's CRC-32 wrong, and that `pack` accepts any log that `unpack` writes.
 - That a forged file doesn't crash the program. But a tiny one can hold names or IDs that fill the memory.
 - That no command writes to the file that it reads.
+- That a log which carries on from the history is accepted, and that any other is refused with the right line's number.
+- That a file which isn't a readable history is refused, and that a refused pack prints no report and leaves the file as it was.
+- That packs at the same moment act as if they took turns, and that a killed one holds up no other.
 - That the work of restoring a chain of companions grows only with its length.
 - That a failed or killed pack leaves the old history file or the new one, and never a part, and that one which can't print its report leaves the old one.
 - The numbers in the list of costliest tests.

@@ -2,7 +2,7 @@
 import cli
 import cores
 import io
-import system
+import system { Disk }
 import ./archive { Archive }
 import ./continuation
 import ./fingerprint { Excerpt, Fingerprint }
@@ -63,10 +63,13 @@ data Failure { kind: FailureKind, message: Text }
 fn pack(source: cli.FileOrDash, options: Pack) {
   // All that it saves is a file that has passed the checks, against the log that it read.
   claim never uses files except [files.read, save_history]
-  claim before save_history(_, file, _) {
+  claim before save_history(_, file, restored) {
     any read_log(from) returned (history, original) {
-      from == source and any archive.encode_checked(packed, expected) returned (checked, _) {
-        identical(packed, history) and expected == original and file == checked
+      from == source and any archive.encode_checked(packed, expected) returned (checked, decoded) {
+        identical(packed, history)
+          and expected == original
+          and file == checked
+          and identical(restored, decoded)
       }
     }
   }
@@ -87,6 +90,13 @@ fn pack(source: cli.FileOrDash, options: Pack) {
 // The report is printed before the old file is replaced, since a pack that fails has to leave that
 // as it was. But a reader that has seen enough, as `head` has, is no reason to lose the new one.
 fn save_history(options: Pack, file: [u8], packed: Archive) {
+  // Without --replace, the old file is replaced only after it's been compared with the new one.
+  claim before Disk.publish(_, _, _) {
+    options.replace or any refuse_to_lose(checked, later) returned _ {
+      checked.bytes == options.out.path().bytes and identical(later, packed.history)
+    }
+  }
+
   (path, summary) = (options.out.path(), report.describe(packed, options.top))
 
   // This refuses /dev/stdout, where the report would be mixed into the file.
@@ -104,6 +114,13 @@ fn save_history(options: Pack, file: [u8], packed: Archive) {
 
 // Fails if the file at this path has anything that the new history doesn't.
 fn refuse_to_lose(path: Path, later: History) {
+  claim if succeeds {
+    any read_saved(from) returned found {
+      from.bytes == path.bytes
+        and if found is some(earlier) { continuation.keeps_all_of(earlier, later) }
+    }
+  }
+
   earlier = (read_saved(path) else return) catch e {
     fail match e {
       archive.Refusal(refusal) => loss_failure("{path.display()}: {refusal.message}")

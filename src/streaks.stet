@@ -71,3 +71,17 @@ pub proof fn covers(streaks: [Streak], offset: Int) {
 
   if offset >= streaks[0].length { covers(streaks[1..], offset - streaks[0].length) }
 }
+
+// Two tests that begin with the same runs have the same outcomes, until the shorter of their next
+// runs ends if that has the same outcome too.
+pub proof fn agree_for(a: [Streak], b: [Streak], count: Int, offset: Int) {
+  require 0 <= count < min(a.size, b.size), a[..count] == b[..count]
+  require every streak in a[..count] { streak.length >= 0 }
+  require offset
+    < total_length(a[..count])
+      + if a[count].outcome == b[count].outcome { min(a[count].length, b[count].length) } else { 0 }
+
+  claim outcome_in(a, offset) == outcome_in(b, offset)
+
+  if count > 0 { agree_for(a[1..], b[1..], count - 1, offset - a[0].length) }
+}

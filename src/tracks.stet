@@ -9,7 +9,8 @@
 import xxh
 import ./history { Outcome, Run }
 import ./streaks {
-  Streak, are_runs, begins_a_run, high_bytes, high_part, streaks_in, streaks_join, total_length,
+  Streak, agree_for, are_runs, begins_a_run, high_bytes, high_part, outcome_in, streaks_in,
+  streaks_join, total_length,
 }
 
 const more: u8 = 0x80
@@ -282,6 +283,7 @@ pub inline fn first_length(word: u64) -> (u64, u64) {
 // Returns the last run, which ends at `end`, and the bytes before it.
 fn split_last(bytes: [u8], end: u32) -> (Run, [u8]) {
   claim result.1.is_prefix_of(bytes)
+  claim result.1.size < bytes.size and begins_a_run(bytes[result.1.size..])
   claim streaks_in(bytes)
     == streaks_in(result.1) + [Streak { outcome: result.0.outcome, length: end - result.0.start }]
 
@@ -382,29 +384,130 @@ pub inline fn Reader.each_run_before(edit self, limit: Int, f: fn(u32, u8)) {
 // or else where the shorter history ends.
 pub fn Tracks.agreement_end(self, subject: Test, others: Tracks, other: Test) -> u32 {
   require subject.first.start == other.first.start
+  proved require @holds(subject) and others.holds(other)
+  claim every offset: Int {
+    if offset < result - subject.first.start {
+      outcome_in(@streaks(subject), offset) == outcome_in(others.streaks(other), offset)
+    }
+  }
 
+  spec start = subject.first.start
+  spec a = @streaks(subject)
+  spec b = others.streaks(other)
+  prove start + total_length(a) == @end and start + total_length(b) == others.end
   var own = @reader(subject), theirs = others.reader(other)
   if subject.first == other.first and own.end == theirs.end {
+    spec was = (own, theirs)
     skip_to_last(edit own, edit theirs, @end)
+    prove if have_skipped(was.0, was.1, own, theirs) { are_level(own, theirs, a, b, start) } by {
+      level_with_first(own, theirs, a, b, start)
+    }
   }
 
-  end = min(@end, others.end)
-  while own.outcome == theirs.outcome {
-    if own.end != theirs.end or own.end >= end { return min(own.end, theirs.end) }
+  while own.outcome == theirs.outcome
+      and own.end == theirs.end
+      and own.end < min(@end, others.end) {
+    invariant are_level(own, theirs, a, b, start)
+
+    spec was = (own, theirs)
+    proof has_next(own, a, start)
+    proof has_next(theirs, b, start)
     own.advance()
     theirs.advance()
+    proof stay_level(was.0, was.1, own, theirs, a, b, start)
   }
 
-  own.start
+  found = if own.outcome == theirs.outcome { min(own.end, theirs.end) } else { own.start }
+  prove every offset: Int {
+    if offset < found - start { outcome_in(a, offset) == outcome_in(b, offset) }
+  } by {
+    if offset < found - start { agree_for(a, b, own.position(a), offset) }
+  }
+
+  found
+}
+
+// How many of a test's runs come before the reader's.
+spec fn Reader.position(self, all: [Streak]) -> Int { all.size - 1 - streaks_in(@unread()).size }
+
+// The reader is at one of these runs, the first of which begins at the build `start`.
+spec fn Reader.is_within(self, all: [Streak], start: Int) -> Bool {
+  count = @position(all)
+  count >= 0
+    and begins_a_run(@unread())
+    and @start == start + total_length(all[..count])
+    and all[count] == Streak { outcome: @outcome, length: @end - @start }
+    and all[count + 1..] == streaks_in(@unread())
+}
+
+// The readers of two tests have passed the same runs.
+spec fn are_level(own: Reader, theirs: Reader, a: [Streak], b: [Streak], start: Int) -> Bool {
+  own.is_within(a, start)
+    and theirs.is_within(b, start)
+    and a[..own.position(a)] == b[..theirs.position(b)]
+}
+
+proof fn has_next(reader: Reader, all: [Streak], start: Int) {
+  require reader.is_within(all, start), reader.end < start + total_length(all)
+
+  claim not reader.unread().is_empty()
+}
+
+spec fn Reader.is_just_after(self, was: Reader) -> Bool {
+  @start == was.end
+    and begins_a_run(@unread())
+    and streaks_in(was.unread())
+      == [Streak { outcome: @outcome, length: @end - @start }] + streaks_in(@unread())
+}
+
+proof fn stay_level(
+  own_was: Reader,
+  theirs_was: Reader,
+  own: Reader,
+  theirs: Reader,
+  a: [Streak],
+  b: [Streak],
+  start: Int,
+) {
+  require are_level(own_was, theirs_was, a, b, start)
+  require own_was.outcome == theirs_was.outcome, own_was.end == theirs_was.end
+  require own.is_just_after(own_was), theirs.is_just_after(theirs_was)
+
+  claim are_level(own, theirs, a, b, start)
+
+  count = own_was.position(a)
+  prove theirs_was.position(b) == count
+    and own.position(a) == count + 1
+    and theirs.position(b) == count + 1
+  prove a[..count + 1] == a[..count] + [a[count]] and b[..count + 1] == b[..count] + [b[count]]
+  prove own.is_within(a, start)
+  prove theirs.is_within(b, start)
+}
+
+proof fn level_with_first(own: Reader, theirs: Reader, a: [Streak], b: [Streak], start: Int) {
+  require not a.is_empty(), not b.is_empty(), a[0] == b[0]
+  require are_level(own, theirs, a[1..], b[1..], start + a[0].length)
+
+  claim are_level(own, theirs, a, b, start)
+}
+
+spec fn have_skipped(own_was: Reader, theirs_was: Reader, own: Reader, theirs: Reader) -> Bool {
+  are_level(own, theirs, streaks_in(own_was.bytes), streaks_in(theirs_was.bytes), own_was.end)
 }
 
 // Both readers are at the same run. Usually they share all of `own`'s runs but the last, which ends
 // at `end`. The bytes show that at once, and both are then moved past those runs.
 fn skip_to_last(edit own: Reader, edit theirs: Reader, end: u32) {
+  proved require own.at == 0 and theirs.at == 0 and own.end == theirs.end
+  proved require begins_a_run(own.bytes) and own.end + total_length(streaks_in(own.bytes)) == end
+  claim (own == old own and theirs == old theirs) or have_skipped(old own, old theirs, own, theirs)
+
   if own.bytes.is_empty() { return }
   (last, shared) = split_last(own.bytes, end)
   rest = theirs.bytes.strip_prefix(shared) else return
   if rest.is_empty() or rest[0] >= more { return }
+  proof streaks_join(shared, rest)
+  proof streaks_join(shared, own.bytes[shared.size..])
   (own.end, own.at, theirs.end, theirs.at) = (last.start, shared.size, last.start, shared.size)
   own.advance()
   theirs.advance()
