@@ -410,6 +410,8 @@ pub fn Tracks.agreement_end(self, subject: Test, others: Tracks, other: Test) ->
     invariant are_level(own, theirs, a, b, start)
 
     spec was = (own, theirs)
+
+    // Neither history has ended, so each test has another run.
     proof has_next(own, a, start)
     proof has_next(theirs, b, start)
     own.advance()
@@ -460,6 +462,7 @@ spec fn Reader.is_just_after(self, was: Reader) -> Bool {
       == [Streak { outcome: @outcome, length: @end - @start }] + streaks_in(@unread())
 }
 
+// Readers stay level if each passes the same run.
 proof fn stay_level(
   own_was: Reader,
   theirs_was: Reader,
@@ -474,16 +477,9 @@ proof fn stay_level(
   require own.is_just_after(own_was), theirs.is_just_after(theirs_was)
 
   claim are_level(own, theirs, a, b, start)
-
-  count = own_was.position(a)
-  prove theirs_was.position(b) == count
-    and own.position(a) == count + 1
-    and theirs.position(b) == count + 1
-  prove a[..count + 1] == a[..count] + [a[count]] and b[..count + 1] == b[..count] + [b[count]]
-  prove own.is_within(a, start)
-  prove theirs.is_within(b, start)
 }
 
+// A track doesn't hold a test's first run, so this adds that.
 proof fn level_with_first(own: Reader, theirs: Reader, a: [Streak], b: [Streak], start: Int) {
   require not a.is_empty(), not b.is_empty(), a[0] == b[0]
   require are_level(own, theirs, a[1..], b[1..], start + a[0].length)
