@@ -53,7 +53,7 @@ These times are on four cores with AVX-512, with the log in the page cache, and 
 | `unpack` to /dev/null | 0.9 s, 60 MB | 1.2 s, 60 MB | 6.6 s, 135 MB |
 | `costs` | 0.6 s, 45 MB | 0.8 s, 45 MB | 4.8 s, 100 MB |
 
-`unpack -o` also waits for the disk, which took about 3 s more for the full log. Without AVX-512, the computing takes about a third longer. A log from a pipe is read on one core, so the full one then takes 4.8 s to pack.
+`pack` over a history also reads that, which adds about what `costs` takes. `unpack -o` also waits for the disk, which took about 3 s more for the full log. Without AVX-512, the computing takes about a third longer. A log from a pipe is read on one core, so the full one then takes 4.8 s to pack.
 
 Memory grows with how often outcomes change, and the search for companions with the square of the number of unstable tests. In both, tests with the same outcomes count as one. A billion passes and failures at random take about 70 s and 1.7 GB to pack.
 

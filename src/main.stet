@@ -91,6 +91,7 @@ fn pack(source: cli.FileOrDash, options: Pack) {
 // as it was. But a reader that has seen enough, as `head` has, is no reason to lose the new one.
 fn save_history(options: Pack, file: [u8], packed: Archive) {
   // Without --replace, the old file is replaced only after it's been compared with the new one.
+  claim never uses files except [files.read, turns.save_with]
   claim before Disk.publish(_, _, _) {
     options.replace or any refuse_to_lose(checked, later) returned _ {
       checked.bytes == options.out.path().bytes and identical(later, packed.history)
