@@ -1,0 +1,105 @@
+// Returns a line for each test, with its letter and its name.
+fn read(reports: [Str]) -> List<Text> {
+  var results = Results.new()
+  for report in reports { results.add_report(report) }
+  results.outcomes.map((name, outcome) => "{Char(outcome.letter)} {name}")
+}
+
+fn in_suite(content: Str) -> List<Text> { read(["<testsuite>{content}</testsuite>"]) }
+
+test "a name has its suites, its class and its own name, but not the root's of testsuites" {
+  report = """
+    <testsuites name="all"><testsuite name="a"><testsuite name="b">
+      <testcase name="d" classname="c"/><testcase name="e"/>
+    </testsuite><testcase name="f"/></testsuite><testcase name="g"/></testsuites>
+    """
+
+  expect read([report]) == ["P a::b::c::d", "P a::b::e", "P a::f", "P g"]
+}
+
+test "a part is left out if it's missing, empty or the same as the last one kept" {
+  (gap, class) = (each("", " name=''", " name='a'"), each("", " classname=''", " classname='a'"))
+  expect in_suite("""
+    <testsuite name="a"><testsuite{gap}><testcase{class} name="a"/></testsuite>
+    <testcase classname="b" name="a"/><testcase classname="c" name="c"/></testsuite>
+    """)
+    == ["P a", "P a::b::a", "P a::c"]
+}
+
+test "each control character in a name becomes a space, and nothing is trimmed" {
+  expect in_suite("<testcase classname='\u{0}a&#13;&#10;' name='\u{1b}b&#31;\u{7f}é'/>")
+    == ["P  a  :: b \u{7f}é"]
+  expect in_suite("<testcase classname='a b' name='a&#9;b'/><testcase name='&#0;'/>")
+    == ["P a b", "P  "]
+}
+
+test "a testcase's own children give its outcome" {
+  (children, letter) = each(
+    ("<failure message='timeout'>timeout</failure>", "F"),
+    ("<error type='time out'/>", "F"),
+    ("<failure type='SocketTIMEOUT'/>", "T"),
+    ("<error type='TestTimed&#79;utException'/>", "T"),
+    ("<skipped type='timeout'/>", "S"),
+    ("<failure/><skipped/>", "F"),
+    ("<skipped/><error/><failure type='timeout'/><error/>", "T"),
+    ("<flakyFailure type='timeout'/><system-out><failure/><skipped/></system-out>", "P"),
+  )
+
+  expect in_suite("<error/><testcase name='a'>{children}</testcase><failure/>") == ["{letter} a"]
+}
+
+test "a testcase is a result wherever it is" {
+  expect in_suite("""
+    <group name="no"><testcase name="a"><testcase name="b"><error/></testcase></testcase></group>
+    """)
+    == ["P a", "F b"]
+}
+
+table Attempt | letter: Str | child: Str {
+  timed_out   | "T"         | "<error type='timeout'/>"
+  failed      | "F"         | "<failure/>"
+  passed      | "P"         | ""
+  skipped     | "S"         | "<skipped/>"
+}
+
+type Subject = c | b | a
+
+test "a test keeps the place of its first result, and gets the first of T, F, P and S" (
+  reports: List<List<(Subject, Attempt)>>,
+) {
+  texts = reports.map(cases => {
+    tags = cases.map(((subject, attempt)) => {
+      "<testcase name='{subject.name}'>{attempt.child}</testcase>"
+    })
+
+    "<testsuite>{tags.join("")}</testsuite>"
+  })
+
+  all = reports.flat_map(cases => cases)
+  var expected = List<Text>()
+  for (subject, _) in all {
+    first = Attempt.all.first_where(attempt => all.has((subject, attempt))) else panic("it has one")
+    expected.push_unique("{first.letter} {subject.name}")
+  }
+
+  expect read(texts.map(text => text[..])) == expected
+}
+
+test "a bad report is refused, with the reason" {
+  expect read(["<testcase name='a'/>"]) fails BadReport {
+    message: "its root is testcase, and not testsuites or testsuite",
+  }
+
+  expect in_suite("<testcase classname='a'{each("", " name=''")}/>") fails BadReport {
+    message: "a testcase has no name",
+  }
+
+  expect read(["<testsuite>\n<testcase name='a'/>"]) fails BadReport {
+    message: "line 2: it's cut short",
+  }
+
+  var results = Results.new()
+  expect results.add_report(concat(["<testsuite>", [0xe9], "</testsuite>"])) fails BadReport {
+    message: "it isn't UTF-8",
+  }
+}
