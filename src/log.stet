@@ -4,7 +4,7 @@
 //   build ID OUTCOMES   has one letter for each test that has been added so far, in that order
 import parallel
 import ./history { BuildId, History, Name, Run, max_builds }
-import ./segment { Line, Segment }
+import ./segment { Line, Scanner, Segment }
 import ./tracks { Recorder, Test }
 
 pub type Problem =
@@ -146,6 +146,18 @@ pub fn Joiner.finish(take self) -> History {
 
   history.finish()
   history
+}
+
+// Returns the history of `earlier`'s log with these lines after it. They come without endings.
+pub fn append(earlier: History, lines: [Text]) -> History {
+  var scanner = Scanner.new(), joiner = Joiner.new()
+  for line in lines {
+    if not scanner.is_stopped { scanner.add_line(line) }
+  }
+
+  joiner.add(Segment.of(earlier))
+  joiner.add(scanner.finish())
+  joiner.finish()
 }
 
 fn Part.runs_of(self, index: Size) -> Test {

@@ -74,3 +74,29 @@ test "a damaged log is refused as the plain version refuses it" (
 
   expect plain_of(parse(text, Int(segment_lines) + 1)) == expected
 }
+
+fn expect_to_append(text: Str, kept: Size) {
+  lines = text.lines().map(line => "{line}")
+  earlier = parse(lines[..kept].join("\n"))
+  expect plain_of(append(earlier, lines[kept..])) == plain_log.parse(text)
+}
+
+test "a history takes the rest of its log, wherever that was cut" (steps: List<Step>) {
+  for text in [small_log, log_of(steps)] {
+    for kept in 0..=text.lines().size { expect_to_append(text, kept) }
+  }
+}
+
+test "tests that share their runs can go separate ways in the lines that are appended" (seed: u32) {
+  text = project_log(seed, 64, 40)
+  expect_to_append(text, text.lines().size - each(1, 2, 20))
+}
+
+test "a bad line that's appended is refused, with its number in the whole log" {
+  earlier = parse("test a\nbuild 1 P\n")
+  expect append(earlier, ["test a"]) fails BadLine { number: 3, problem: :repeated_test }
+  expect append(earlier, ["test b", "build 2 P"]) fails BadLine {
+    number: 4,
+    problem: :wrong_count(1, 2),
+  }
+}

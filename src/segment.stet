@@ -3,7 +3,7 @@
 // The tests of a suite are usually side by side, and change together. So neighbors are recorded as
 // one span for as long as their letters agree, and a build costs nothing for the rest of a span.
 import masks
-import ./history { BuildId, Name, Outcome, Run }
+import ./history { BuildId, History, Name, Outcome, Run }
 import ./log { Problem }
 import ./tracks { Recorder, Test, Tracks }
 
@@ -22,6 +22,20 @@ pub type Rows { pub readonly spans: List<Span>, pub readonly tracks: Tracks }
 
 // If the scanner saw that a line was bad, that's the last line.
 pub data Segment { lines: List<Line>, rows: Rows }
+
+// Stands for all of a history's log, without that being written, so that more lines can follow it.
+pub fn Segment.of(history: History) -> Segment {
+  var lines = List<Line>(), spans = List<Span>(), build: Size = 0
+  for index, subject in history.tests {
+    for id in history.builds[build..subject.first.start] { lines.push(:build(id, index, none)) }
+    build = subject.first.start
+    lines.push(:new_test(history.names[index]))
+    if spans.last()?.runs != subject { spans.push(Span { first_test: index, runs: subject }) }
+  }
+
+  for id in history.builds[build..] { lines.push(:build(id, history.tests.size, none)) }
+  Segment { lines, rows: Rows { spans, tracks: history.tracks } }
+}
 
 pub type Scanner {
   lines: List<Line> = [],
