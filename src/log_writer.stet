@@ -26,7 +26,7 @@ data Patch { word: u32, mask: u64 }
 // The letters begin at `margin`, and the start of a build's line is put just before them.
 type Line { bytes: List<u8>, margin: Size, test_count: Size = 0 }
 
-// Passes the log to `add`, a piece at a time.
+// Passes the log to `add`, a whole line at a time.
 pub fn write<E>(history: History, add: fn([u8]) fails E) {
   change_count = List
     .filled_by(history.tracks.count(), track => history.tracks.whole(u32(track)).count)

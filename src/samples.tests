@@ -204,3 +204,19 @@ pub fn project_log(seed: Int, test_count: Int, build_count: Int) -> Text {
 
   text
 }
+
+// A JUnit report that gives each of these names the outcome with this letter.
+pub fn report_of(results: [(Text, Text)]) -> Text {
+  cases = results.map(((name, letter)) => {
+    child = match letter {
+      "P" => ""
+      "F" => "<failure/>"
+      "S" => "<skipped/>"
+      else => "<error type='timeout'/>"
+    }
+
+    "<testcase name='{name}'>{child}</testcase>"
+  })
+
+  "<testsuite>{cases.join("")}</testsuite>"
+}

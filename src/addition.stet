@@ -1,0 +1,75 @@
+// Adds one build to a history. That comes down to a few lines of a log, which are then read, packed
+// and checked by the code that pack uses.
+import ./archive
+import ./continuation
+import ./fingerprint { Fingerprint }
+import ./history { BuildId, History, Name, Outcome }
+import ./junit { Results }
+import ./log
+import ./log_writer
+
+// The new history file, and the line that says what was added.
+pub data Addition { file: List<u8>, summary: Text }
+
+// The history has a build with this ID and just these outcomes.
+pub data AlreadyThere {}
+
+// It has an outcome for each of a history's tests, and then for each of the new ones.
+data Build { id: BuildId, outcomes: List<Outcome>, new_names: List<Name> }
+
+pub fn add_build(earlier: History, id: BuildId, results: Results) -> Addition {
+  build = Build.of(earlier, id, results)
+  lines = build.lines()
+  var whole_log = fingerprint_unless_there(earlier, build)
+  for line in lines { whole_log.add_line(line) }
+  later = log.append(earlier, lines) catch bad { fail bad.problem }
+  (file, packed) = archive.encode_checked(later, whole_log) catch _ {
+    panic("the new file doesn't restore the old log and the new build, so it wasn't saved")
+  }
+
+  if continuation.first_lost_line(earlier, packed.history) is not none {
+    panic("the new file doesn't carry on from the old one, so it wasn't saved")
+  }
+
+  Addition { file, summary: build.summary() }
+}
+
+fn Build.of(earlier: History, id: BuildId, results: Results) -> Build {
+  known = Set.of(earlier.names)
+  new_names = results.outcomes.keys().filter(name => not known.has(name))
+  outcomes = (earlier.names + new_names).map(name => results.outcomes.get(name) else :absent)
+  Build { id, outcomes, new_names }
+}
+
+fn Build.line(self) -> Text {
+  "build {@id} {@outcomes.map(outcome => outcome.letter).utf8() else panic("letters are ASCII")}"
+}
+
+fn Build.lines(self) -> List<Text> { @new_names.map(name => "test {name}") + [@line()] }
+
+// Goes through the old log once, both to take its fingerprint and to look for the build. A test
+// that didn't exist yet counts as absent, so any absent tests at the end of a line don't matter.
+fn fingerprint_unless_there(earlier: History, build: Build) -> Fingerprint {
+  line = build.line()
+  needed = line.trim_chars("-")
+  var seen = Fingerprint {}
+  log_writer.write(earlier, old_line => {
+    if old_line.strip_prefix(needed) is some(rest) and rest.trim_chars("-") == "\n".bytes {
+      fail AlreadyThere {}
+    }
+
+    seen.add(old_line)
+  })
+
+  seen
+}
+
+fn Build.summary(self) -> Text {
+  "Added build {@id}: {@count(:passed)} passed, {@count(:failed)} failed, "
+    + "{@count(:skipped)} skipped, {@count(:timed_out)} timed out, {@count(:absent)} absent, "
+    + "{@new_names.size.with_commas()} new.\n"
+}
+
+fn Build.count(self, outcome: Outcome) -> Text {
+  @outcomes.count(it => it == outcome).with_commas()
+}

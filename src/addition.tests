@@ -1,0 +1,85 @@
+import ./plain/addition as plain
+import ./samples { Step, fingerprint_of, log_of, parse, project_log, report_of, small_log, to_text }
+
+fn added_to(earlier: History, id: BuildId, results: [(Text, Text)]) -> Addition {
+  var gathered = Results.new()
+  gathered.add_report(report_of(results))
+  add_build(earlier, id, gathered)
+}
+
+// Adds to a history that comes from a file, as a real one does. Returns the new log.
+fn expect_to_match_pack(text: Str, id: BuildId, results: [(Text, Text)]) -> Text {
+  earlier = archive.encode_checked(parse(text), fingerprint_of(text)).1.history
+  expected = plain.with_build(text, id, results)
+  added = added_to(earlier, id, results) catch AlreadyThere(_) {
+    expect expected is none
+    return text
+  }
+
+  longer = to_text(archive.decode(added.file).history)
+  expect longer == expected
+  expect added.file == archive.encode_checked(parse(longer), fingerprint_of(longer)).0
+  longer
+}
+
+// These have few values, so that builds often repeat, or nearly do.
+type Letter = Int where 0 <= it <= 3
+type Number = Int where 0 <= it <= 2
+data Job { id: Number, first: (Number, Letter), others: List<(Number, Letter)> }
+
+fn Job.results(self) -> List<(Text, Text)> {
+  ([@first] + @others.first_items(2))
+    .map(((number, at)) => ("t{number}", "{"PFST"[at..at + 1]}"))
+    .group_by(it => it.0)
+    .map((_, same) => same[0])
+}
+
+test "each add gives the file that pack makes of the longer log, or finds the build there" (
+  steps: List<Step>,
+  jobs: List<Job>,
+) {
+  var text = log_of(steps)
+  for job in jobs { text = expect_to_match_pack(text, "{job.id}", job.results()) }
+  for job in jobs {
+    expect expect_to_match_pack(text, "{job.id}", job.results()) == text
+  }
+}
+
+test "a project's history, with its companions, grows into the file that pack makes" (seed: u32) {
+  text = project_log(seed, 40, 120)
+  results = List.filled_by(
+    30,
+    i => ("suite/case_{(seed + 7 * i) % 44}", "{if i < 20 { "P" } else { "F" }}"),
+  )
+  expect expect_to_match_pack(text, "new", results) != text
+}
+
+test "a test that was waiting for its first build isn't new" {
+  added = added_to(parse(small_log), "11", [("ui/new", "T"), ("db", "S")])
+  expect to_text(archive.decode(added.file).history) == small_log + "test db\nbuild 11 ---TS\n"
+  expect added.summary
+    == "Added build 11: 0 passed, 0 failed, 1 skipped, 1 timed out, 3 absent, 1 new.\n"
+}
+
+test "a build is there only if one with its ID has every one of its outcomes" {
+  earlier =
+    parse("build 1\ntest a\nbuild 1 P\ntest b\nbuild 1 F-\nbuild 1 TS\ntest c\nbuild 11 S--\n")
+  expect added_to(earlier, "1", [("a", each("P", "F"))]) fails AlreadyThere {}
+  expect added_to(earlier, "1", [("b", "S"), ("a", "T")]) fails AlreadyThere {}
+  (id, results): (BuildId, List<(Text, Text)>) = each(
+    ("1", [("a", "T")]),
+    ("1", [("a", "S")]),
+    ("11", [("a", "P")]),
+    ("1", [("a", "P"), ("b", "S")]),
+    ("1", [("a", "P"), ("c", "S")]),
+    ("1", [("a", "P"), ("d", "S")]),
+  )
+
+  expect added_to(earlier, id, results).summary.starts_with("Added")
+}
+
+test "large counts have commas, but an ID is left as it is" {
+  results = List.filled_by(1200, i => ("t{i}", "{if i < 1100 { "P" } else { "F" }}"))
+  expect added_to(parse(""), "1234", results).summary
+    == "Added build 1234: 1,100 passed, 100 failed, 0 skipped, 0 timed out, 0 absent, 1,200 new.\n"
+}
