@@ -1,12 +1,14 @@
-// testpack packs a log of test outcomes into a small history file, and restores it.
+// testpack packs a log of test outcomes into a small history file, adds to that, and restores it.
 import cli
 import cores
 import io
 import system { Disk }
+import ./addition { Addition, AlreadyThere }
 import ./archive { Archive }
 import ./continuation
 import ./fingerprint { Excerpt, Fingerprint }
-import ./history { History }
+import ./history { BuildId, History }
+import ./junit { Results }
 import ./log
 import ./log_writer
 import ./report
@@ -29,6 +31,7 @@ const stream_segment_size = 128 << 20
 // Keeps years of test outcomes in a small file.
 type Command =
   | pack(log: cli.FileOrDash, Pack)          // compress a log into a history file
+  | add(id: Text, reports: Reports, Add)     // add a build from its JUnit XML reports
   | unpack(history: cli.FileOrDash, Unpack)  // restore the log from a history file
   | costs(history: cli.FileOrDash, Costs)    // list the costliest tests in a history file
 
@@ -36,6 +39,12 @@ data Pack {
   out: cli.File,            // the history file to write
   top: Size = default_top,  // how many of the costliest tests to list
   replace: Bool,            // save over whatever is there, even if builds are lost
+}
+
+type Reports = List<cli.FileOrDash> where it.size > 0
+
+data Add {
+  out: cli.File,  // the history file to add to, or to start
 }
 
 data Unpack {
@@ -48,6 +57,7 @@ data Costs {
 
 Command is cli.Cli
 Pack is cli.Cli { out as "-o --out HISTORY", top as "-n --top N" }
+Add is cli.Cli { out as "-o --out HISTORY" }
 Unpack is cli.Cli { out as "-o --out LOG" }
 Costs is cli.Cli { top as "-n --top N" }
 
@@ -104,7 +114,7 @@ fn save_history(options: Pack, file: [u8], packed: Archive) {
   turns.save_with(path, add => {
     if not options.replace { refuse_to_lose(path, packed.history) }
     add(file)
-    io.write_stdout(summary) catch io.Error { reason: :closed, .. } {}
+    print_unless_closed(summary)
   }) catch io.Error(e) {
     // A file that may not be written gives no turn, but it's still refused as any other would be.
     is_protected = e.reason is :denied | :read_only
@@ -149,6 +159,84 @@ fn read_saved(path: Path) -> History? {
   archive.decode(input.read_all()).history
 }
 
+fn add_reports(argument: Str, reports: [cli.FileOrDash], options: Add) {
+  id = parse_id(argument) else fail start_failure(
+    "an ID has to be UTF-8, and can't be empty or hold a space or a line ending"
+  )
+
+  if reports.count(source => source.path() is none) > 1 {
+    fail start_failure("standard input can be only one of the reports")
+  }
+
+  for source in reports {
+    // A report that can't be reached is refused when it's read, after any bad one before it.
+    if source.path() is some(path) {
+      _ = io.stat(path) catch _ { continue }
+    }
+
+    refuse_to_overwrite(source.path(), options.out.path())
+    refuse_to_overwrite(source.path(), none)
+  }
+
+  results = read_reports(reports)
+  save_build(options.out.path(), id, results) catch AlreadyThere(_) {
+    print_unless_closed("Build {id} is already there.\n") catch e { fail write_failure(e) }
+  }
+}
+
+// An argument that isn't UTF-8 comes with escapes, which would be another ID.
+fn parse_id(argument: Str) -> BuildId? {
+  BuildId.of(try system.raw_name_bytes(argument).into_text())
+}
+
+fn read_reports(reports: [cli.FileOrDash]) -> Results {
+  var results = Results.new()
+  for source in reports {
+    contents = io.reader_or_stdin(source.path()).read_all() catch e { fail read_failure(e) }
+    results.add_report(contents) catch bad { fail input_failure(source, bad.message) }
+  }
+
+  if results.outcomes.is_empty() {
+    fail Failure { kind: :bad_input, message: "the reports have no testcase" }
+  }
+
+  results
+}
+
+// The history is read during the turn, so the build goes after whatever the last save left. As with
+// a pack, the summary is printed before the old file is replaced.
+fn save_build(path: Path, id: BuildId, results: Results) {
+  turns.save_with(path, add => {
+    added = add_to_saved(path, id, results)
+    add(added.file)
+    print_unless_closed(added.summary)
+  }) catch io.Error(e) {
+    fail write_failure(e)
+  }
+}
+
+// Returns what the file at this path would become, and doesn't change it.
+fn add_to_saved(path: Path, id: BuildId, results: Results) -> Addition {
+  saved = read_saved(path) catch e {
+    fail match e {
+      archive.Refusal(refusal) => {
+        Failure { kind: :would_lose, message: "{path.display()}: {refusal.message}" }
+      }
+      io.Error(error) => Failure { kind: :would_lose, message: "{error}" }
+    }
+  }
+
+  // Printing would damage the history.
+  if saved is not none { refuse_to_overwrite(path, none) }
+  addition.add_build(saved else log.Joiner.new().finish(), id, results) catch log.Problem(problem) {
+    fail Failure { kind: :bad_input, message: "{path.display()}: {problem.message()}" }
+  }
+}
+
+fn print_unless_closed(text: Str) {
+  io.write_stdout(text) catch io.Error { reason: :closed, .. } {}
+}
+
 fn unpack(source: cli.FileOrDash, options: Unpack) {
   refuse_to_overwrite(source.path(), options.out?.path())
   history = read_archive(source, :runs).history
@@ -172,9 +260,7 @@ fn refuse_to_overwrite(source: Path?, out: Path?) {
     fail read_failure(e)
   }
 
-  if is_same {
-    fail Failure { kind: :cannot_start, message: "the output would replace the input" }
-  }
+  if is_same { fail start_failure("the output would replace the input") }
 }
 
 fn read_log(source: cli.FileOrDash) -> (History, Fingerprint) {
@@ -256,6 +342,8 @@ fn input_failure(source: cli.FileOrDash, message: Str) -> Failure {
   Failure { kind: :bad_input, message: "{name}: {message}" }
 }
 
+fn start_failure(message: Str) -> Failure { Failure { kind: :cannot_start, message } }
+
 fn read_failure(error: io.Error) -> Failure { Failure { kind: :cannot_start, message: "{error}" } }
 
 fn write_failure(error: io.Error) -> Failure { Failure { kind: :cannot_write, message: "{error}" } }
@@ -269,6 +357,7 @@ fn main() -> u8 {
   {
     match command {
       :pack(source, options) => pack(source, options)
+      :add(id, reports, options) => add_reports(id, reports, options)
       :unpack(source, options) => unpack(source, options)
       :costs(source, options) => list_costs(source, options)
     }

@@ -6,7 +6,9 @@ import server/scenarios {
   CommandResult, check_all_or_nothing, check_concurrent, main_host, read_file, read_file_bytes,
   run_command, write_file,
 }
-import ./samples { Fork, Step, fingerprint_of, first_line_not_in, log_of, small_log, to_text }
+import ./samples {
+  Fork, Step, fingerprint_of, first_line_not_in, log_of, report_of, small_log, to_text,
+}
 
 const other_log = "test a\nbuild 1 P\n"
 
@@ -306,5 +308,142 @@ test "a history that may not be written is refused with 4 if it would lose a lin
     expect_to_keep_history("test a\n", "line 2 ")
     main_host().run_function(() => file_details.chmod("history", 0))
     expect_to_keep_history(other_log, "access is denied")
+  })
+}
+
+const java_report = """
+  <?xml version="1.0" encoding="UTF-8"?>
+  <testsuite name="net.Dns" tests="99">
+    <properties><property name="os" value="linux"/></properties>
+    <testcase classname="net.Dns" name="resolves"><flakyFailure type="java.io.IOException"/><system-out><![CDATA[<testcase name="no"/>]]></system-out></testcase>
+    <testcase classname="net.Dns" name="hangs"><error type="org.junit.runners.model.TestTimedOutException"/></testcase>
+    <testcase classname="net.Dns" name="a &lt; b&#10;é"><failure type="AssertionError" message="timeout was 5"/></testcase>
+  </testsuite>
+
+  """
+
+const node_report = """
+  <testsuites name="all">
+    <testsuite name="ui"><testsuite name="menu">
+      <testcase classname="test" name="opens"><failure message="\u{1b}[31mred&#27;[0m"/></testcase>
+    </testsuite>
+    <testcase classname="" name="opens"><skipped/></testcase></testsuite>
+    <!-- tests 2 -->
+  </testsuites>
+
+  """
+
+const retried_report = """
+  <testsuites>
+    <testsuite name="db">
+      <testcase name="lock"><skipped/></testcase>
+      <testcase name="copy"><skipped/><failure type="testTimeoutFailure"/></testcase>
+      <testcase name="lock"/>
+      <testcase name="copy"><error/></testcase>
+    </testsuite>
+    <testsuite name="net.Dns">
+      <testcase name="hangs"/>
+      <testcase name="resolves"><failure/></testcase>
+      <testcase name="resolves"/>
+    </testsuite>
+  </testsuites>
+
+  """
+
+fn with_reports(scene: fn()) {
+  with_tool(() => {
+    write_file("java.xml", java_report)
+    write_file("node.xml", node_report)
+    write_file(
+      "skip.xml",
+      `<testsuite name="db"><testcase name="lock"><skipped/></testcase></testsuite>`,
+    )
+    write_file("cut.xml", `<testsuite name="db"><testcase name="extra"/>`)
+    write_file("none.xml", `<testsuites><testsuite name="db" tests="3"/></testsuites>`)
+    write_file("pass.xml", report_of([("a", "P")]))
+    scene()
+  })
+}
+
+fn printed(line: Str) -> CommandResult { CommandResult { stdout: "{line}\n" } }
+
+test "add starts a history, adds to it, and tells a retry from a rerun" with scenarios {
+  with_reports(() => {
+    if each(false, true) { write_file("h", "") }
+    expect run_command("add 41 java.xml node.xml -o h")
+      == printed("Added build 41: 1 passed, 2 failed, 1 skipped, 1 timed out, 0 absent, 5 new.")
+    expect run_command("add 42 - -o h", input: retried_report)
+      == printed("Added build 42: 2 passed, 1 failed, 0 skipped, 1 timed out, 3 absent, 2 new.")
+    expect run_command("add 41 node.xml java.xml -o h") == printed("Build 41 is already there.")
+    expect run_command("add 43 java.xml cut.xml -o h")
+      == refused(1, "cut.xml: line 1: it's cut short")
+    expect run_command("add 41 java.xml node.xml skip.xml -o h")
+      == printed("Added build 41: 1 passed, 2 failed, 2 skipped, 1 timed out, 1 absent, 0 new.")
+    expect run_command("unpack h") == printed("""
+      test net.Dns::resolves
+      test net.Dns::hangs
+      test net.Dns::a < b é
+      test ui::menu::test::opens
+      test ui::opens
+      build 41 PTFFS
+      test db::lock
+      test db::copy
+      build 42 FP---PT
+      build 41 PTFFSS-
+      """)
+  })
+}
+
+test "a report with no testcase is fine beside one that has some" with scenarios {
+  with_reports(() => {
+    expect run_command("add 1 none.xml -o h") == refused(1, "the reports have no testcase")
+    expect read_file("h") is none
+    expect run_command("add 1 none.xml pass.xml none.xml -o h").exit_code == 0
+  })
+}
+
+// Each of these has the later faults too.
+test "add reports the first failure that applies, and changes nothing" with scenarios {
+  bad_id = "an ID has to be UTF-8, and can't be empty or hold a space or a line ending"
+  with_reports(() => {
+    main_host().run_function(() => file_details.make_symlink("loop", "loop"))
+    for id in ["''", "'4 2'", "'4\n2'", "'42\r'"] {
+      expect run_command("add {id} cut.xml -o other") == refused(2, bad_id)
+    }
+
+    expect run_command("add 1 cut.xml - - -o other")
+      == refused(2, "standard input can be only one of the reports")
+    expect run_command("add 1 cut.xml loop ./other -o other")
+      == refused(2, "the output would replace the input")
+    expect run_command("add 1 none.xml missing cut.xml -o other")
+      == refused(2, `"missing": no such file or folder`)
+    expect run_command("add 1 none.xml cut.xml missing loop -o other")
+      == refused(1, "cut.xml: line 1: it's cut short")
+    expect run_command("add 1 - cut.xml -o other", input: "<html/>")
+      == refused(1, "standard input: its root is html, and not testsuites or testsuite")
+    expect run_command("add 1 none.xml -o other") == refused(1, "the reports have no testcase")
+    expect run_command("add 2 skip.xml -o other") == refused(4, "other: it isn't a history file")
+    expect run_command("add 2 skip.xml -o missing/h")
+      == refused(3, `"missing/h": no such file or folder`)
+    for line in ["1 -o other", "1 pass.xml", "1 pass.xml -o other --replace", "1 loop -o other"] {
+      wrong = run_command("add {line}")
+      expect wrong.exit_code == 2 and wrong.stdout == ""
+    }
+
+    expect read_file("other") == other_log
+  })
+}
+
+test "add keeps a history that's damaged, or that it can't read" with scenarios {
+  (mode, message) = each(
+    (0o644, "history: it's damaged or cut short: its checksum is wrong"),
+    (0o200, `"history": access is denied`),
+  )
+
+  with_reports(() => {
+    write_file("history", "TPK\u{1}")
+    main_host().run_function(() => file_details.chmod("history", mode))
+    expect run_command("add 1 pass.xml -o history") == refused(4, message)
+    expect read_file("history") == "TPK\u{1}"
   })
 }
