@@ -180,7 +180,12 @@ fn add_reports(argument: Str, reports: [cli.FileOrDash], options: Add) {
 
   results = read_reports(reports)
   save_build(options.out.path(), id, results) catch AlreadyThere(_) {
-    print_unless_closed("Build {id} is already there.\n") catch e { fail write_failure(e) }
+    {
+      turns.finish_save(options.out.path())
+      print_unless_closed("Build {id} is already there.\n")
+    } catch e {
+      fail write_failure(e)
+    }
   }
 }
 

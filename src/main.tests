@@ -6,6 +6,7 @@ import server/scenarios {
   CommandResult, check_all_or_nothing, check_concurrent, main_host, read_file, read_file_bytes,
   run_command, write_file,
 }
+import ./plain/addition as plain
 import ./samples {
   Fork, Step, fingerprint_of, first_line_not_in, log_of, report_of, small_log, to_text,
 }
@@ -445,5 +446,109 @@ test "add keeps a history that's damaged, or that it can't read" with scenarios 
     main_host().run_function(() => file_details.chmod("history", mode))
     expect run_command("add 1 pass.xml -o history") == refused(4, message)
     expect read_file("history") == "TPK\u{1}"
+  })
+}
+
+test "whatever fails, an add leaves the old history or the new one, and a retry finishes it"
+    with scenarios {
+  with_reports(() => {
+    if each(false, true) { expect pack_quietly(small_log).exit_code == 0 }
+    check_all_or_nothing("add 11 java.xml -o history", reads: ["unpack history"])
+  })
+}
+
+test "an add and another command at once act as if one ran after the other" with scenarios {
+  set_time_limit(120s)
+  second = each("add 2 pass.xml", "add 2 skip.xml", "add 3 pass.xml", "pack longer")
+  with_reports(() => {
+    if each(false, true) { expect pack_quietly(other_log).exit_code == 0 }
+    write_file("longer", other_log + "build 4 F\n")
+    check_concurrent("add 2 pass.xml -o history", "{second} -o history")
+  })
+}
+
+// An add of one result. There are few of them, so two are often the same.
+data Run { is_rerun: Bool, is_new_test: Bool, uses_link: Bool }
+
+fn Run.id(self) -> Str {
+  if @is_rerun { "1" } else { "2" }
+}
+
+fn Run.results(self) -> List<(Text, Text)> {
+  [(if @is_new_test { "b" } else { "a" }, "P")]
+}
+
+fn Run.start(self) -> CommandResult {
+  out = if @uses_link { "link" } else { "history" }
+  run_command("add {@id()} - -o {out}", input: report_of(@results()))
+}
+
+// Starts these adds, and last a pack of this log, all at once.
+fn race(runs: [Run], packed: Str) -> List<CommandResult> {
+  tasks.map(List.filled_by(runs.size + 1, index => index), index => {
+    if runs.get(index) is some(run) { run.start() } else { pack_quietly(packed) }
+  })
+}
+
+test "no add is refused, lost or recorded twice, among other adds and a pack" (
+  a: Run,
+  b: Run,
+  c: Run,
+) with scenarios {
+  (runs, packed) = ([a, b, c], other_log + "build 3 F\n")
+  with_tool(() => {
+    main_host().run_function(() => file_details.make_symlink("history", "link"))
+    start = each("", other_log)
+    if not start.is_empty() { expect pack_quietly(start).exit_code == 0 }
+    results = simulate(only: [], () => race(runs, packed))
+    saved = run_command("unpack history").stdout
+    expect results[..3].all(result => result.exit_code == 0)
+
+    // It's as if they ran in some order, and just the adds that grew the history say that they did.
+    var orders = List<List<Int>>()
+    for adds in [[0, 1, 2], [0, 2, 1], [1, 0, 2], [1, 2, 0], [2, 0, 1], [2, 1, 0]] {
+      for place in 0..=3 {
+        orders.push(adds[..place].list() + [3] + adds[place..].list())
+      }
+    }
+
+    expect orders.any(order => {
+      var text = "{start}"
+      for index in order {
+        if runs.get(index) is some(run) {
+          longer = plain.with_build(text, run.id(), run.results())
+          if results[index].stdout.starts_with("Added") != (longer is not none) { return false }
+          text = longer else text
+        } else {
+          is_saved = packed.starts_with(text)
+          if results[index].exit_code != if is_saved { 0 } else { 4 } { return false }
+          if is_saved { text = packed }
+        }
+      }
+
+      text == saved
+    })
+  })
+}
+
+test "an add that's killed loses nothing, and its retry records the build just once" (
+  a: Run,
+  b: Run,
+) with scenarios {
+  runs = [a, b]
+  with_tool(() => {
+    main_host().run_function(() => file_details.make_symlink("history", "link"))
+    expect pack_quietly(small_log).exit_code == 0
+    results = simulate(only: [:crash], () => race(runs, small_log))
+    expect run_command("unpack history").stdout.starts_with(small_log)
+    for index, run in runs {
+      retried = run.start()
+      expect retried.exit_code == 0
+      if results[index].exit_code == 0 { expect retried.stdout.ends_with("already there.\n") }
+    }
+
+    are_alike = a.id() == b.id() and a.results() == b.results()
+    added = run_command("unpack history").stdout.strip_prefix(small_log) else panic("it was kept")
+    expect added.count("build ") == if are_alike { 1 } else { 2 }
   })
 }

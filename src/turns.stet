@@ -38,6 +38,10 @@ pub fn save_with<E>(path: Path, fill: fn(fn([u8]) fails io.Error) fails E | io.E
   io.sync_parent(target)
 }
 
+// A save may have been killed, or still be running, just after it replaced the file. This takes its
+// last step, so that a power cut can't bring the old file back.
+pub fn finish_save(path: Path) { io.sync_parent(file_details.resolve_link(path)) }
+
 // Returns none for a path that `io.save_with` wouldn't take for a file's, such as h/ or
 // /dev/stdout.
 fn name_to_save(path: Path) -> system.FileName? {
