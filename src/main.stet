@@ -211,11 +211,18 @@ fn read_reports(reports: [cli.FileOrDash]) -> Results {
 // The history is read during the turn, so the build goes after whatever the last save left. As with
 // a pack, the summary is printed before the old file is replaced.
 fn save_build(path: Path, id: BuildId, results: Results) {
+  var had_turn = false
   turns.save_with(path, add => {
+    had_turn = true
     added = add_to_saved(path, id, results)
     add(added.file)
     print_unless_closed(added.summary)
   }) catch io.Error(e) {
+    // A file that can't be written may still be no history, or have the build already.
+    if not had_turn and e.reason is :denied | :read_only | :full {
+      _ = add_to_saved(path, id, results)
+    }
+
     fail write_failure(e)
   }
 }

@@ -552,3 +552,32 @@ test "an add that's killed loses nothing, and its retry records the build just o
     expect added.count("build ") == if are_alike { 1 } else { 2 }
   })
 }
+
+test "an add to a history that may not be written fails with 3 only if it has something to save"
+    with scenarios {
+  with_reports(() => {
+    expect pack_quietly(other_log).exit_code == 0
+    for name in ["history", "other"] {
+      main_host().run_function(() => file_details.chmod("./{name}", 0o444))
+    }
+
+    expect run_command("add 1 pass.xml -o history") == printed("Build 1 is already there.")
+    expect run_command("add 2 pass.xml -o history") == refused(3, `"history": access is denied`)
+    expect run_command("add 1 pass.xml -o other") == refused(4, "other: it isn't a history file")
+    expect run_command("unpack history").stdout == other_log
+  })
+}
+
+test "an add whose file doesn't reach the disk prints nothing, and leaves the history"
+    with scenarios {
+  is_full = each(false, true)
+  with_reports(() => {
+    expect pack_quietly(other_log).exit_code == 0
+    main_host()
+      .edit_disk(disk => if is_full { disk.free_bytes = 0 } else { disk.failing_syncs = 1 })
+    failed = run_command("add 2 pass.xml -o history")
+    expect failed.exit_code == 3 and failed.stdout == ""
+    expect run_command("unpack history").stdout == other_log
+    expect run_command("add 1 pass.xml -o history") == printed("Build 1 is already there.")
+  })
+}
