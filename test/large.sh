@@ -16,3 +16,19 @@ test "$(wc -c < history)" -lt 1200000
 { "$PROGRAM" unpack history && echo "build new $(yes P | head -n 50000 | tr -d '\n')"; } |
   "$PROGRAM" pack - -o history > report
 grep -q 'in 20,001 builds' report
+
+# It takes another from a report of 50,000 results, and is then just what packing would make.
+"$PROGRAM" unpack history | grep '^test ' | cut -c 6- > names
+{
+  echo '<testsuite>'
+  sed -e '1d' -e '2s|.*|<testcase name="&"><failure/></testcase>|' -e '3,$s|.*|<testcase name="&"/>|' names
+  echo '<testcase name="late"><skipped/></testcase></testsuite>'
+} > report.xml
+{
+  "$PROGRAM" unpack history
+  printf 'test late\nbuild newer -F%sS\n' "$(yes P | head -n 49998 | tr -d '\n')"
+} | "$PROGRAM" pack - -o expected > report
+test "$("$PROGRAM" add newer report.xml -o history)" = \
+  'Added build newer: 49,998 passed, 1 failed, 1 skipped, 0 timed out, 1 absent, 1 new.'
+test "$("$PROGRAM" add newer report.xml -o history)" = 'Build newer is already there.'
+cmp history expected

@@ -4,6 +4,7 @@ set -eu
 
 printf 'test a\nbuild 1 P\ntest b\nbuild 2 FS\n' > log
 "$PROGRAM" pack log -o history > /dev/null
+echo '<testsuite><testcase name="a"/></testsuite>' > report
 ln -s input link
 failures=0
 
@@ -39,6 +40,7 @@ try_outputs() {
 
 try_outputs pack log '-o FILE' '-o kept >> FILE' '-o kept 1<> FILE'
 try_outputs 'pack --replace' log '-o FILE' '-o kept >> FILE'
+try_outputs 'add 1' report '-o FILE' '-o kept >> FILE' '-o kept 1<> FILE'
 try_outputs unpack history '-o FILE' '>> FILE' '1<> FILE' '-o /dev/stdout >> FILE'
 try_outputs costs history '>> FILE' '1<> FILE'
 
@@ -47,10 +49,11 @@ try_outputs costs history '>> FILE' '1<> FILE'
 original=headed
 try 2 '{ read -r _; "$PROGRAM" pack - -o input; } < input'
 
-# The history that a pack carries on from is an input too.
+# The history that a pack or an add carries on from is an input too, even if the build is there.
 original=history
 for output in '>> input' '1<> input' '>> hard_link'; do
   try 2 "\"\$PROGRAM\" pack log -o link $output"
+  for id in 1 3; do try 2 "\"\$PROGRAM\" add $id report -o link $output"; done
 done
 
 # Here the shell empties the log, which mustn't cost the history too.
