@@ -18,6 +18,11 @@ pub data AlreadyThere {}
 data Build { id: BuildId, outcomes: List<Outcome>, new_names: List<Name> }
 
 pub fn add_build(earlier: History, id: BuildId, results: Results) -> Addition {
+  // The new file has all of the old history's builds, tests and outcomes, in the same places.
+  claim if succeeds {
+    continuation.keeps_all_of(earlier, archive.decode(result.file).history)
+  }
+
   build = Build.of(earlier, id, results)
   lines = build.lines()
   var whole_log = fingerprint_unless_there(earlier, build)
@@ -35,6 +40,20 @@ pub fn add_build(earlier: History, id: BuildId, results: Results) -> Addition {
 }
 
 fn Build.of(earlier: History, id: BuildId, results: Results) -> Build {
+  // The new tests are just those that a report names and the history doesn't, in the same order.
+  claim result.new_names == results.outcomes.keys().filter(name => not earlier.names.has(name))
+
+  // Each test has the outcome that the reports give it, and is absent only if none of them names
+  // it.
+  claim result.outcomes.size == earlier.names.size + result.new_names.size
+  claim every index, name in earlier.names + result.new_names {
+    if results.outcomes.get(name) is some(outcome) {
+      result.outcomes[index] == outcome and outcome != :absent
+    } else {
+      result.outcomes[index] == :absent
+    }
+  }
+
   known = Set.of(earlier.names)
   new_names = results.outcomes.keys().filter(name => not known.has(name))
   outcomes = (earlier.names + new_names).map(name => results.outcomes.get(name) else :absent)

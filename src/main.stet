@@ -160,6 +160,8 @@ fn read_saved(path: Path) -> History? {
 }
 
 fn add_reports(argument: Str, reports: [cli.FileOrDash], options: Add) {
+  claim never uses files except [files.read, save_build, turns.finish_save]
+
   id = parse_id(argument) else fail start_failure(
     "an ID has to be UTF-8, and can't be empty or hold a space or a line ending"
   )
@@ -211,6 +213,23 @@ fn read_reports(reports: [cli.FileOrDash]) -> Results {
 // The history is read during the turn, so the build goes after whatever the last save left. As with
 // a pack, the summary is printed before the old file is replaced.
 fn save_build(path: Path, id: BuildId, results: Results) {
+  // The old file is replaced only after it's been read, and a new one made that has all of it.
+  claim never uses files except [files.read, turns.save_with]
+  claim before Disk.publish(_, _, _) {
+    any read_saved(from) returned found {
+      from.bytes == path.bytes and any add_to_saved(_, _, _) returned added {
+        if found is some(earlier) {
+          continuation.keeps_all_of(earlier, archive.decode(added.file).history)
+        }
+      }
+    }
+  }
+
+  // That new file is what's written.
+  claim before io.File.add(_, file) {
+    any add_to_saved(_, _, _) returned added { file == added.file }
+  }
+
   var had_turn = false
   turns.save_with(path, add => {
     had_turn = true

@@ -13,8 +13,8 @@ const retry_delay = 5ms
 const new_file_mode = 0o666  // The umask is taken off.
 
 // Like `io.save_with`, but it waits for any other save of the file, and keeps later ones waiting.
-// So what `fill` finds in the old file is still there when that's replaced. Each piece is
-// synced as it's added, so that a failing disk is found before `fill` goes on to report success.
+// So what `fill` finds in the old file is still there when that's replaced. Each piece is synced as
+// it's added, so that a failing disk is found before `fill` goes on to report success.
 pub fn save_with<E>(path: Path, fill: fn(fn([u8]) fails io.Error) fails E | io.Error) {
   // What isn't a regular file is never replaced, so it needs no turn.
   if io.stat(path) is some(stat) and stat.kind != :file { return io.save_with(path, fill) }
