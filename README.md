@@ -10,7 +10,7 @@ Build it with `stet build -o tmp/testpack`, and then:
     tmp/testpack costs tmp/history.tpk --top 20             # lists them again
     tmp/testpack unpack tmp/history.tpk                     # prints the log
 
-An input of `-` is standard input. To add builds to a history, restore its log, append to that, and pack it again:
+An input of `-` is standard input. To record a build from a test runner's JUnit reports, use `add`, which is described below. To add other lines to a history, restore its log, append to that, and pack it again:
 
     tmp/testpack unpack tmp/history.tpk -o tmp/outcomes.log &&
       echo 'build 43 PT' >> tmp/outcomes.log &&
@@ -18,9 +18,32 @@ An input of `-` is standard input. To add builds to a history, restore its log, 
 
 **`pack` replaces a history only with a log that carries on from it.** The history's lines, as `unpack` prints them, have to be the log's first lines, apart from their endings. So packing the same log again is safe. Any other log is refused, with the number of the first line that it changes or lacks. `pack` also refuses to replace any other file that isn't empty, such as a damaged history or one that it can't read. To drop or correct builds on purpose, give `--replace`, which saves over whatever is there.
 
-Packs of one history on one machine take turns. So of two jobs that each add a build, the later one is refused, and can start again from `unpack`.
+Packs and adds of one history on one machine take turns. So of two jobs that each pack a log with one more build, the later one is refused, and can start again from `unpack`.
 
 The exit code is 1 for a bad log or a damaged history file, 2 for a wrong command line or input that can't be read, 3 for output that can't be written, and 4 for a pack that's refused because it would lose what's in the file. That prints no report, and leaves the file as it was. The code is 101 for a bug in testpack, as when a new file fails its checks, and then nothing is saved.
+
+## Adding a build
+    $ tmp/testpack add 42 java.xml node.xml -o tmp/history.tpk
+    Added build 42: 2 passed, 1 failed, 0 skipped, 1 timed out, 3 absent, 2 new.
+
+`add` appends one build from its JUnit XML reports, which have to be UTF-8. With no file at `-o`, or an empty one, it starts a history. The file is then what `pack` would make of the old log with the new lines after it. An add is never refused because another came first.
+
+- **Names.** Each `testcase` is a result. Its test's name is the `name` of each enclosing `testsuite`, its `classname` and its `name`, joined by `::`. A part is left out if it's missing, empty or the same as the last one kept. Each character below U+0020 becomes a space.
+- **Outcomes.** A `failure` or `error` child gives `T` if its `type` contains `timeout` or `timedout`, in any case, and otherwise `F`. A `skipped` child gives `S`, and none of these gives `P`.
+- **Tests with one name count as one,** even if they're in different reports. Of their outcomes, the first of `T`, `F`, `P` and `S` wins, so a test that fails and then passes on a retry has failed.
+- **Absent and new tests.** A test of the history that no report names is absent. A new name is added just before the build, in order of first appearance. The first five counts add up to all the history's tests, including the new ones.
+- **Retries.** If any build with this ID already has just these outcomes, counting tests that didn't exist then as absent, it prints `Build 42 is already there.`, leaves the file alone and exits with 0. The same ID with other outcomes is a rerun, and is added.
+
+These failures print nothing on standard output and leave the file as it was. The first that applies is reported:
+
+| Failure | Exit code |
+|-|-|
+| A wrong command line, an ID that a log can't hold, or an output that's one of the reports | 2 |
+| The first report with a problem | 2 if it can't be read, and 1 if it's malformed or cut short, its root isn't `testsuites` or `testsuite`, or a `testcase` has no name |
+| No `testcase` in any report | 1 |
+| A file at `-o` that isn't a readable history. `add` has no `--replace` | 4 |
+
+Otherwise it saves as `pack` does, with the same exit codes.
 
 ## The log
 It's UTF-8 text, with two kinds of line:
@@ -52,8 +75,9 @@ These times are on four cores with AVX-512, with the log in the page cache, and 
 | `pack` | 1.9 s, 135 MB | 2.7 s, 120 MB | 12 s, 260 MB |
 | `unpack` to /dev/null | 0.9 s, 60 MB | 1.2 s, 60 MB | 6.6 s, 135 MB |
 | `costs` | 0.6 s, 45 MB | 0.8 s, 45 MB | 4.8 s, 100 MB |
+| `add` of 50,000 results | 1.7 s, 180 MB | 2.7 s, 180 MB | 12 s, 370 MB |
 
-`pack` over a history also reads that, which adds about what `costs` takes. `unpack -o` also waits for the disk, which took about 3 s more for the full log. Without AVX-512, the computing takes about a third longer. A log from a pipe is read on one core, so the full one then takes 4.8 s to pack.
+`add` takes about as long as packing the log over its history, and stores no log. It holds one report at a time in memory, and reads about 500 MB of reports a second. `pack` over a history also reads that, which adds about what `costs` takes. `unpack -o` also waits for the disk, which took about 3 s more for the full log. Without AVX-512, the computing takes about a third longer. A log from a pipe is read on one core, so the full one then takes 4.8 s to pack.
 
 Memory grows with how often outcomes change, and the search for companions with the square of the number of unstable tests. In both, tests with the same outcomes count as one. A billion passes and failures at random take about 70 s and 1.7 GB to pack.
 
@@ -65,6 +89,7 @@ A proof is about the calls that return, so none of these says that a good log or
 **Proved**
 - **A link saves more than it costs.** In the file that `pack` saves, a test that has a companion takes fewer bytes, with its link included, than it would alone. "Alone" is the record that the same coder writes with no companion, which has no link. The file holds just the records that were chosen.
 - **A pack loses nothing that it found.** Without `--replace`, the old file is replaced only after it's been looked at, and if a history was read from it, the new file has all of that history's build IDs, names and outcomes, in the same places. Reading the old file, and that no other pack changes it meanwhile, are only tested.
+- **An add's new build has the outcomes that were gathered from the reports.** As the build is laid out, a test is absent just if it has no result, and the new tests are the names that the history lacks, in the order gathered. Of two outcomes, the first of `T`, `F`, `P` and `S` wins. Gathering the results, and turning the build into lines of a log, are only tested.
 - **Links have no cycle.** A history file is refused if its links have one, or if its CRC-32 is wrong. `pack` reads its own file in that way before it saves it.
 - **Every history is valid,** whether it came from a log or from a file, even a forged one. No two tests have one name, and the tests are in the order that they were added. Each has a first run, and its runs are in order, within the builds, and last until the final one. Some of this holds because it's checked as a history is built: a file that breaks it is refused, and a bug that would break it stops the program.
 - **A test that didn't exist yet is apart from a skipped one.** In any history, a test has no outcome before its first build, and has one in every build from then on.
@@ -75,6 +100,8 @@ A proof is about the calls that return, so none of these says that a good log or
 **Checked on every pack.** It's proved that `pack` saves only a file that has passed both of these checks.
 1. The new file is decoded, and has to have every build ID, name, first build and outcome that was read from the log. It's proved that this comparison misses no difference, so a test comes back as skipped, or as not existing, in just the builds where it was.
 2. The log is written from the new file by the code that `unpack` uses, and has to have the size and the CRC-64 of the bytes that were read, apart from the line endings and the other bytes that NOTES.md says are dropped. That catches a slip in scanning, joining or writing, unless two CRCs happen to agree. Taking the CRC of what was read is only tested.
+
+**Checked on every add.** The new file goes through the same two checks, where the log is the old history's with the new lines after it. It's also compared with the history that was read, and it's proved that `add` replaces that history only after making a file that has all of its build IDs, names and outcomes, in the same places. Reading the old file, and that nothing else changes it meanwhile, are only tested.
 
 **Checked whenever a name is read,** from a log or from a file: that it's one which a log can hold, and the same for a build's ID.
 
@@ -89,6 +116,9 @@ A proof is about the calls that return, so none of these says that a good log or
 - That a log which carries on from the history is accepted, and that any other is refused with the right line's number.
 - That a file which isn't a readable history is refused, and that a refused pack prints no report and leaves the file as it was.
 - That packs at the same moment act as if they took turns, and that a killed one holds up no other.
+- That reports are read as described above and bad ones refused, and the counts that `add` prints.
+- That `add` makes the very file that `pack` would, and finds a build that's already there, and no other.
+- That adds at the same moment, or beside a pack, neither lose a build nor record one twice, and that one which fails or is killed leaves the old history or the whole new one.
 - That the work of restoring a chain of companions grows only with its length.
 - That a failed or killed pack leaves the old history file or the new one, and never a part, and that one which can't print its report leaves the old one.
 - The numbers in the list of costliest tests.
