@@ -1,8 +1,7 @@
 # Notes
 
 ## Open questions
-- Is a `testcase` inside another `testcase` a result, or one of the "other children" to ignore? For now every `testcase` element is a result, however deep it is, so that no failure is dropped.
-- Should an `add` that fails at the last step of its save print nothing? It prints its line before it replaces the old file, as `pack` does, so that one which can't print leaves the file as it was. If that last step then fails, the line is out and the exit code is 3.
+- Should a repeated `add --partial` be recorded again if other builds have come since, and have changed which tests it would skip? Its outcomes would then differ, which makes it a rerun, but rule 11 forbids that. So for now it's a retry: it's already there if a build with its ID has just the outcomes that it gives after the build before that one. A real rerun with the same results looks just the same, and isn't recorded either.
 
 ## Rules that must always hold
 1. Every outcome that I pack comes back, under the same test and the same build.
@@ -17,24 +16,28 @@
 10. When an add exits with 0, its build is in the history, whatever other adds, or packs without `--replace`, were running.
 11. Repeating an add, even at the same moment, never records its build twice.
 12. An add never changes or removes anything that my history held, even if it's killed.
+13. A test that a report names gets the same outcome with `--partial` as without it.
+14. A test that no report names is never recorded as passed, failed or timed out.
 
 ## Other rules
 - A log comes back byte for byte, except that every line then ends in LF, and a byte-order mark, or a space after a build that has no tests, is dropped.
 - A log with any bad line is refused whole, with that line's number. A blank line is a bad one, and so is an empty name or ID, or one with a carriage return in it.
 - A history file with a good checksum is still refused as damaged if no log could have made its names, IDs or outcomes.
 - Two builds may have the same ID, as a rerun would. But `add` takes a rerun that has just the same outcomes for a retry, and doesn't record it.
+- With `--partial`, a test that no report names is skipped if it has `P`, `F`, `S` or `T` in the last build that `unpack` prints, and is otherwise absent.
 - A history holds at most 4,294,967,295 builds.
 - A test is steady if its outcome changes at most four times. A steady test has no companion, and isn't anyone's.
 - Of two tests that want each other as a companion, the one that saves more gets the link, and the other looks elsewhere.
 - A test's cost is the bytes of its record, including its link but not its name or first outcome. Ten tests are listed unless `--top` says otherwise, and ties are in the order that the tests were added.
 - The report's count of outcomes includes absent ones, and leaves out the builds before a test was added.
-- `pack` prints its report before it replaces the old file, so only the exit code says that the history was saved. It fails if the report can't be written, but not if the reader just stops early, as `head` does.
+- `pack` prints its report, and `add` its line, before it replaces the old file, so only the exit code says that the history was saved. Each fails if that can't be written, but not if the reader just stops early, as `head` does.
 - A pack or an add waits, with no time limit, while another is checking and saving the same history, or printing its report. That goes for `--replace` too. An add reads its reports before it waits.
 - A history that may not be written is refused with 4 if the log doesn't carry on from it, and otherwise with 3. `add` gives 4 if it isn't a readable history, 0 if the build is already there, and otherwise 3.
 - A killed pack or add can leave a hidden file beside the history, which the next one removes.
 - `pack` and `add` write a history to a file and never to a pipe.
 - No command writes to the file that it reads, even through a link or a redirected standard input or output. It exits with 2 instead. That includes printing a report into the history that a pack or an add carries on from.
 - A JUnit report is malformed if it isn't well-formed XML, apart from control characters in its text, comments and attributes' values. It's read as UTF-8 whatever its `<?xml ...?>` line says, and may begin with a byte-order mark.
+- A `testcase` inside another `testcase` is a result too.
 - A report's `DOCTYPE` is skipped. So a reference to an entity that it declares is refused as malformed.
 - A raw CR LF in a test's name is one line ending, as XML has it, and so becomes one space. A name's parts are compared once their control characters have become spaces.
 - Giving `add` the report `-` twice is a wrong command line.
