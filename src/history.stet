@@ -113,6 +113,12 @@ pub fn History.runs(self, index: Size) -> List<Run> {
   @tracks.runs(@tests[index])
 }
 
+// What a test did in the last build. It's none if the test has been in no build yet.
+pub fn History.last_outcome(self, index: Size) -> Outcome? {
+  subject = @tests[index]
+  if subject.first.start == @tracks.end { none } else { @tracks.last_outcome(subject) }
+}
+
 // Gives a test these runs. They're likeliest to be shared if older tests get theirs first.
 pub fn History.set_runs(edit self, index: Size, take runs: Recorder) {
   require runs.first.start == @tests[index].first.start

@@ -20,6 +20,17 @@ test "a log is written back as it was read" (steps: List<Step>) {
   expect to_text(parse(log_of(steps))) == log_of(steps)
 }
 
+test "a test's last outcome is its letter in the last build, if it has one" (steps: List<Step>) {
+  for text in [small_log, "test a\n", log_of(steps)] {
+    history = parse(text)
+    last_build = text.lines().last_where(line => line.starts_with("build ")) else ""
+    letters = last_build.split(' ').get(2) else ""
+    for index in 0..history.tests.size {
+      expect history.last_outcome(index)?.letter == letters.get(index)
+    }
+  }
+}
+
 test "a test that didn't exist yet, a skipped one and an absent one stay apart" {
   text = each(
     "test a\nbuild 1 P\ntest b\nbuild 2 PS\n",

@@ -117,6 +117,12 @@ pub fn Tracks.run_before(self, tail: Tail) -> Run {
   split_last(bytes[..bytes.size - tail.size], tail.start).0
 }
 
+// Returns the outcome of a test's last run, without reading the others.
+pub fn Tracks.last_outcome(self, subject: Test) -> Outcome {
+  if subject.tail.count == 0 { return subject.first.outcome }
+  split_last(@bytes(subject.tail), @end).0.outcome
+}
+
 // Keeps a test's runs, the last of which lasts until `end`. They're likeliest to be shared if older
 // tests are added first.
 pub fn Tracks.add(edit self, take runs: Recorder) -> Test {

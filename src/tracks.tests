@@ -26,6 +26,7 @@ test "runs are read back, and every later part of them shares their track" (
   for from in 0..runs.size {
     added = tracks.add(Recorder.of(runs[from..]))
     expect tracks.runs(added) == runs[from..]
+    expect tracks.last_outcome(added) == runs.last()?.outcome
     if 0 < from < runs.size - 1 { expect tracks.run_before(added.tail) == runs[from] }
     expect tracks.starts(added.tail) == runs[from + 1..].map(run => run.start)
   }
