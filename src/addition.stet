@@ -17,13 +17,14 @@ pub data AlreadyThere {}
 // It has an outcome for each of a history's tests, and then for each of the new ones.
 data Build { id: BuildId, outcomes: List<Outcome>, new_names: List<Name> }
 
-pub fn add_build(earlier: History, id: BuildId, results: Results) -> Addition {
+// A partial build left out on purpose the tests that have no result.
+pub fn add_build(earlier: History, id: BuildId, results: Results, is_partial: Bool) -> Addition {
   // The new file has all of the old history's builds, tests and outcomes, in the same places.
   claim if succeeds {
     continuation.keeps_all_of(earlier, archive.decode(result.file).history)
   }
 
-  build = Build.of(earlier, id, results)
+  build = Build.of(earlier, id, results, is_partial)
   lines = build.lines()
   var whole_log = fingerprint_unless_there(earlier, build)
   for line in lines { whole_log.add_line(line) }
@@ -39,16 +40,20 @@ pub fn add_build(earlier: History, id: BuildId, results: Results) -> Addition {
   Addition { file, summary: build.summary() }
 }
 
-fn Build.of(earlier: History, id: BuildId, results: Results) -> Build {
+fn Build.of(earlier: History, id: BuildId, results: Results, is_partial: Bool) -> Build {
   // The new tests are just those that a report names and the history doesn't, in the same order.
   claim result.new_names == results.outcomes.keys().filter(name => not earlier.names.has(name))
 
-  // Each test has the outcome that the reports give it, and is absent only if none of them names
-  // it.
+  // Each test has the outcome that the reports give it. One that none of them names is absent,
+  // unless this build is partial and the test had an outcome in the last one.
   claim result.outcomes.size == earlier.names.size + result.new_names.size
   claim every index, name in earlier.names + result.new_names {
     if results.outcomes.get(name) is some(outcome) {
       result.outcomes[index] == outcome and outcome != :absent
+    } else if is_partial
+        and earlier.outcome(index, earlier.builds.size - 1)
+          is some(:passed | :failed | :skipped | :timed_out) {
+      result.outcomes[index] == :skipped
     } else {
       result.outcomes[index] == :absent
     }
@@ -56,8 +61,22 @@ fn Build.of(earlier: History, id: BuildId, results: Results) -> Build {
 
   known = Set.of(earlier.names)
   new_names = results.outcomes.keys().filter(name => not known.has(name))
-  outcomes = (earlier.names + new_names).map(name => results.outcomes.get(name) else :absent)
+  var outcomes = (earlier.names + new_names).map(name => results.outcomes.get(name) else :absent)
+  if is_partial {
+    for index in 0..earlier.tests.size {
+      outcomes[index] = partial_outcome(outcomes[index], earlier.last_outcome(index) else :absent)
+    }
+  }
+
   Build { id, outcomes, new_names }
+}
+
+// A test's outcome in a partial build, from what the reports say and what it did in the build
+// before.
+table partial_outcome(reported: Outcome, previous: Outcome) -> Outcome {
+  :absent | :absent => :absent
+  :absent | _       => :skipped
+  _       | _       => reported
 }
 
 fn Build.line(self) -> Text {

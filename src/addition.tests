@@ -1,17 +1,22 @@
 import ./plain/addition as plain
 import ./samples { Step, fingerprint_of, log_of, parse, project_log, report_of, small_log, to_text }
 
-fn added_to(earlier: History, id: BuildId, results: [(Text, Text)]) -> Addition {
+fn added_to(
+  earlier: History,
+  id: BuildId,
+  results: [(Text, Text)],
+  is_partial: Bool = false,
+) -> Addition {
   var gathered = Results.new()
   gathered.add_report(report_of(results))
-  add_build(earlier, id, gathered)
+  add_build(earlier, id, gathered, is_partial)
 }
 
 // Adds to a history that comes from a file, as a real one does. Returns the new log.
-fn expect_to_match_pack(text: Str, id: BuildId, results: [(Text, Text)]) -> Text {
+fn expect_to_match_pack(text: Str, id: BuildId, results: [(Text, Text)], is_partial: Bool) -> Text {
   earlier = archive.encode_checked(parse(text), fingerprint_of(text)).1.history
-  expected = plain.with_build(text, id, results)
-  added = added_to(earlier, id, results) catch AlreadyThere(_) {
+  expected = plain.with_build(text, id, results, is_partial)
+  added = added_to(earlier, id, results, is_partial) catch AlreadyThere(_) {
     expect expected is none
     return text
   }
@@ -39,10 +44,20 @@ test "each add gives the file that pack makes of the longer log, or finds the bu
   jobs: List<Job>,
 ) {
   var text = log_of(steps)
-  for job in jobs { text = expect_to_match_pack(text, "{job.id}", job.results()) }
   for job in jobs {
-    expect expect_to_match_pack(text, "{job.id}", job.results()) == text
+    text = expect_to_match_pack(text, "{job.id}", job.results(), false)
   }
+
+  for job in jobs {
+    expect expect_to_match_pack(text, "{job.id}", job.results(), false) == text
+  }
+}
+
+test "a partial add gives the file that pack makes of the longer log" (
+  steps: List<Step>,
+  job: Job,
+) {
+  _ = expect_to_match_pack(log_of(steps), "{job.id}", job.results(), true)
 }
 
 test "a project's history, with its companions, grows into the file that pack makes" (seed: u32) {
@@ -51,7 +66,7 @@ test "a project's history, with its companions, grows into the file that pack ma
     30,
     i => ("suite/case_{(seed + 7 * i) % 44}", "{if i < 20 { "P" } else { "F" }}"),
   )
-  expect expect_to_match_pack(text, "new", results) != text
+  expect expect_to_match_pack(text, "new", results, each(false, true)) != text
 }
 
 test "a test that was waiting for its first build isn't new" {
@@ -59,6 +74,19 @@ test "a test that was waiting for its first build isn't new" {
   expect to_text(archive.decode(added.file).history) == small_log + "test db\nbuild 11 ---TS\n"
   expect added.summary
     == "Added build 11: 0 passed, 0 failed, 1 skipped, 1 timed out, 3 absent, 1 new.\n"
+}
+
+test "a partial build skips just the unreported tests that were in the last build" {
+  text = "test p\ntest f\ntest s\ntest t\ntest gone\ntest back\nbuild 9 ----PP\nbuild 1 PFST--\ntest waiting\n"
+  added = added_to(parse(text), "5", [("new", "P"), ("back", "F")], true)
+  expect to_text(archive.decode(added.file).history) == text + "test new\nbuild 5 SSSS-F-P\n"
+  expect added.summary
+    == "Added build 5: 1 passed, 1 failed, 4 skipped, 0 timed out, 2 absent, 1 new.\n"
+}
+
+test "it makes no difference that a history's first build is partial" {
+  earlier = parse(each("", "test a\ntest b\n"))
+  expect added_to(earlier, "1", [("b", "F")], true) == added_to(earlier, "1", [("b", "F")])
 }
 
 test "a build is there only if one with its ID has every one of its outcomes" {

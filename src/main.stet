@@ -259,7 +259,12 @@ fn add_to_saved(path: Path, id: BuildId, results: Results) -> Addition {
 
   // Printing would damage the history.
   if saved is not none { refuse_to_overwrite(path, none) }
-  addition.add_build(saved else log.Joiner.new().finish(), id, results) catch log.Problem(problem) {
+  addition.add_build(
+    saved else log.Joiner.new().finish(),
+    id,
+    results,
+    false,
+  ) catch log.Problem(problem) {
     fail Failure { kind: :bad_input, message: "{path.display()}: {problem.message()}" }
   }
 }
