@@ -60,6 +60,22 @@ test "a partial add gives the file that pack makes of the longer log" (
   _ = expect_to_match_pack(log_of(steps), "{job.id}", job.results(), true)
 }
 
+test "no add is recorded twice, whatever was added in between" (
+  steps: List<Step>,
+  jobs: List<(Job, Bool)>,
+) {
+  var text = log_of(steps), recorded = List<(Job, Bool)>()
+  for (job, is_partial) in jobs + jobs {
+    longer = expect_to_match_pack(text, "{job.id}", job.results(), is_partial)
+    if longer != text {
+      expect not recorded.has((job, is_partial))
+      recorded.push((job, is_partial))
+    }
+
+    text = longer
+  }
+}
+
 test "a project's history, with its companions, grows into the file that pack makes" (seed: u32) {
   text = project_log(seed, 40, 120)
   results = List.filled_by(
@@ -104,6 +120,39 @@ test "a build is there only if one with its ID has every one of its outcomes" {
   )
 
   expect added_to(earlier, id, results).summary.starts_with("Added")
+}
+
+test "a partial build is still there after later ones add, drop or bring back tests" {
+  text = "test a\ntest b\ntest c\nbuild 1 PP-\nbuild 2 FS-\n"
+  later = each("", "test d\nbuild 3 PP-P\n", "build 3 P--\n", "build 3 PPP\n", "build 2 P-T\n")
+  expect added_to(parse(text + later), "2", [("a", "F")], true) fails AlreadyThere {}
+}
+
+test "a partial build that started a history is still there after a full one" {
+  earlier = parse(each("", "build 0\n") + "test a\nbuild 1 F\ntest b\nbuild 2 PP\n")
+  expect added_to(earlier, "1", [("a", "F")], true) fails AlreadyThere {}
+}
+
+test "a partial build is there if one with its ID has the outcomes that it would have now" {
+  earlier = parse("test a\ntest b\nbuild 1 PP\nbuild 2 F-\n")
+  expect added_to(earlier, "2", [("a", "F")], true) fails AlreadyThere {}
+}
+
+test "a build that this add couldn't have made isn't taken for its first try" {
+  start = "test a\ntest b\ntest c\nbuild 1 PP-\n"
+  (second, results, is_partial): (Text, List<(Text, Text)>, Bool) = each(
+    ("build 2 F--", [("a", "F")], true),
+    ("build 2 FSS", [("a", "F")], true),
+    ("build 2 FP-", [("a", "F")], true),
+    ("build 22 FS-", [("a", "F")], true),
+    ("build 2 FS-", [("a", "P")], true),
+    ("build 2 FS-", [("a", "F"), ("d", "S")], true),
+    ("build 2 FS-", [("a", "F"), ("new", "S")], true),
+    ("build 2 FS-", [("a", "F")], false),
+  )
+
+  earlier = parse("{start}{second}\ntest d\nbuild 3 PPPP\n")
+  expect added_to(earlier, "2", results, is_partial).summary.starts_with("Added")
 }
 
 test "large counts have commas, but an ID is left as it is" {

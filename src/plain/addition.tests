@@ -11,12 +11,14 @@ pub fn with_build(log: Str, id: Str, results: [(Text, Text)], is_partial: Bool =
     }
   }
 
-  letters = letters_after(log.lines(), names, results, is_partial)
-  for line in log.lines() {
-    if line.split(' ').list() is ["build", old_id, old_letters]
-        and old_id == id
-        and old_letters.pad_end(names.size, '-') == letters {
-      return none
+  lines = log.lines()
+  letters = letters_after(lines, names, results, is_partial)
+  for at, line in lines {
+    if line.split(' ').list() is ["build", old_id, old_letters] and old_id == id {
+      padded = old_letters.pad_end(names.size, '-')
+      if padded == letters or padded == letters_after(lines[..at], names, results, is_partial) {
+        return none
+      }
     }
   }
 
