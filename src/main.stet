@@ -45,6 +45,7 @@ type Reports = List<cli.FileOrDash> where it.size > 0
 
 data Add {
   out: cli.File,  // the history file to add to, or to start
+  partial: Bool,  // record the last build's tests that no report names as skipped, not absent
 }
 
 data Unpack {
@@ -181,7 +182,7 @@ fn add_reports(argument: Str, reports: [cli.FileOrDash], options: Add) {
   }
 
   results = read_reports(reports)
-  save_build(options.out.path(), id, results) catch AlreadyThere(_) {
+  save_build(options.out.path(), id, results, options.partial) catch AlreadyThere(_) {
     {
       turns.finish_save(options.out.path())
       print_unless_closed("Build {id} is already there.\n")
@@ -212,12 +213,12 @@ fn read_reports(reports: [cli.FileOrDash]) -> Results {
 
 // The history is read during the turn, so the build goes after whatever the last save left. As with
 // a pack, the summary is printed before the old file is replaced.
-fn save_build(path: Path, id: BuildId, results: Results) {
+fn save_build(path: Path, id: BuildId, results: Results, is_partial: Bool) {
   // The old file is replaced only after it's been read, and a new one made that has all of it.
   claim never uses files except [files.read, turns.save_with]
   claim before Disk.publish(_, _, _) {
     any read_saved(from) returned found {
-      from.bytes == path.bytes and any add_to_saved(_, _, _) returned added {
+      from.bytes == path.bytes and any add_to_saved(_, _, _, _) returned added {
         if found is some(earlier) {
           continuation.keeps_all_of(earlier, archive.decode(added.file).history)
         }
@@ -227,19 +228,19 @@ fn save_build(path: Path, id: BuildId, results: Results) {
 
   // That new file is what's written.
   claim before io.File.add(_, file) {
-    any add_to_saved(_, _, _) returned added { file == added.file }
+    any add_to_saved(_, _, _, _) returned added { file == added.file }
   }
 
   var had_turn = false
   turns.save_with(path, add => {
     had_turn = true
-    added = add_to_saved(path, id, results)
+    added = add_to_saved(path, id, results, is_partial)
     add(added.file)
     print_unless_closed(added.summary)
   }) catch io.Error(e) {
     // A file that can't be written may still be no history, or have the build already.
     if not had_turn and e.reason is :denied | :read_only | :full {
-      _ = add_to_saved(path, id, results)
+      _ = add_to_saved(path, id, results, is_partial)
     }
 
     fail write_failure(e)
@@ -247,7 +248,7 @@ fn save_build(path: Path, id: BuildId, results: Results) {
 }
 
 // Returns what the file at this path would become, and doesn't change it.
-fn add_to_saved(path: Path, id: BuildId, results: Results) -> Addition {
+fn add_to_saved(path: Path, id: BuildId, results: Results, is_partial: Bool) -> Addition {
   saved = read_saved(path) catch e {
     fail match e {
       archive.Refusal(refusal) => {
@@ -263,7 +264,7 @@ fn add_to_saved(path: Path, id: BuildId, results: Results) -> Addition {
     saved else log.Joiner.new().finish(),
     id,
     results,
-    false,
+    is_partial,
   ) catch log.Problem(problem) {
     fail Failure { kind: :bad_input, message: "{path.display()}: {problem.message()}" }
   }

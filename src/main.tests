@@ -395,6 +395,82 @@ test "add starts a history, adds to it, and tells a retry from a rerun" with sce
   })
 }
 
+fn with_suites(scene: fn()) {
+  net = `<testsuite name="net"><testcase name="dns"/><testcase name="tls"><failure/></testcase></testsuite>`
+  menu = `<testcase name="menu"><error type="Timeout"/></testcase>`
+  db = `<testsuite name="db"><testcase name="lock"><skipped/></testcase></testsuite>`
+  with_reports(() => {
+    write_file(
+      "all.xml",
+      "<testsuites>{net}<testsuite name='ui'>{menu}<testcase name='old'/></testsuite>{db}</testsuites>",
+    )
+    write_file(
+      "most.xml",
+      "<testsuites>{net}<testsuite name='ui'>{menu}</testsuite>{db}</testsuites>",
+    )
+    write_file(
+      "net.xml",
+      `<testsuite name="net"><testcase name="dns"><failure/></testcase><testcase name="quic"/></testsuite>`,
+    )
+    write_file(
+      "ui.xml",
+      `<testsuite name="ui"><testcase name="old"/><testcase name="menu"/></testsuite>`,
+    )
+    scene()
+  })
+}
+
+test "add --partial records the last build's unreported tests as skipped, and only once"
+    with scenarios {
+  with_suites(() => {
+    expect run_command("add 41 all.xml --partial -o h")
+      == printed("Added build 41: 2 passed, 1 failed, 1 skipped, 1 timed out, 0 absent, 5 new.")
+    expect run_command("add 42 most.xml -o h")
+      == printed("Added build 42: 1 passed, 1 failed, 1 skipped, 1 timed out, 1 absent, 0 new.")
+    expect run_command("add 43 net.xml --partial -o h")
+      == printed("Added build 43: 1 passed, 1 failed, 3 skipped, 0 timed out, 1 absent, 1 new.")
+    expect run_command("add 44 ui.xml --partial -o h")
+      == printed("Added build 44: 2 passed, 0 failed, 4 skipped, 0 timed out, 0 absent, 0 new.")
+    expect run_command("add 9 net.xml -o h")
+      == printed("Added build 9: 1 passed, 1 failed, 0 skipped, 0 timed out, 4 absent, 0 new.")
+    expect run_command("add 45 ui.xml --partial -o h")
+      == printed("Added build 45: 2 passed, 0 failed, 2 skipped, 0 timed out, 2 absent, 0 new.")
+    expect run_command("add 46 none.xml --partial -o h")
+      == refused(1, "the reports have no testcase")
+    for (id, name) in [(41, "all"), (43, "net"), (44, "ui"), (45, "ui")] {
+      expect run_command("add {id} {name}.xml --partial -o h")
+        == printed("Build {id} is already there.")
+    }
+
+    expect run_command("unpack h") == printed("""
+      test net::dns
+      test net::tls
+      test ui::menu
+      test ui::old
+      test db::lock
+      build 41 PFTPS
+      build 42 PFT-S
+      test net::quic
+      build 43 FSS-SP
+      build 44 SSPPSS
+      build 9 F----P
+      build 45 S-PP-S
+      """)
+  })
+}
+
+test "only add takes --partial, and its help describes it" with scenarios {
+  with_tool(() => {
+    expect run_command("pack log -o history").exit_code == 0
+    wrong =
+      run_command("{each("pack log -o history", "unpack history", "costs history")} --partial")
+    expect wrong.exit_code == 2 and wrong.stdout == ""
+    expect run_command("add --help").stdout
+      .lines()
+      .any(line => line.contains("--partial") and line.contains("skipped"))
+  })
+}
+
 test "a report with no testcase is fine beside one that has some" with scenarios {
   with_reports(() => {
     expect run_command("add 1 none.xml -o h") == refused(1, "the reports have no testcase")
@@ -468,7 +544,7 @@ test "an add and another command at once act as if one ran after the other" with
 }
 
 // An add of one result. There are few of them, so two are often the same.
-data Run { is_rerun: Bool, is_new_test: Bool, uses_link: Bool }
+data Run { is_rerun: Bool, is_new_test: Bool, uses_link: Bool, is_partial: Bool }
 
 fn Run.id(self) -> Str {
   if @is_rerun { "1" } else { "2" }
@@ -480,7 +556,8 @@ fn Run.results(self) -> List<(Text, Text)> {
 
 fn Run.start(self) -> CommandResult {
   out = if @uses_link { "link" } else { "history" }
-  run_command("add {@id()} - -o {out}", input: report_of(@results()))
+  flag = if @is_partial { " --partial" } else { "" }
+  run_command("add {@id()} - -o {out}{flag}", input: report_of(@results()))
 }
 
 // Starts these adds, and last a pack of this log, all at once.
@@ -516,7 +593,7 @@ test "no add is refused, lost or recorded twice, among other adds and a pack" (
       var text = "{start}"
       for index in order {
         if runs.get(index) is some(run) {
-          longer = plain.with_build(text, run.id(), run.results())
+          longer = plain.with_build(text, run.id(), run.results(), run.is_partial)
           if results[index].stdout.starts_with("Added") != (longer is not none) { return false }
           text = longer else text
         } else {
@@ -535,7 +612,8 @@ test "an add that's killed loses nothing, and its retry records the build just o
   a: Run,
   b: Run,
 ) with scenarios {
-  runs = [a, b]
+  // If just one were partial, whether they're alike would depend on which came first.
+  runs = [a, Run { ..b, is_partial: a.is_partial }]
   with_tool(() => {
     main_host().run_function(() => file_details.make_symlink("history", "link"))
     expect pack_quietly(small_log).exit_code == 0

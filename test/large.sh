@@ -32,3 +32,13 @@ test "$("$PROGRAM" add newer report.xml -o history)" = \
   'Added build newer: 49,998 passed, 1 failed, 1 skipped, 0 timed out, 1 absent, 1 new.'
 test "$("$PROGRAM" add newer report.xml -o history)" = 'Build newer is already there.'
 cmp history expected
+
+# A partial build skips the rest, but for the one that was absent. It's still found after a later
+# build has dropped them.
+echo '<testsuite><testcase name="late"/></testsuite>' > part.xml
+test "$("$PROGRAM" add part part.xml --partial -o history)" = \
+  'Added build part: 1 passed, 0 failed, 49,999 skipped, 0 timed out, 1 absent, 0 new.'
+"$PROGRAM" add whole part.xml -o history > report
+test "$("$PROGRAM" add part part.xml --partial -o history)" = 'Build part is already there.'
+test "$("$PROGRAM" unpack history | tail -n 2 | head -n 1)" = \
+  "build part -$(yes S | head -n 49999 | tr -d '\n')P"
