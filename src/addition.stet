@@ -60,6 +60,15 @@ fn Build.of(earlier: History, id: BuildId, results: Results, is_partial: Bool) -
     }
   }
 
+  // No result is made up, and a test that's been in no build isn't skipped unless a report says so.
+  claim every index, name in earlier.names + result.new_names {
+    if not results.outcomes.has(name) {
+      result.outcomes[index] is :skipped | :absent
+        and (result.outcomes[index] == :absent
+          or earlier.tests[index].first.start < earlier.builds.size)
+    }
+  }
+
   known = Set.of(earlier.names)
   new_names = results.outcomes.keys().filter(name => not known.has(name))
   reported = (earlier.names + new_names).map(name => results.outcomes.get(name) else :absent)
@@ -139,6 +148,15 @@ fn Replay.would_have_made(edit self, line: [u8]) -> Bool {
 // This is `partial_outcome` on letters, many at a time, since every build may have the same ID.
 fn fill_partial(edit letters: [u8], reported: [u8], previous: [u8]) {
   require letters.size == reported.size, letters.size == previous.size
+  claim every index in 0..letters.size {
+    every now: Outcome {
+      every was: Outcome {
+        if reported[index] == now.letter and previous[index] == was.letter {
+          letters[index] == partial_outcome(now, was).letter
+        }
+      }
+    }
+  }
 
   for index in 0..letters.size {
     is_skipped = reported[index] == '-' and previous[index] != '-'

@@ -1,7 +1,7 @@
 // The outcomes of every test in every build, as they're held in memory. Nearly all outcomes repeat
 // the one before, so a test keeps only the builds at which its outcome changes.
 import parallel
-import ./streaks { covers, outcome_in }
+import ./streaks { covers, ends_with_last, outcome_in }
 import ./tracks { Recorder, Test, Tracks, is_first_run }
 
 pub table Outcome | letter: u8 {
@@ -115,8 +115,12 @@ pub fn History.runs(self, index: Size) -> List<Run> {
 
 // What a test did in the last build. It's none if the test has been in no build yet.
 pub fn History.last_outcome(self, index: Size) -> Outcome? {
+  claim result == @outcome(index, @builds.size - 1)
+
   subject = @tests[index]
-  if subject.first.start == @tracks.end { none } else { @tracks.last_outcome(subject) }
+  if subject.first.start == @tracks.end { return none }
+  proof ends_with_last(@tracks.streaks(subject))
+  @tracks.last_outcome(subject)
 }
 
 // Gives a test these runs. They're likeliest to be shared if older tests get theirs first.

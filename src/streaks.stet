@@ -72,6 +72,15 @@ pub proof fn covers(streaks: [Streak], offset: Int) {
   if offset >= streaks[0].length { covers(streaks[1..], offset - streaks[0].length) }
 }
 
+// The last build that the runs cover has the last run's outcome.
+pub proof fn ends_with_last(streaks: [Streak]) {
+  require not streaks.is_empty(), every streak in streaks { streak.length >= 1 }
+
+  claim outcome_in(streaks, total_length(streaks) - 1) == streaks[streaks.size - 1].outcome
+
+  if streaks.size > 1 { ends_with_last(streaks[1..]) }
+}
+
 // Two tests that begin with the same runs have the same outcomes, until the shorter of their next
 // runs ends if that has the same outcome too.
 pub proof fn agree_for(a: [Streak], b: [Streak], count: Int, offset: Int) {

@@ -119,6 +119,9 @@ pub fn Tracks.run_before(self, tail: Tail) -> Run {
 
 // Returns the outcome of a test's last run, without reading the others.
 pub fn Tracks.last_outcome(self, subject: Test) -> Outcome {
+  proved require @holds(subject)
+  claim result == @streaks(subject).last()?.outcome
+
   if subject.tail.count == 0 { return subject.first.outcome }
   split_last(@bytes(subject.tail), @end).0.outcome
 }
