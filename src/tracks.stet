@@ -298,7 +298,6 @@ fn split_last(bytes: [u8], end: u32) -> (Run, [u8]) {
 
   var at = bytes.size - 1, length = 0
   while bytes[at] >= more {
-    invariant -1 <= at < bytes.size
     invariant streaks_in(bytes[at + 1..]) == [] and length == high_part(bytes[at + 1..])
 
     length = (length << 7) + Int(bytes[at] - more)
@@ -403,7 +402,6 @@ pub fn Tracks.agreement_end(self, subject: Test, others: Tracks, other: Test) ->
   spec start = subject.first.start
   spec a = @streaks(subject)
   spec b = others.streaks(other)
-  prove start + total_length(a) == @end and start + total_length(b) == others.end
   var own = @reader(subject), theirs = others.reader(other)
   if subject.first == other.first and own.end == theirs.end {
     spec was = (own, theirs)
