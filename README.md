@@ -31,8 +31,10 @@ The exit code is 1 for a bad log or a damaged history file, 2 for a wrong comman
 - **Names.** Each `testcase` is a result. Its test's name is the `name` of each enclosing `testsuite`, its `classname` and its `name`, joined by `::`. A part is left out if it's missing, empty or the same as the last one kept. Each character below U+0020 becomes a space.
 - **Outcomes.** A `failure` or `error` child gives `T` if its `type` contains `timeout` or `timedout`, in any case, and otherwise `F`. A `skipped` child gives `S`, and none of these gives `P`.
 - **Tests with one name count as one,** even if they're in different reports. Of their outcomes, the first of `T`, `F`, `P` and `S` wins, so a test that fails and then passes on a retry has failed.
-- **Absent and new tests.** A test of the history that no report names is absent. A new name is added just before the build, in order of first appearance. The first five counts add up to all the history's tests, including the new ones.
+- **Absent and new tests.** A test of the history that no report names is absent, unless `--partial` makes it skipped. A new name is added just before the build, in order of first appearance. The first five counts add up to all the history's tests, including the new ones.
 - **Retries.** If any build with this ID already has just these outcomes, counting tests that didn't exist then as absent, it prints `Build 42 is already there.`, leaves the file alone and exits with 0. The same ID with other outcomes is a rerun, and is added.
+- **Partial builds.** If a build left suites out on purpose, give `--partial`, as in `add 43 net.xml --partial -o tmp/history.tpk`. A test that no report names is then skipped if it has `P`, `F`, `S` or `T` in the last build, which is the one that `unpack` prints last. Otherwise it's absent, so a deleted test doesn't come back. Both are counted with the others in the line that's printed.
+- **Retries of a partial build** are safe even after other builds have come. It's also already there if a build with this ID has just the outcomes that this add gives after the build before that one.
 
 These failures print nothing on standard output and leave the file as it was. The first that applies is reported:
 
@@ -77,7 +79,7 @@ These times are on four cores with AVX-512, with the log in the page cache, and 
 | `costs` | 0.6 s, 45 MB | 0.8 s, 45 MB | 4.8 s, 100 MB |
 | `add` of 50,000 results | 1.7 s, 180 MB | 2.7 s, 180 MB | 12 s, 370 MB |
 
-`add` takes about as long as packing the log over its history, and stores no log. It holds one report at a time in memory, and reads about 500 MB of reports a second. `pack` over a history also reads that, which adds about what `costs` takes. `unpack -o` also waits for the disk, which took about 3 s more for the full log. Without AVX-512, the computing takes about a third longer. A log from a pipe is read on one core, so the full one then takes 4.8 s to pack.
+`add` takes about as long as packing the log over its history, and stores no log. It takes the same time with `--partial`, or about 0.1 s more if all of the full log's builds have the ID that's being added. It holds one report at a time in memory, and reads about 500 MB of reports a second. `pack` over a history also reads that, which adds about what `costs` takes. `unpack -o` also waits for the disk, which took about 3 s more for the full log. Without AVX-512, the computing takes about a third longer. A log from a pipe is read on one core, so the full one then takes 4.8 s to pack.
 
 Memory grows with how often outcomes change, and the search for companions with the square of the number of unstable tests. In both, tests with the same outcomes count as one. A billion passes and failures at random take about 70 s and 1.7 GB to pack.
 
@@ -89,7 +91,7 @@ A proof is about the calls that return, so none of these says that a good log or
 **Proved**
 - **A link saves more than it costs.** In the file that `pack` saves, a test that has a companion takes fewer bytes, with its link included, than it would alone. "Alone" is the record that the same coder writes with no companion, which has no link. The file holds just the records that were chosen.
 - **A pack loses nothing that it found.** Without `--replace`, the old file is replaced only after it's been looked at, and if a history was read from it, the new file has all of that history's build IDs, names and outcomes, in the same places. Reading the old file, and that no other pack changes it meanwhile, are only tested.
-- **An add's new build has the outcomes that were gathered from the reports.** As the build is laid out, a test is absent just if it has no result, and the new tests are the names that the history lacks, in the order gathered. Of two outcomes, the first of `T`, `F`, `P` and `S` wins. Gathering the results, and turning the build into lines of a log, are only tested.
+- **An add's new build has the outcomes that were gathered from the reports.** As the build is laid out, a test that has a result gets that outcome, with `--partial` or without. One that has none is skipped if the build is partial and the test had `P`, `F`, `S` or `T` in the history's last build, and is otherwise absent. The new tests are the names that the history lacks, in the order gathered. Of two outcomes, the first of `T`, `F`, `P` and `S` wins. Gathering the results, passing on the option, and turning the build into lines of a log, are only tested.
 - **Links have no cycle.** A history file is refused if its links have one, or if its CRC-32 is wrong. `pack` reads its own file in that way before it saves it.
 - **Every history is valid,** whether it came from a log or from a file, even a forged one. No two tests have one name, and the tests are in the order that they were added. Each has a first run, and its runs are in order, within the builds, and last until the final one. Some of this holds because it's checked as a history is built: a file that breaks it is refused, and a bug that would break it stops the program.
 - **A test that didn't exist yet is apart from a skipped one.** In any history, a test has no outcome before its first build, and has one in every build from then on.
@@ -117,7 +119,7 @@ A proof is about the calls that return, so none of these says that a good log or
 - That a file which isn't a readable history is refused, and that a refused pack prints no report and leaves the file as it was.
 - That packs at the same moment act as if they took turns, and that a killed one holds up no other.
 - That reports are read as described above and bad ones refused, and the counts that `add` prints.
-- That `add` makes the very file that `pack` would, and finds a build that's already there, and no other.
+- That `add` makes the very file that `pack` would, and finds a build that's already there, and no other. That includes a partial build that others have come after.
 - That adds at the same moment, or beside a pack, neither lose a build nor record one twice, and that one which fails or is killed leaves the old history or the whole new one.
 - That the work of restoring a chain of companions grows only with its length.
 - That a failed or killed pack leaves the old history file or the new one, and never a part, and that one which can't print its report leaves the old one.
