@@ -79,7 +79,7 @@ These times are on four cores with AVX-512, with the log in the page cache, and 
 | `costs` | 0.6 s, 45 MB | 0.8 s, 45 MB | 4.8 s, 100 MB |
 | `add` of 50,000 results | 1.7 s, 180 MB | 2.7 s, 180 MB | 12 s, 370 MB |
 
-`add` takes about as long as packing the log over its history, and stores no log. It takes the same time with `--partial`, or about 0.1 s more if all of the full log's builds have the ID that's being added. It holds one report at a time in memory, and reads about 500 MB of reports a second. `pack` over a history also reads that, which adds about what `costs` takes. `unpack -o` also waits for the disk, which took about 3 s more for the full log. Without AVX-512, the computing takes about a third longer. A log from a pipe is read on one core, so the full one then takes 4.8 s to pack.
+`add` takes about as long as packing the log over its history, and stores no log. It takes the same time with `--partial`, or up to 0.2 s more if all of the full log's builds have the ID that's being added. It holds one report at a time in memory, and reads about 500 MB of reports a second. `pack` over a history also reads that, which adds about what `costs` takes. `unpack -o` also waits for the disk, which took about 3 s more for the full log. Without AVX-512, the computing takes about a third longer. A log from a pipe is read on one core, so the full one then takes 4.8 s to pack.
 
 Memory grows with how often outcomes change, and the search for companions with the square of the number of unstable tests. In both, tests with the same outcomes count as one. A billion passes and failures at random take about 70 s and 1.7 GB to pack.
 
