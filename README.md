@@ -86,32 +86,34 @@ Memory grows with how often outcomes change, and the search for companions with 
 The search shortlists four companions for a test by the changes that they share, and keeps the one that really codes it smallest. So it can miss the very best. On two made-up logs of a few thousand tests, the shortlists came within 3% of the size that trying every pair gave.
 
 ## What's proved, and what isn't
-A proof is about the calls that return, so none of these says that a good log or file is accepted.
+The proofs are about what testpack works out in memory. **Reading and writing files is only tested.** That includes finding the old history, that nothing else changes it meanwhile, and that the bytes which were checked are the ones that reach the disk. So is passing on `--replace` and `--partial`. And no proof says that a good log, report or history is accepted.
 
 **Proved**
-- **A link saves more than it costs.** In the file that `pack` saves, a test that has a companion takes fewer bytes, with its link included, than it would alone. "Alone" is the record that the same coder writes with no companion, which has no link. The file holds just the records that were chosen.
-- **A pack loses nothing that it found.** Without `--replace`, the old file is replaced only after it's been looked at, and if a history was read from it, the new file has all of that history's build IDs, names and outcomes, in the same places. Reading the old file, and that no other pack changes it meanwhile, are only tested.
-- **An add's new build has the outcomes that were gathered from the reports.** As the build is laid out, a test that has a result gets that outcome, with `--partial` or without. One that has none is skipped if the build is partial and the test had `P`, `F`, `S` or `T` in the history's last build, and is otherwise absent. The new tests are the names that the history lacks, in the order gathered. Of two outcomes, the first of `T`, `F`, `P` and `S` wins. Gathering the results, passing on the option, and turning the build into lines of a log, are only tested.
-- **Links have no cycle.** A history file is refused if its links have one, or if its CRC-32 is wrong. `pack` reads its own file in that way before it saves it.
-- **Every history is valid,** whether it came from a log or from a file, even a forged one. No two tests have one name, and the tests are in the order that they were added. Each has a first run, and its runs are in order, within the builds, and last until the final one. Some of this holds because it's checked as a history is built: a file that breaks it is refused, and a bug that would break it stops the program.
-- **A test that didn't exist yet is apart from a skipped one.** In any history, a test has no outcome before its first build, and has one in every build from then on.
-  - In reading a log, a test's first build is the next one after its line, and a build is taken only if it has a letter for just the tests before it. That proof begins once the log has been scanned into lines.
-  - In writing a log, a build's line has its ID, and a letter for just the tests that exist in it. That proof doesn't say which letters they are, or cover the `test` lines.
-  - Each outcome is read from its own letter and from no other.
+- **A link saves more than it costs.** In the file that `pack` makes, a test that has a companion takes fewer bytes, with its link included, than the same coder would give it with no companion.
+- **A history file is refused if its companion links have a cycle,** or if its CRC-32 is wrong.
+- **A pack loses nothing that it read from the old history.** Without `--replace`, it replaces a history only after making a file that has all of that history's build IDs, names and outcomes, in the same places.
+- **An add picks the right outcome for each test,** given the results that it gathered from the reports. Gathering them, which includes choosing among a test's retries, is only tested. So is putting the new build into the history.
+  - A test that has a result gets it, with `--partial` or without.
+  - A test that has none is skipped if the build is partial and the test had `P`, `F`, `S` or `T` in the last build. Otherwise it's absent.
+  - The new tests are the names that the history lacks, in the order that they were gathered.
+- **A test that didn't exist yet is never taken for a skipped one.** In a history, a test has no outcome before its first build, and just one in every build from then on.
+  - Once a log has been scanned into lines, a test's first build is the next one after its line, and a build is accepted only if it has as many letters as there are tests before it.
+  - The line that's made for a build has its ID, and as many letters as there are tests in that build.
+  - That each test's own letter is read and written, and that the `test` lines are written, isn't proved. The checks below look at that.
 
-**Checked on every pack.** It's proved that `pack` saves only a file that has passed both of these checks.
-1. The new file is decoded, and has to have every build ID, name, first build and outcome that was read from the log. It's proved that this comparison misses no difference, so a test comes back as skipped, or as not existing, in just the builds where it was.
-2. The log is written from the new file by the code that `unpack` uses, and has to have the size and the CRC-64 of the bytes that were read, apart from the line endings and the other bytes that NOTES.md says are dropped. That catches a slip in scanning, joining or writing, unless two CRCs happen to agree. Taking the CRC of what was read is only tested.
+**Checked before every save.** It's proved that `pack` goes on to save only if its new file has passed both of these checks. `add` makes them too, with the old history's log and the new lines as its log.
+1. The new file is decoded, so its links can have no cycle. It has to have every build ID, name, first build and outcome that was read from the log. It's proved that this comparison misses no difference, even between a skipped test and one that didn't exist.
+2. The log is written from the new file by the code that `unpack` uses. It has to have the size and the CRC-64 of the log that was read, apart from the line endings and the other bytes that NOTES.md says are dropped. That catches a slip in reading or writing the log, unless two CRCs happen to agree. Taking the CRC of what was read is only tested.
 
-**Checked on every add.** The new file goes through the same two checks, where the log is the old history's with the new lines after it. It's also compared with the history that was read, and it's proved that `add` replaces that history only after making a file that has all of its build IDs, names and outcomes, in the same places. Reading the old file, and that nothing else changes it meanwhile, are only tested.
+`add` also compares its new file with the history that it read. It's proved that it replaces that history only after making a file that has all of its build IDs, names and outcomes, in the same places.
 
-**Checked whenever a name is read,** from a log or from a file: that it's one which a log can hold, and the same for a build's ID.
+**Checked whenever a log or a history file is read,** even a forged one. Each name and ID is one that a log can hold, no two tests have one name, and the tests are in the order that they were added. It's proved that no history gets past these checks with a repeated name or with tests out of order.
 
-**Only tested**
+**Also only tested**
 - That scanning, coding, decoding and writing give the right outcomes, so that the checks above never stop a pack, and that a file saved in version 1 is still restored.
 - That the tuned code writes the same bytes, and reads or refuses the same input, as the plain version in src/plain.
 - That good companions are found and linked, and that a link is turned down as a cycle only if it would make one.
-- That the bytes which passed the checks are the ones that reach the disk, and that `unpack` passes the whole history to the code that writes the log.
+- That `unpack` passes the whole history to the code that writes the log.
 - That damage makes a file's CRC-32 wrong, and that `pack` accepts any log that `unpack` writes.
 - That a forged file doesn't crash the program. But a tiny one can hold names or IDs that fill the memory.
 - That no command writes to the file that it reads.
