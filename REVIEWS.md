@@ -7,7 +7,7 @@
 - 4,200 made-up logs of up to 1,500 tests or 200,000 builds, with chains of near copies, late tests, CR LF and a byte-order mark. Each was packed over its own first lines, restored and added to. With one line changed or spoiled, it was refused with that line's number.
 - 42,000 adds, plain and partial, with retries, reruns and odd IDs, against a model written from README.md. The files were also the ones that `pack` makes.
 - 89,000 altered reports, against expat. The only difference is harmless: an unknown attribute in `<?xml ...?>` is accepted. Also a 1.2 GB report, 500,000 nested suites, and the same report twice.
-- 3,000 adds, twelve at a time, each given three times, some through a link, and 353 killed. None that exited with 0 was lost, and none was recorded twice.
+- 3,000 adds of 1,000 builds, twelve at a time, some through a link, and 353 of them killed. None that exited with 0 was lost, and none was recorded twice.
 - A history cut at every length, or with a bit flipped in each byte, was always refused and left alone. 15,000 forgeries with a right checksum caused no panic.
 - Closed, full and redirected streams, pipes, devices, dangling links, odd file names, and the program piped into itself.
 - 50,000 tests over 100,000 builds in several shapes, a million tests, five million builds, and 50,000 tests that each differ a little from the next.
