@@ -1,5 +1,49 @@
 # Reviews
 
+## 2027-01-07, second review, at e04d90c
+**I found one bug, and it loses a whole history.**
+
+### Bug: a save that waits while its link or folder is moved wipes the old history
+Start a new year's history by pointing a link at it, while one add is running and another is waiting for its turn:
+
+    python3 test/make_ci_log.py 50000 20000 --partial 0.3 | testpack pack - -o 2026.tpk
+    echo '<testsuite name="net"><testcase name="dns"/></testsuite>' > net.xml
+    ln -s 2026.tpk h
+    testpack add A net.xml -o h & sleep 0.5   # takes about 2 s
+    testpack add B net.xml -o h & sleep 0.5   # waits for A
+    ln -sfn 2027.tpk h; wait
+    testpack unpack 2026.tpk
+
+**The right answer.** 2026.tpk still has its 20,000 builds, and A. B is added to either file, or fails. NOTES.md says that an add never changes or removes anything that the history held (rule 12), and that one which exits with 0 has its build in the history (rule 10).
+
+**What it did,** four times out of four. Both adds exited with 0, with no warning. 2026.tpk went from 2.9 MB to 27 bytes, and holds only `test net::dns` and `build B P`. There's no 2027.tpk, so the 20,000 builds and A are gone. If the link is left alone, all 20,002 builds are there.
+
+These lose the history too, with exit code 0:
+- **No link at all.** Use `-o data/h`, and run `mv data archive` in place of the second `ln`, with or without a new `mkdir data`. archive/h then holds only B.
+- **The link's new target is already a history.** 2026.tpk becomes a copy of that with B added, and 2027.tpk doesn't get B.
+- **`pack` without `--replace`** in B's place, with a log of one unrelated build. It isn't refused, and 2026.tpk holds only that log. That breaks rule 7.
+
+The move can come at any time during the wait, which is seconds for each add that's ahead.
+
+### What else I tried, on the built program
+- Histories and folders that may not be read or written, files that another user owns, and a hidden file left by another user's killed add. I stayed root, with its capabilities dropped, so two users never really ran at once.
+- 3,290 runs of `add`, `pack` and `unpack -o`, each with one file system call made to fail. The history was always the old one or the whole new one, and always the new one when `add` or `pack` exited with 0.
+- Four signals in mid-run, a limit on file size, and the hidden file removed during an add.
+- 29 logs of up to 2,000 tests or 15,000 builds, packed on one, three and four cores, under valgrind (which has no AVX-512), and by the programs of c397a66 and 0cebffe. Each log gave the same file every time, and was restored.
+- Pipes that stall for 70 s, a non-blocking pipe, a socket, a terminal and a deleted file as standard streams. Paths with `.`, `..` or 255 bytes, and IDs with unusual characters.
+- 50,000 reports in one add (2 s), 550,000 tests of which 100 are renamed in every build, and real reports from Node 22.
+
+I didn't cut the power, try a network file system, or check what README.md calls proved.
+
+### For the owner to decide
+These follow from a ticket, from NOTES.md or from common practice, and are in addition to the seven below.
+
+1. **A disabled test can be recorded as passed.** `<testcase name="DISABLED_dns" status="notrun"/>`, in GoogleTest's style, has no `skipped` child, so it gets `P`. I wrote that report by hand. Should `status` count?
+2. **A failing test's message can keep its build out.** Node 22 writes `]]>` unescaped, as when `assert.strictEqual('<![CDATA[a]]>', 'a')` fails. The report is then malformed, so the add fails with 1, and none of the build is recorded. Should that be accepted, as control characters are?
+3. **A history that's put in place during an add is overwritten.** If you `mv` a backup over `h` while an add is working, the add exits with 0, and `h` is the file that it read plus its build. Only packs and adds take turns.
+4. **A log that's cut short in a `test` line is packed.** One that ends in `test ui/me`, with no line ending, exits with 0. The whole log, with `test ui/menu`, is then refused until you give `--replace`. Should the last line need its ending?
+5. **A history in a folder that may not be entered gives exit code 2,** from both `pack` and `add`. README.md would suggest 3 or 4, so a job could take it for a bad command line or report. Nothing is lost.
+
 ## 2027-01-07, at df9f984
 **I found no bug.**
 
