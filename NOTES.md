@@ -10,12 +10,12 @@
 4. A test is linked to a companion only if that saves more bytes than the link takes.
 5. A damaged history file is refused, and isn't restored as other outcomes.
 6. A pack that fails or is killed leaves my old history or the whole new one, and never a part.
-7. Unless I give `--replace`, no pack removes or changes a test, build or outcome that my history held.
+7. Unless I give `--replace`, no pack removes or changes a test, build or outcome that my history held, even if its link or folder is moved meanwhile.
 8. A pack that's refused leaves my file byte for byte as it was.
 9. When a pack exits with 0, all of its log is in the history, whatever other packs without `--replace` were running.
 10. When an add exits with 0, its build is in the history, whatever other adds, or packs without `--replace`, were running.
 11. Repeating an add, even at the same moment, never records its build twice.
-12. An add never changes or removes anything that my history held, even if it's killed.
+12. An add never changes or removes anything that my history held, even if it's killed, or its link or folder is moved meanwhile.
 13. A test that a report names gets the same outcome with `--partial` as without it.
 14. A test that no report names is never recorded as passed, failed or timed out.
 

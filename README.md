@@ -18,7 +18,9 @@ An input of `-` is standard input. To record a build from a test runner's JUnit 
 
 **`pack` replaces a history only with a log that carries on from it.** The history's lines, as `unpack` prints them, have to be the log's first lines, apart from their endings. So packing the same log again is safe. Any other log is refused, with the number of the first line that it changes or lacks. `pack` also refuses to replace any other file that isn't empty, such as a damaged history or one that it can't read. To drop or correct builds on purpose, give `--replace`, which saves over whatever is there.
 
-Packs and adds of one history on one machine take turns. So of two jobs that each pack a log with one more build, the later one is refused, and can start again from `unpack`.
+Packs and adds of one history on one machine take turns. So of two jobs that each pack a log with one more build, the later one is refused, and can start again from `unpack`. **Only packs and adds take turns,** so a file that something else puts in a history's place during a save, as `mv backup.tpk history.tpk` does, can be overwritten.
+
+A history's link or folder may be moved at any time. A pack or an add that's running then saves to either the old place or the new one, carrying on from what's there by the usual rules, or it fails with 3 and changes nothing.
 
 The exit code is 1 for a bad log or a damaged history file, 2 for a wrong command line or input that can't be read, 3 for output that can't be written, and 4 for a pack that's refused because it would lose what's in the file. That prints no report, and leaves the file as it was. The code is 101 for a bug in testpack, as when a new file fails its checks, and then nothing is saved.
 
@@ -119,6 +121,7 @@ The proofs are about what testpack works out in memory. **Reading and writing fi
 - That no command writes to the file that it reads.
 - That a log which carries on from the history is accepted, and that any other is refused with the right line's number.
 - That a file which isn't a readable history is refused, and that a refused pack prints no report and leaves the file as it was.
+- That a pack or an add whose link or folder is moved carries on from the very file that it replaces, or fails with 3 and changes nothing.
 - That packs at the same moment act as if they took turns, and that a killed one holds up no other.
 - That reports are read as described above and bad ones refused, and the counts that `add` prints.
 - That `add` makes the very file that `pack` would, and finds a build that's already there, and no other. That includes a partial build that others have come after.

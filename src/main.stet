@@ -1,6 +1,7 @@
 // testpack packs a log of test outcomes into a small history file, adds to that, and restores it.
 import cli
 import cores
+import file_details
 import io
 import system { Disk }
 import ./addition { Addition, AlreadyThere }
@@ -14,9 +15,10 @@ import ./log_writer
 import ./report
 import ./restore { Keep }
 import ./segment { Scanner, Segment }
-import ./turns
+import ./turns { Place }
 
 const default_top = 10
+const same_file_message = "the output would replace the input"
 
 // A file is read on all cores if it's at least this large, in segments that are no smaller. Each
 // segment costs some time for every test, so there are only enough to share the work evenly.
@@ -105,63 +107,64 @@ fn save_history(options: Pack, file: [u8], packed: Archive) {
   claim never uses files except [files.read, turns.save_with]
   claim before Disk.publish(_, _, _) {
     options.replace or any refuse_to_lose(checked, later) returned _ {
-      checked.bytes == options.out.path().bytes and identical(later, packed.history)
+      checked.is_being_saved()
+        and checked.path.bytes == options.out.path().bytes
+        and identical(later, packed.history)
     }
   }
 
   (path, summary) = (options.out.path(), report.describe(packed, options.top))
 
   // This refuses /dev/stdout, where the report would be mixed into the file.
-  turns.save_with(path, add => {
-    if not options.replace { refuse_to_lose(path, packed.history) }
+  turns.save_with(path, (place, add) => {
+    if not options.replace { refuse_to_lose(place, packed.history) }
     add(file)
     print_unless_closed(summary)
   }) catch io.Error(e) {
     // A file that may not be written gives no turn, but it's still refused as any other would be.
     is_protected = e.reason is :denied | :read_only
-    if is_protected and not options.replace { refuse_to_lose(path, packed.history) }
+    if is_protected and not options.replace { refuse_to_lose(Place.of(path), packed.history) }
     fail write_failure(e)
   }
 }
 
-// Fails if the file at this path has anything that the new history doesn't.
-fn refuse_to_lose(path: Path, later: History) {
+// Fails if the file at this place has anything that the new history doesn't.
+fn refuse_to_lose(place: Place, later: History) {
   claim if succeeds {
     any read_saved(from) returned found {
-      from.bytes == path.bytes
+      identical(from, place)
         and if found is some(earlier) { continuation.keeps_all_of(earlier, later) }
     }
   }
 
-  earlier = (read_saved(path) else return) catch e {
+  earlier = (read_saved(place) else return) catch e {
     fail match e {
-      archive.Refusal(refusal) => loss_failure("{path.display()}: {refusal.message}")
+      archive.Refusal(refusal) => loss_failure("{place.path.display()}: {refusal.message}")
       io.Error(error) => loss_failure("{error}")
     }
   }
 
   if continuation.first_lost_line(earlier, later) is some(number) {
-    fail loss_failure("{path.display()}: the new log changes or lacks line {number} of its log")
+    fail loss_failure(
+      "{place.path.display()}: the new log changes or lacks line {number} of its log"
+    )
   }
 
   // The report would damage the old history, which a pack that then failed would leave behind.
-  refuse_to_overwrite(path, none)
+  refuse_to_print_into(place)
 }
 
-// Returns none if there's nothing to lose: no file, an empty one, or something like /dev/null.
-fn read_saved(path: Path) -> History? {
-  stat = try io.stat(path)
-  if stat.kind != :file or stat.size == 0 { return none }
-
+// Returns none if there's nothing to lose.
+fn read_saved(place: Place) -> History? {
   // A file that's named by mistake may be a log that's larger than the memory.
-  var input = io.reader(path)
+  var input = try place.reader()
   _ = input.fill(archive.magic.size)
   if not input.buffered().starts_with(archive.magic) { fail archive.Refusal.not_a_history }
   archive.decode(input.read_all()).history
 }
 
 fn add_reports(argument: Str, reports: [cli.FileOrDash], options: Add) {
-  claim never uses files except [files.read, save_build, turns.finish_save]
+  claim never uses files except [files.read, save_build]
 
   id = parse_id(argument) else fail start_failure(
     "an ID has to be UTF-8, and can't be empty or hold a space or a line ending"
@@ -183,12 +186,7 @@ fn add_reports(argument: Str, reports: [cli.FileOrDash], options: Add) {
 
   results = read_reports(reports)
   save_build(options.out.path(), id, results, options.partial) catch AlreadyThere(_) {
-    {
-      turns.finish_save(options.out.path())
-      print_unless_closed("Build {id} is already there.\n")
-    } catch e {
-      fail write_failure(e)
-    }
+    print_unless_closed("Build {id} is already there.\n") catch e { fail write_failure(e) }
   }
 }
 
@@ -215,14 +213,16 @@ fn read_reports(reports: [cli.FileOrDash]) -> Results {
 // a pack, the summary is printed before the old file is replaced.
 fn save_build(path: Path, id: BuildId, results: Results, is_partial: Bool) {
   // The old file is replaced only after it's been read, and a new one made that has all of it.
-  claim never uses files except [files.read, turns.save_with]
+  claim never uses files except [files.read, turns.save_with, Place.finish_save]
   claim before Disk.publish(_, _, _) {
     any read_saved(from) returned found {
-      from.bytes == path.bytes and any add_to_saved(_, _, _, _) returned added {
-        if found is some(earlier) {
-          continuation.keeps_all_of(earlier, archive.decode(added.file).history)
+      from.is_being_saved()
+        and from.path.bytes == path.bytes
+        and any add_to_saved(_, _, _, _) returned added {
+          if found is some(earlier) {
+            continuation.keeps_all_of(earlier, archive.decode(added.file).history)
+          }
         }
-      }
     }
   }
 
@@ -232,41 +232,48 @@ fn save_build(path: Path, id: BuildId, results: Results, is_partial: Bool) {
   }
 
   var had_turn = false
-  turns.save_with(path, add => {
+  turns.save_with(path, (place, add) => {
     had_turn = true
-    added = add_to_saved(path, id, results, is_partial)
+    added = add_to_saved(place, id, results, is_partial)
     add(added.file)
     print_unless_closed(added.summary)
   }) catch io.Error(e) {
     // A file that can't be written may still be no history, or have the build already.
     if not had_turn and e.reason is :denied | :read_only | :full {
-      _ = add_to_saved(path, id, results, is_partial)
+      _ = add_to_saved(Place.of(path), id, results, is_partial)
     }
 
     fail write_failure(e)
   }
 }
 
-// Returns what the file at this path would become, and doesn't change it.
-fn add_to_saved(path: Path, id: BuildId, results: Results, is_partial: Bool) -> Addition {
-  saved = read_saved(path) catch e {
+// Returns what the file at this place would become, and doesn't change it. If that has the build
+// already, it's made durable first.
+fn add_to_saved(place: Place, id: BuildId, results: Results, is_partial: Bool) -> Addition {
+  name = place.path.display()
+  saved = read_saved(place) catch e {
     fail match e {
-      archive.Refusal(refusal) => {
-        Failure { kind: :would_lose, message: "{path.display()}: {refusal.message}" }
+      archive.Refusal(refusal) => Failure {
+        kind: :would_lose,
+        message: "{name}: {refusal.message}",
       }
       io.Error(error) => Failure { kind: :would_lose, message: "{error}" }
     }
   }
 
   // Printing would damage the history.
-  if saved is not none { refuse_to_overwrite(path, none) }
-  addition.add_build(
-    saved else log.Joiner.new().finish(),
-    id,
-    results,
-    is_partial,
-  ) catch log.Problem(problem) {
-    fail Failure { kind: :bad_input, message: "{path.display()}: {problem.message()}" }
+  if saved is not none { refuse_to_print_into(place) }
+  addition.add_build(saved else log.Joiner.new().finish(), id, results, is_partial) catch e {
+    match e {
+      log.Problem(problem) => fail Failure {
+        kind: :bad_input,
+        message: "{name}: {problem.message()}",
+      }
+      AlreadyThere(there) => {
+        place.finish_save() catch error { fail write_failure(error) }
+        fail there
+      }
+    }
   }
 }
 
@@ -294,10 +301,20 @@ fn refuse_to_overwrite(source: Path?, out: Path?) {
   input: Path = source else "/dev/stdin"
   output: Path = out else "/dev/stdout"
   is_same = (io.is_same_file(input, output) and io.stat(input)?.kind == :file) catch e {
+    fail if turns.has_lost_its_link(output, e) { write_failure(e) } else { read_failure(e) }
+  }
+
+  if is_same { fail start_failure(same_file_message) }
+}
+
+fn refuse_to_print_into(place: Place) {
+  (input, output) = (place.details(), file_details.metadata("/dev/stdout", follow: true)) catch e {
     fail read_failure(e)
   }
 
-  if is_same { fail start_failure("the output would replace the input") }
+  if input is some(file) and output is some(printed) and file.is_same_file(printed) {
+    fail start_failure(same_file_message)
+  }
 }
 
 fn read_log(source: cli.FileOrDash) -> (History, Fingerprint) {

@@ -8,16 +8,74 @@ import file_details
 import io
 import system { Disk, OpenFile }
 import tasks
+import unix { FileInfo, Metadata }
 
 const retry_delay = 5ms
 const new_file_mode = 0o666  // The umask is taken off.
 
+// Where a file is, or would be. `path` is what the user called it.
+pub type Place { pub readonly path: Path, route: Route }
+
+// A path leads somewhere else once a link or a folder on it has moved, but an open folder doesn't.
+type Route = by_path | in_folder(folder: read OpenFile, name: [u8]) | null_device
+
+// Whatever the path leads to at each moment, which needn't be what a save would replace.
+pub fn Place.of(path: Path) -> Place { Place { path, route: :by_path } }
+
+// Only `save_with` gives such a place.
+pub spec fn Place.is_being_saved(self) -> Bool { @route is not :by_path }
+
+// Returns none if there's no regular file here.
+pub fn Place.details(self) -> Metadata? {
+  match FileInfo.stat(try @at(), follow: @route is :by_path) {
+    :ok(found) => if found.kind == :file { found } else { none }
+    :failed(:missing | :not_folder) => none
+    :failed(reason) => fail io.error(@path, reason)
+  }
+}
+
+// Returns none if there's nothing to lose: no file, an empty one, or something like /dev/null.
+pub fn Place.reader(self) -> io.Reader? {
+  if (try @details()).size == 0 { return none }
+  match Disk.open(try @at(), :read, :default) {
+    :ok(opened) => io.File.of(opened, @path.display()).into_reader()
+    :failed(:missing) => none
+    :failed(reason) => fail io.error(@path, reason)
+  }
+}
+
+fn Place.at(self) -> system.At? {
+  match @route {
+    :by_path => :path(@path)
+    :in_folder(folder, name) => folder.entry(name)
+    :null_device => none
+  }
+}
+
+// Makes the file's name durable, which is a save's last step. An earlier save may have been killed,
+// or still be running, just before that step, and a power cut would then bring the old file back.
+pub fn Place.finish_save(self) {
+  :in_folder(folder, _) = @route else return io.sync_parent(file_details.resolve_link(@path))
+  match Disk.sync_yielding(folder, whole: true) {
+    :done | :failed(:invalid | :unsupported) => {}  // Not every folder can be synced.
+    :failed(reason) => fail io.error(@path, reason)
+    :timed_out | :canceled | :malformed => fail io.error(@path, :other)
+  }
+}
+
 // Like `io.save_with`, but it waits for any other save of the file, and keeps later ones waiting.
-// So what `fill` finds in the old file is still there when that's replaced. Each piece is synced as
-// it's added, so that a failing disk is found before `fill` goes on to report success.
-pub fn save_with<E>(path: Path, fill: fn(fn([u8]) fails io.Error) fails E | io.Error) {
-  // What isn't a regular file is never replaced, so it needs no turn.
-  if io.stat(path) is some(stat) and stat.kind != :file { return io.save_with(path, fill) }
+// So what `fill` finds at the place that it's given is what's replaced, even if the path leads
+// elsewhere by then. Each piece is synced as it's added, so that a failing disk is found before
+// `fill` goes on to report success.
+pub fn save_with<E>(path: Path, fill: fn(Place, fn([u8]) fails io.Error) fails E | io.Error) {
+  // What isn't a regular file is never replaced, so it needs no turn. This refuses all of those but
+  // /dev/null, unless the path has just moved to a regular file.
+  if io.stat(path) is some(stat) and stat.kind != :file {
+    return io.save_with(path, add => {
+      if not is_device(path) or path.display().contains("..") { fail io.error(path, :changed) }
+      fill(Place { path, route: :null_device }, add)
+    })
+  }
 
   // All the links to a file share its turn.
   target = file_details.resolve_link(path)
@@ -27,9 +85,10 @@ pub fn save_with<E>(path: Path, fill: fn(fn([u8]) fails io.Error) fails E | io.E
     :failed(reason) => fail io.error(path, reason)
   }
 
+  place = Place { path, route: :in_folder(folder, name.bytes) }
   draft = wait_for_draft(folder, name, path)
   {
-    fill(bytes => {
+    fill(place, bytes => {
       draft.add(bytes)
       draft.sync()
     })
@@ -40,19 +99,24 @@ pub fn save_with<E>(path: Path, fill: fn(fn([u8]) fails io.Error) fails E | io.E
     fail e
   }
 
-  io.sync_parent(target)
+  place.finish_save()
 }
 
-// A save may have been killed, or still be running, just after it replaced the file. This takes its
-// last step, so that a power cut can't bring the old file back.
-pub fn finish_save(path: Path) { io.sync_parent(file_details.resolve_link(path)) }
+// Whether a look at this path failed because its link has been removed or renamed since the program
+// started. That takes it out of the program's limits, so it's denied, but not by the system.
+pub fn has_lost_its_link(path: Path, error: io.Error) -> Bool {
+  error.reason == :denied and error.path == path.display() and FileInfo.take_cause(:denied) is none
+}
 
 // Returns none for a path that `io.save_with` wouldn't take for a file's, such as h/ or
 // /dev/stdout.
 fn name_to_save(path: Path) -> system.FileName? {
+  if is_device(path) or path.display().ends_with("/") { none } else { path.name() }
+}
+
+fn is_device(path: Path) -> Bool {
   text = path.display()
-  is_device = text.starts_with("/dev/") and not text.starts_with("/dev/shm/")
-  if is_device or text.ends_with("/") { none } else { path.name() }
+  text.starts_with("/dev/") and not text.starts_with("/dev/shm/")
 }
 
 fn wait_for_draft(folder: OpenFile, name: system.FileName, path: Path) -> io.File {
