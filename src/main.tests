@@ -762,3 +762,13 @@ test "whenever its link or folder moves, a save acts on one history by the usual
 const max_file_operations = 30
 
 fn file_of(text: Str) -> List<u8> { archive.encode_checked(parse(text), fingerprint_of(text)).0 }
+
+test "unpack doesn't save over another history" with scenarios {
+  with_tool(() => {
+    expect run_command("pack log -o history").exit_code == 0
+    expect run_command("pack other -o old").exit_code == 0
+    expect run_command("unpack old -o history")
+      == refused(4, "history: it's a history file, which unpack never saves over")
+    expect run_command("unpack history").stdout == small_log
+  })
+}
