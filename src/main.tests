@@ -772,3 +772,57 @@ test "unpack doesn't save over another history" with scenarios {
     expect run_command("unpack history").stdout == small_log
   })
 }
+
+test "unpack replaces just the files that it can see aren't histories" (size: u8, junk: List<u8>)
+    with scenarios {
+  whole = file_of(small_log)
+  contents = concat([each(whole, whole.first_items(size).list(), []), each([], junk)])
+  (mode, out) = (each(0o644, 0o444, 0o200, 0), each("out", "link"))
+  with_tool(() => {
+    write_file("old", file_of(other_log))
+    write_file("out", contents)
+    main_host().run_function(() => {
+      file_details.chmod("out", mode)
+      file_details.make_symlink("out", "link")
+    })
+
+    (may_read, may_write) = (mode & 0o400 != 0, mode & 0o200 != 0)
+    is_kept = contents.starts_with("TPK") or not (may_read or contents.is_empty())
+    unpacked = run_command("unpack old -o {out}")
+    expect unpacked.exit_code == if is_kept { 4 } else if may_write { 0 } else { 3 }
+    expect unpacked.stdout == "" and unpacked.stderr.is_empty() == (unpacked.exit_code == 0)
+    expect not unpacked.stderr.contains("--replace")
+    expect read_file_bytes("out")
+      == if unpacked.exit_code == 0 { other_log.bytes } else { contents[..] }
+  })
+}
+
+test "unpack reports its other failures before a history at -o" with scenarios {
+  with_tool(() => {
+    write_file("history", file_of(small_log))
+    expect run_command("unpack log -o history") == refused(1, "log: it isn't a history file")
+    for line in ["missing -o history", "history -o history", "- -o history --replace"] {
+      expect run_command("unpack {line}", input: file_of(other_log)).exit_code == 2
+    }
+
+    expect read_file_bytes("history") == file_of(small_log)
+  })
+}
+
+test "unpack never saves over a history that an add starts meanwhile" with scenarios {
+  operation = each(1..=max_file_operations)
+  with_reports(() => {
+    write_file("old", file_of(other_log))
+    (_, added) = sim.pause_at_file_operation(
+      operation,
+      1m,
+      () => run_command("unpack old -o history"),
+      _ => run_command("add 2 pass.xml -o history"),
+    )
+
+    if operation == max_file_operations { expect added is none }  // So none was left out.
+    if added?.exit_code == 0 {
+      expect run_command("unpack history").stdout == "test a\nbuild 2 P\n"
+    }
+  })
+}
