@@ -18,6 +18,7 @@
 12. An add never changes or removes anything that my history held, even if it's killed, or its link or folder is moved meanwhile.
 13. A test that a report names gets the same outcome with `--partial` as without it.
 14. A test that no report names is never recorded as passed, failed or timed out.
+15. `unpack` never saves over a history that it finds at `-o`.
 
 ## Other rules
 - A log comes back byte for byte, except that every line then ends in LF, and a byte-order mark, or a space after a build that has no tests, is dropped.

@@ -18,11 +18,13 @@ An input of `-` is standard input. To record a build from a test runner's JUnit 
 
 **`pack` replaces a history only with a log that carries on from it.** The history's lines, as `unpack` prints them, have to be the log's first lines, apart from their endings. So packing the same log again is safe. Any other log is refused, with the number of the first line that it changes or lacks. `pack` also refuses to replace any other file that isn't empty, such as a damaged history or one that it can't read. To drop or correct builds on purpose, give `--replace`, which saves over whatever is there.
 
+**`unpack` never saves over a history that it finds at `-o`.** It refuses any regular file there that begins as a history does, with `TPK`, even a damaged one, or that isn't empty and can't be read. A failure with 1 or 2 comes before that. It replaces other files, and has no `--replace`.
+
 Packs and adds of one history on one machine take turns. So of two jobs that each pack a log with one more build, the later one is refused, and can start again from `unpack`. **Only packs and adds take turns,** so a file that something else puts in a history's place during a save, as `mv backup.tpk history.tpk` does, can be overwritten.
 
 A history's link or folder may be moved at any time. A pack or an add that's running then saves to either the old place or the new one, carrying on from what's there by the usual rules, or it fails with 3 and changes nothing.
 
-The exit code is 1 for a bad log or a damaged history file, 2 for a wrong command line or input that can't be read, 3 for output that can't be written, and 4 for a pack that's refused because it would lose what's in the file. That prints no report, and leaves the file as it was. The code is 101 for a bug in testpack, as when a new file fails its checks, and then nothing is saved.
+The exit code is 1 for a bad log or a damaged history file, 2 for a wrong command line or input that can't be read, 3 for output that can't be written, and 4 for a pack or an unpack that's refused because it would lose what's in the file. That prints no report, and leaves the file as it was. The code is 101 for a bug in testpack, as when a new file fails its checks, and then nothing is saved.
 
 ## Adding a build
     $ tmp/testpack add 42 java.xml node.xml -o tmp/history.tpk
@@ -116,6 +118,7 @@ The proofs are about what testpack works out in memory. **Reading and writing fi
 - That the tuned code writes the same bytes, and reads or refuses the same input, as the plain version in src/plain.
 - That good companions are found and linked, and that a link is turned down as a cycle only if it would make one.
 - That `unpack` passes the whole history to the code that writes the log.
+- That `unpack` refuses to save over a history, even one that an add has only just started, and replaces any other file.
 - That damage makes a file's CRC-32 wrong, and that `pack` accepts any log that `unpack` writes.
 - That a forged file doesn't crash the program. But a tiny one can hold names or IDs that fill the memory.
 - That no command writes to the file that it reads.

@@ -158,9 +158,13 @@ fn refuse_to_lose(place: Place, later: History) {
 fn read_saved(place: Place) -> History? {
   // A file that's named by mistake may be a log that's larger than the memory.
   var input = try place.reader()
-  _ = input.fill(archive.magic.size)
-  if not input.buffered().starts_with(archive.magic) { fail archive.Refusal.not_a_history }
+  if not begins_as_history(edit input) { fail archive.Refusal.not_a_history }
   archive.decode(input.read_all()).history
+}
+
+fn begins_as_history(edit input: io.Reader) -> Bool {
+  _ = input.fill(archive.magic.size)
+  input.buffered().starts_with(archive.magic)
 }
 
 fn add_reports(argument: Str, reports: [cli.FileOrDash], options: Add) {
@@ -282,10 +286,34 @@ fn print_unless_closed(text: Str) {
 }
 
 fn unpack(source: cli.FileOrDash, options: Unpack) {
-  refuse_to_overwrite(source.path(), options.out?.path())
+  out = options.out?.path()
+  refuse_to_overwrite(source.path(), out)
   history = read_archive(source, :runs).history
-  io.save_or_print(options.out?.path(), add => log_writer.write(history, add)) catch e {
+  refuse_if_history(out)
+  io.save_or_print(out, add => {
+    // A pack or an add may have just started a history. From now on, they wait for this save.
+    refuse_if_history(out)
+    log_writer.write(history, add)
+  }) catch io.Error(e) {
     fail write_failure(e)
+  }
+}
+
+// Fails if the output is a history, even a damaged one, or may be one and can't be read.
+fn refuse_if_history(out: Path?) {
+  path = out else return
+  is_history = {
+    var input = Place.of(path).reader() else return
+    begins_as_history(edit input)
+  } catch e {
+    fail Failure { kind: :would_lose, message: "{e}, so it may be a history file" }
+  }
+
+  if is_history {
+    fail Failure {
+      kind: :would_lose,
+      message: "{path.display()}: it's a history file, which unpack never saves over",
+    }
   }
 }
 

@@ -28,6 +28,12 @@ cp history only_copy
 expect_exit 2 "$PROGRAM" unpack - -o only_copy < only_copy
 cmp history only_copy
 
+# unpack keeps a history at -o even if that's its standard output, where it adds to any other file.
+expect_exit 4 sh -c '"$PROGRAM" unpack history -o /dev/stdout >> only_copy'
+cmp history only_copy
+"$PROGRAM" unpack history -o /dev/stdout >> restored
+cat log log | cmp - restored
+
 # The report goes to standard output, so the history mustn't.
 "$PROGRAM" pack log -o /dev/stdout 2> err | cat > out
 test ! -s out
