@@ -103,3 +103,7 @@ test "a bad report is refused, with the reason" {
     message: "it isn't UTF-8",
   }
 }
+
+test "a disabled test is skipped" {
+  expect in_suite(`<testcase name="DISABLED_dns" status="notrun"/>`) == ["S DISABLED_dns"]
+}
