@@ -107,3 +107,50 @@ test "a bad report is refused, with the reason" {
 test "a disabled test is skipped" {
   expect in_suite(`<testcase name="DISABLED_dns" status="notrun"/>`) == ["S DISABLED_dns"]
 }
+
+table Status  | word: Str     | means_skipped: Bool {
+  notrun      | "notrun"      | true
+  disabled    | "disabled"    | true
+  skipped     | "skipped"     | true
+  run         | "run"         | false
+  failed      | "failed"      | false
+  timeout     | "timeout"     | false
+  not_skipped | "not skipped" | false
+  padded      | " notrun"     | false
+  empty       | ""            | false
+}
+
+// An attempt whose status has a capital for each bit that's set.
+data Marked { status: Status, capitals: u16, children: List<Attempt> }
+
+fn Marked.status_text(self) -> Text {
+  var text = ""
+  for at in 0..@status.word.size {
+    letter = @status.word[at..at + 1]
+    text.add(if (@capitals >> at) & 1 == 1 { letter.upper_ascii() } else { "{letter}" })
+  }
+
+  text
+}
+
+test "a status counts as a skipped child if it says that the test didn't run, or else as nothing" (
+  attempts: List<Marked>,
+) {
+  var marked = "", spelled_out = ""
+  for attempt in attempts {
+    children = attempt.children.map(child => child.child).join("")
+    skipped = if attempt.status.means_skipped { "<skipped/>" } else { "" }
+    marked.add("<testcase name='a' status='{attempt.status_text()}'>{children}</testcase>")
+    spelled_out.add("<testcase name='a'>{skipped}{children}</testcase>")
+  }
+
+  expect in_suite(marked) == in_suite(spelled_out)
+}
+
+test "a status is only about its own testcase" {
+  expect in_suite("""
+    <testsuite status="disabled"><testcase name="a"><system-out status="notrun"/></testcase></testsuite>
+    <testcase name="b" status="notrun"><testcase name="c"/></testcase>
+    """)
+    == ["P a", "S b", "P c"]
+}
