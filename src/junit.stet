@@ -33,7 +33,7 @@ fn winner(a: Outcome, b: Outcome) -> Outcome {
 // An element that hasn't ended yet.
 type Open =
   | suite(has_part: Bool)  // Whether it has added a part to the names of its tests.
-  | testcase(name: Name, verdict: Outcome?)  // None until a child says that it didn't pass.
+  | testcase(name: Name, verdict: Outcome?)  // None until something says that it didn't pass.
   | other
 
 // Takes the next report. After a failure, discard the results.
@@ -56,7 +56,7 @@ pub fn Results.add_report(edit self, report: [u8]) {
         "testcase" => {
           name = name_of_test(edit suites, attributes)
           @record(name, :skipped)  // This keeps its place, and any outcome will win over it.
-          :testcase(name, none)
+          :testcase(name, verdict_of_status(attributes))
         }
         else => :other
       })
@@ -88,6 +88,12 @@ fn verdict_of(tag: Str, attributes: Attributes) -> Outcome? {
     "skipped" => :skipped
     else => none
   }
+}
+
+// What a testcase's own `status` says about it, if anything.
+fn verdict_of_status(attributes: Attributes) -> Outcome? {
+  status = (try attributes.get("status")).lower_ascii()
+  if status is "notrun" | "disabled" | "skipped" { :skipped } else { none }
 }
 
 // `parts` has those of the enclosing suites, and is left as it was.
