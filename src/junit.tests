@@ -1,5 +1,5 @@
 // Returns a line for each test, with its letter and its name.
-fn read(reports: [Str]) -> List<Text> {
+fn read(reports: [[u8]]) -> List<Text> {
   var results = Results.new()
   for report in reports { results.add_report(report) }
   results.outcomes.map((name, outcome) => "{Char(outcome.letter)} {name}")
@@ -82,7 +82,7 @@ test "a test keeps the place of its first result, and gets the first of T, F, P 
     expected.push_unique("{first.letter} {subject.name}")
   }
 
-  expect read(texts.map(text => text[..])) == expected
+  expect read(texts.map(text => text.bytes)) == expected
 }
 
 test "a bad report is refused, with the reason" {
@@ -153,4 +153,14 @@ test "a status is only about its own testcase" {
     <testcase name="b" status="notrun"><testcase name="c"/></testcase>
     """)
     == ["P a", "S b", "P c"]
+}
+
+test "a failure's text may hold ]]>, as Node writes it" {
+  expect in_suite("<testcase name='a'><failure>+ '&lt;![CDATA[a]]>'</failure></testcase>")
+    == ["F a"]
+}
+
+test "a test's output may hold a byte that isn't UTF-8" {
+  start = "<testsuite><testcase name='a'><system-out>caf"
+  expect read([concat([start, [0xe9], "</system-out></testcase></testsuite>"])]) == ["P a"]
 }
