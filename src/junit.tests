@@ -164,3 +164,82 @@ test "a test's output may hold a byte that isn't UTF-8" {
   start = "<testsuite><testcase name='a'><system-out>caf"
   expect read([concat([start, [0xe9], "</system-out></testcase></testsuite>"])]) == ["P a"]
 }
+
+// Anything may be in the parts that are in parentheses, which aren't part of the report.
+const marked_report = """
+  <?xml version="1.0" encoding="UTF-8"?><?style sheet?>
+  <!DOCTYPE testsuites SYSTEM "junit.dtd" [ <!ENTITY a "b"> <?in doctype?> ]>
+  <testsuites name="(all)" classname='()'>(
+  )<testsuite name="net" classname="(c)" hostname="(ci)">()<property name="(os)"/>(
+  )<testcase classname="a" name="dns" status="(run)" file="(a)&amp;()">()<failure message="(no)"
+  type="(Error)">(1 )&lt;( 2)</failure>()<system-out>()<![CDATA[(out)]]>()</system-out>()</testcase>(
+  )</testsuite>()</testsuites>
+  <!--(end)-->
+  """
+
+// Puts these bytes at one place in the report, and says whether anything may be there.
+fn spoiled_at(at: Size, bytes: [u8]) -> (List<u8>, Bool) {
+  (before, after) = (marked_report[..at], marked_report[at..])
+  report = concat([before, bytes, after]).filter(byte => byte is not '(' | ')')
+  (report, before.count("(") > before.count(")"))
+}
+
+// A Latin-1 letter, stray bytes, a form that's too long, a surrogate, two characters that are cut
+// off, and one that's too high.
+const bad_sequences: List<List<u8>> = [
+  [0xe9],
+  [0x80],
+  [0xff],
+  [0xc0, 0xaf],
+  [0xed, 0xa0, 0x80],
+  [0xf0, 0x9f],
+  [0xef, 0xbf],
+  [0xf4, 0x90, 0x80, 0x80],
+]
+
+type Noise = bad(which: u8) | bracket | cdata_end | escape | replacement_character
+
+test "nothing that a test prints changes its report's results" (noises: List<Noise>) {
+  printed = noises.flat_map(noise => match noise {
+    :bad(which) => bad_sequences[Int(which) % bad_sequences.size]
+    :bracket => copy "]".bytes
+    :cdata_end => copy "]]>".bytes
+    :escape => [0x1b]
+    :replacement_character => copy "\u{fffd}".bytes
+  })
+
+  for at in 0..=marked_report.size {
+    (report, is_free) = spoiled_at(at, printed)
+    if is_free { expect read([report]) == ["F net::a::dns"] }
+  }
+}
+
+test "bytes that aren't UTF-8 are refused anywhere else" {
+  bad = each(bad_sequences)
+  for at in 0..=marked_report.size {
+    (report, is_free) = spoiled_at(at, bad)
+    if not is_free { expect read([report]) fails BadReport { .. } }
+  }
+}
+
+test "a name that isn't UTF-8 is refused with the line of its bad byte" {
+  start = each("<testsuite\nname='\n", "<testcase\nname='\n", "<testcase name='a'\nclassname='\n")
+  report = concat(["<testsuite>", [0xe9, '\n'], start, each(bad_sequences), "\n'\n/></testsuite>"])
+  expect read([report]) fails BadReport { message: "line 4: it isn't UTF-8" }
+}
+
+test "a name may hold the character that usually stands for a bad byte" {
+  report = concat(["<testsuite><testcase name='\u{fffd}'/>", [0xe9], "</testsuite>"])
+  expect read([report]) == ["P \u{fffd}"]
+}
+
+test "a bad byte doesn't hide an outcome, or join two words into one" {
+  (start, end, letter) = each(
+    ("><error type='Timeout", "'/></testcase>", "T"),
+    ("><error type='time", "out'/></testcase>", "F"),
+    (" status='not", "run'/>", "P"),
+  )
+
+  report = concat(["<testsuite><testcase name='a'", start, [0xe9], end, "</testsuite>"])
+  expect read([report]) == ["{letter} a"]
+}
