@@ -37,7 +37,7 @@
 - A killed pack or add can leave a hidden file beside the history, which the next one removes.
 - `pack` and `add` write a history to a file and never to a pipe.
 - No command writes to the file that it reads, even through a link or a redirected standard input or output. It exits with 2 instead. That includes printing a report into the history that a pack or an add carries on from.
-- A JUnit report is malformed if it isn't well-formed XML, apart from control characters in its text, comments and attributes' values. It's read as UTF-8 whatever its `<?xml ...?>` line says, and may begin with a byte-order mark.
+- A JUnit report is malformed if it isn't well-formed XML, apart from what README.md allows in a test's output. So bytes that aren't UTF-8 are still refused in a tag's or an attribute's name, a processing instruction, the `<?xml ...?>` line, or a `DOCTYPE` outside its comments, and U+FFFE and U+FFFF are refused anywhere. A report is read as UTF-8 whatever its `<?xml ...?>` line says, and may begin with a byte-order mark.
 - A `testcase` inside another `testcase` is a result too.
 - A report's `DOCTYPE` is skipped. So a reference to an entity that it declares is refused as malformed.
 - A raw CR LF in a test's name is one line ending, as XML has it, and so becomes one space. A name's parts are compared once their control characters have become spaces.

@@ -30,10 +30,11 @@ The exit code is 1 for a bad log or a damaged history file, 2 for a wrong comman
     $ tmp/testpack add 42 java.xml node.xml -o tmp/history.tpk
     Added build 42: 2 passed, 1 failed, 0 skipped, 1 timed out, 3 absent, 2 new.
 
-`add` appends one build from its JUnit XML reports, which have to be UTF-8. With no file at `-o`, or an empty one, it starts a history. The file is then what `pack` would make of the old log with the new lines after it. An add is never refused because another came first.
+`add` appends one build from its JUnit XML reports, which are read as UTF-8. With no file at `-o`, or an empty one, it starts a history. The file is then what `pack` would make of the old log with the new lines after it. An add is never refused because another came first.
 
 - **Names.** Each `testcase` is a result. Its test's name is the `name` of each enclosing `testsuite`, its `classname` and its `name`, joined by `::`. A part is left out if it's missing, empty or the same as the last one kept. Each character below U+0020 becomes a space.
 - **Outcomes.** A `failure` or `error` child gives `T` if its `type` contains `timeout` or `timedout`, in any case, and otherwise `F`. A `skipped` child gives `S`, and none of these gives `P`. A `testcase` whose `status` is `notrun`, `disabled` or `skipped`, in any letter case, counts as having a `skipped` child. Any other `status` is ignored.
+- **A test's output.** Text, CDATA sections, comments and attributes' values may hold control characters, and bytes that aren't UTF-8. But such bytes are refused, with the line's number, in a `testsuite`'s `name` and in a `testcase`'s `name` and `classname`. Outside a CDATA section, `]]>` is ordinary text.
 - **Tests with one name count as one,** even if they're in different reports. Of their outcomes, the first of `T`, `F`, `P` and `S` wins, so a test that fails and then passes on a retry has failed.
 - **Absent and new tests.** A test of the history that no report names is absent, unless `--partial` makes it skipped. A new name is added just before the build, in order of first appearance. The first five counts add up to all the history's tests, including the new ones.
 - **Retries.** If any build with this ID already has just these outcomes, counting tests that didn't exist then as absent, it prints `Build 42 is already there.`, leaves the file alone and exits with 0. The same ID with other outcomes is a rerun, and is added.
@@ -45,7 +46,7 @@ These failures print nothing on standard output and leave the file as it was. Th
 | Failure | Exit code |
 |-|-|
 | A wrong command line, an ID that a log can't hold, or an output that's one of the reports | 2 |
-| The first report with a problem | 2 if it can't be read, and 1 if it's malformed or cut short, its root isn't `testsuites` or `testsuite`, or a `testcase` has no name |
+| The first report with a problem | 2 if it can't be read, and 1 if it's malformed or cut short, its root isn't `testsuites` or `testsuite`, a `testcase` has no name, or a name isn't UTF-8 |
 | No `testcase` in any report | 1 |
 | A file at `-o` that isn't a readable history. `add` has no `--replace` | 4 |
 

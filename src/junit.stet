@@ -38,9 +38,8 @@ type Open =
 
 // Takes the next report. After a failure, discard the results.
 pub fn Results.add_report(edit self, report: [u8]) {
-  text = report.utf8() else fail BadReport { message: "it isn't UTF-8" }
   var open = List<Open>(), suites = List<Text>()
-  xml.each_event(text, event => match event {
+  xml.each_event(report, is_part_of_name, event => match event {
     :start(tag, attributes) => {
       if open.is_empty() and tag != "testsuites" and tag != "testsuite" {
         fail BadReport { message: "its root is {tag}, and not testsuites or testsuite" }
@@ -69,6 +68,11 @@ pub fn Results.add_report(edit self, report: [u8]) {
   }) catch scan.ParseError(e) {
     fail BadReport { message: "line {e.line}: {e.message}" }
   }
+}
+
+// A bad byte can't be let into a name, where it could make two tests into one.
+fn is_part_of_name(tag: Str, attribute: Str) -> Bool {
+  (tag, attribute) is ("testsuite", "name") | ("testcase", "name" | "classname")
 }
 
 fn Results.record(edit self, name: Name, outcome: Outcome) {

@@ -98,10 +98,8 @@ test "a bad report is refused, with the reason" {
     message: "line 2: it's cut short",
   }
 
-  var results = Results.new()
-  expect results.add_report(concat(["<testsuite>", [0xe9], "</testsuite>"])) fails BadReport {
-    message: "it isn't UTF-8",
-  }
+  // This is UTF-16.
+  expect read([[0xff, 0xfe, '<', 0]]) fails BadReport { message: "line 1: it isn't UTF-8" }
 }
 
 test "a disabled test is skipped" {
@@ -181,7 +179,8 @@ const marked_report = """
 fn spoiled_at(at: Size, bytes: [u8]) -> (List<u8>, Bool) {
   (before, after) = (marked_report[..at], marked_report[at..])
   report = concat([before, bytes, after]).filter(byte => byte is not '(' | ')')
-  (report, before.count("(") > before.count(")"))
+  is_at_edge = before.ends_with(")") or after.starts_with("(")
+  (report, is_at_edge or before.count("(") > before.count(")"))
 }
 
 // A Latin-1 letter, stray bytes, a form that's too long, a surrogate, two characters that are cut

@@ -1,7 +1,8 @@
 // Reads the elements of an XML document, and checks that all of it is well-formed.
 //
-// Unlike XML itself, this accepts control characters wherever text may be, since test runners write
-// them. A DOCTYPE is skipped, so the only entities are XML's own five.
+// Unlike XML itself, this accepts control characters and ]]> wherever text may be, since test
+// runners write them. It also accepts bytes that aren't UTF-8 in text, CDATA sections, comments and
+// attributes' values. A DOCTYPE is skipped, so the only entities are XML's own five.
 import scan { Scanner }
 
 // An element's attributes have their references replaced. An empty element has an end too.
@@ -9,20 +10,52 @@ pub type Event = start(name: Str, attributes: Attributes) | end
 pub type Attributes = Map<Str, Text>
 
 const spaces = ascii_set(" \t\r\n")
-const text_ends = ascii_set("<&]")
+const text_ends = ascii_set("<&")
 const value_ends = ascii_set("<&\"'\t\r\n")
 const doctype_marks = ascii_set("<>\"'")
 
+// Stands for a byte that isn't UTF-8. XML can't hold this character, so it means nothing else.
+const bad_byte = "\u{ffff}"
+const not_utf8 = "it isn't UTF-8"
+
 // Passes each element's start and end to `handle`, in order. It has no recursion, so elements can
-// nest to any depth.
-pub fn each_event<E>(document: Str, handle: fn(Event) fails E) {
-  var input = scan.new(document.trim_prefix("\u{feff}")), open = List<Str>()
+// nest to any depth. `needs_utf8` says, from an element's name and an attribute's, whether to
+// refuse a value that isn't UTF-8. Any other value has U+FFFF for each such byte.
+pub fn each_event<E>(document: [u8], needs_utf8: fn(Str, Str) -> Bool, handle: fn(Event) fails E) {
   for forbidden in ["\u{fffe}", "\u{ffff}"] {
-    if input.text.find_bytes(forbidden) is some(at) {
-      fail input.error_at(at, "XML can't hold U+FFFE or U+FFFF")
+    if document.find_bytes(forbidden) is some(at) {
+      before = mark_bad_bytes(document[..at])
+      fail scan.new(before).error_at(before.size, "XML can't hold U+FFFE or U+FFFF")
     }
   }
 
+  if document.utf8() is some(text) {
+    read_document(text, needs_utf8, handle)
+  } else {
+    read_document(mark_bad_bytes(document), needs_utf8, handle)
+  }
+}
+
+fn mark_bad_bytes(bytes: [u8]) -> Text {
+  var text = "", rest = bytes
+  loop {
+    good_size = rest.find_invalid_utf8() else rest.size
+    text.add(rest[..good_size].utf8() else panic("it ends before the first bad byte"))
+    if good_size == rest.size { return text }
+    text.add(bad_byte)
+    rest = rest[good_size + 1..]
+  }
+}
+
+// Fails if there's a bad byte in what's been read since `start`.
+fn refuse_bad_bytes(input: Scanner, start: Size) {
+  if input.text_since(start).find_bytes(bad_byte) is some(at) {
+    fail input.error_at(start + at, not_utf8)
+  }
+}
+
+fn read_document<E>(document: Str, needs_utf8: fn(Str, Str) -> Bool, handle: fn(Event) fails E) {
+  var input = scan.new(document.trim_prefix("\u{feff}")), open = List<Str>()
   skip_prolog(edit input)
   loop {
     consume(edit input, "<")
@@ -34,7 +67,7 @@ pub fn each_event<E>(document: Str, handle: fn(Event) fails E) {
       handle(:end)
     } else {
       name = read_name(edit input)
-      attributes = read_attributes(edit input)
+      attributes = read_attributes(edit input, attribute => needs_utf8(name, attribute))
       is_empty = input.eat("/")
       consume(edit input, ">")
       handle(:start(name, attributes))
@@ -50,6 +83,7 @@ pub fn each_event<E>(document: Str, handle: fn(Event) fails E) {
 }
 
 fn expected(input: Scanner, what: Str) -> scan.ParseError {
+  if input.rest.starts_with(bad_byte) { return input.error(not_utf8) }
   input.error(if input.is_at_end() { "it's cut short" } else { "expected {what}" })
 }
 
@@ -66,12 +100,21 @@ fn skip_past(edit input: Scanner, mark: Str) {
   consume(edit input, mark)
 }
 
+fn skip_utf8_past(edit input: Scanner, mark: Str) {
+  start = input.offset()
+  skip_past(edit input, mark)
+  refuse_bad_bytes(input, start)
+}
+
 // Skips all that comes before the root element.
 fn skip_prolog(edit input: Scanner) {
   var declaration = copy input
   if declaration.eat("<?") and read_name(edit declaration) == "xml" {
     input = declaration
-    if not read_attributes(edit input).has("version") { fail expected(input, "XML's version") }
+    if not read_attributes(edit input, _ => true).has("version") {
+      fail expected(input, "XML's version")
+    }
+
     consume(edit input, "?>")
   }
 
@@ -87,12 +130,14 @@ fn skip_doctype(edit input: Scanner) {
   _ = read_name(edit input)
   var depth = 1
   while depth > 0 {
+    start = input.offset()
     _ = input.eat_until_one_of(doctype_marks)
+    refuse_bad_bytes(input, start)
     if skip_aside(edit input) { continue }
     match input.next() else fail expected(input, ">") {
       '<' => depth += 1
       '>' => depth -= 1
-      quote => skip_past(edit input, "{quote}")
+      quote => skip_utf8_past(edit input, "{quote}")
     }
   }
 }
@@ -113,7 +158,7 @@ fn skip_aside(edit input: Scanner) -> Bool {
     }
 
     if not input.rest.starts_with("?>") { consume_spaces(edit input) }
-    skip_past(edit input, "?>")
+    skip_utf8_past(edit input, "?>")
   } else {
     return false
   }
@@ -127,8 +172,6 @@ fn skip_to_tag(edit input: Scanner) {
     _ = input.eat_until_one_of(text_ends)
     if input.eat("&") {
       _ = read_reference(edit input)
-    } else if input.eat("]") {
-      if input.rest.starts_with("]>") { fail input.error("]]> doesn't end a CDATA section") }
     } else if input.eat("<![CDATA[") {
       skip_past(edit input, "]]>")
     } else if not skip_aside(edit input) {
@@ -156,7 +199,7 @@ fn continues_name(c: Char) -> Bool {
 }
 
 // Also skips any spaces after them.
-fn read_attributes(edit input: Scanner) -> Attributes {
+fn read_attributes(edit input: Scanner, needs_utf8: fn(Str) -> Bool) -> Attributes {
   from input
 
   var attributes = Attributes()
@@ -166,7 +209,9 @@ fn read_attributes(edit input: Scanner) -> Attributes {
     input.skip_while(spaces)
     consume(edit input, "=")
     input.skip_while(spaces)
+    start = input.offset()
     attributes[name] = read_value(edit input)
+    if needs_utf8(name) { refuse_bad_bytes(input, start) }
   }
 
   attributes

@@ -1,12 +1,16 @@
 // Writes an element as name[attribute=value](children).
-fn outline(document: Str) -> Text {
+fn outline(document: [u8]) -> Text {
   var text = ""
-  each_event(document, event => match event {
-    :start(name, attributes) => {
-      text.add(name + attributes.map((key, value) => "[{key}={value}]").join("") + "(")
-    }
-    :end => text.add(")")
-  })
+  each_event(
+    document,
+    (_, _) => false,
+    event => match event {
+      :start(name, attributes) => {
+        text.add(name + attributes.map((key, value) => "[{key}={value}]").join("") + "(")
+      }
+      :end => text.add(")")
+    },
+  )
 
   text
 }
@@ -50,6 +54,18 @@ test "control characters are accepted, raw or as references" {
   expect outline("<a x='{c}'>{c}<!--{c}--><![CDATA[{c}]]></a>") == "a[x={raw}]()"
 }
 
+test "]]> is ordinary text outside a CDATA section" {
+  expect outline("<a>]]><b/>]]]><![CDATA[<no/>]]>]]><c x=']]>'/></a>") == "a(b()c[x=]]>]())"
+}
+
+test "a bad byte in a comment is accepted even in a DOCTYPE, but doesn't let U+FFFF in" {
+  expect outline(concat(["<!DOCTYPE a [<!--", [0xe9], "-->]><a/>"])) == "a()"
+  expect outline(concat(["<a>", [0xe9, 0xe9], "\n\u{ffff}\n</a>"])) fails scan.ParseError {
+    line: 2,
+    ..,
+  }
+}
+
 test "any value is read back from its references" (value: Text) {
   if value.contains("\u{fffe}") or value.contains("\u{ffff}") { return }  // XML can't hold these.
   escaped = value.char_list().map(c => "&#{Int(c)};").join("")
@@ -81,8 +97,8 @@ test "what isn't well-formed is refused" {
       "<a x='<'/>",
       "<a x='1\"/>",
       "<a>1 < 2</a>",
-      "<a>]]></a>",
-      "<a>]]]></a>",
+      "<a/>]]>",
+      "<a><![CDATA[]></a>",
       "<a>\u{ffff}</a>",
       "<![CDATA[]]><a/>",
       "<a><!-- -- --></a>",
@@ -129,7 +145,7 @@ test "a damaged document never panics, and one that's accepted ends all that it 
     bytes[Int(at) * 31 % bytes.size] = "<>/&;'\"!?-[] a=#"[choice % 16]
   }
 
-  text = outline(bytes.utf8_lossy()) catch _ { return }
+  text = outline(bytes) catch _ { return }
   expect text.count("(") == text.count(")") > 0
 }
 
