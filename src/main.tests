@@ -826,3 +826,15 @@ test "unpack never saves over a history that an add starts meanwhile" with scena
     }
   })
 }
+
+test "a partial add that found its build is still there after a later one" with scenarios {
+  with_suites(() => {
+    for line in ["42 net.xml ui.xml", "43 net.xml"] {
+      expect run_command("add {line} -o h").stdout.starts_with("Added")
+    }
+
+    expect run_command("add 43 net.xml --partial -o h") == printed("Build 43 is already there.")
+    expect run_command("add 44 net.xml ui.xml -o h").stdout.starts_with("Added")
+    expect run_command("add 43 net.xml --partial -o h") == printed("Build 43 is already there.")
+  })
+}
