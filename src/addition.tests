@@ -76,6 +76,23 @@ test "no add is recorded twice, whatever was added in between" (
   }
 }
 
+test "once an add has succeeded, repeating it records nothing, whatever builds have come since" {
+  var text = each("", "test a\ntest b\nbuild 0 PP\n", "test a\ntest b\nbuild 1 -S\n")
+  var done = List<(BuildId, List<(Text, Text)>, Bool)>()
+  for _ in 0..3 {
+    results: List<(Text, Text)> = each([("a", "P")], [("b", "S")], [("a", "P"), ("b", "F")])
+    id: BuildId = each("1", "2")
+    is_partial = each(false, true)
+    text = expect_to_match_pack(text, id, results, is_partial)
+    done.push((id, results, is_partial))
+  }
+
+  earlier = parse(text)
+  for (id, results, is_partial) in done {
+    expect added_to(earlier, id, results, is_partial) fails AlreadyThere {}
+  }
+}
+
 test "a project's history, with its companions, grows into the file that pack makes" (seed: u32) {
   text = project_log(seed, 40, 120)
   results = List.filled_by(
