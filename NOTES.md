@@ -1,7 +1,7 @@
 # Notes
 
 ## Open questions
-- Should a repeated `add --partial` be recorded again if other builds have come since, and have changed which tests it would skip? Its outcomes would then differ, which makes it a rerun, but rule 11 forbids that. So for now it's a retry: it's already there if a build with its ID has just the outcomes that it gives after the build before that one. A real rerun with the same results looks just the same, and isn't recorded either.
+None.
 
 ## Rules that must always hold
 1. Every outcome that I pack comes back, under the same test and the same build.
@@ -14,7 +14,7 @@
 8. A pack that's refused leaves my file byte for byte as it was.
 9. When a pack exits with 0, all of its log is in the history, whatever other packs without `--replace` were running.
 10. When an add exits with 0, its build is in the history, whatever other adds, or packs without `--replace`, were running.
-11. Repeating an add, even at the same moment, never records its build twice.
+11. Repeating an add, even at the same moment, never records its build twice. Once an add has exited with 0, repeating it records nothing, whatever builds have come since.
 12. An add never changes or removes anything that my history held, even if it's killed, or its link or folder is moved meanwhile.
 13. A test that a report names gets the same outcome with `--partial` as without it.
 14. A test that no report names is never recorded as passed, failed or timed out.
@@ -24,7 +24,7 @@
 - A log comes back byte for byte, except that every line then ends in LF, and a byte-order mark, or a space after a build that has no tests, is dropped.
 - A log with any bad line is refused whole, with that line's number. A blank line is a bad one, and so is an empty name or ID, or one with a carriage return in it.
 - A history file with a good checksum is still refused as damaged if no log could have made its names, IDs or outcomes.
-- Two builds may have the same ID, as a rerun would. But `add` takes a rerun that has just the same outcomes for a retry, and doesn't record it.
+- Two builds may have the same ID, as a rerun would. But `add` takes a rerun that has just the same results for a retry, and doesn't record it.
 - With `--partial`, a test that no report names is skipped if it has `P`, `F`, `S` or `T` in the last build that `unpack` prints, and is otherwise absent.
 - A history holds at most 4,294,967,295 builds.
 - A test is steady if its outcome changes at most four times. A steady test has no companion, and isn't anyone's.

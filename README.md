@@ -37,9 +37,9 @@ The exit code is 1 for a bad log or a damaged history file, 2 for a wrong comman
 - **A test's output.** Text, CDATA sections, comments and attributes' values may hold control characters, and bytes that aren't UTF-8. But such bytes are refused, with the line's number, in a `testsuite`'s `name` and in a `testcase`'s `name` and `classname`. Outside a CDATA section, `]]>` is ordinary text.
 - **Tests with one name count as one,** even if they're in different reports. Of their outcomes, the first of `T`, `F`, `P` and `S` wins, so a test that fails and then passes on a retry has failed.
 - **Absent and new tests.** A test of the history that no report names is absent, unless `--partial` makes it skipped. A new name is added just before the build, in order of first appearance. The first five counts add up to all the history's tests, including the new ones.
-- **Retries.** If any build with this ID already has just these outcomes, counting tests that didn't exist then as absent, it prints `Build 42 is already there.`, leaves the file alone and exits with 0. The same ID with other outcomes is a rerun, and is added.
+- **Retries.** Without `--partial`, if any build with this ID already has just these outcomes, counting tests that didn't exist then as absent, it prints `Build 42 is already there.`, leaves the file alone and exits with 0. The same ID with other outcomes is a rerun, and is added.
 - **Partial builds.** If a build left suites out on purpose, give `--partial`, as in `add 43 net.xml --partial -o tmp/history.tpk`. A test that no report names is then skipped if it has `P`, `F`, `S` or `T` in the last build, which is the one that `unpack` prints last. Otherwise it's absent, so a deleted test doesn't come back. Both are counted with the others in the line that's printed.
-- **Retries of a partial build** are safe even after other builds have come. It's also already there if a build with this ID has just the outcomes that this add gives after the build before that one.
+- **Retries of a partial build** are safe whatever builds have come since. It's already there if any build with its ID has the reported outcome for each test that the reports name, and has every other test skipped, absent or not yet existing.
 
 These failures print nothing on standard output and leave the file as it was. The first that applies is reported:
 
@@ -101,6 +101,7 @@ The proofs are about what testpack works out in memory. **Reading and writing fi
   - A test that has a result gets it, with `--partial` or without.
   - A test that has none is skipped if the build is partial and the test had `P`, `F`, `S` or `T` in the last build. Otherwise it's absent.
   - The new tests are the names that the history lacks, in the order that they were gathered.
+- **An old build's letters match a partial add** just when they have the reported outcome for each test that has a result, and every other test is skipped, absent or not there yet. Finding the builds with its ID, and lining their letters up with the results, is only tested.
 - **A test that didn't exist yet is never taken for a skipped one.** In a history, a test has no outcome before its first build, and just one in every build from then on.
   - Once a log has been scanned into lines, a test's first build is the next one after its line, and a build is accepted only if it has as many letters as there are tests before it.
   - The line that's made for a build has its ID, and as many letters as there are tests in that build.

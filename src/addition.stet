@@ -11,7 +11,7 @@ import ./log_writer
 // The new history file, and the line that says what was added.
 pub data Addition { file: List<u8>, summary: Text }
 
-// The history has a build with this ID and just the outcomes that this add gives, or gave then.
+// The history has a build with this ID that stands for this one.
 pub data AlreadyThere {}
 
 // It has an outcome for each of a history's tests, and then for each of the new ones. `reported` is
@@ -101,67 +101,46 @@ fn Build.lines(self) -> List<Text> { @new_names.map(name => "test {name}") + [@l
 fn fingerprint_unless_there(earlier: History, build: Build, is_partial: Bool) -> Fingerprint {
   line = build.line()
   needed = line.trim_chars("-")
-  var seen = Fingerprint {}, replay = Replay.new(earlier, build)
+  (start, reported) = ("build {build.id} ", build.reported.map(outcome => outcome.letter))
+  var seen = Fingerprint {}
   log_writer.write(earlier, old_line => {
     if old_line.strip_prefix(needed) is some(rest) and rest.trim_chars("-") == "\n".bytes {
       fail AlreadyThere {}
     }
 
-    if is_partial and replay.would_have_made(old_line) { fail AlreadyThere {} }
+    if is_partial
+        and old_line.strip_prefix(start) is some(rest)
+        and matches_partial(rest.trim_end(), reported) {
+      fail AlreadyThere {}
+    }
+
     seen.add(old_line)
   })
 
   seen
 }
 
-// A partial build depends on the one before it, so an add that's repeated after other builds may
-// not give the outcomes that it first did. This follows the old log, and works out the letters that
-// the add would have given in place of each build that has its ID.
-type Replay {
-  id: Str,
-  builds: [BuildId],  // Those whose lines are still to come.
-  reported: List<u8>,
-  letters: List<u8>,
-  min_test_count: Size,  // A build with fewer lacks a test that has a result.
-}
+// Whether an old build, with these letters, stands for a partial one whose reports give `reported`.
+// Nothing else in the history has a say, so no later build can change the answer.
+fn matches_partial(letters: [u8], reported: [u8]) -> Bool {
+  require letters.size <= reported.size
 
-fn Replay.new(earlier: History, build: Build) -> Replay {
-  reported = build.reported.map(outcome => outcome.letter)
-  min_test_count = (build.reported.find_last_where(outcome => outcome != :absent) else -1) + 1
-  Replay { id: build.id, builds: earlier.builds, reported, letters: reported, min_test_count }
-}
-
-// Takes the log's next line.
-fn Replay.would_have_made(edit self, line: [u8]) -> Bool {
-  rest = line.strip_prefix("build ") else return false
-  id = @builds[0]
-  found = rest[id.size..].trim()
-  is_made = id == @id and found.size >= @min_test_count and @letters.starts_with(found)
-  @builds = @builds[1..]
-  if @builds.first() == @id {
-    fill_partial(edit @letters[..found.size], @reported[..found.size], found)
-  }
-
-  is_made
-}
-
-// This is `partial_outcome` on letters, many at a time, since every build may have the same ID.
-fn fill_partial(edit letters: [u8], reported: [u8], previous: [u8]) {
-  require letters.size == reported.size, letters.size == previous.size
-  claim every index in 0..letters.size {
-    every now: Outcome {
-      every was: Outcome {
-        if reported[index] == now.letter and previous[index] == was.letter {
-          letters[index] == partial_outcome(now, was).letter
-        }
-      }
+  // Each test that has a result has that outcome. Every other is skipped, absent or not there yet.
+  claim result == every index in 0..reported.size {
+    if reported[index] != Outcome.absent.letter {
+      letters.get(index) == reported[index]
+    } else {
+      letters.get(index) is none | some('S' | '-')
     }
   }
 
-  for index in 0..letters.size {
-    is_skipped = reported[index] == '-' and previous[index] != '-'
-    letters[index] = if is_skipped { 'S' } else { reported[index] }
+  // This has no branch, so that it takes many letters at a time. Every build may have the same ID.
+  var differs = false
+  for index, letter in letters {
+    differs |= letter != reported[index] and (letter != 'S' or reported[index] != '-')
   }
+
+  not differs and reported[letters.size..].all(letter => letter == '-')
 }
 
 fn Build.summary(self) -> Text {

@@ -150,16 +150,20 @@ test "a partial build that started a history is still there after a full one" {
   expect added_to(earlier, "1", [("a", "F")], true) fails AlreadyThere {}
 }
 
-test "a partial build is there if one with its ID has the outcomes that it would have now" {
-  earlier = parse("test a\ntest b\nbuild 1 PP\nbuild 2 F-\n")
+test "a partial build is there if one with its ID has its results, and ran no other test" {
+  second = each("F--", "F-S", "FS-", "FSS")
+  later = each("", "test d\nbuild 3 PPPP\n")
+  earlier = parse("test a\ntest b\ntest c\nbuild 1 PP-\nbuild 2 {second}\n{later}")
   expect added_to(earlier, "2", [("a", "F")], true) fails AlreadyThere {}
 }
 
-test "a build that this add couldn't have made isn't taken for its first try" {
+test "a build with other results isn't taken for a partial add's first try" {
   start = "test a\ntest b\ntest c\nbuild 1 PP-\n"
   (second, results, is_partial): (Text, List<(Text, Text)>, Bool) = each(
-    ("build 2 F--", [("a", "F")], true),
-    ("build 2 FSS", [("a", "F")], true),
+    ("build 2 F-T", [("a", "F")], true),
+    ("build 2 FSF", [("a", "F")], true),
+    ("build 2 SS-", [("a", "F")], true),
+    ("build 2 FS-", [("a", "F"), ("c", "S")], true),
     ("build 2 FP-", [("a", "F")], true),
     ("build 22 FS-", [("a", "F")], true),
     ("build 2 FS-", [("a", "P")], true),

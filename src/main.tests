@@ -763,6 +763,61 @@ const max_file_operations = 30
 
 fn file_of(text: Str) -> List<u8> { archive.encode_checked(parse(text), fingerprint_of(text)).0 }
 
+test "disabled tests, Node's output and partial retries are recorded rightly" with scenarios {
+  with_tool(() => {
+    write_file(
+      "net.xml",
+      """
+        <testsuites>
+        <testsuite name="net">
+        <testcase name="DISABLED_dns" status="notrun"/>
+        <testcase name="tls" status="run"/>
+        <testcase name="quic" status="Disabled"></testcase>
+        <testcase name="ftp" status="SKIPPED"/>
+        <testcase name="ssh" status="notrun"><error type="Timeout"/></testcase>
+        <testcase name="ntp" status="not skipped"/>
+        </testsuite>
+        </testsuites>
+        """,
+    )
+    write_file("ui.xml", `<testsuite name="ui"><testcase name="menu"/></testsuite>`)
+    write_file(
+      "node.xml",
+      """
+        <testsuite name="ui">
+        <testcase name="menu"><failure type="testCodeFailure">
+        + '&lt;![CDATA[a]]>'
+        - 'a'
+        </failure></testcase>
+        </testsuite>
+        """,
+    )
+    write_file("again.xml", `<testsuite name="net"><testcase name="tls"/></testsuite>`)
+    expect run_command("add 42 net.xml ui.xml -o h")
+      == printed("Added build 42: 3 passed, 0 failed, 3 skipped, 1 timed out, 0 absent, 7 new.")
+    expect run_command("add 43 net.xml -o h")
+      == printed("Added build 43: 2 passed, 0 failed, 3 skipped, 1 timed out, 1 absent, 0 new.")
+    expect run_command("add 44 net.xml node.xml -o h")
+      == printed("Added build 44: 2 passed, 1 failed, 3 skipped, 1 timed out, 0 absent, 0 new.")
+    expect run_command("add 43 net.xml --partial -o h") == printed("Build 43 is already there.")
+    expect run_command("add 43 again.xml --partial -o h")
+      == printed("Added build 43: 1 passed, 0 failed, 6 skipped, 0 timed out, 0 absent, 0 new.")
+    expect run_command("unpack h") == printed("""
+      test net::DISABLED_dns
+      test net::tls
+      test net::quic
+      test net::ftp
+      test net::ssh
+      test net::ntp
+      test ui::menu
+      build 42 SPSSTPP
+      build 43 SPSSTP-
+      build 44 SPSSTPF
+      build 43 SPSSSSS
+      """)
+  })
+}
+
 test "unpack doesn't save over another history" with scenarios {
   with_tool(() => {
     expect run_command("pack log -o history").exit_code == 0

@@ -12,17 +12,29 @@ pub fn with_build(log: Str, id: Str, results: [(Text, Text)], is_partial: Bool =
   }
 
   lines = log.lines()
-  letters = letters_after(lines, names, results, is_partial)
-  for at, line in lines {
+  for line in lines {
     if line.split(' ').list() is ["build", old_id, old_letters] and old_id == id {
-      padded = old_letters.pad_end(names.size, '-')
-      if padded == letters or padded == letters_after(lines[..at], names, results, is_partial) {
-        return none
-      }
+      if stands_for(old_letters, names, results, is_partial) { return none }
     }
   }
 
-  longer + "build {id} {letters}\n"
+  longer + "build {id} {letters_after(lines, names, results, is_partial)}\n"
+}
+
+// Whether an old build with these letters makes the add a retry.
+fn stands_for(letters: Str, names: [Text], results: [(Text, Text)], is_partial: Bool) -> Bool {
+  for index, name in names {
+    letter = if index < letters.size { letters[index..index + 1] } else { "not yet" }
+    is_fine = if results.first_where(it => it.0 == name) is some((_, reported)) {
+      letter == reported
+    } else {
+      letter is "-" | "not yet" or (is_partial and letter == "S")
+    }
+
+    if not is_fine { return false }
+  }
+
+  true
 }
 
 // The letters of a build that comes after these lines.
