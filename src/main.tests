@@ -893,3 +893,15 @@ test "a partial add that found its build is still there after a later one" with 
     expect run_command("add 43 net.xml --partial -o h") == printed("Build 43 is already there.")
   })
 }
+
+test "a log of just a byte-order mark is an empty one" with scenarios {
+  with_tool(() => {
+    write_file("mark", "\u{feff}")
+    expect run_command("pack {each("-", "mark")} -o empty", input: "\u{feff}")
+      == reported("0 outcomes of 0 tests in 0 builds take 12 bytes.", "    0      0", 12)
+    expect run_command("unpack empty") == CommandResult {}
+    expect run_command("pack log -o history").exit_code == 0
+    expect_to_keep_history("\u{feff}", "line 1 ")
+    expect run_command("unpack empty -o history").exit_code == 4
+  })
+}
