@@ -58,7 +58,7 @@ It's UTF-8 text, with two kinds of line:
 - `test NAME` adds a test. The name is the rest of the line, and no two tests may share one.
 - `build ID OUTCOMES` has a one-word ID, and a letter for each test added so far, in that order: `P` passed, `F` failed, `S` skipped, `T` timed out, or `-` absent, for a test that was removed or wasn't in this build.
 
-A test has no letter in the builds before it was added. The history file's format is described at the top of src/archive.stet.
+A log of just a byte-order mark is an empty one. A test has no letter in the builds before it was added. The history file's format is described at the top of src/archive.stet.
 
 ## Size and speed
 `python3 test/make_log.py 50000 20000` makes up a log of 50,000 tests over 20,000 builds, with flaky tests, shared services and outages. These figures are for that log, on four cores. No real project's outcomes have been tried.

@@ -18,6 +18,7 @@ import ./segment { Scanner, Segment }
 import ./turns { Place }
 
 const default_top = 10
+const byte_order_mark = "\u{feff}"
 const same_file_message = "the output would replace the input"
 
 // A file is read on all cores if it's at least this large, in segments that are no smaller. Each
@@ -399,6 +400,10 @@ fn read_segment(file: io.File, from: Size, to: Size, file_size: Size) -> (Segmen
 }
 
 fn read_in_order(take input: io.Reader) -> (History, Fingerprint) {
+  // `each_line` would give an empty line for a mark that has nothing after it.
+  _ = input.fill(byte_order_mark.size + 1)
+  if input.buffered() == byte_order_mark.bytes { input.skip(byte_order_mark.size) }
+
   var joiner = log.Joiner.new(), scanner = Scanner.new(), size = 0, seen = Fingerprint {}
   input.each_line(line => {
     seen.add_line(line)
