@@ -35,6 +35,8 @@ None.
 - A pack or an add waits, with no time limit, while another is checking and saving the same history, or printing its report. That goes for `--replace` too. An add reads its reports before it waits.
 - A history that may not be written is refused with 4 if the log doesn't carry on from it, and otherwise with 3. `add` gives 4 if it isn't a readable history, 0 if the build is already there, and otherwise 3.
 - A killed pack or add can leave a hidden file beside the history, which the next one removes.
+- If a history's link is removed or renamed, and nothing has taken its name when an add or a pack looks, that may start a new history under the link's name. The old one is left as it was.
+- `unpack -o /dev/stdout` is refused with 4 if standard output is redirected to a history. Without `-o`, `unpack` doesn't look.
 - `pack` and `add` write a history to a file and never to a pipe.
 - No command writes to the file that it reads, even through a link or a redirected standard input or output. It exits with 2 instead. That includes printing a report into the history that a pack or an add carries on from.
 - A JUnit report is malformed if it isn't well-formed XML, apart from what README.md allows in a test's output. So bytes that aren't UTF-8 are still refused in a tag's or an attribute's name, a processing instruction, the `<?xml ...?>` line, or a `DOCTYPE` outside its comments, and U+FFFE and U+FFFF are refused anywhere. A report is read as UTF-8 whatever its `<?xml ...?>` line says, and may begin with a byte-order mark.

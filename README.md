@@ -39,7 +39,7 @@ The exit code is 1 for a bad log or a damaged history file, 2 for a wrong comman
 - **Absent and new tests.** A test of the history that no report names is absent, unless `--partial` makes it skipped. A new name is added just before the build, in order of first appearance. The first five counts add up to all the history's tests, including the new ones.
 - **Retries.** Without `--partial`, if any build with this ID already has just these outcomes, counting tests that didn't exist then as absent, it prints `Build 42 is already there.`, leaves the file alone and exits with 0. The same ID with other outcomes is a rerun, and is added.
 - **Partial builds.** If a build left suites out on purpose, give `--partial`, as in `add 43 net.xml --partial -o tmp/history.tpk`. A test that no report names is then skipped if it has `P`, `F`, `S` or `T` in the last build, which is the one that `unpack` prints last. Otherwise it's absent, so a deleted test doesn't come back. Both are counted with the others in the line that's printed.
-- **Retries of a partial build** are safe whatever builds have come since. It's already there if any build with its ID has the reported outcome for each test that the reports name, and has every other test skipped, absent or not yet existing.
+- **Retries of a partial build** are safe whatever builds have come since. A partial add is already there if any build with its ID has the reported outcome for each test that the reports name, and has every other test skipped, absent or not yet existing.
 
 These failures print nothing on standard output and leave the file as it was. The first that applies is reported:
 

@@ -15,10 +15,13 @@ import ./samples {
 }
 
 const other_log = "test a\nbuild 1 P\n"
+const max_file_operations = 30  // No command makes this many.
 
 fn with_tool(scene: fn()) {
   scenarios.run(main, autostart: false, files: [("log", small_log), ("other", other_log)], scene)
 }
+
+fn file_of(text: Str) -> List<u8> { archive.encode_checked(parse(text), fingerprint_of(text)).0 }
 
 fn refused(exit_code: u8, message: Str) -> CommandResult {
   CommandResult { exit_code, stderr: "testpack: {message}\n" }
@@ -713,14 +716,13 @@ fn point_link(target: Path) {
   file_details.make_symlink(target, "h")
 }
 
-const first_log = "test a\nbuild 1 P\n"
 const spare_log = "test a\nbuild 7 F\n"
 
 // The log of each history that this move leaves, if no command runs.
 fn Move.logs(self) -> Map<Text, Text> {
   first = if @before == "archive/old" { "archive/old" } else { "data/old" }
   spare = if self == :folder_for_another { "data/old" } else { "spare/old" }
-  Map.of_pairs([("{first}", "{first_log}"), ("{spare}", "{spare_log}")])
+  Map.of_pairs([("{first}", "{other_log}"), ("{spare}", "{spare_log}")])
 }
 
 // The log of each history that any move or command could leave.
@@ -760,7 +762,7 @@ test "whenever its link or folder moves, a save acts on one history by the usual
     main_host().run_function(() => {
       io.make_folders("data")
       io.make_folders("spare")
-      io.save("data/old", file_of(first_log))
+      io.save("data/old", file_of(other_log))
       io.save("spare/old", file_of(spare_log))
       point_link(move.link)
     })
@@ -778,10 +780,6 @@ test "whenever its link or folder moves, a save acts on one history by the usual
     })
   })
 }
-
-const max_file_operations = 30
-
-fn file_of(text: Str) -> List<u8> { archive.encode_checked(parse(text), fingerprint_of(text)).0 }
 
 test "disabled tests, Node's output and partial retries are recorded rightly" with scenarios {
   with_tool(() => {

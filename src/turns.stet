@@ -68,8 +68,8 @@ pub fn Place.finish_save(self) {
 // elsewhere by then. Each piece is synced as it's added, so that a failing disk is found before
 // `fill` goes on to report success.
 pub fn save_with<E>(path: Path, fill: fn(Place, fn([u8]) fails io.Error) fails E | io.Error) {
-  // What isn't a regular file is never replaced, so it needs no turn. This refuses all of those but
-  // /dev/null, unless the path has just moved to a regular file.
+  // What isn't a regular file is never replaced, so it needs no turn. `io.save_with` refuses all
+  // but /dev/null. But a path that isn't plainly in /dev may just have moved to a regular file.
   if io.stat(path) is some(stat) and stat.kind != :file {
     return io.save_with(path, add => {
       if not is_device(path) or path.display().contains("..") { fail io.error(path, :changed) }
