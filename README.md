@@ -56,7 +56,7 @@ Otherwise it saves as `pack` does, with the same exit codes.
 It's UTF-8 text, with two kinds of line:
 
 - `test NAME` adds a test. The name is the rest of the line, and no two tests may share one.
-- `build ID OUTCOMES` has a one-word ID, and a letter for each test added so far, in that order: `P` passed, `F` failed, `S` skipped, `T` timed out, or `-` absent, for a test that was removed or wasn't in this build.
+- `build ID OUTCOMES` has a one-word ID, which two builds may share, and a letter for each test added so far, in that order: `P` passed, `F` failed, `S` skipped, `T` timed out, or `-` absent, for a test that was removed or wasn't in this build.
 
 A log of just a byte-order mark is an empty one. A test has no letter in the builds before it was added. The history file's format is described at the top of src/archive.stet.
 
@@ -89,6 +89,15 @@ These times are on four cores with AVX-512, with the log in the page cache, and 
 Memory grows with how often outcomes change, and the search for companions with the square of the number of unstable tests. In both, tests with the same outcomes count as one. A billion passes and failures at random take about 70 s and 1.7 GB to pack.
 
 The search shortlists four companions for a test by the changes that they share, and keeps the one that really codes it smallest. So it can miss the very best. On two made-up logs of a few thousand tests, the shortlists came within 3% of the size that trying every pair gave.
+
+## Limits
+- **Partial builds and rare flakes together make an add slow and large.** With 30% partial builds and rare flakes in every test, an add to 50,000 tests over 100,000 builds took 52 to 120 s and over 5 GB of memory.
+- **A rerun that goes fail, pass, fail under one ID ends on the pass.** The third run has the same outcomes as the first, so it's taken for a retry and isn't recorded.
+- **After a forgotten `--partial`, the tests that were left out stay absent until a report names them.** To repair that build, unpack the history, edit the log and pack it with `--replace`.
+- **Redirecting standard error into a history damages it,** and so does redirecting `unpack`'s output into another history. `unpack` only looks at a file that's named by `-o`.
+- **A report that nobody reads holds up every other pack or add of that history.** That's the report which `pack` prints, as when a pager is left open on a long one. The others wait with no time limit.
+- **A log that's cut short in a `test` line is packed,** since a last line needs no ending. The whole log is then refused until you give `--replace`.
+- **A history in a folder that may not be entered gives exit code 2,** and not 3 or 4. Nothing is lost.
 
 ## What's proved, and what isn't
 The proofs are about what testpack works out in memory. **Reading and writing files is only tested.** That includes finding the old history, that nothing else changes it meanwhile, and that the bytes which were checked are the ones that reach the disk. So is passing on `--replace` and `--partial`. And no proof says that a good log, report or history is accepted.
