@@ -6,6 +6,9 @@ import system { Disk }
 import ./addition { Addition, AlreadyThere }
 import ./archive { Archive }
 import ./continuation
+import ./failure {
+  Failure, input_failure, loss_failure, read_failure, start_failure, write_failure,
+}
 import ./fingerprint { Fingerprint }
 import ./history { BuildId, History }
 import ./junit { Results }
@@ -52,15 +55,6 @@ Pack is cli.Cli { out as "-o --out HISTORY", top as "-n --top N" }
 Add is cli.Cli { out as "-o --out HISTORY" }
 Unpack is cli.Cli { out as "-o --out LOG" }
 Costs is cli.Cli { top as "-n --top N" }
-
-table FailureKind | exit_code: u8 {
-  bad_input       | 1
-  cannot_start    | 2
-  cannot_write    | 3
-  would_lose      | 4
-}
-
-data Failure { kind: FailureKind, message: Text }
 
 fn pack(source: cli.FileOrDash, options: Pack) {
   // All that it saves is a file that has passed the checks, against the log that it read.
@@ -126,16 +120,10 @@ fn refuse_to_lose(place: Place, later: History) {
     }
   }
 
-  earlier = (read_saved(place) else return) catch e {
-    fail match e {
-      archive.Refusal(refusal) => loss_failure("{place.path.display()}: {refusal.message}")
-      io.Error(error) => loss_failure("{error}")
-    }
-  }
-
+  earlier = (read_saved(place) else return) catch refusal { fail suggest_replace(refusal) }
   if continuation.first_lost_line(earlier, later) is some(number) {
-    fail loss_failure(
-      "{place.path.display()}: the new log changes or lacks line {number} of its log"
+    fail suggest_replace(
+      loss_failure("{place.path.display()}: the new log changes or lacks line {number} of its log")
     )
   }
 
@@ -143,12 +131,25 @@ fn refuse_to_lose(place: Place, later: History) {
   refuse_to_print_into(place)
 }
 
-// Returns none if there's nothing to lose.
+// Only pack has that option.
+fn suggest_replace(refusal: Failure) -> Failure {
+  Failure { ..refusal, message: "{refusal.message}. To save over it anyway, give --replace" }
+}
+
+// Returns none if there's nothing to lose, and refuses any other file that isn't a readable
+// history.
 fn read_saved(place: Place) -> History? {
-  // A file that's named by mistake may be a log that's larger than the memory.
-  var input = try place.reader()
-  if not begins_as_history(edit input) { fail archive.Refusal.not_a_history }
-  archive.decode(input.read_all()).history
+  {
+    // A file that's named by mistake may be a log that's larger than the memory.
+    var input = try place.reader()
+    if not begins_as_history(edit input) { fail archive.Refusal.not_a_history }
+    archive.decode(input.read_all()).history
+  } catch e {
+    fail match e {
+      archive.Refusal(refusal) => loss_failure("{place.path.display()}: {refusal.message}")
+      io.Error(error) => loss_failure("{error}")
+    }
+  }
 }
 
 fn begins_as_history(edit input: io.Reader) -> Bool {
@@ -192,13 +193,12 @@ fn read_reports(reports: [cli.FileOrDash]) -> Results {
   var results = Results.new()
   for source in reports {
     contents = io.reader_or_stdin(source.path()).read_all() catch e { fail read_failure(e) }
-    results.add_report(contents) catch bad { fail input_failure(source, bad.message) }
+    results.add_report(contents) catch bad {
+      fail input_failure("{name_of(source)}: {bad.message}")
+    }
   }
 
-  if results.outcomes.is_empty() {
-    fail Failure { kind: :bad_input, message: "the reports have no testcase" }
-  }
-
+  if results.outcomes.is_empty() { fail input_failure("the reports have no testcase") }
   results
 }
 
@@ -243,25 +243,13 @@ fn save_build(path: Path, id: BuildId, results: Results, is_partial: Bool) {
 // Returns what the file at this place would become, and doesn't change it. If that has the build
 // already, it's made durable first.
 fn add_to_saved(place: Place, id: BuildId, results: Results, is_partial: Bool) -> Addition {
-  name = place.path.display()
-  saved = read_saved(place) catch e {
-    fail match e {
-      archive.Refusal(refusal) => Failure {
-        kind: :would_lose,
-        message: "{name}: {refusal.message}",
-      }
-      io.Error(error) => Failure { kind: :would_lose, message: "{error}" }
-    }
-  }
+  saved = read_saved(place)
 
   // Printing would damage the history.
   if saved is not none { refuse_to_print_into(place) }
   addition.add_build(saved else log.Joiner.new().finish(), id, results, is_partial) catch e {
     match e {
-      log.Problem(problem) => fail Failure {
-        kind: :bad_input,
-        message: "{name}: {problem.message()}",
-      }
+      log.Problem(problem) => fail input_failure("{place.path.display()}: {problem.message()}")
       AlreadyThere(there) => {
         place.finish_save() catch error { fail write_failure(error) }
         fail there
@@ -295,14 +283,11 @@ fn refuse_if_history(out: Path?) {
     var input = Place.of(path).reader() else return
     begins_as_history(edit input)
   } catch e {
-    fail Failure { kind: :would_lose, message: "{e}, so it may be a history file" }
+    fail loss_failure("{e}, so it may be a history file")
   }
 
   if is_history {
-    fail Failure {
-      kind: :would_lose,
-      message: "{path.display()}: it's a history file, which unpack never saves over",
-    }
+    fail loss_failure("{path.display()}: it's a history file, which unpack never saves over")
   }
 }
 
@@ -337,7 +322,8 @@ fn refuse_to_print_into(place: Place) {
 fn read_log(source: cli.FileOrDash) -> (History, Fingerprint) {
   log_reader.read(source.path()) catch e {
     fail match e {
-      log.BadLine(bad) => input_failure(source, "line {bad.number}: {bad.problem.message()}")
+      log.BadLine(bad) =>
+        input_failure("{name_of(source)}: line {bad.number}: {bad.problem.message()}")
       io.Error(error) => read_failure(error)
     }
   }
@@ -345,23 +331,12 @@ fn read_log(source: cli.FileOrDash) -> (History, Fingerprint) {
 
 fn read_archive(source: cli.FileOrDash, keep: Keep) -> Archive {
   file = io.reader_or_stdin(source.path()).read_all() catch e { fail read_failure(e) }
-  archive.decode(file, keep) catch refusal { fail input_failure(source, refusal.message) }
+  archive.decode(file, keep) catch refusal {
+    fail input_failure("{name_of(source)}: {refusal.message}")
+  }
 }
 
-fn input_failure(source: cli.FileOrDash, message: Str) -> Failure {
-  name = source.file()?.text() else "standard input"
-  Failure { kind: :bad_input, message: "{name}: {message}" }
-}
-
-fn start_failure(message: Str) -> Failure { Failure { kind: :cannot_start, message } }
-
-fn read_failure(error: io.Error) -> Failure { Failure { kind: :cannot_start, message: "{error}" } }
-
-fn write_failure(error: io.Error) -> Failure { Failure { kind: :cannot_write, message: "{error}" } }
-
-fn loss_failure(reason: Str) -> Failure {
-  Failure { kind: :would_lose, message: "{reason}. To save over it anyway, give --replace" }
-}
+fn name_of(source: cli.FileOrDash) -> Text { source.file()?.text() else "standard input" }
 
 fn main() -> u8 {
   command = cli.read<Command>("testpack") catch e { return cli.report(e) }
@@ -372,8 +347,8 @@ fn main() -> u8 {
       :unpack(source, options) => unpack(source, options)
       :costs(source, options) => list_costs(source, options)
     }
-  } catch failure {
-    return io.report(failure.kind.exit_code, "testpack: {system.unquoted_line(failure.message)}")
+  } catch e {
+    return io.report(e.kind.exit_code, "testpack: {system.unquoted_line(e.message)}")
   }
 
   0
