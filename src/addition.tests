@@ -1,5 +1,5 @@
 import ./plain/addition as plain
-import ./samples { Step, fingerprint_of, log_of, parse, project_log, report_of, small_log, to_text }
+import ./samples { Step, file_of, log_of, parse, project_log, results_of, small_log, to_text }
 
 fn added_to(
   earlier: History,
@@ -7,14 +7,12 @@ fn added_to(
   results: [(Text, Text)],
   is_partial: Bool = false,
 ) -> Addition {
-  var gathered = Results.new()
-  gathered.add_report(report_of(results))
-  add_build(earlier, id, gathered, is_partial)
+  add_build(earlier, id, results_of(results), is_partial)
 }
 
 // Adds to a history that comes from a file, as a real one does. Returns the new log.
 fn expect_to_match_pack(text: Str, id: BuildId, results: [(Text, Text)], is_partial: Bool) -> Text {
-  earlier = archive.encode_checked(parse(text), fingerprint_of(text)).1.history
+  earlier = archive.decode(file_of(text)).history
   expected = plain.with_build(text, id, results, is_partial)
   added = added_to(earlier, id, results, is_partial) catch AlreadyThere(_) {
     expect expected is none
@@ -23,7 +21,7 @@ fn expect_to_match_pack(text: Str, id: BuildId, results: [(Text, Text)], is_part
 
   longer = to_text(archive.decode(added.file).history)
   expect longer == expected
-  expect added.file == archive.encode_checked(parse(longer), fingerprint_of(longer)).0
+  expect added.file == file_of(longer)
   longer
 }
 

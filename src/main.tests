@@ -8,9 +8,7 @@ import server/scenarios {
   run_command, write_file,
 }
 import ./plain/addition as plain
-import ./samples {
-  Fork, Step, fingerprint_of, first_line_not_in, log_of, parse, report_of, small_log, to_text,
-}
+import ./samples { Fork, Step, file_of, first_line_not_in, log_of, report_of, small_log, to_text }
 
 const other_log = "test a\nbuild 1 P\n"
 const max_file_operations = 30  // No command makes this many.
@@ -18,8 +16,6 @@ const max_file_operations = 30  // No command makes this many.
 fn with_tool(scene: fn()) {
   scenarios.run(main, autostart: false, files: [("log", small_log), ("other", other_log)], scene)
 }
-
-fn file_of(text: Str) -> List<u8> { archive.encode_checked(parse(text), fingerprint_of(text)).0 }
 
 fn refused(exit_code: u8, message: Str) -> CommandResult {
   CommandResult { exit_code, stderr: "testpack: {message}\n" }

@@ -1,7 +1,9 @@
 // Logs and histories for the other tests to use.
 import random
+import ./archive
 import ./fingerprint { Fingerprint }
 import ./history { History, Outcome, Run }
+import ./junit { Results }
 import ./log
 import ./log_writer
 import ./plain/history as plain
@@ -33,6 +35,11 @@ pub fn fingerprint_of(text: [u8]) -> Fingerprint {
   var whole = Fingerprint {}
   whole.add(text)
   whole
+}
+
+// The history file that pack makes of this log.
+pub fn file_of(text: Str) -> List<u8> {
+  archive.encode_checked(parse(text), fingerprint_of(text)).0
 }
 
 pub fn bytes_of(draft: record.Draft) -> List<u8> {
@@ -219,4 +226,10 @@ pub fn report_of(results: [(Text, Text)]) -> Text {
   })
 
   "<testsuite>{cases.join("")}</testsuite>"
+}
+
+pub fn results_of(results: [(Text, Text)]) -> Results {
+  var gathered = Results.new()
+  gathered.add_report(report_of(results))
+  gathered
 }
