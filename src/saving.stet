@@ -1,7 +1,7 @@
 // Saves what each command makes, and refuses any save that would lose a history or an input.
 import file_details
 import io
-import system { Disk }
+import system { Disk, FsError }
 import ./addition { Addition, AlreadyThere }
 import ./archive
 import ./continuation
@@ -16,8 +16,7 @@ import ./turns { Place }
 
 const same_file_message = "the output would replace the input"
 
-// The report is printed before the old file is replaced, since a pack that fails has to leave that
-// as it was. But a reader that has seen enough, as `head` has, is no reason to lose the new one.
+// Saves pack's new file, which holds `later`, and prints its report. `may_lose` is --replace.
 pub fn save_history(path: Path, file: [u8], later: History, summary: Str, may_lose: Bool) {
   // Without --replace, the old file is replaced only after it's been compared with the new one.
   claim never uses files except [files.read, turns.save_with]
@@ -27,17 +26,10 @@ pub fn save_history(path: Path, file: [u8], later: History, summary: Str, may_lo
     }
   }
 
-  // This refuses /dev/stdout, where the report would be mixed into the file.
-  turns.save_with(path, (place, add) => {
+  save_in_turn(path, :pack, (place, write) => {
     if not may_lose { refuse_to_lose(place, later) }
-    add(file)
-    print_unless_closed(summary)
-  }) catch io.Error(e) {
-    // A file that may not be written gives no turn, but it's still refused as any other would be.
-    is_protected = e.reason is :denied | :read_only
-    if is_protected and not may_lose { refuse_to_lose(Place.of(path), later) }
-    fail write_failure(e)
-  }
+    write(file, summary)
+  })
 }
 
 // Fails if the file at this place has anything that the new history doesn't.
@@ -65,8 +57,7 @@ fn suggest_replace(refusal: Failure) -> Failure {
   Failure { ..refusal, message: "{refusal.message}. To save over it anyway, give --replace" }
 }
 
-// The history is read during the turn, so the build goes after whatever the last save left. As with
-// a pack, the summary is printed before the old file is replaced.
+// The history is read during the turn, so the build goes after whatever the last save left.
 pub fn save_build(path: Path, id: BuildId, results: Results, is_partial: Bool) {
   // The old file is replaced only after it's been read, and a new one made that has all of it.
   claim never uses files except [files.read, turns.save_with, Place.finish_save]
@@ -87,22 +78,10 @@ pub fn save_build(path: Path, id: BuildId, results: Results, is_partial: Bool) {
     any add_to_saved(_, _, _, _) returned added { file == added.file }
   }
 
-  {
-    var had_turn = false
-    turns.save_with(path, (place, add) => {
-      had_turn = true
-      added = add_to_saved(place, id, results, is_partial)
-      add(added.file)
-      print_unless_closed(added.summary)
-    }) catch io.Error(e) {
-      // A file that can't be written may still be no history, or have the build already.
-      if not had_turn and e.reason is :denied | :read_only | :full {
-        _ = add_to_saved(Place.of(path), id, results, is_partial)
-      }
-
-      fail write_failure(e)
-    }
-  } catch AlreadyThere(_) {
+  save_in_turn(path, :add, (place, write) => {
+    added = add_to_saved(place, id, results, is_partial)
+    write(added.file, added.summary)
+  }) catch AlreadyThere(_) {
     print_unless_closed("Build {id} is already there.\n") catch e { fail write_failure(e) }
   }
 }
@@ -125,6 +104,49 @@ fn add_to_saved(place: Place, id: BuildId, results: Results, is_partial: Bool) -
   }
 }
 
+type Saver = pack | add
+
+// Waits for a turn, and calls `prepare`. That checks the old file, and then fails, or passes on the
+// new file and a summary of it. The summary is printed before the old file is replaced, since a
+// save that fails has to leave that as it was.
+fn save_in_turn<E>(
+  path: Path,
+  saver: Saver,
+  prepare: fn(Place, fn([u8], Str) fails io.Error) fails E | io.Error,
+) {
+  var had_turn = false
+
+  // This refuses /dev/stdout, where the summary would be mixed into the file.
+  turns.save_with(path, (place, add) => {
+    had_turn = true
+    prepare(place, (file, summary) => {
+      add(file)
+      print_unless_closed(summary)
+    })
+  }) catch io.Error(e) {
+    if checks_anyway(saver, had_turn, e.reason) {
+      prepare(Place.of(path), (_, _) => {}) catch io.Error(error) { fail write_failure(error) }
+    }
+
+    fail write_failure(e)
+  }
+}
+
+// Whether a save that has failed for this reason goes on to check the old file by its path, so that
+// a refusal, or a build that's already there, is reported in place of the failure.
+// - A file that may not be written gives no turn, but it's still judged as any other would be.
+// - A full disk may give none either. An add may then have nothing to write, and so can succeed. A
+//   pack can't, so it only says that the disk is full.
+// - An add that has had its turn may have saved its build, which a second check would take for an
+//   earlier one. A pack's check is safe to repeat.
+table checks_anyway(saver: Saver, had_turn: Bool, reason: FsError) -> Bool {
+  :add | true | _                     => false
+  _    | _    | :denied or :read_only => true
+  :add | _    | :full                 => true
+  _    | _    | _                     => false
+}
+
+// A reader that has seen enough, as `head` has, is no reason to lose the new file.
 fn print_unless_closed(text: Str) {
   io.write_stdout(text) catch io.Error { reason: :closed, .. } {}
 }

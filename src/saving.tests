@@ -1,5 +1,5 @@
 // These make one step of a save fail, for reasons that the simulated machine can't give.
-import system { FakeDisk, FakeStdout, FsError }
+import system { FakeDisk, FakeStdout }
 import unix { FileControl, FileInfo }
 import ./failure { FailureKind }
 import ./samples { file_of, parse, results_of }
