@@ -2,11 +2,11 @@
 import file_details
 import io
 import sim
-import server/scenarios { CommandResult, main_host, read_file_bytes, run_command }
+import server/scenarios { main_host, read_file_bytes }
 import ../archive
 import ../main { max_file_operations, other_log, with_tool }
-import ../plain/addition as plain
-import ../samples { file_of, report_of, to_text }
+import ../samples { file_of, to_text }
+import ./save { Save }
 
 // Something that a user does on the way to a history. `out` is the path that a command is given,
 // and `link` is where the link h leads at first. `before` and `after` are the files that `out`
@@ -59,29 +59,20 @@ fn saved_logs() -> Map<Text, Text> {
   logs
 }
 
-type Save = add(id: Str) | pack(log: Str)
-
-fn Save.run(self, out: Str) -> CommandResult {
-  match self {
-    :add(id) => run_command("add {id} - -o {out}", input: report_of([("a", "P")]))
-    :pack(text) => run_command("pack - -o {out}", input: text)
-  }
-}
-
-// The exit code and the new log, by the usual rules.
-fn Save.outcome(self, saved: Str) -> (Int, Text) {
-  match self {
-    :add(id) => (0, plain.with_build(saved, id, [("a", "P")]) else "{saved}")
-    :pack(text) => if text.starts_with(saved) { (0, "{text}") } else { (4, "{saved}") }
-  }
-}
-
 test "whenever its link or folder moves, a save acts on one history by the usual rules, or on none"
     with scenarios {
   set_time_limit(120s)
   (move, operation) = (each(Move.all), each(1..=max_file_operations))
-  save: Save =
-    each(:add("1"), :add("2"), :pack("test a\nbuild 1 P\nbuild 2 F\n"), :pack("test b\n"))
+  save = Save {
+    out: move.out,
+    command: each(
+      :add("1", "a", false),
+      :add("2", "a", false),
+      :pack("test a\nbuild 1 P\nbuild 2 F\n", false),
+      :pack("test b\n", false),
+    ),
+  }
+
   with_tool(() => {
     main_host().run_function(() => {
       io.make_folders("data")
@@ -91,8 +82,7 @@ test "whenever its link or folder moves, a save acts on one history by the usual
       point_link(move.link)
     })
 
-    (saved, moved) =
-      sim.pause_at_file_operation(operation, 1m, () => save.run(move.out), _ => move.make())
+    (saved, moved) = sim.pause_at_file_operation(operation, 1m, () => save.run(), _ => move.make())
     if moved is none { return }
     expect operation < max_file_operations  // So no operation was left out.
     (logs, untouched) = (saved_logs(), move.logs())

@@ -3,8 +3,10 @@ import file_details
 import tasks
 import server/scenarios { CommandResult, check_concurrent, main_host, run_command, write_file }
 import ../main { other_log, pack_quietly, with_reports, with_tool }
-import ../plain/addition as plain
-import ../samples { report_of, small_log }
+import ../samples { small_log }
+import ./save { Save }
+
+// Two commands, with the second run at each step of the first
 
 test "two commands at once act as if one ran after the other" with scenarios {
   second = each("pack other -o history --replace", "unpack history")
@@ -33,28 +35,32 @@ test "an add and another command at once act as if one ran after the other" with
   })
 }
 
-// A pack of one test's outcomes, which may name the history by a link to it.
-data Job { outcomes: Outcomes, replaces: Bool, uses_link: Bool }
+// Several saves, in any order of their steps
+
+// Saves are drawn from these few values, so that two often overlap, or are the same.
+data DrawnPack { outcomes: Outcomes, replaces: Bool, uses_link: Bool }
+data DrawnAdd { is_rerun: Bool, is_new_test: Bool, is_partial: Bool, uses_link: Bool }
 type Outcomes = List<Bool> where it.size <= 2
 
-fn Job.log(self) -> Text {
-  "test a\n" + @outcomes.map(passed => "build 1 {if passed { "P" } else { "F" }}\n").join("")
+fn DrawnPack.save(self) -> Save {
+  builds = @outcomes.map(passed => "build 1 {if passed { "P" } else { "F" }}\n")
+  Save { out: path_to_history(@uses_link), command: :pack("test a\n" + builds.join(""), @replaces) }
 }
 
-// Whether running the jobs one at a time, in this order, gives these exit codes and this log.
-fn explains(order: [Int], jobs: [Job], start: Str, codes: [Int], end: Str) -> Bool {
-  var saved = "{start}"
-  for index in order {
-    job = jobs[index]
-    is_saved = job.replaces or job.log().starts_with(saved)
-    if codes[index] != if is_saved { 0 } else { 4 } { return false }
-    if is_saved { saved = job.log() }
-  }
-
-  saved == end
+fn DrawnAdd.save(self) -> Save {
+  (id, name) = (if @is_rerun { "1" } else { "2" }, if @is_new_test { "b" } else { "a" })
+  Save { out: path_to_history(@uses_link), command: :add(id, name, @is_partial) }
 }
 
-fn expect_to_take_turns(jobs: [Job], start: Text?) {
+fn path_to_history(uses_link: Bool) -> Str {
+  if uses_link { "link" } else { "history" }
+}
+
+fn pack_of(log: Str) -> Save { Save { out: "history", command: :pack(log, false) } }
+
+// The history begins with the log `start`. If that's empty so is the file, and if it's none there's
+// no file.
+fn with_linked_history(start: Str?, scene: fn()) {
   with_tool(() => {
     main_host().run_function(() => file_details.make_symlink("history", "link"))
     if start is some(text) {
@@ -62,21 +68,50 @@ fn expect_to_take_turns(jobs: [Job], start: Text?) {
       if not text.is_empty() { expect pack_quietly(text).exit_code == 0 }
     }
 
-    results = simulate(only: [], () => tasks.map(jobs, job => {
-      out = if job.uses_link { "link" } else { "history" }
-      run_command("pack - -o {out}{if job.replaces { " --replace" } else { "" }}", input: job.log())
-    }))
-
-    for packed in results { expect packed.stdout.is_empty() == (packed.exit_code != 0) }
-    (codes, end) = (results.map(packed => packed.exit_code), run_command("unpack history").stdout)
-    orders = [[0, 1, 2], [0, 2, 1], [1, 0, 2], [1, 2, 0], [2, 0, 1], [2, 1, 0]]
-    expect orders.any(order => explains(order, jobs, start else "", codes, end))
+    scene()
   })
 }
 
-test "any three packs at once act as if they took turns" (a: Job, b: Job, c: Job) with scenarios {
-  expect_to_take_turns([a, b, c], each(none, some(""), some("test a\n")))
+// Whether running the saves one at a time, in some order, gives these results and takes the log
+// from `start` to `end`. Just the adds that make it grow may say that they did.
+fn explains(runs: [(Save, CommandResult)], start: Str, end: Str) -> Bool {
+  if runs.is_empty() { return start == end }
+  for index, (save, result) in runs {
+    (exit_code, log) = save.outcome(start)
+    has_added = save.command is :add(_, _, _) and log != start
+    if result.exit_code == exit_code
+        and result.stdout.starts_with("Added") == has_added
+        and explains(runs[..index].list() + runs[index + 1..].list(), log, end) {
+      return true
+    }
+  }
+
+  false
 }
+
+fn expect_to_take_turns(saves: [Save], start: Str?) {
+  with_linked_history(start, () => {
+    runs = simulate(only: [], () => tasks.map(saves, save => (save, save.run())))
+    for (_, result) in runs { expect result.stdout.is_empty() == (result.exit_code != 0) }
+    expect explains(runs, start else "", run_command("unpack history").stdout)
+  })
+}
+
+test "any three packs at once act as if they took turns" (a: DrawnPack, b: DrawnPack, c: DrawnPack)
+    with scenarios {
+  expect_to_take_turns([a.save(), b.save(), c.save()], each(none, some(""), some("test a\n")))
+}
+
+test "no add is refused, lost or recorded twice, among other adds and a pack" (
+  a: DrawnAdd,
+  b: DrawnAdd,
+  c: DrawnAdd,
+) with scenarios {
+  saves = [a.save(), b.save(), c.save(), pack_of(other_log + "build 3 F\n")]
+  expect_to_take_turns(saves, each(none, some(other_log)))
+}
+
+// Saves that are killed
 
 test "a pack that's killed holds up no other, and costs none its build" with scenarios {
   logs: List<Text> = [other_log + "build 2 P\n", other_log + "build 3 F\n"]
@@ -90,90 +125,23 @@ test "a pack that's killed holds up no other, and costs none its build" with sce
   })
 }
 
-// An add of one result. There are few of them, so two are often the same.
-data Run { is_rerun: Bool, is_new_test: Bool, uses_link: Bool, is_partial: Bool }
-
-fn Run.id(self) -> Str {
-  if @is_rerun { "1" } else { "2" }
-}
-
-fn Run.results(self) -> List<(Text, Text)> {
-  [(if @is_new_test { "b" } else { "a" }, "P")]
-}
-
-fn Run.start(self) -> CommandResult {
-  out = if @uses_link { "link" } else { "history" }
-  flag = if @is_partial { " --partial" } else { "" }
-  run_command("add {@id()} - -o {out}{flag}", input: report_of(@results()))
-}
-
-// Starts these adds, and last a pack of this log, all at once.
-fn race(runs: [Run], packed: Str) -> List<CommandResult> {
-  tasks.map(List.filled_by(runs.size + 1, index => index), index => {
-    if runs.get(index) is some(run) { run.start() } else { pack_quietly(packed) }
-  })
-}
-
-test "no add is refused, lost or recorded twice, among other adds and a pack" (
-  a: Run,
-  b: Run,
-  c: Run,
-) with scenarios {
-  (runs, packed) = ([a, b, c], other_log + "build 3 F\n")
-  with_tool(() => {
-    main_host().run_function(() => file_details.make_symlink("history", "link"))
-    start = each("", other_log)
-    if not start.is_empty() { expect pack_quietly(start).exit_code == 0 }
-    results = simulate(only: [], () => race(runs, packed))
-    saved = run_command("unpack history").stdout
-    expect results[..3].all(result => result.exit_code == 0)
-
-    // It's as if they ran in some order, and just the adds that grew the history say that they did.
-    var orders = List<List<Int>>()
-    for adds in [[0, 1, 2], [0, 2, 1], [1, 0, 2], [1, 2, 0], [2, 0, 1], [2, 1, 0]] {
-      for place in 0..=3 {
-        orders.push(adds[..place].list() + [3] + adds[place..].list())
-      }
-    }
-
-    expect orders.any(order => {
-      var text = "{start}"
-      for index in order {
-        if runs.get(index) is some(run) {
-          longer = plain.with_build(text, run.id(), run.results(), run.is_partial)
-          if results[index].stdout.starts_with("Added") != (longer is not none) { return false }
-          text = longer else text
-        } else {
-          is_saved = packed.starts_with(text)
-          if results[index].exit_code != if is_saved { 0 } else { 4 } { return false }
-          if is_saved { text = packed }
-        }
-      }
-
-      text == saved
-    })
-  })
-}
-
 test "an add that's killed loses nothing, and its retry records the build just once" (
-  a: Run,
-  b: Run,
+  a: DrawnAdd,
+  b: DrawnAdd,
 ) with scenarios {
   // If just one were partial, whether they're alike would depend on which came first.
-  runs = [a, Run { ..b, is_partial: a.is_partial }]
-  with_tool(() => {
-    main_host().run_function(() => file_details.make_symlink("history", "link"))
-    expect pack_quietly(small_log).exit_code == 0
-    results = simulate(only: [:crash], () => race(runs, small_log))
+  adds: List<Save> = [a.save(), DrawnAdd { ..b, is_partial: a.is_partial }.save()]
+  saves = adds + [pack_of(small_log)]
+  with_linked_history(small_log, () => {
+    results = simulate(only: [:crash], () => tasks.map(saves, save => save.run()))
     expect run_command("unpack history").stdout.starts_with(small_log)
-    for index, run in runs {
-      retried = run.start()
+    for index, save in adds {
+      retried = save.run()
       expect retried.exit_code == 0
       if results[index].exit_code == 0 { expect retried.stdout.ends_with("already there.\n") }
     }
 
-    are_alike = a.id() == b.id() and a.results() == b.results()
     added = run_command("unpack history").stdout.strip_prefix(small_log) else panic("it was kept")
-    expect added.count("build ") == if are_alike { 1 } else { 2 }
+    expect added.count("build ") == if adds[0].command == adds[1].command { 1 } else { 2 }
   })
 }
