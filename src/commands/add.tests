@@ -2,7 +2,7 @@
 import file_details
 import server/scenarios { check_all_or_nothing, main_host, read_file, run_command, write_file }
 import ../main { other_log, pack_quietly, printed, refused, with_reports, with_tool }
-import ../samples { small_log }
+import ../samples { file_of, small_log }
 
 // Recording a build
 
@@ -58,58 +58,64 @@ test "a report with no testcase is fine beside one that has some" with scenarios
   })
 }
 
-test "disabled tests, Node's output and partial retries are recorded rightly" with scenarios {
+const status_report = """
+  <testsuites>
+  <testsuite name="net">
+  <testcase name="DISABLED_dns" status="notrun"/>
+  <testcase name="tls" status="run"/>
+  <testcase name="quic" status="Disabled"></testcase>
+  <testcase name="ftp" status="SKIPPED"/>
+  <testcase name="ssh" status="notrun"><error type="Timeout"/></testcase>
+  <testcase name="ntp" status="not skipped"/>
+  </testsuite>
+  </testsuites>
+  """
+
+// The lines of the tests in that report and in menu.xml.
+const status_tests = """
+  test net::DISABLED_dns
+  test net::tls
+  test net::quic
+  test net::ftp
+  test net::ssh
+  test net::ntp
+  test ui::menu
+
+  """
+
+fn with_statuses(scene: fn()) {
   with_tool(() => {
-    write_file(
-      "net.xml",
-      """
-        <testsuites>
-        <testsuite name="net">
-        <testcase name="DISABLED_dns" status="notrun"/>
-        <testcase name="tls" status="run"/>
-        <testcase name="quic" status="Disabled"></testcase>
-        <testcase name="ftp" status="SKIPPED"/>
-        <testcase name="ssh" status="notrun"><error type="Timeout"/></testcase>
-        <testcase name="ntp" status="not skipped"/>
-        </testsuite>
-        </testsuites>
-        """,
-    )
-    write_file("ui.xml", `<testsuite name="ui"><testcase name="menu"/></testsuite>`)
-    write_file(
-      "node.xml",
-      """
-        <testsuite name="ui">
-        <testcase name="menu"><failure type="testCodeFailure">
-        + '&lt;![CDATA[a]]>'
-        - 'a'
-        </failure></testcase>
-        </testsuite>
-        """,
-    )
-    write_file("again.xml", `<testsuite name="net"><testcase name="tls"/></testsuite>`)
-    expect run_command("add 42 net.xml ui.xml -o h")
+    write_file("status.xml", status_report)
+    write_file("menu.xml", `<testsuite name="ui"><testcase name="menu"/></testsuite>`)
+    scene()
+  })
+}
+
+test "a test whose status says that it didn't run is recorded as skipped" with scenarios {
+  with_statuses(() => {
+    expect run_command("add 42 status.xml menu.xml -o h")
       == printed("Added build 42: 3 passed, 0 failed, 3 skipped, 1 timed out, 0 absent, 7 new.")
-    expect run_command("add 43 net.xml -o h")
+    expect run_command("add 43 status.xml -o h")
       == printed("Added build 43: 2 passed, 0 failed, 3 skipped, 1 timed out, 1 absent, 0 new.")
-    expect run_command("add 44 net.xml node.xml -o h")
+    expect run_command("unpack h") == printed("{status_tests}build 42 SPSSTPP\nbuild 43 SPSSTP-")
+  })
+}
+
+test "a failure is recorded even if its text holds ]]>, as Node writes it" with scenarios {
+  report = """
+    <testsuite name="ui">
+    <testcase name="menu"><failure type="testCodeFailure">
+    + '&lt;![CDATA[a]]>'
+    - 'a'
+    </failure></testcase>
+    </testsuite>
+    """
+
+  with_statuses(() => {
+    write_file("h", file_of(status_tests))
+    expect run_command("add 44 status.xml - -o h", input: report)
       == printed("Added build 44: 2 passed, 1 failed, 3 skipped, 1 timed out, 0 absent, 0 new.")
-    expect run_command("add 43 net.xml --partial -o h") == printed("Build 43 is already there.")
-    expect run_command("add 43 again.xml --partial -o h")
-      == printed("Added build 43: 1 passed, 0 failed, 6 skipped, 0 timed out, 0 absent, 0 new.")
-    expect run_command("unpack h") == printed("""
-      test net::DISABLED_dns
-      test net::tls
-      test net::quic
-      test net::ftp
-      test net::ssh
-      test net::ntp
-      test ui::menu
-      build 42 SPSSTPP
-      build 43 SPSSTP-
-      build 44 SPSSTPF
-      build 43 SPSSSSS
-      """)
+    expect run_command("unpack h") == printed("{status_tests}build 44 SPSSTPF")
   })
 }
 
@@ -176,6 +182,18 @@ test "add --partial records the last build's unreported tests as skipped, and on
       build 9 F----P
       build 45 S-PP-S
       """)
+  })
+}
+
+test "a partial add tells a retry of an earlier build from a rerun" with scenarios {
+  earlier = "{status_tests}build 42 SPSSTPP\nbuild 43 SPSSTP-\nbuild 44 SPSSTPF\n"
+  with_statuses(() => {
+    write_file("h", file_of(earlier))
+    write_file("again.xml", `<testsuite name="net"><testcase name="tls"/></testsuite>`)
+    expect run_command("add 43 status.xml --partial -o h") == printed("Build 43 is already there.")
+    expect run_command("add 43 again.xml --partial -o h")
+      == printed("Added build 43: 1 passed, 0 failed, 6 skipped, 0 timed out, 0 absent, 0 new.")
+    expect run_command("unpack h") == printed("{earlier}build 43 SPSSSSS")
   })
 }
 

@@ -17,7 +17,7 @@ test "unpack restores what pack was given" (steps: List<Step>) with scenarios {
   })
 }
 
-test "both commands work on files" with scenarios {
+test "unpack -o saves the log that was packed from a file" with scenarios {
   with_tool(() => {
     expect run_command("pack log -o history").exit_code == 0
     expect run_command("unpack history -o restored") == CommandResult {}
