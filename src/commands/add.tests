@@ -58,6 +58,23 @@ test "a report with no testcase is fine beside one that has some" with scenarios
   })
 }
 
+test "a report may have a DOCTYPE, a CR LF in a name and a testcase inside another" with scenarios {
+  report = """
+    <!DOCTYPE testsuite SYSTEM "junit.dtd">
+    <testsuite name="ui">
+    <testcase name="two\r\nlines"><testcase name="inner"><failure/></testcase></testcase>
+    </testsuite>
+
+    """
+
+  with_tool(() => {
+    write_file("ui.xml", report)
+    expect run_command("add 7 ui.xml -o h")
+      == printed("Added build 7: 1 passed, 1 failed, 0 skipped, 0 timed out, 0 absent, 2 new.")
+    expect run_command("unpack h") == printed("test ui::two lines\ntest ui::inner\nbuild 7 PF")
+  })
+}
+
 const status_report = """
   <testsuites>
   <testsuite name="net">

@@ -70,6 +70,8 @@ test "a pack that fails has a message and an exit code, and changes no file" wit
       == refused(1, "standard input: line 1: expected `test NAME` or `build ID OUTCOMES`")
     expect run_command("pack - -o other", input: "test a\ntest a\n")
       == refused(1, "standard input: line 2: there's already a test of this name")
+    expect run_command("pack - -o other --replace", input: "test a\nbuild 1 P\ntest b\nbuild 2 P\n")
+      == refused(1, "standard input: line 4: expected 2 outcomes, one for each test, but found 1")
     expect run_command("pack missing -o other") == refused(2, `"missing": no such file or folder`)
     expect run_command("pack other -o other") == refused(2, "the output would replace the input")
     expect run_command("pack other -o other --replace")
