@@ -26,8 +26,16 @@ pub fn add_build(earlier: History, id: BuildId, results: Results, is_partial: Bo
   }
 
   build = Build.of(earlier, id, results, is_partial)
+
+  // Writing the old log is slow, so one pass serves both the search and the fingerprint.
+  search = Search.of(build, is_partial)
+  var whole_log = Fingerprint {}
+  log_writer.write(earlier, line => {
+    if search.finds(line) { fail AlreadyThere {} }
+    whole_log.add(line)
+  })
+
   lines = build.lines()
-  var whole_log = fingerprint_unless_there(earlier, build, is_partial)
   for line in lines { whole_log.add_line(line) }
   later = log.append(earlier, lines) catch bad { fail bad.problem }
   (file, packed) = archive.encode_checked(later, whole_log) catch _ {
@@ -90,58 +98,12 @@ table partial_outcome(reported: Outcome, previous: Outcome) -> Outcome {
   _       | _       => reported
 }
 
-fn Build.line(self) -> Text {
-  "build {@id} {@outcomes.map(outcome => outcome.letter).utf8() else panic("letters are ASCII")}"
+fn Build.lines(self) -> List<Text> {
+  letters = letters_of(@outcomes).into_text() else panic("letters are ASCII")
+  @new_names.map(name => "test {name}") + ["build {@id} {letters}"]
 }
 
-fn Build.lines(self) -> List<Text> { @new_names.map(name => "test {name}") + [@line()] }
-
-// Goes through the old log once, both to take its fingerprint and to look for the build. A test
-// that didn't exist yet counts as absent, so any absent tests at the end of a line don't matter.
-fn fingerprint_unless_there(earlier: History, build: Build, is_partial: Bool) -> Fingerprint {
-  line = build.line()
-  needed = line.trim_chars("-")
-  (start, reported) = ("build {build.id} ", build.reported.map(outcome => outcome.letter))
-  var seen = Fingerprint {}
-  log_writer.write(earlier, old_line => {
-    if old_line.strip_prefix(needed) is some(rest) and rest.trim_chars("-") == "\n".bytes {
-      fail AlreadyThere {}
-    }
-
-    if is_partial
-        and old_line.strip_prefix(start) is some(rest)
-        and matches_partial(rest.trim_end(), reported) {
-      fail AlreadyThere {}
-    }
-
-    seen.add(old_line)
-  })
-
-  seen
-}
-
-// Whether an old build, with these letters, stands for a partial one whose reports give `reported`.
-// Nothing else in the history has a say, so no later build can change the answer.
-fn matches_partial(letters: [u8], reported: [u8]) -> Bool {
-  require letters.size <= reported.size
-
-  // Each test that has a result has that outcome. Every other is skipped, absent or not there yet.
-  claim result == every index in 0..reported.size {
-    if reported[index] != Outcome.absent.letter {
-      letters.get(index) == reported[index]
-    } else {
-      letters.get(index) is none | some('S' | '-')
-    }
-  }
-
-  // This has no branch, so that it takes many letters at a time. Every build may have the same ID.
-  var differs = false
-  for index, letter in letters {
-    differs |= letter != reported[index] and (letter != 'S' or reported[index] != '-')
-  }
-
-  not differs and reported[letters.size..].all(letter => letter == '-')
-}
+fn letters_of(outcomes: [Outcome]) -> List<u8> { outcomes.map(outcome => outcome.letter) }
 
 fn Build.summary(self) -> Text {
   "Added build {@id}: {@count(:passed)} passed, {@count(:failed)} failed, "
@@ -151,4 +113,48 @@ fn Build.summary(self) -> Text {
 
 fn Build.count(self, outcome: Outcome) -> Text {
   @outcomes.count(it => it == outcome).with_commas()
+}
+
+// Looks through a log for a build that this add would repeat. `start` is how its line would begin.
+type Search { start: Text, reported: List<u8>, is_partial: Bool }
+
+fn Search.of(build: Build, is_partial: Bool) -> Search {
+  Search { start: "build {build.id} ", reported: letters_of(build.reported), is_partial }
+}
+
+fn Search.finds(self, line: [u8]) -> Bool {
+  letters = line.strip_prefix(@start) else return false
+  stands_for(letters.trim_end(), @reported, @is_partial)
+}
+
+// Whether an old build, with these letters, stands for one whose reports give `reported`. Nothing
+// else in the history has a say, so no later build can change the answer.
+fn stands_for(letters: [u8], reported: [u8], is_partial: Bool) -> Bool {
+  require letters.size <= reported.size
+
+  // Each test that has a result has that outcome. Every other is absent or not there yet, or may be
+  // skipped if the add is partial.
+  claim result == every index in 0..reported.size {
+    if reported[index] != Outcome.absent.letter {
+      letters.get(index) == reported[index]
+    } else {
+      letters.get(index) is none | some('-') or (is_partial and letters.get(index) == 'S')
+    }
+  }
+
+  (existing, later) = (reported[..letters.size], reported[letters.size..])
+  agrees = if is_partial { are_same_but_for_skips(letters, existing) } else { letters == existing }
+  agrees and later.all(letter => letter == '-')
+}
+
+// This has no branch, so that it takes many letters at a time. Every build may have the same ID.
+fn are_same_but_for_skips(letters: [u8], reported: [u8]) -> Bool {
+  require letters.size == reported.size
+
+  var differs = false
+  for index, letter in letters {
+    differs |= letter != reported[index] and (letter != 'S' or reported[index] != '-')
+  }
+
+  not differs
 }
