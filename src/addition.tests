@@ -25,71 +25,7 @@ fn expect_to_match_pack(text: Str, id: BuildId, results: [(Text, Text)], is_part
   longer
 }
 
-// These have few values, so that builds often repeat, or nearly do.
-type Letter = Int where 0 <= it <= 3
-type Number = Int where 0 <= it <= 2
-data Job { id: Number, first: (Number, Letter), others: List<(Number, Letter)> }
-
-fn Job.results(self) -> List<(Text, Text)> {
-  ([@first] + @others.first_items(2))
-    .map(((number, at)) => ("t{number}", "{"PFST"[at..at + 1]}"))
-    .group_by(it => it.0)
-    .map((_, same) => same[0])
-}
-
-test "each add gives the file that pack makes of the longer log, or finds the build there" (
-  steps: List<Step>,
-  jobs: List<Job>,
-) {
-  var text = log_of(steps)
-  for job in jobs {
-    text = expect_to_match_pack(text, "{job.id}", job.results(), false)
-  }
-
-  for job in jobs {
-    expect expect_to_match_pack(text, "{job.id}", job.results(), false) == text
-  }
-}
-
-test "a partial add gives the file that pack makes of the longer log" (
-  steps: List<Step>,
-  job: Job,
-) {
-  _ = expect_to_match_pack(log_of(steps), "{job.id}", job.results(), true)
-}
-
-test "no add is recorded twice, whatever was added in between" (
-  steps: List<Step>,
-  jobs: List<(Job, Bool)>,
-) {
-  var text = log_of(steps), recorded = List<(Job, Bool)>()
-  for (job, is_partial) in jobs + jobs {
-    longer = expect_to_match_pack(text, "{job.id}", job.results(), is_partial)
-    if longer != text {
-      expect not recorded.has((job, is_partial))
-      recorded.push((job, is_partial))
-    }
-
-    text = longer
-  }
-}
-
-test "once an add has succeeded, repeating it records nothing, whatever builds have come since" {
-  var text = each("", "test a\ntest b\nbuild 0 PP\n", "test a\ntest b\nbuild 1 -S\n")
-  var done = List<(BuildId, List<(Text, Text)>, Bool)>()
-  for _ in 0..3 {
-    results: List<(Text, Text)> = each([("a", "P")], [("b", "S")], [("a", "P"), ("b", "F")])
-    id: BuildId = each("1", "2")
-    is_partial = each(false, true)
-    text = expect_to_match_pack(text, id, results, is_partial)
-    done.push((id, results, is_partial))
-  }
-
-  earlier = parse(text)
-  for (id, results, is_partial) in done {
-    expect added_to(earlier, id, results, is_partial) fails AlreadyThere {}
-  }
-}
+// What's added
 
 test "a project's history, with its companions, grows into the file that pack makes" (seed: u32) {
   text = project_log(seed, 40, 120)
@@ -120,7 +56,15 @@ test "it makes no difference that a history's first build is partial" {
   expect added_to(earlier, "1", [("b", "F")], true) == added_to(earlier, "1", [("b", "F")])
 }
 
-test "a build is there only if one with its ID has every one of its outcomes" {
+test "large counts have commas, but an ID is left as it is" {
+  results = List.filled_by(1200, i => ("t{i}", "{if i < 1100 { "P" } else { "F" }}"))
+  expect added_to(parse(""), "1234", results).summary
+    == "Added build 1234: 1,100 passed, 100 failed, 0 skipped, 0 timed out, 0 absent, 1,200 new.\n"
+}
+
+// Which builds an add takes for its own, in cases worked out by hand
+
+test "a plain add is a repeat just if a build with its ID has every one of its outcomes" {
   earlier =
     parse("build 1\ntest a\nbuild 1 P\ntest b\nbuild 1 F-\nbuild 1 TS\ntest c\nbuild 11 S--\n")
   expect added_to(earlier, "1", [("a", each("P", "F"))]) fails AlreadyThere {}
@@ -137,26 +81,31 @@ test "a build is there only if one with its ID has every one of its outcomes" {
   expect added_to(earlier, id, results).summary.starts_with("Added")
 }
 
-test "a partial build is still there after later ones add, drop or bring back tests" {
-  text = "test a\ntest b\ntest c\nbuild 1 PP-\nbuild 2 FS-\n"
-  later = each("", "test d\nbuild 3 PP-P\n", "build 3 P--\n", "build 3 PPP\n", "build 2 P-T\n")
-  expect added_to(parse(text + later), "2", [("a", "F")], true) fails AlreadyThere {}
+const before_second = "test a\ntest b\ntest c\nbuild 1 PP-\n"
+
+test "a partial add repeats a build that has its results and ran no other test, whatever came next" {
+  second = each("F--", "F-S", "FS-", "FSS")
+
+  // These add, drop or bring back tests, or rerun the build.
+  later = each(
+    "",
+    "test d\nbuild 3 PPPP\n",
+    "test d\nbuild 3 PP-P\n",
+    "build 3 P--\n",
+    "build 3 PPP\n",
+    "build 2 P-T\n",
+  )
+
+  earlier = parse("{before_second}build 2 {second}\n{later}")
+  expect added_to(earlier, "2", [("a", "F")], true) fails AlreadyThere {}
 }
 
-test "a partial build that started a history is still there after a full one" {
+test "a partial add repeats a build from before its other tests existed" {
   earlier = parse(each("", "build 0\n") + "test a\nbuild 1 F\ntest b\nbuild 2 PP\n")
   expect added_to(earlier, "1", [("a", "F")], true) fails AlreadyThere {}
 }
 
-test "a partial build is there if one with its ID has its results, and ran no other test" {
-  second = each("F--", "F-S", "FS-", "FSS")
-  later = each("", "test d\nbuild 3 PPPP\n")
-  earlier = parse("test a\ntest b\ntest c\nbuild 1 PP-\nbuild 2 {second}\n{later}")
-  expect added_to(earlier, "2", [("a", "F")], true) fails AlreadyThere {}
-}
-
-test "a build with other results isn't taken for a partial add's first try" {
-  start = "test a\ntest b\ntest c\nbuild 1 PP-\n"
+test "a build that's only near to a partial add's isn't taken for it" {
   (second, results, is_partial): (Text, List<(Text, Text)>, Bool) = each(
     ("build 2 F-T", [("a", "F")], true),
     ("build 2 FSF", [("a", "F")], true),
@@ -170,12 +119,78 @@ test "a build with other results isn't taken for a partial add's first try" {
     ("build 2 FS-", [("a", "F")], false),
   )
 
-  earlier = parse("{start}{second}\ntest d\nbuild 3 PPPP\n")
+  earlier = parse("{before_second}{second}\ntest d\nbuild 3 PPPP\n")
   expect added_to(earlier, "2", results, is_partial).summary.starts_with("Added")
 }
 
-test "large counts have commas, but an ID is left as it is" {
-  results = List.filled_by(1200, i => ("t{i}", "{if i < 1100 { "P" } else { "F" }}"))
-  expect added_to(parse(""), "1234", results).summary
-    == "Added build 1234: 1,100 passed, 100 failed, 0 skipped, 0 timed out, 0 absent, 1,200 new.\n"
+// Drawn adds and series of them, against the plain version
+
+data Add { id: BuildId, results: List<(Text, Text)>, is_partial: Bool }
+
+// Each add gives the file that pack makes of the longer log, or finds its build there. Once it has
+// done either, repeating it records nothing, whatever builds have come since.
+fn expect_to_record_once(start: Str, adds: [Add]) {
+  var text = "{start}"
+  series = adds.list() + adds.list()
+  for index, add in series {
+    longer = expect_to_match_pack(text, add.id, add.results, add.is_partial)
+    if series[..index].has(add) { expect longer == text }
+    text = longer
+  }
+}
+
+// These have few values, so that builds often repeat, or nearly do.
+type Letter = Int where 0 <= it <= 3
+type Number = Int where 0 <= it <= 2
+
+data DrawnAdd {
+  id: Number,
+  first: (Number, Letter),
+  others: List<(Number, Letter)>,
+  is_partial: Bool,
+}
+
+fn DrawnAdd.results(self) -> List<(Text, Text)> {
+  ([@first] + @others.first_items(2))
+    .map(((number, at)) => ("t{number}", "{"PFST"[at..at + 1]}"))
+    .group_by(it => it.0)
+    .map((_, same) => same[0])
+}
+
+// One add is quick, so this gets through the most histories.
+test "a partial add gives the file that pack makes of the longer log" (
+  steps: List<Step>,
+  drawn: DrawnAdd,
+) {
+  _ = expect_to_match_pack(log_of(steps), "{drawn.id}", drawn.results(), true)
+}
+
+// This has the longest series.
+test "any adds match pack and are recorded once, whether none, all or some are partial" (
+  steps: List<Step>,
+  series: List<DrawnAdd>,
+) {
+  all_partial: Bool? = each(some(false), some(true), none)
+  adds = series.map(drawn => Add {
+    id: "{drawn.id}",
+    results: drawn.results(),
+    is_partial: all_partial else drawn.is_partial,
+  })
+
+  expect_to_record_once(log_of(steps), adds)
+}
+
+// Drawn series seldom overlap enough for an add to find a build that a different add recorded.
+test "every series of three adds that overlap matches pack and is recorded once" {
+  start = each("", "test a\ntest b\nbuild 0 PP\n", "test a\ntest b\nbuild 1 -S\n")
+  var adds = List<Add>()
+  for _ in 0..3 {
+    adds.push(Add {
+      id: each("1", "2"),
+      results: each([("a", "P")], [("b", "S")], [("a", "P"), ("b", "F")]),
+      is_partial: each(false, true),
+    })
+  }
+
+  expect_to_record_once(start, adds)
 }
