@@ -6,8 +6,6 @@
 // nothing to code gets a symbol that's certain, which changes nothing.
 part of outcome_model
 
-import cpu/simd
-
 // Takes an estimate of each test's work, and returns their positions in batches, the longest first.
 // A test is left by itself if the other lanes beside it would be idle most of the time.
 pub fn batches_abreast(work: [Int]) -> List<List<Int>> {
@@ -67,16 +65,11 @@ simd fn write_abreast(
   }
 }
 
-type Words = [u64; lane_count]
-
 // Own and State, as unsigned numbers, which make better vector code.
 type LaneOwn = u64 where it < outcome_count
 type LaneState = u64 where it <= no_companion
 
 type LaneShares = u64 where it < 1 << (share_bits * outcome_count)
-
-// Converts a number below 2^52, in a way that any vectors can.
-inline fn float(number: u64) -> F64 { F64.from_bits(number | 0x4330_0000_0000_0000) - F64(1 << 52) }
 
 // A Reader for each lane. Its run begins at the build `start`, and at the position `at` in `bytes`.
 // `word` has the eight bytes from there.

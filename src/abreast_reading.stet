@@ -59,9 +59,6 @@ simd fn read_abreast(
   }
 }
 
-// The reverse of `float`.
-inline fn integer(number: F64) -> u64 { (number + F64(1 << 52)).bits() & ((1 << 52) - 1) }
-
 fn Ranges.follow(edit self, lane: Int, decoder: Decoder) {
   @reset(lane, decoder.range)
   rest = decoder.offset % grain

@@ -6,7 +6,7 @@
 //
 // A context usually lasts for many builds, so one symbol covers a whole stretch of them, and says
 // which has the change, if any does. The work then grows with the changes, and not with the builds.
-part abreast, abreast_reading, lockstep
+part abreast, abreast_reading, lanes, lockstep
 
 import ./history { Outcome, Run, max_builds, outcome_count }
 import ./range_coder { BadStream, Decoder, Encoder }
