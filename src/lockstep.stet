@@ -23,7 +23,7 @@ pub fn encode_in_lockstep(tracks: Tracks, pairs: [Pair], build_count: u32) -> Li
     joining = pair.later_tail().start + 1
     lanes.follow(edit walk, joining)
     var writing = Writing.new(tracks.reader(pair.own), tracks.reader(pair.companion))
-    while writing.place.build < joining { writing.write_run(joining) }
+    while writing.position.build < joining { writing.write_run(joining) }
     lanes.join(writing.model, writing.writer.encoder)
   }
 

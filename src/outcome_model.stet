@@ -15,7 +15,7 @@ import ./tracks { Reader, Recorder }
 // Codes the runs after the first.
 pub fn encode(own: Reader, companion: Reader, build_count: u32) -> List<u8> {
   var writing = Writing.new(own, companion)
-  while writing.place.build < build_count { writing.write_run(build_count) }
+  while writing.position.build < build_count { writing.write_run(build_count) }
   writing.writer.encoder.finish()
 }
 
@@ -33,7 +33,7 @@ pub fn encode_within(own: Reader, companion: Reader, build_count: u32, max_size:
       identical(writing, encode.given(own, companion, build_count).after(passes).writing)
     }
 
-    if writing.place.build >= build_count { return writing.writer.encoder.finish() }
+    if writing.position.build >= build_count { return writing.writer.encoder.finish() }
     writing.write_run(build_count)
     spec passes += 1
   }
@@ -49,26 +49,26 @@ pub fn encode_within(own: Reader, companion: Reader, build_count: u32, max_size:
 }
 
 // A test that's partly written.
-type Writing { model: Model, writer: Writer, place: Place }
+type Writing { model: Model, writer: SymbolWriter, position: Position }
 
 fn Writing.new(take own: Reader, companion: Reader) -> Writing {
-  place = Place.new(own.run(), companion)
+  position = Position.new(own.run(), companion)
   own.advance()
-  Writing { model: Model {}, writer: Writer { own, encoder: Encoder.new() }, place }
+  Writing { model: Model {}, writer: SymbolWriter { own, encoder: Encoder.new() }, position }
 }
 
 fn Writing.write_run(edit self, end: u32) {
   claim @writer.encoder.size() >= (old @writer.encoder).size()
 
-  @model.code_run(edit @writer, edit @place, end) catch _ { panic("only reading can fail") }
+  @model.code_run(edit @writer, edit @position, end) catch _ { panic("only reading can fail") }
 }
 
 pub fn decode(bytes: [u8], first: Run, companion: Reader, build_count: u32) -> Recorder {
-  var model = Model {}, place = Place.new(first, companion)
-  var restorer = Restorer { decoder: Decoder.new(bytes), runs: Recorder.new(first) }
-  while place.build < build_count { model.code_run(edit restorer, edit place, build_count) }
-  restorer.decoder.finish()
-  restorer.runs
+  var model = Model {}, position = Position.new(first, companion)
+  var reader = SymbolReader { decoder: Decoder.new(bytes), runs: Recorder.new(first) }
+  while position.build < build_count { model.code_run(edit reader, edit position, build_count) }
+  reader.decoder.finish()
+  reader.runs
 }
 
 // Some builds that have the same context. A change at any one of them has `share` out of `total`,
@@ -89,9 +89,9 @@ trait Coder {
 }
 
 // `own` is at the next run to write.
-type Writer { own: Reader, encoder: Encoder }
+type SymbolWriter { own: Reader, encoder: Encoder }
 
-Writer is Coder {
+SymbolWriter is Coder {
   inline fn code_stretch(edit self, stretch: Stretch) -> Build? fails BadStream {
     offset = @own.start - stretch.start
     if offset < stretch.length {
@@ -112,9 +112,9 @@ Writer is Coder {
   }
 }
 
-type Restorer { decoder: Decoder, runs: Recorder }
+type SymbolReader { decoder: Decoder, runs: Recorder }
 
-Restorer is Coder {
+SymbolReader is Coder {
   inline fn code_stretch(edit self, stretch: Stretch) -> Build? fails BadStream {
     scale = @decoder.scale(stretch.total)
     if @decoder.is_below(scale, stretch.quiet_start()) {
@@ -238,12 +238,12 @@ fn guess_successors() -> [Shares; pair_count] {
 
 // How far a test has been coded. `build` is the next one, and the test has had the outcome `own`
 // from the build `since`. `companion` is at its first run that hasn't been reached.
-type Place { build: Int, since: Build, own: Own, companion: Reader, state: State }
+type Position { build: Int, since: Build, own: Own, companion: Reader, state: State }
 
 // Begins just after the build at which the test does.
-fn Place.new(first: Run, take companion: Reader) -> Place {
+fn Position.new(first: Run, take companion: Reader) -> Position {
   state = skip_through(edit companion, first.start)
-  Place {
+  Position {
     build: Int(first.start) + 1,
     since: first.start,
     own: Int(first.outcome),
@@ -255,44 +255,44 @@ fn Place.new(first: Run, take companion: Reader) -> Place {
 // Codes the builds through the test's next change, or up to `end`. That's the end of the history,
 // or just after a change of either test's. Each kind of stretch has its own call, so that it's
 // compiled and predicted by itself.
-inline fn Model.code_run<C: Coder>(edit self, edit coder: C, edit place: Place, end: u32) {
-  var build: Build = place.build
-  (own, since) = (place.own, place.since)
+inline fn Model.code_run<C: Coder>(edit self, edit coder: C, edit position: Position, end: u32) {
+  var build: Build = position.build
+  (own, since) = (position.own, position.since)
   loop {
-    while build < place.companion.start {
-      (pair, age) = (pair_of(place.state, own), build - since)
+    while build < position.companion.start {
+      (pair, age) = (pair_of(position.state, own), build - since)
       changed = if age == 1 {
         code_builds(edit coder, edit @quiet[pair][0], edit build, 1)
       } else {
         edit tally = @quiet[pair][1 + Int(age >= settled_age)]
 
         // A stretch ends with its context, or sooner if a change is due by then.
-        var length = min(place.companion.start, class_end(since, build)) - build
+        var length = min(position.companion.start, class_end(since, build)) - build
         if length * tally.changes > tally.repeats { length = max(tally.repeats / tally.changes, 1) }
         code_builds(edit coder, edit tally, edit build, length)
       }
 
       if changed {
-        (place.build, place.since) = (build, build - 1)
-        place.own = code_change(edit coder, edit @successors[pair], build - 1, place.state)
+        (position.build, position.since) = (build, build - 1)
+        position.own = code_change(edit coder, edit @successors[pair], build - 1, position.state)
         return
       }
     }
 
     if build >= end { break }
-    place.state = Int(place.companion.outcome)
-    place.companion.advance()
-    pair = pair_of(place.state, own)
+    position.state = Int(position.companion.outcome)
+    position.companion.advance()
+    pair = pair_of(position.state, own)
     if code_builds(edit coder, edit @prompted[pair][age_class(build - since)], edit build, 1) {
-      (place.build, place.since) = (build, build - 1)
-      place.own = code_change(edit coder, edit @successors[pair], build - 1, place.state)
+      (position.build, position.since) = (build, build - 1)
+      position.own = code_change(edit coder, edit @successors[pair], build - 1, position.state)
       return
     }
 
     if build >= end { break }
   }
 
-  place.build = build
+  position.build = build
 }
 
 // Moves a companion past the runs that have started by this build, and returns its state there.
