@@ -1,9 +1,11 @@
-// Saves a file so that saves of it take turns, even in different processes.
+// Saves a file so that saves of it take turns, even in different processes. A save is given the
+// `Place` of the file that it replaces, so that it can read that very file first. unpack also uses
+// a Place, to see what's at its output before it saves there in the usual way.
 //
-// `io.update` does too, but doesn't let its caller print during the turn, or replace a file that it
-// can't read. So this takes the same steps. The turn is a lock on the draft, which is the hidden
-// file that will take the old one's place. That lock ends with its process, and the next save then
-// removes the draft.
+// `io.update` takes turns too, but doesn't let its caller print during the turn, or replace a file
+// that it can't read. So this takes the same steps. The turn is a lock on the draft, which is the
+// hidden file that will take the old one's place. That lock ends with its process, and the next
+// save then removes the draft.
 import file_details
 import io
 import system { Disk, OpenFile }
@@ -68,18 +70,12 @@ pub fn Place.finish_save(self) {
 // elsewhere by then. Each piece is synced as it's added, so that a failing disk is found before
 // `fill` goes on to report success.
 pub fn save_with<E>(path: Path, fill: fn(Place, fn([u8]) fails io.Error) fails E | io.Error) {
-  // What isn't a regular file is never replaced, so it needs no turn. `io.save_with` refuses all
-  // but /dev/null. But a path that isn't plainly in /dev may just have moved to a regular file.
-  if io.stat(path) is some(stat) and stat.kind != :file {
-    return io.save_with(path, add => {
-      if not is_device(path) or path.display().contains("..") { fail io.error(path, :changed) }
-      fill(Place { path, route: :null_device }, add)
-    })
-  }
+  if io.stat(path) is some(stat) and stat.kind != :file { return save_to_device(path, fill) }
 
   // All the links to a file share its turn.
   target = file_details.resolve_link(path)
-  name = name_to_save(target) else fail io.error(path, :invalid)
+  if spelling_of(target) != :file { fail io.error(path, :invalid) }
+  name = target.name() else fail io.error(path, :invalid)
   folder = match Disk.open_to_change(:path(target)) {
     :ok(opened) => opened
     :failed(reason) => fail io.error(path, reason)
@@ -102,21 +98,39 @@ pub fn save_with<E>(path: Path, fill: fn(Place, fn([u8]) fails io.Error) fails E
   place.finish_save()
 }
 
+// What isn't a regular file is never replaced, so it needs no turn. `io.save_with` refuses all of
+// those but /dev/null.
+fn save_to_device<E>(path: Path, fill: fn(Place, fn([u8]) fails io.Error) fails E | io.Error) {
+  io.save_with(path, add => {
+    // Any other path may just have moved to a regular file, which would be replaced with no turn.
+    if spelling_of(path) != :device { fail io.error(path, :changed) }
+    fill(Place { path, route: :null_device }, add)
+  })
+}
+
+// What a path's text says that it names. `io.save_with` tells a device by that too, and unlike a
+// look at the disk, it can't be changed by a move.
+type Spelling =
+  | file
+  | folder   // It ends in a slash, as h/ does.
+  | device   // It's in /dev, as /dev/stdout is, even if that leads to a regular file.
+  | unclear  // It begins as a device's does, but `..` could lead out of /dev, to anything.
+
+fn spelling_of(path: Path) -> Spelling {
+  text = path.display()
+
+  // /dev/shm is a disk in memory, which holds ordinary files.
+  if text.starts_with("/dev/") and not text.starts_with("/dev/shm/") {
+    return if text.contains("..") { :unclear } else { :device }
+  }
+
+  if text.ends_with("/") { :folder } else { :file }
+}
+
 // Whether a look at this path failed because its link has been removed or renamed since the program
 // started. That takes it out of the program's limits, so it's denied, but not by the system.
 pub fn has_lost_its_link(path: Path, error: io.Error) -> Bool {
   error.reason == :denied and error.path == path.display() and FileInfo.take_cause(:denied) is none
-}
-
-// Returns none for a path that `io.save_with` wouldn't take for a file's, such as h/ or
-// /dev/stdout.
-fn name_to_save(path: Path) -> system.FileName? {
-  if is_device(path) or path.display().ends_with("/") { none } else { path.name() }
-}
-
-fn is_device(path: Path) -> Bool {
-  text = path.display()
-  text.starts_with("/dev/") and not text.starts_with("/dev/shm/")
 }
 
 fn wait_for_draft(folder: OpenFile, name: system.FileName, path: Path) -> io.File {
