@@ -1,5 +1,9 @@
-// This folder has the program as it was before it was tuned. It's slow and simple, and the tests
-// check that the real one writes the very same bytes, and reads and refuses the same inputs.
+// The plain version of history.
+//
+// This folder has slow, simple versions of the program's modules, which the tests compare the real
+// ones with. Most are the program as it was before it was tuned, and the real ones have to write
+// the very same bytes, and read and refuse the same inputs. addition.tests came later, and works
+// out the rules of an add on a log's text.
 import ../history as real { Run }
 
 // A test doesn't exist before its first run. Each later run starts at a later build, and has a
