@@ -1,17 +1,7 @@
 #!/bin/sh
-# Tests the built program, $PROGRAM, on real files and pipes. It runs in an empty folder.
+# Packs and unpacks with the built program, on real files and pipes.
 set -eu
-
-expect_exit() {
-  expected_code=$1
-  shift
-  code=0
-  "$@" > out 2> err || code=$?
-  if [ "$code" != "$expected_code" ]; then
-    echo "$*: expected exit code $expected_code, but got $code: $(cat err)"
-    exit 1
-  fi
-}
+. "$(dirname "$0")/helpers.sh"
 
 printf 'test a\nbuild 1 P\ntest b\nbuild 2 FS\n' > log
 expect_exit 0 "$PROGRAM" pack log -o history
@@ -46,10 +36,9 @@ cmp history piped
 expect_exit 3 sh -c '"$PROGRAM" pack /dev/null -o history --replace > /dev/full'
 cmp history piped
 
-# But the history is saved if the report's reader stops early. This report can't fit in a pipe,
-# even though the runtime enlarges one for a long write.
-seq 200000 | sed 's/^/test t/' > many
-{ "$PROGRAM" pack many -o kept --top 200000 && touch succeeded; } | head -n 1 > out
+# But the history is saved if the report's reader stops early.
+make_many
+{ "$PROGRAM" pack many -o kept --top "$many_tests" && touch succeeded; } | head -n 1 > out
 test -e succeeded
 "$PROGRAM" unpack kept | cmp - many
 
