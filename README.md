@@ -1,45 +1,112 @@
 # testpack
 
-Keeps years of test outcomes in a small file. Steady tests collapse into runs. Each of the rest is arithmetic-coded from its own past and, where that saves bytes, from the result of a companion test in the same build.
+testpack is a command that keeps years of test outcomes in one small file, which is called a history. It's for a project that runs tens of thousands of tests on every change, and wants to keep every result. After each build, you add its JUnit reports to the history. You can then list the tests that take the most room, which are usually the flaky ones, or restore all the outcomes as a log in plain text.
 
-## Using it
-Build it with `stet build -o tmp/testpack`, and then:
+The file is small because most tests seldom change their outcome, and those are stored as runs of the same one. Each of the rest is compressed by predicting it from its own past. Where that saves bytes, it's also predicted from a companion, which is another test that tends to fail in the same builds.
 
-    printf 'test net/dns\nbuild 41 P\ntest ui/menu\nbuild 42 FS\n' > tmp/outcomes.log
-    tmp/testpack pack tmp/outcomes.log -o tmp/history.tpk   # also lists the costliest tests
-    tmp/testpack costs tmp/history.tpk --top 20             # lists them again
-    tmp/testpack unpack tmp/history.tpk                     # prints the log
+## A first history
+From the top of this project, build the program, put it on your path and go to an empty folder:
 
-An input of `-` is standard input. To record a build from a test runner's JUnit reports, use `add`, which is described below. To add other lines to a history, restore its log, append to that, and pack it again:
+```sh
+stet build -o tmp/testpack
+PATH="$PWD/tmp:$PATH"
+cd "$(mktemp -d)"
+```
 
-    tmp/testpack unpack tmp/history.tpk -o tmp/outcomes.log &&
-      echo 'build 43 PT' >> tmp/outcomes.log &&
-      tmp/testpack pack tmp/outcomes.log -o tmp/history.tpk
+Your test runner would write the reports, but here are two small ones. Add each as a build, and the first add starts the history:
 
-**`pack` replaces a history only with a log that carries on from it.** The history's lines, as `unpack` prints them, have to be the log's first lines, apart from their endings. So packing the same log again is safe. Any other log is refused, with the number of the first line that it changes or lacks. `pack` also refuses to replace any other file that isn't empty, such as a damaged history or one that it can't read. To drop or correct builds on purpose, give `--replace`, which saves over whatever is there.
+```sh
+cat > first.xml << 'END'
+<testsuite name="net">
+  <testcase name="dns"/>
+  <testcase name="tls"><failure/></testcase>
+</testsuite>
+END
+cat > second.xml << 'END'
+<testsuite name="net">
+  <testcase name="dns"/>
+  <testcase name="tls"/>
+  <testcase name="quic"><skipped/></testcase>
+</testsuite>
+END
+testpack add 41 first.xml -o history.tpk
+testpack add 42 second.xml -o history.tpk
+```
+```text
+Added build 41: 1 passed, 1 failed, 0 skipped, 0 timed out, 0 absent, 2 new.
+Added build 42: 2 passed, 0 failed, 1 skipped, 0 timed out, 0 absent, 1 new.
+```
 
-**`unpack` never saves over a history that it finds at `-o`.** It refuses any regular file there that begins as a history does, with `TPK`, even a damaged one, or that isn't empty and can't be read. A failure with 1 or 2 comes before that. It replaces other files, and has no `--replace`.
+List the two costliest tests. The first table says where the file's bytes go. The second gives each test's bytes, how often its outcome has changed, and its companion if it has one:
 
-Packs and adds of one history on one machine take turns. So of two jobs that each pack a log with one more build, the later one is refused, and can start again from `unpack`. **Only packs and adds take turns,** so a file that something else puts in a history's place during a save, as `mv backup.tpk history.tpk` does, can be overwritten.
+```sh
+testpack costs history.tpk --top 2
+```
+```text
+5 outcomes of 3 tests in 2 builds take 47 bytes.
 
-A history's link or folder may be moved at any time. A pack or an add that's running then saves to either the old place or the new one, carrying on from what's there by the usual rules, or it fails with 3 and changes nothing.
+bytes  tests  stored
+    4      3  steady, as runs
+    0      0  coded from their own past
+    0      0  coded with a companion
+   43         names, first outcomes and framing
 
-The exit code is 1 for a bad log or a damaged history file, 2 for a wrong command line or input that can't be read, 3 for output that can't be written, and 4 for a pack or an unpack that's refused because it would lose what's in the file. That prints no report, and leaves the file as it was. The code is 101 for a bug in testpack, as when a new file fails its checks, and then nothing is saved.
+bytes  changes  test      companion
+    2        1  net::tls  -
+    1        0  net::dns  -
+```
 
-## Adding a build
-    $ tmp/testpack add 42 java.xml node.xml -o tmp/history.tpk
-    Added build 42: 2 passed, 1 failed, 0 skipped, 1 timed out, 3 absent, 2 new.
+Restore the log. Each build has a letter for every test so far, so `net::quic` has none in build 41, before it existed, and an `S` in build 42, where it was skipped:
 
-`add` appends one build from its JUnit XML reports, which are read as UTF-8. With no file at `-o`, or an empty one, it starts a history. The file is then what `pack` would make of the old log with the new lines after it. An add is never refused because another came first.
+```sh
+testpack unpack history.tpk -o outcomes.log
+cat outcomes.log
+```
+```text
+test net::dns
+test net::tls
+build 41 PF
+test net::quic
+build 42 PPS
+```
 
-- **Names.** Each `testcase` is a result. Its test's name is the `name` of each enclosing `testsuite`, its `classname` and its `name`, joined by `::`. A part is left out if it's missing, empty or the same as the last one kept. Each character below U+0020 becomes a space.
-- **Outcomes.** A `failure` or `error` child gives `T` if its `type` contains `timeout` or `timedout`, in any case, and otherwise `F`. A `skipped` child gives `S`, and none of these gives `P`. A `testcase` whose `status` is `notrun`, `disabled` or `skipped`, in any letter case, counts as having a `skipped` child. Any other `status` is ignored.
-- **A test's output.** Text, CDATA sections, comments and attributes' values may hold control characters, and bytes that aren't UTF-8. But such bytes are refused, with the line's number, in a `testsuite`'s `name` and in a `testcase`'s `name` and `classname`. Outside a CDATA section, `]]>` is ordinary text.
+## The log
+A log is a history written out as UTF-8 text. It has two kinds of line:
+
+- `test NAME` adds a test. The name is the rest of the line, and no two tests may share one.
+- `build ID OUTCOMES` has a one-word ID, which two builds may share, and a letter for each test added so far, in that order: `P` passed, `F` failed, `S` skipped, `T` timed out, or `-` absent, for a test that was removed or wasn't in this build.
+
+A log of just a byte-order mark is an empty one. A test has no letter in the builds before it was added. The history file's format is described at the top of src/archive.stet.
+
+## The commands
+| Command | What it does |
+|-|-|
+| `add ID REPORT... -o HISTORY [--partial]` | It adds one build from its reports. |
+| `costs HISTORY [--top N]` | It lists the costliest tests. |
+| `unpack HISTORY [-o LOG]` | It restores the log, and prints it if there's no `-o`. |
+| `pack LOG -o HISTORY [--top N] [--replace]` | It makes a history from a whole log, and prints the report that `costs` would. |
+
+An input of `-` is standard input. A command that fails exits with one of these codes:
+
+| Exit code | What it means |
+|-|-|
+| 1 | A log or a report is bad, or the history that's given to `unpack` or `costs` is damaged. |
+| 2 | The command line is wrong, or an input can't be read. |
+| 3 | The output can't be written. |
+| 4 | Saving would lose what's in the file at `-o`. Nothing is printed on standard output, and the file is left as it was. |
+| 101 | testpack has a bug, as when a new file fails its checks. Nothing is saved. |
+
+### Adding a build
+`add` appends one build from its JUnit XML reports, which are read as UTF-8. With no file at `-o`, or an empty one, it starts a history. The file is then what `pack` would make of the old log with the new lines after it.
+
+- **Each `testcase` is a result.** Its test's name is the `name` of each enclosing `testsuite`, its `classname` and its `name`, joined by `::`. A part is left out if it's missing, empty or the same as the last one kept. Each character below U+0020 becomes a space.
+- **Its children and its `status` give its outcome.** A `failure` or `error` child gives `T` if its `type` contains `timeout` or `timedout`, in any case, and otherwise `F`. A `skipped` child gives `S`, and none of these gives `P`. A `testcase` whose `status` is `notrun`, `disabled` or `skipped`, in any letter case, counts as having a `skipped` child. Any other `status` is ignored.
+- **A test may print almost anything.** Text, CDATA sections, comments and attributes' values may hold control characters, and bytes that aren't UTF-8. But such bytes are refused, with the line's number, in a `testsuite`'s `name` and in a `testcase`'s `name` and `classname`. Outside a CDATA section, `]]>` is ordinary text.
 - **Tests with one name count as one,** even if they're in different reports. Of their outcomes, the first of `T`, `F`, `P` and `S` wins, so a test that fails and then passes on a retry has failed.
-- **Absent and new tests.** A test of the history that no report names is absent, unless `--partial` makes it skipped. A new name is added just before the build, in order of first appearance. The first five counts add up to all the history's tests, including the new ones.
-- **Retries.** Without `--partial`, if any build with this ID already has just these outcomes, counting tests that didn't exist then as absent, it prints `Build 42 is already there.`, leaves the file alone and exits with 0. The same ID with other outcomes is a rerun, and is added.
-- **Partial builds.** If a build left suites out on purpose, give `--partial`, as in `add 43 net.xml --partial -o tmp/history.tpk`. A test that no report names is then skipped if it has `P`, `F`, `S` or `T` in the last build, which is the one that `unpack` prints last. Otherwise it's absent, so a deleted test doesn't come back. Both are counted with the others in the line that's printed.
-- **Retries of a partial build** are safe whatever builds have come since. A partial add is already there if any build with its ID has the reported outcome for each test that the reports name, and has every other test skipped, absent or not yet existing.
+- **A test of the history that no report names is absent,** unless `--partial` makes it skipped. A new name is added just before the build, in order of first appearance. The first five counts add up to all the history's tests, including the new ones.
+- **A repeated add records nothing.** Without `--partial`, if any build with this ID already has just these outcomes, counting tests that didn't exist then as absent, it prints `Build 42 is already there.`, leaves the file alone and exits with 0. The same ID with other outcomes is a rerun, and is added.
+- **If a build left suites out on purpose, give `--partial`.** A test that no report names is then skipped if it has `P`, `F`, `S` or `T` in the last build, which is the one that `unpack` prints last. Otherwise it's absent, so a deleted test doesn't come back. Both are counted with the others in the line that's printed.
+- **Repeating a partial add is safe too,** whatever builds have come since. A partial add is already there if any build with its ID has the reported outcome for each test that the reports name, and has every other test skipped, absent or not yet existing.
 
 These failures print nothing on standard output and leave the file as it was. The first that applies is reported:
 
@@ -52,13 +119,32 @@ These failures print nothing on standard output and leave the file as it was. Th
 
 Otherwise it saves as `pack` does, with the same exit codes.
 
-## The log
-It's UTF-8 text, with two kinds of line:
+### Packing and unpacking
+To add lines of your own to a history, restore its log, append to that, and pack it again. This goes on from the example above:
 
-- `test NAME` adds a test. The name is the rest of the line, and no two tests may share one.
-- `build ID OUTCOMES` has a one-word ID, which two builds may share, and a letter for each test added so far, in that order: `P` passed, `F` failed, `S` skipped, `T` timed out, or `-` absent, for a test that was removed or wasn't in this build.
+```sh
+testpack unpack history.tpk -o outcomes.log &&
+  echo 'build 43 PTP' >> outcomes.log &&
+  testpack pack outcomes.log -o history.tpk > /dev/null
+```
 
-A log of just a byte-order mark is an empty one. A test has no letter in the builds before it was added. The history file's format is described at the top of src/archive.stet.
+**`pack` replaces a history only with a log that carries on from it.** The history's lines, as `unpack` prints them, have to be the log's first lines, apart from their endings. So packing the same log again is safe. Any other log is refused, with the number of the first line that it changes or lacks. `pack` also refuses to replace any other file that isn't empty, such as a damaged history or one that it can't read. To drop or correct builds on purpose, give `--replace`, which saves over whatever is there.
+
+**`unpack` never saves over a history that it finds at `-o`.** It refuses any regular file there that begins as a history does, with `TPK`, even a damaged one, or that isn't empty and can't be read. A failure with 1 or 2 comes before that. It replaces other files, and has no `--replace`.
+
+### Jobs that share a history
+Packs and adds of one history on one machine take turns. An add is never refused because another came first. But of two jobs that each pack a log with one more build, the later one is refused, and can start again from `unpack`. **Only packs and adds take turns,** so a file that something else puts in a history's place during a save, as `mv backup.tpk history.tpk` does, can be overwritten.
+
+A history's link or folder may be moved at any time. A pack or an add that's running then saves to either the old place or the new one, carrying on from what's there by the usual rules, or it fails with 3 and changes nothing.
+
+## Limits
+- **Partial builds and rare flakes together make an add slow and large.** With 30% partial builds and rare flakes in every test, an add to 50,000 tests over 100,000 builds took 52 to 120 s and over 5 GB of memory.
+- **A rerun that goes fail, pass, fail under one ID ends on the pass.** The third run has the same outcomes as the first, so it's taken for a retry and isn't recorded.
+- **After a forgotten `--partial`, the tests that were left out stay absent until a report names them.** To repair that build, unpack the history, edit the log and pack it with `--replace`.
+- **Redirecting standard error into a history damages it,** and so does redirecting `unpack`'s output into another history. `unpack` only looks at a file that's named by `-o`.
+- **A report that nobody reads holds up every other pack or add of that history.** That's the report which `pack` prints, as when a pager is left open on a long one. The others wait with no time limit.
+- **A log that's cut short in a `test` line is packed,** since a last line needs no ending. The whole log is then refused until you give `--replace`.
+- **A history in a folder that may not be entered gives exit code 2,** and not 3 or 4. Nothing is lost.
 
 ## Size and speed
 `python3 test/make_log.py 50000 20000` makes up a log of 50,000 tests over 20,000 builds, with flaky tests, shared services and outages. These figures are for that log, on four cores. No real project's outcomes have been tried.
@@ -90,56 +176,57 @@ Memory grows with how often outcomes change, and the search for companions with 
 
 The search shortlists four companions for a test by the changes that they share, and keeps the one that really codes it smallest. So it can miss the very best. On two made-up logs of a few thousand tests, the shortlists came within 3% of the size that trying every pair gave.
 
-## Limits
-- **Partial builds and rare flakes together make an add slow and large.** With 30% partial builds and rare flakes in every test, an add to 50,000 tests over 100,000 builds took 52 to 120 s and over 5 GB of memory.
-- **A rerun that goes fail, pass, fail under one ID ends on the pass.** The third run has the same outcomes as the first, so it's taken for a retry and isn't recorded.
-- **After a forgotten `--partial`, the tests that were left out stay absent until a report names them.** To repair that build, unpack the history, edit the log and pack it with `--replace`.
-- **Redirecting standard error into a history damages it,** and so does redirecting `unpack`'s output into another history. `unpack` only looks at a file that's named by `-o`.
-- **A report that nobody reads holds up every other pack or add of that history.** That's the report which `pack` prints, as when a pager is left open on a long one. The others wait with no time limit.
-- **A log that's cut short in a `test` line is packed,** since a last line needs no ending. The whole log is then refused until you give `--replace`.
-- **A history in a folder that may not be entered gives exit code 2,** and not 3 or 4. Nothing is lost.
+## What's proved, and what's only tested
+A rule that's **proved** holds for every input. One that's **checked** is tested by the program itself each time it runs, and the program stops if it fails. One that's **only tested** has been tried on the cases in this project's tests.
 
-## What's proved, and what isn't
-The proofs are about what testpack works out in memory. **Reading and writing files is only tested.** That includes finding the old history, that nothing else changes it meanwhile, and that the bytes which were checked are the ones that reach the disk. So is passing on `--replace` and `--partial`. And no proof says that a good log, report or history is accepted.
+The proofs are about what testpack works out in memory. **Reading and writing files is only tested.** That includes finding the old history, that nothing else changes it meanwhile, and that the bytes which were checked are the ones that reach the disk. So are reading the command line and passing on `--partial`. No proof says that a good log, report or history is accepted.
 
-**Proved**
-- **A link saves more than it costs.** In the file that `pack` makes, a test that has a companion takes fewer bytes, with its link included, than the same coder would give it with no companion.
-- **A history file is refused if its companion links have a cycle,** or if its CRC-32 is wrong.
-- **A pack loses nothing that it read from the old history.** Without `--replace`, it replaces a history only after making a file that has all of that history's build IDs, names and outcomes, in the same places.
-- **An add picks the right outcome for each test,** given the results that it gathered from the reports. Gathering them, which includes choosing among a test's retries, is only tested. So is putting the new build into the history.
+### Every outcome is restored
+- **This is checked twice before every save.** It's proved that `pack` goes on to save only if its new file has passed both checks. `add` makes them too, with the old history's log and the new lines as its log.
+  1. The new file is decoded. It has to have every build ID, name, first build and outcome that was read from the log. It's proved that this comparison misses no difference, even between a skipped test and one that didn't exist.
+  2. The log is written from the new file by the code that `unpack` uses. It has to have the size and the CRC-64 of the log that was read, apart from the line endings and the other bytes that NOTES.md says are dropped. That catches a slip in reading or writing the log, unless two CRCs happen to agree. Taking the CRC of what was read is only tested.
+- **It's only tested** that scanning, coding, decoding and writing give the right outcomes, so that those checks never stop a pack, and that `unpack` passes the whole history to the code that writes the log. The same goes for the rules that `pack` accepts any log that `unpack` writes, and that a file saved in version 1 is still restored.
+
+### A test that didn't exist yet is never taken for a skipped one
+- **It's proved** that in a history, a test has no outcome before its first build, and just one in every build from then on.
+- **It's proved** that once a log has been scanned into lines, a test's first build is the next one after its line, and a build is accepted only if it has as many letters as there are tests before it.
+- **It's proved** that the line that's made for a build has its ID, and as many letters as there are tests in that build.
+- **It's checked** before every save, as above, that each test's own letter is read and written, and that the `test` lines are written.
+
+### Companions never form a cycle, and each link saves more than it costs
+- **It's proved** that a history file is refused if its links have a cycle. That a new file has none **is checked,** since it's decoded before it's saved.
+- **It's proved** that in the file that `pack` makes, a test that has a companion takes fewer bytes, with its link included, than the same coder would give it with no companion.
+- **It's only tested** that good companions are found and linked, that a link is turned down as a cycle only if it would make one, and that the work of restoring a chain of companions grows only with its length.
+
+### A damaged history is refused
+- **It's proved** that a file is refused if its CRC-32 is wrong.
+- **It's checked,** whenever a log or a history file is read, that each name and ID is one that a log can hold, that no two tests have one name, and that the tests are in the order that they were added. It's proved that no history gets past these checks with a repeated name or with tests out of order, even from a forged file.
+- **It's only tested** that damage makes a file's CRC-32 wrong, and that a forged file doesn't crash the program. A tiny one can still hold names or IDs that fill the memory.
+
+### An add records the reports' outcomes
+- **It's proved** that an add picks the right outcome for each test, given the results that it gathered from the reports.
   - A test that has a result gets it, with `--partial` or without.
   - A test that has none is skipped if the build is partial and the test had `P`, `F`, `S` or `T` in the last build. Otherwise it's absent.
   - The new tests are the names that the history lacks, in the order that they were gathered.
-- **An old build's letters match a partial add** just when they have the reported outcome for each test that has a result, and every other test is skipped, absent or not there yet. Finding the builds with its ID, and lining their letters up with the results, is only tested.
-- **A test that didn't exist yet is never taken for a skipped one.** In a history, a test has no outcome before its first build, and just one in every build from then on.
-  - Once a log has been scanned into lines, a test's first build is the next one after its line, and a build is accepted only if it has as many letters as there are tests before it.
-  - The line that's made for a build has its ID, and as many letters as there are tests in that build.
-  - That each test's own letter is read and written, and that the `test` lines are written, isn't proved. The checks below look at that.
+- **It's only tested** that reports are read as described above and bad ones refused, which includes choosing among a test's retries. Putting the new build into the history is only tested too, as are the counts that `add` prints, and that it makes the very file that `pack` would.
 
-**Checked before every save.** It's proved that `pack` goes on to save only if its new file has passed both of these checks. `add` makes them too, with the old history's log and the new lines as its log.
-1. The new file is decoded, so its links can have no cycle. It has to have every build ID, name, first build and outcome that was read from the log. It's proved that this comparison misses no difference, even between a skipped test and one that didn't exist.
-2. The log is written from the new file by the code that `unpack` uses. It has to have the size and the CRC-64 of the log that was read, apart from the line endings and the other bytes that NOTES.md says are dropped. That catches a slip in reading or writing the log, unless two CRCs happen to agree. Taking the CRC of what was read is only tested.
+### A repeated add records nothing
+- **It's proved** that an old build's letters match an add just when they have the reported outcome for each test that has a result, and every other test is absent or not there yet, or is skipped if the add is partial.
+- **It's only tested** that the builds with the add's ID are found, and their letters lined up with the results. So it's only tested that `add` finds a build that's already there, and no other, even when others have come after it.
 
-`add` also compares its new file with the history that it read. It's proved that it replaces that history only after making a file that has all of its build IDs, names and outcomes, in the same places.
+### No save loses what a history held
+- **It's checked** by every add, and every pack without `--replace`, that the new file has all the build IDs, names and outcomes of the history that was read, in the same places. It's proved that the check misses no loss, and that neither command replaces that history without passing it.
+- **These are only tested:**
+  - A log that carries on from the history is accepted, and any other is refused with the right line's number.
+  - A file that isn't a readable history is refused, and a refused pack prints no report and leaves the file as it was.
+  - A pack or an add that fails or is killed leaves the old history or the whole new one, and never a part. One that can't print its report leaves the old one.
+  - Packs and adds at the same moment act as if they took turns, so no build is lost or recorded twice. A killed one holds up no other.
+  - A pack or an add whose link or folder is moved carries on from the very file that it replaces, or fails with 3 and changes nothing.
+  - `unpack` refuses to save over a history, even one that an add has only just started, and replaces any other file.
+  - No command writes to the file that it reads.
 
-**Checked whenever a log or a history file is read,** even a forged one. Each name and ID is one that a log can hold, no two tests have one name, and the tests are in the order that they were added. It's proved that no history gets past these checks with a repeated name or with tests out of order.
+### The rest is only tested
+The tests check the numbers in the list of costliest tests. They also check that the tuned code writes the same bytes, and reads or refuses the same input, as the plain version in src/plain.
 
-**Also only tested**
-- That scanning, coding, decoding and writing give the right outcomes, so that the checks above never stop a pack, and that a file saved in version 1 is still restored.
-- That the tuned code writes the same bytes, and reads or refuses the same input, as the plain version in src/plain.
-- That good companions are found and linked, and that a link is turned down as a cycle only if it would make one.
-- That `unpack` passes the whole history to the code that writes the log.
-- That `unpack` refuses to save over a history, even one that an add has only just started, and replaces any other file.
-- That damage makes a file's CRC-32 wrong, and that `pack` accepts any log that `unpack` writes.
-- That a forged file doesn't crash the program. But a tiny one can hold names or IDs that fill the memory.
-- That no command writes to the file that it reads.
-- That a log which carries on from the history is accepted, and that any other is refused with the right line's number.
-- That a file which isn't a readable history is refused, and that a refused pack prints no report and leaves the file as it was.
-- That a pack or an add whose link or folder is moved carries on from the very file that it replaces, or fails with 3 and changes nothing.
-- That packs at the same moment act as if they took turns, and that a killed one holds up no other.
-- That reports are read as described above and bad ones refused, and the counts that `add` prints.
-- That `add` makes the very file that `pack` would, and finds a build that's already there, and no other. That includes a partial build that others have come after.
-- That adds at the same moment, or beside a pack, neither lose a build nor record one twice, and that one which fails or is killed leaves the old history or the whole new one.
-- That the work of restoring a chain of companions grows only with its length.
-- That a failed or killed pack leaves the old history file or the new one, and never a part, and that one which can't print its report leaves the old one.
-- The numbers in the list of costliest tests.
+## Working on it
+`stet prove --thorough` checks the proofs, and `stet test --thorough --scripts` runs the tests. The commands are in src/main.stet, and the guards on saving are in src/saving.stet. The tests in src/commands run the program on a simulated machine, and the scripts in test/ run it on a real one. NOTES.md has the rules that must always hold, and the smaller ones that aren't given here.
