@@ -38,7 +38,7 @@
 
 **JUnit reports**
 - A report is malformed if it isn't well-formed XML, apart from what README.md allows in a test's output. So bytes that aren't UTF-8 are refused in a tag's or an attribute's name, a processing instruction, the `<?xml ...?>` line, or a `DOCTYPE` outside its comments, and U+FFFE and U+FFFF are refused anywhere.
-- A report's `<?xml ...?>` line can't choose another encoding than UTF-8, since what it says is ignored. A report may begin with a byte-order mark.
+- A report is read as UTF-8 whatever its `<?xml ...?>` line says, and may begin with a byte-order mark.
 - A `testcase` inside another `testcase` is a result too.
 - A report's `DOCTYPE` is skipped. So a reference to an entity that it declares is refused as malformed.
 - A raw CR LF in a test's name is one line ending, as XML has it, and so becomes one space. A name's parts are compared once their control characters have become spaces.
